@@ -1,0 +1,102 @@
+// Upright boxes, and a quick way to find the ones that overlap.
+import ./point { Point }
+
+// Its edges are part of it.
+pub data Bounds { left: Int, top: Int, right: Int, bottom: Int }
+
+pub fn Bounds.between(a: Point, b: Point) -> Bounds {
+  Bounds { left: min(a.x, b.x), top: min(a.y, b.y), right: max(a.x, b.x), bottom: max(a.y, b.y) }
+}
+
+pub fn Bounds.around(points: [Point]) -> Bounds? {
+  first = try points.first()
+  var bounds = Bounds.between(first, first)
+  for point in points { bounds = bounds.joined(Bounds.between(point, point)) }
+  bounds
+}
+
+pub fn Bounds.width(self) -> Int { @right - @left }
+pub fn Bounds.height(self) -> Int { @bottom - @top }
+
+pub fn Bounds.has(self, point: Point) -> Bool {
+  @left <= point.x <= @right and @top <= point.y <= @bottom
+}
+
+pub fn Bounds.overlaps(self, other: Bounds) -> Bool {
+  @left <= other.right and other.left <= @right and @top <= other.bottom and other.top <= @bottom
+}
+
+pub fn Bounds.grown(self, margin: Int) -> Bounds {
+  Bounds {
+    left: @left - margin,
+    top: @top - margin,
+    right: @right + margin,
+    bottom: @bottom + margin,
+  }
+}
+
+pub fn Bounds.joined(self, other: Bounds) -> Bounds {
+  Bounds {
+    left: min(@left, other.left),
+    top: min(@top, other.top),
+    right: max(@right, other.right),
+    bottom: max(@bottom, other.bottom),
+  }
+}
+
+// The positions of the boxes, from the one that begins farthest left. In this order, the boxes that
+// overlap one come soon after it, so a search can stop at the first that begins past its right.
+pub fn left_to_right(boxes: [Bounds]) -> List<Size> {
+  claim result.size == boxes.size and every i in result { i < boxes.size }
+  claim every i in 0..boxes.size { result.has(i) }
+  claim every j in 0..result.size {
+    every i in 0..j { boxes[result[i]].left <= boxes[result[j]].left }
+  }
+
+  var order = List<Size>()
+  for i in 0..boxes.size { order.push(i) }
+  order.sort_by(i => boxes[i].left)
+  order
+}
+
+// Every two boxes that overlap and aren't in the same group, in one order or the other.
+pub fn overlapping_pairs(boxes: [Bounds], groups: [Size]) -> List<(Size, Size)> {
+  require groups.size == boxes.size
+  claim every a in 0..boxes.size {
+    every b in 0..boxes.size {
+      if groups[a] != groups[b] and boxes[a].overlaps(boxes[b]) {
+        result.has((a, b)) or result.has((b, a))
+      }
+    }
+  }
+
+  order = left_to_right(boxes)
+  var pairs = List<(Size, Size)>()
+  for i, a in order {
+    invariant every done in 0..i {
+      every j in done + 1..order.size { is_covered(boxes, groups, pairs, order[done], order[j]) }
+    }
+
+    spec earlier = pairs
+    for j in i + 1..order.size {
+      invariant every pair in earlier { pairs.has(pair) }
+      invariant every done in i + 1..j { is_covered(boxes, groups, pairs, a, order[done]) }
+
+      b = order[j]
+      if boxes[b].left > boxes[a].right { break }
+      if groups[a] != groups[b] and boxes[a].overlaps(boxes[b]) { pairs.push((a, b)) }
+    }
+  }
+
+  pairs
+}
+
+spec fn is_covered(
+  boxes: [Bounds],
+  groups: [Size],
+  pairs: [(Size, Size)],
+  a: Size,
+  b: Size,
+) -> Bool {
+  if groups[a] != groups[b] and boxes[a].overlaps(boxes[b]) { pairs.has((a, b)) }
+}
