@@ -1,0 +1,72 @@
+// Finds where strokes cross, and where their ink touches without crossing.
+import ./bounds { Bounds, overlapping_pairs }
+import ./doodle { Stroke }
+import ./point { Point, pixel }
+import ./segment { Segment }
+
+// Ink bleeds across a gap this narrow, so lines that look as if they touch count as touching.
+pub const bleed = 2 * pixel
+
+const stitch_radius = pixel
+
+// A segment of a stroke, or a stitch. A stitch is a hair of ink between the centers of two lines
+// that touch, and it belongs to the later of them.
+pub data Stretch { segment: Segment, stroke: Size }
+
+// The segments of every stroke, in the order that they were drawn.
+pub fn stretches_of(strokes: [Stroke]) -> List<Stretch> {
+  var stretches = List<Stretch>()
+  for stroke, drawn in strokes {
+    for segment in drawn.segments() { stretches.push(Stretch { segment, stroke }) }
+  }
+
+  stretches
+}
+
+pub fn find_crossings(stretches: [Stretch]) -> List<Point> {
+  all_overlaps(stretches.map(it => it.segment.bounds()))
+    .filter_map(((a, b)) => stretches[a].segment.crossing(stretches[b].segment))
+}
+
+pub fn find_stitches(stretches: [Stretch]) -> List<Stretch> {
+  boxes = stretches.map(it => it.segment.bounds().grown(it.segment.radius + bleed / 2))
+  all_overlaps(boxes).filter_map(((a, b)) => stitch_between(stretches, min(a, b), max(a, b)))
+}
+
+fn all_overlaps(boxes: [Bounds]) -> List<(Size, Size)> {
+  each_alone: List<Size> = List.filled_by(boxes.size, i => i)
+  overlapping_pairs(boxes, each_alone)
+}
+
+// Where two lines touch, many of their segments do. Only the closest two get a stitch, and none is
+// needed if the center lines meet.
+fn stitch_between(stretches: [Stretch], a: Int, b: Int) -> Stretch? {
+  (first, second) = (stretches[a].segment, stretches[b].segment)
+  if first.crossing(second) is not none or first.gap(second) > bleed { return none }
+  (from, to) = first.closest_points(second)
+  if from == to or has_closer_neighbors(stretches, a, b) { return none }
+  Stretch { segment: Segment { from, to, radius: stitch_radius }, stroke: stretches[b].stroke }
+}
+
+// Whether the lines come closer one segment along either of them. A tie goes to the earlier
+// segments, so that parallel lines aren't stitched into a ladder.
+fn has_closer_neighbors(stretches: [Stretch], a: Int, b: Int) -> Bool {
+  here = separation(stretches, a, b)
+  (continues(stretches, a + 1) and separation(stretches, a + 1, b) < here)
+    or (continues(stretches, b) and separation(stretches, a, b - 1) <= here)
+    or (continues(stretches, a) and separation(stretches, a - 1, b) <= here)
+    or (continues(stretches, b + 1) and separation(stretches, a, b + 1) < here)
+}
+
+// Whether a stretch carries on from the one before it.
+fn continues(stretches: [Stretch], i: Int) -> Bool {
+  0 < i < stretches.size and stretches[i - 1].stroke == stretches[i].stroke
+}
+
+// The squared distance between two center lines.
+fn separation(stretches: [Stretch], a: Int, b: Int) -> Int {
+  (first, second) = (stretches[a].segment, stretches[b].segment)
+  if first.crossing(second) is not none { return 0 }
+  (from, to) = first.closest_points(second)
+  from.distance_squared(to)
+}

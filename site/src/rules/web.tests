@@ -1,0 +1,103 @@
+import ./sketches { Sketch, at, ink_touches, line }
+
+fn shared_knots(web: Web, a: Int, b: Int) -> List<Point> {
+  web.lines[a].filter(knot => web.lines[b].has(knot)).map(knot => web.knots[knot])
+}
+
+fn stitches(web: Web) -> List<(Point, Point)> {
+  web.threads.filter(it => it.is_stitch).map(it => (web.knots[it.first()], web.knots[it.last()]))
+}
+
+fn are_one_piece(web: Web, a: Int, b: Int) -> Bool {
+  web.pieces[web.lines[a][0]] == web.pieces[web.lines[b][0]]
+}
+
+test "lines that cross share a knot, and need no stitch" {
+  web = weave([line([(10, 50), (90, 50)]), line([(33, 10), (33, 90)])])
+  expect shared_knots(web, 0, 1) == [at(33, 50)]
+  expect stitches(web).is_empty()
+}
+
+test "a line that stops on another's ink is stitched to its center" {
+  web = weave([line([(10, 50), (90, 50)]), line([(33, 10), (33, 45)])])
+  expect stitches(web) == [(at(33, 50), at(33, 45))]
+  expect are_one_piece(web, 0, 1)
+}
+
+test "ink bleeds across two pixels, and not across three" {
+  ground = line([(10, 50), (90, 50)])
+  expect are_one_piece(weave([ground, line([(33, 42)])]), 0, 1)
+  expect not are_one_piece(weave([ground, line([(33, 41)])]), 0, 1)
+}
+
+test "parallel lines get one stitch, and a plain line gets none" {
+  expect stitches(weave([line([(10, 50), (90, 50)]), line([(10, 57), (90, 57)])])).size == 1
+  expect stitches(weave([line([(10, 50), (90, 50), (90, 90)], nib: :bold)])).is_empty()
+}
+
+test "a line that a stitch crosses gets a knot there" {
+  web = weave([
+    line([(50, 50)], nib: :bold),
+    line([(62, 50)], nib: :bold),
+    line([(55, 10), (58, 90)]),
+  ])
+  expect web.threads.any(thread => thread.is_stitch and thread.knots.size > 2)
+}
+
+test "strokes whose ink touches share a knot or a stitch" (sketch: Sketch) {
+  strokes = sketch.strokes()
+  web = weave(strokes)
+  for a, first in strokes {
+    for b, second in strokes {
+      if a == b or not ink_touches(first.points, first.nib, second.points, second.nib) { continue }
+      is_stitched = web.threads.any(thread => {
+        ends = [thread.first(), thread.last()]
+        thread.is_stitch
+          and ends.any(knot => web.lines[a].has(knot))
+          and ends.any(knot => web.lines[b].has(knot))
+      })
+
+      expect is_stitched or not shared_knots(web, a, b).is_empty()
+    }
+  }
+}
+
+test "strokes are one piece only if a chain of near touches links them" (sketch: Sketch) {
+  strokes = sketch.strokes()
+  web = weave(strokes)
+  var chains = UnionFind()
+  for a, first in strokes {
+    for b, second in strokes {
+      // That's the bleed, and three tenths of a pixel for rounding.
+      if ink_touches(first.points, first.nib, second.points, second.nib, slack: 23.0) {
+        _ = chains.union(a, b)
+      }
+    }
+  }
+
+  for a in 0..strokes.size {
+    for b in 0..a {
+      if are_one_piece(web, a, b) { expect chains.find(a) == chains.find(b) }
+    }
+  }
+}
+
+test "threads run from end to end, and meet only at knots" (sketch: Sketch) {
+  web = weave(sketch.strokes())
+  var links = List<Segment>()
+  for thread in web.threads {
+    expect web.knots[thread.first()] == thread.segment.from
+    expect web.knots[thread.last()] == thread.segment.to
+    for i in 1..thread.knots.size {
+      (from, to) = (web.knots[thread.knots[i - 1]], web.knots[thread.knots[i]])
+      links.push(Segment { from, to, radius: 0 })
+    }
+  }
+
+  for i, link in links {
+    expect links[..i].all(other => link.crossing(other) is none)
+    expect web.knots.count(knot => {
+      link.bounds().has(knot) and link.step().cross(knot.minus(link.from)) == 0
+    }) == 2
+  }
+}
