@@ -26,6 +26,11 @@ pub fn Bounds.overlaps(self, other: Bounds) -> Bool {
   @left <= other.right and other.left <= @right and @top <= other.bottom and other.top <= @bottom
 }
 
+// How far apart two boxes are, across or down, whichever is more.
+pub spec fn Bounds.separation(self, other: Bounds) -> Int {
+  max(max(other.left - @right, @left - other.right), max(other.top - @bottom, @top - other.bottom))
+}
+
 pub fn Bounds.grown(self, margin: Int) -> Bounds {
   Bounds {
     left: @left - margin,
@@ -62,6 +67,7 @@ pub fn left_to_right(boxes: [Bounds]) -> List<Size> {
 // Every two boxes that overlap and aren't in the same group, in one order or the other.
 pub fn overlapping_pairs(boxes: [Bounds], groups: [Size]) -> List<(Size, Size)> {
   require groups.size == boxes.size
+  claim every (a, b) in result { a < boxes.size and b < boxes.size and groups[a] != groups[b] }
   claim every a in 0..boxes.size {
     every b in 0..boxes.size {
       if groups[a] != groups[b] and boxes[a].overlaps(boxes[b]) {

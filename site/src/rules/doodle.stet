@@ -12,7 +12,7 @@ pub const sheet = Bounds { left: 0, top: 0, right: sheet_size, bottom: sheet_siz
 // A line bends only where its segments meet, so none may be longer than this.
 pub const longest_segment = 6 * pixel
 
-pub table Nib | label: Str | radius: Int {
+pub table Nib | label: Str | radius: u16 {
   fine        | "Fine"     | 15
   medium      | "Medium"   | 30
   bold        | "Bold"     | 65

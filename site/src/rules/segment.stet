@@ -3,13 +3,20 @@ import ./bounds { Bounds }
 import ./point { Point }
 
 // The ink is everything within `radius` of the center line. A dot has both ends in one place.
-pub data Segment { from: Point, to: Point, radius: Int }
+pub data Segment { from: Point, to: Point, radius: u16 } where is_modest(from) and is_modest(to)
+
+// This is far beyond the sheet, and near enough that the sums below can't overflow.
+fn is_modest(point: Point) -> Bool {
+  -50_000 <= point.x <= 50_000 and -50_000 <= point.y <= 50_000
+}
 
 pub fn Segment.step(self) -> Point { @to.minus(@from) }
 pub fn Segment.bounds(self) -> Bounds { Bounds.between(@from, @to) }
 
 // The point of the center line that's closest to `point`.
 pub fn Segment.closest_to(self, point: Point) -> Point {
+  require is_modest(point)
+  claim never panics
   claim @bounds().has(result)
 
   whole = @from.distance_squared(@to)
@@ -33,6 +40,7 @@ fn Segment.side_of(self, point: Point) -> Int { @step().cross(point.minus(@from)
 
 // The shortest step between two center lines that don't cross, as a point on each.
 pub fn Segment.closest_points(self, other: Segment) -> (Point, Point) {
+  claim never panics
   claim @bounds().has(result.0) and other.bounds().has(result.1)
 
   shorter(
@@ -48,6 +56,9 @@ fn shorter(a: (Point, Point), b: (Point, Point)) -> (Point, Point) {
 // The width of the bare paper between two segments that don't cross. It's negative if their ink
 // overlaps.
 pub fn Segment.gap(self, other: Segment) -> Int {
+  claim never panics
+  claim result >= @bounds().separation(other.bounds()) - @radius - other.radius
+
   (here, there) = @closest_points(other)
   here.distance(there) - @radius - other.radius
 }

@@ -1,4 +1,4 @@
-fn segment(x1: Int, y1: Int, x2: Int, y2: Int, radius: Int = 0) -> Segment {
+fn segment(x1: Int, y1: Int, x2: Int, y2: Int, radius: u16 = 0) -> Segment {
   Segment { from: Point { x: x1, y: y1 }, to: Point { x: x2, y: y2 }, radius }
 }
 

@@ -8,6 +8,7 @@ import ./segment { Segment }
 
 // A stretch of ink, with the knots that it runs through in order.
 pub data Thread { segment: Segment, stroke: Size, knots: List<Size>, is_stitch: Bool }
+  where not knots.is_empty()
 
 pub data Web {
   knots: List<Point>,
@@ -17,6 +18,8 @@ pub data Web {
   // For each knot, a number that it shares with just the knots that ink connects it to.
   pieces: List<Size>,
 }
+  where pieces.size == knots.size
+    and threads.all(thread => thread.knots.all(knot => knot < knots.size))
 
 // A crossing has to be rounded to a whole position, which could make new crossings. So every
 // segment is led through each knot that it rounds to. That's called snap rounding, and it leaves
@@ -37,6 +40,8 @@ pub fn weave(strokes: [Stroke]) -> Web {
 
 pub fn Thread.first(self) -> Size { @knots[0] }
 pub fn Thread.last(self) -> Size { @knots[@knots.size - 1] }
+
+pub fn Web.piece_of(self, thread: Thread) -> Size { @pieces[thread.first()] }
 
 // The ends of the stretches and the crossings, each once, from left to right.
 fn knots_of(stretches: [Stretch]) -> List<Point> {

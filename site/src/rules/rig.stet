@@ -1,0 +1,140 @@
+// The rig has the last word on where each knot goes. The pens only make wishes, so whatever they
+// wish for, joints hold and leashes aren't broken.
+import graph { UnionFind }
+import ./leashes { limit, longest_leash, rein_in, segment_leashes }
+import ./point { Point }
+import ./web { Thread, Web }
+
+// The two ends of a stitch are one joint, and move as one. Any other knot is a joint by itself. A
+// joint is known by the number of its first knot.
+pub type Rig { pub readonly web: Web, joints: List<Size>, leashes: List<Int> }
+  claim @joints.size == @web.knots.size and @leashes.size == @web.knots.size
+  claim every joint in @joints { joint < @web.knots.size }
+  claim every leash in @leashes { 0 <= leash <= longest_leash }
+  claim holds_stitches(@web, @joints)
+  claim respects_neighbors(@web, @joints, @leashes)
+
+spec fn holds_stitches(web: Web, joints: [Size]) -> Bool {
+  every thread in web.threads {
+    if thread.is_stitch { joints[thread.first()] == joints[thread.last()] }
+  }
+}
+
+spec fn respects_neighbors(web: Web, joints: [Size], leashes: [Int]) -> Bool {
+  every thread in web.threads {
+    every neighbor in web.threads {
+      if web.piece_of(thread) != web.piece_of(neighbor) {
+        every knot in thread.knots {
+          leashes[joints[knot]] <= limit(thread.segment, neighbor.segment)
+        }
+      }
+    }
+  }
+}
+
+pub fn Rig.new(take web: Web) -> Rig {
+  claim identical(result.web, web)
+
+  joints = joints_of(web)
+  leashes = joint_leashes(web, joints)
+  Rig { web, joints, leashes }
+}
+
+pub fn Rig.leash(self, knot: Size) -> Int { @leashes[@joints[knot]] }
+
+// Where each knot goes, given the step that each would like to take.
+pub fn Rig.pose(self, wishes: [Point]) -> List<Point> {
+  claim result.size == @web.knots.size
+  claim keeps_stitches(@web, result)
+  claim keeps_limits(@web, result)
+
+  List.filled_by(@web.knots.size, knot => {
+    @web.knots[knot].plus(rein_in(wishes[@joints[knot]], @leash(knot)))
+  })
+}
+
+// Lines that touch without crossing stay exactly as close as they were, where they touch.
+pub spec fn keeps_stitches(web: Web, pose: [Point]) -> Bool {
+  every thread in web.threads {
+    if thread.is_stitch {
+      pose[thread.last()].minus(pose[thread.first()])
+        == web.knots[thread.last()].minus(web.knots[thread.first()])
+    }
+  }
+}
+
+// No knot strays farther than the longest leash, or than any unconnected neighbor allows.
+pub spec fn keeps_limits(web: Web, pose: [Point]) -> Bool {
+  (every knot in 0..web.knots.size { is_within(pose[knot], web.knots[knot], longest_leash) })
+    and every thread in web.threads {
+      every neighbor in web.threads {
+        if web.piece_of(thread) != web.piece_of(neighbor) {
+          every knot in thread.knots {
+            is_within(pose[knot], web.knots[knot], limit(thread.segment, neighbor.segment))
+          }
+        }
+      }
+    }
+}
+
+spec fn is_within(point: Point, home: Point, reach: Int) -> Bool {
+  (point.x - home.x) * (point.x - home.x) + (point.y - home.y) * (point.y - home.y) <= reach * reach
+}
+
+fn joints_of(web: Web) -> List<Size> {
+  claim result.size == web.knots.size and every joint in result { joint < web.knots.size }
+  claim holds_stitches(web, result)
+
+  var joints = UnionFind()
+  for i, thread in web.threads {
+    invariant every done in web.threads[..i] {
+      if done.is_stitch {
+        joints.smallest_in_set(done.first()) == joints.smallest_in_set(done.last())
+      }
+    }
+
+    if thread.is_stitch { _ = joints.union(thread.first(), thread.last()) }
+  }
+
+  joints.labels(web.knots.size)
+}
+
+// A joint has the shortest leash of any thread that runs through it.
+fn joint_leashes(web: Web, joints: [Size]) -> List<Int> {
+  proved require joints.size == web.knots.size and every joint in joints { joint < joints.size }
+  claim result.size == web.knots.size and every leash in result { 0 <= leash <= longest_leash }
+  claim respects_neighbors(web, joints, result)
+
+  limits = thread_leashes(web)
+  var leashes = List.filled(web.knots.size, longest_leash)
+  for i, thread in web.threads {
+    for knot in thread.knots {
+      leashes[joints[knot]] = min(leashes[joints[knot]], limits[i])
+    }
+  }
+
+  prove every i, thread in web.threads {
+    every knot in thread.knots { leashes[joints[knot]] <= limits[i] }
+  }
+
+  leashes
+}
+
+fn thread_leashes(web: Web) -> List<Int> {
+  claim result.size == web.threads.size and every leash in result { 0 <= leash <= longest_leash }
+  claim every i, thread in web.threads {
+    every neighbor in web.threads {
+      if web.piece_of(thread) != web.piece_of(neighbor) {
+        result[i] <= limit(thread.segment, neighbor.segment)
+      }
+    }
+  }
+
+  segments = web.threads.map(thread => thread.segment)
+  pieces = web.threads.map(thread => web.piece_of(thread))
+  prove every i, thread in web.threads {
+    segments[i] == thread.segment and pieces[i] == web.piece_of(thread)
+  }
+
+  segment_leashes(segments, pieces)
+}

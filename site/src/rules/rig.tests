@@ -1,0 +1,68 @@
+import random
+import ./doodle { Stroke }
+import ./sketches { Sketch, at, distance_between, ink_touches, line }
+import ./web { weave }
+
+fn leashes_along(rig: Rig, stroke: Int) -> List<Int> {
+  rig.web.lines[stroke].map(knot => rig.leash(knot))
+}
+
+test "a leash is a third of the bare paper to the nearest unconnected line" {
+  rig = Rig(weave([line([(10, 50), (40, 50)]), line([(10, 65), (40, 65)]), line([(300, 300)])]))
+
+  // The centers are 15 pixels apart, and the ink takes 6 of them.
+  expect leashes_along(rig, 0).all(leash => leash == 30)
+  expect leashes_along(rig, 1).all(leash => leash == 30)
+  expect leashes_along(rig, 2) == [80]
+}
+
+test "a line that's connected, even by way of another, is no limit" {
+  rails = [line([(10, 50), (40, 50)]), line([(10, 65), (40, 65)]), line([(20, 40), (20, 75)])]
+  expect leashes_along(Rig(weave(rails)), 0).all(leash => leash == 80)
+}
+
+test "only the part of a line that's near a neighbor is held back" {
+  leashes = leashes_along(Rig(weave([line([(100, 50), (400, 50)]), line([(88, 50)])])), 0)
+  expect leashes.first() == 20 and leashes.last() == 80
+}
+
+test "a wish is granted in full, or as far as the leash goes" {
+  rig = Rig(weave([line([(50, 50)])]))
+  expect rig.pose([at(3, -4)]) == [at(53, 46)]
+  expect rig.pose([at(300, 0)]) == [Point { x: 579, y: 500 }]
+}
+
+// Each knot pulls hard in a direction of its own, which is worse than any pen does.
+fn wild_pose(rig: Rig, seed: u8) -> List<List<Point>> {
+  var dice = random.new(seed), wishes = List<Point>()
+  for _ in rig.web.knots { wishes.push(at(dice.below(41) - 20, dice.below(41) - 20)) }
+  pose = rig.pose(wishes)
+  rig.web.lines.map(knots => knots.map(knot => pose[knot]))
+}
+
+test "whatever the pens wish, strokes that touched still touch" (sketch: Sketch, seed: u8) {
+  strokes = sketch.strokes()
+  moved = wild_pose(Rig(weave(strokes)), seed)
+  for a, first in strokes {
+    for b, second in strokes[..a] {
+      if ink_touches(first.points, first.nib, second.points, second.nib) {
+        // Finding the closest points rounds to tenths of a pixel, and so does cutting a stroke up.
+        expect ink_touches(moved[a], first.nib, moved[b], second.nib, slack: 2.2)
+      }
+    }
+  }
+}
+
+test "whatever the pens wish, unconnected strokes never meet" (sketch: Sketch, seed: u8) {
+  strokes = sketch.strokes()
+  rig = Rig(weave(strokes))
+  moved = wild_pose(rig, seed)
+  pieces = rig.web.lines.map(knots => rig.web.pieces[knots[0]])
+  for a, first in strokes {
+    for b, second in strokes[..a] {
+      if pieces[a] != pieces[b] {
+        expect not ink_touches(moved[a], first.nib, moved[b], second.nib)
+      }
+    }
+  }
+}
