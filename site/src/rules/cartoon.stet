@@ -1,0 +1,83 @@
+// Turns strokes into a loop of frames. Every frame that's shown or saved comes from
+// `Cartoon.frame`.
+import json { Json }
+import ./doodle { Stroke }
+import ./gestures { Spot, gesture, spots_along }
+import ./mesh { Mesh, Pull }
+import ./pens { Pen, frame_count }
+import ./point { Point, pixel }
+import ./rig { Rig, keeps_limits, keeps_stitches }
+import ./web { weave }
+
+pub table Energy | label: Str | gain: F64 {
+  calm           | "Calm"     | 0.5
+  lively         | "Lively"   | 1.0
+  wild           | "Wild"     | 1.8
+}
+
+pub Energy is Json
+
+pub type Cartoon {
+  pub readonly strokes: List<Stroke>,
+  pub readonly rig: Rig,
+  pub readonly frame_count: Size,
+  spots: List<List<Spot>>,
+  mesh: Mesh,
+}
+  claim @frame_count > 0
+  claim every stroke in @strokes { @frame_count % stroke.pen.period == 0 }
+
+pub fn Cartoon.new(strokes: [Stroke]) -> Cartoon {
+  claim result.strokes == strokes
+
+  rig = Rig(weave(strokes))
+  Cartoon {
+    strokes,
+    frame_count: frame_count(strokes.map(stroke => stroke.pen)),
+    spots: rig.web.lines.map(knots => spots_along(knots.map(knot => rig.web.knots[knot]))),
+    mesh: Mesh(rig.web),
+    rig,
+  }
+}
+
+// Where each knot is in one frame. Any number will do, since the frames go on repeating.
+pub fn Cartoon.frame(self, number: Size, energy: Energy) -> List<Point> {
+  claim result.size == @rig.web.knots.size
+  claim keeps_stitches(@rig.web, result)
+  claim keeps_limits(@rig.web, result)
+
+  @frame_on(@beats(number), energy)
+}
+
+// Nothing here counts frames by the loop's length, so this says that there's no jump: what would
+// naturally follow the last frame is the first.
+pub proof fn comes_around(cartoon: Cartoon, number: Size, next_time: Size, energy: Energy) {
+  require next_time == number + cartoon.frame_count
+  claim cartoon.frame(next_time, energy) == cartoon.frame(number, energy)
+
+  prove cartoon.beats(next_time) == cartoon.beats(number)
+}
+
+fn Cartoon.beats(self, number: Size) -> List<Int> {
+  @strokes.map(stroke => stroke.pen.beat(number))
+}
+
+fn Cartoon.frame_on(self, beats: [Int], energy: Energy) -> List<Point> {
+  motions = @mesh.blend(@pulls(beats))
+  @rig.pose(motions.map(motion => (motion * energy.gain).rounded()))
+}
+
+fn Cartoon.pulls(self, beats: [Int]) -> List<Pull> {
+  var pulls = List<Pull>()
+  for i, stroke in @strokes {
+    for j, knot in @rig.web.lines[i] {
+      motion = gesture(stroke.pen, beats[i], @spots[i][j])
+      pulls.push(Pull { knot, motion: motion * ease(@rig.leash(knot)) })
+    }
+  }
+
+  pulls
+}
+
+// A line on a short leash makes smaller gestures. At full size, the leash would flatten them.
+fn ease(leash: Int) -> F64 { min(0.25 + F64(leash) / F64(6 * pixel), 1.0) }

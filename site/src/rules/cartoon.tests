@@ -1,0 +1,81 @@
+import ./sketches { Sketch, at, ink_touches, line, square }
+
+fn frames(cartoon: Cartoon, energy: Energy = :lively) -> List<List<Point>> {
+  List.filled_by(cartoon.frame_count, number => cartoon.frame(number, energy))
+}
+
+// The farthest that any knot of a stroke gets from where it was drawn.
+fn farthest(cartoon: Cartoon, stroke: Int, energy: Energy = :lively) -> Int {
+  web = cartoon.rig.web
+  frames(cartoon, energy: energy)
+      .flat_map(frame => web.lines[stroke].map(knot => frame[knot].distance(web.knots[knot])))
+      .max()
+    else 0
+}
+
+fn largest_step(before: [Point], after: [Point]) -> Int {
+  List.filled_by(before.size, knot => before[knot].distance(after[knot])).max() else 0
+}
+
+test "every pen moves a line, a shape and a dot" {
+  pen = each(Pen.all)
+  stroke = each(
+    line([(50, 50), (300, 50)], pen: pen),
+    square(50, 50, 40, pen: pen),
+    line([(50, 50)], pen: pen),
+  )
+  loop_frames = frames(Cartoon([stroke]))
+  expect loop_frames.any(frame => largest_step(loop_frames[0], frame) >= 5)
+}
+
+test "a small detail moves less than a big shape" {
+  pen = each(Pen.all)
+  cartoon = Cartoon([square(50, 50, 200, pen: pen), square(400, 400, 14, pen: pen)])
+  expect farthest(cartoon, 1) * 3 < farthest(cartoon, 0) * 2
+}
+
+test "more energy means more motion" {
+  cartoon = Cartoon([square(50, 50, 200)])
+  expect farthest(cartoon, 0, energy: :calm) < farthest(cartoon, 0)
+  expect farthest(cartoon, 0) < farthest(cartoon, 0, energy: :wild)
+}
+
+test "the step from the last frame to the first is like any other" {
+  loop_frames = frames(Cartoon([square(50, 50, 200, pen: each(Pen.ripple, Pen.hiccup, Pen.doze))]))
+  last = loop_frames.size - 1
+  usual = List.filled_by(last, i => largest_step(loop_frames[i], loop_frames[i + 1])).max() else 0
+  expect largest_step(loop_frames[last], loop_frames[0]) <= usual + 1
+}
+
+test "a line is carried along near where a hiccup is joined to it, and not far away" {
+  sleeper = line([(50, 200), (500, 200)], pen: :doze)
+  alone = Cartoon([sleeper])
+  joined = Cartoon([sleeper, line([(100, 50), (100, 350)], pen: :hiccup)])
+  expect height_in_leap(joined, at(104, 200)) > height_in_leap(alone, at(104, 200)) + 15
+  expect height_in_leap(joined, at(452, 200)) == height_in_leap(alone, at(452, 200))
+}
+
+fn height_in_leap(cartoon: Cartoon, home: Point) -> Int {
+  knot = cartoon.rig.web.knots.find(home) else panic("there's no knot there")
+  home.y - cartoon.frame(8, :lively)[knot].y
+}
+
+test "in every frame, just the connected strokes touch" (
+  sketch: Sketch,
+  number: u8,
+  energy: Energy,
+) {
+  strokes = sketch.strokes()
+  cartoon = Cartoon(strokes)
+  (web, frame) = (cartoon.rig.web, cartoon.frame(number, energy))
+  moved = web.lines.map(knots => knots.map(knot => frame[knot]))
+  for a, first in strokes {
+    for b, second in strokes[..a] {
+      if ink_touches(first.points, first.nib, second.points, second.nib) {
+        expect ink_touches(moved[a], first.nib, moved[b], second.nib, slack: 2.2)
+      } else if web.pieces[web.lines[a][0]] != web.pieces[web.lines[b][0]] {
+        expect not ink_touches(moved[a], first.nib, moved[b], second.nib)
+      }
+    }
+  }
+}
