@@ -48,3 +48,8 @@ pub fn Stroke.segments(self) -> List<Segment> {
 pub fn Stroke.gap_to(self, point: Point) -> Int {
   @segments().map(segment => segment.gap_to(point)).min() else panic("a stroke has a segment")
 }
+
+// Color that was poured at a point when there were `stroke_count` strokes. With no color, it wipes
+// the area clean.
+pub data Fill { at: Point, color: Color?, stroke_count: Size } where sheet.has(at)
+pub Fill is Json

@@ -1,0 +1,110 @@
+// The areas that the lines enclose, and how color spreads through them. An area's edge is made of
+// the same knots as the lines, so wherever a line goes, the edge of the color goes with it.
+import ./colors { Color }
+import ./doodle { Fill }
+import ./point { Point }
+import ./rings { Ring, find_rings, winding }
+import ./web { Web }
+
+// A way into the next area, or out to the open paper if there's none.
+data Border { stroke: Size, beyond: Size? }
+
+// An area's rings are its own, and one around each piece that sits inside it.
+data Area { rings: List<Size>, borders: List<Border> = [] }
+
+// Everything that has one color. It covers the points that its rings wind around.
+pub data Patch { color: Color, rings: List<List<Size>> }
+
+// The areas are in order of size, so the first that goes around a point is the one that it's in.
+pub type Areas { rings: List<Ring>, areas: List<Area> }
+
+pub fn Areas.new(web: Web) -> Areas {
+  (rings, walls) = find_rings(web)
+  var areas = List<Area>()
+  for i, ring in rings {
+    if ring.size > 0 { areas.push(Area { rings: [i] }) }
+  }
+
+  areas.sort_by(area => rings[area.rings[0]].size)
+  var found = Areas { rings, areas }
+  owners = found.adopt_islands(web)
+  for wall in walls {
+    (one, other) = (owners[wall.rings.0], owners[wall.rings.1])
+    if one is some(area) {
+      found.areas[area].borders.push(Border { stroke: wall.stroke, beyond: other })
+    }
+
+    if other is some(area) {
+      found.areas[area].borders.push(Border { stroke: wall.stroke, beyond: one })
+    }
+  }
+
+  found
+}
+
+// Gives each area the rings of the pieces inside it, and returns the area that each ring is in.
+fn Areas.adopt_islands(edit self, web: Web) -> List<Size?> {
+  var owners: List<Size?> = List.filled(@rings.size, none)
+  for i, area in @areas { owners[area.rings[0]] = i }
+  for i, ring in @rings {
+    if ring.size > 0 { continue }
+    knot = ring.knots[0]
+    owners[i] = @area_at(web, web.knots[knot], ignored_piece: web.pieces[knot])
+    if owners[i] is some(area) { @areas[area].rings.push(i) }
+  }
+
+  owners
+}
+
+fn Areas.area_at(self, web: Web, point: Point, ignored_piece: Size? = none) -> Size? {
+  @areas.find_where(area => {
+    edge = @rings[area.rings[0]]
+    edge.bounds.has(point)
+      and web.pieces[edge.knots[0]] != ignored_piece
+      and winding(edge.knots, web.knots, point) != 0
+  })
+}
+
+// The areas that a fill covers. Only the lines that were there before it hold it back, so drawing
+// over a color doesn't cut holes in it. If nothing holds it back, it covers none.
+fn Areas.flood(self, web: Web, fill: Fill) -> Set<Size> {
+  start = @area_at(web, fill.at) else return Set()
+  var covered = Set.of([start]), waiting: List<Size> = [start]
+  while waiting.pop() is some(area) {
+    for border in @areas[area].borders {
+      if border.stroke < fill.stroke_count { continue }
+      next = border.beyond else return Set()
+      if covered.add(next) { waiting.push(next) }
+    }
+  }
+
+  covered
+}
+
+// Twice the area that a fill covers, which is 0 if it isn't enclosed.
+pub fn Areas.spread(self, web: Web, fill: Fill) -> Int {
+  var total = 0
+  for area in @flood(web, fill) { total += @areas[area].rings.sum(ring => @rings[ring].size) }
+  total
+}
+
+pub fn Areas.patches(self, web: Web, fills: [Fill]) -> List<Patch> {
+  var colors: List<Color?> = List.filled(@areas.size, none)
+  for fill in fills {
+    for area in @flood(web, fill) { colors[area] = fill.color }
+  }
+
+  Color.all.filter_map(color => {
+    var rings = List<List<Size>>()
+    for i, area in @areas {
+      if colors[i] == color { rings.extend(area.rings.map(ring => @rings[ring].knots)) }
+    }
+
+    if rings.is_empty() { none } else { Patch { color, rings } }
+  })
+}
+
+// The color at `point`, when the knots are at `places`.
+pub fn color_at(patches: [Patch], places: [Point], point: Point) -> Color? {
+  patches.first_where(patch => patch.rings.sum(ring => winding(ring, places, point)) != 0)?.color
+}
