@@ -53,3 +53,14 @@ pub fn Stroke.gap_to(self, point: Point) -> Int {
 // the area clean.
 pub data Fill { at: Point, color: Color?, stroke_count: Size } where sheet.has(at)
 pub Fill is Json
+
+pub data Doodle { strokes: List<Stroke> = [], fills: List<Fill> = [] }
+  where fills.all(fill => fill.stroke_count <= strokes.size)
+
+pub Doodle is Json
+
+pub fn nearest_on_sheet(point: Point) -> Point {
+  claim sheet.has(result)
+
+  Point { x: point.x.clamp(0, sheet_size), y: point.y.clamp(0, sheet_size) }
+}

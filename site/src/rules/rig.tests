@@ -1,5 +1,4 @@
 import random
-import ./doodle { Stroke }
 import ./sketches { Sketch, at, distance_between, ink_touches, line }
 import ./web { weave }
 

@@ -1,0 +1,54 @@
+// What a doodler does and sees, for page tests. Positions are the sheet's pixels, from 0 to 640.
+import test_tabs { BrowserTab, css, open_tab, wait }
+
+pub fn open_blank_sheet() -> BrowserTab { open_tab("/") }
+
+// A position on the sheet, in the pixels of the screen.
+pub fn on_screen(tab: BrowserTab, position: Int) -> F64 {
+  F64(position) * tab.bounding_box(css("#sheet")).width / 640.0
+}
+
+pub fn move_to(tab: BrowserTab, x: Int, y: Int) {
+  tab.point_at(css("#sheet"), on_screen(tab, x), on_screen(tab, y))
+}
+
+// Presses at the first place and moves through the rest, without letting go.
+pub fn start_drag(tab: BrowserTab, places: [(Int, Int)]) {
+  for i, (x, y) in places {
+    move_to(tab, x, y)
+    if i == 0 { tab.pointer_down() }
+  }
+}
+
+pub fn drag(tab: BrowserTab, places: [(Int, Int)]) {
+  start_drag(tab, places)
+  tab.pointer_up()
+}
+
+pub fn draw_square(tab: BrowserTab, left: Int, top: Int, size: Int) {
+  (right, bottom) = (left + size, top + size)
+  drag(tab, [(left, top), (right, top), (right, bottom), (left, bottom), (left, top)])
+}
+
+// The color on the sheet as CSS writes it, or "bare" where there's only paper.
+pub fn color_at(tab: BrowserTab, x: Int, y: Int) -> Text {
+  scaled_color_at(tab, on_screen(tab, 1), x, y)
+}
+
+fn scaled_color_at(tab: BrowserTab, scale: F64, x: Int, y: Int) -> Text {
+  color = tab.color_at(css("#sheet"), F64(x) * scale, F64(y) * scale)
+  if color.a == 0 { "bare" } else { "#{color.r.hex(2)}{color.g.hex(2)}{color.b.hex(2)}" }
+}
+
+// The rows near `y` that have this color, in one column.
+pub fn rows_of(tab: BrowserTab, color: Str, x: Int, y: Int) -> List<Int> {
+  scale = on_screen(tab, 1)
+  List.filled_by(21, i => y - 10 + i).filter(row => scaled_color_at(tab, scale, x, row) == color)
+}
+
+pub const ink = "#2b2440"
+
+// Whether a line in the first color passes a place, give or take its wiggle.
+pub fn has_ink_near(tab: BrowserTab, x: Int, y: Int) -> Bool {
+  not rows_of(tab, ink, x, y).is_empty()
+}

@@ -1,0 +1,48 @@
+// What the pointer is doing on the sheet. Nothing changes the picture until it's lifted.
+import ./desk
+import ./rules/doodle { Course, Stroke, nearest_on_sheet, sheet_size }
+import ./rules/handwriting { extend_trail, smoothed }
+import ./rules/point { Point, pixel }
+import ./rules/vector { Vector }
+
+data Gesture { pointer: Int, trail: List<Point> }
+
+var gesture: Gesture? = none
+
+// The line under the pen, which holds still until it's finished.
+pub live wet_stroke = stroke_so_far()
+
+fn stroke_so_far() -> Stroke? {
+  points = try Course.of(smoothed((try @gesture).trail))
+  Stroke { pen: :shiver, color: :ink, nib: :medium, points }
+}
+
+pub fn press(event: PointerEvent) {
+  // A second finger, or the side of a hand, doesn't take over from the first.
+  if event.button != 0 or (@gesture is some(held) and held.pointer != event.id) { return }
+  @gesture = Gesture { pointer: event.id, trail: [place_of(event)] }
+}
+
+pub fn move(event: PointerEvent) {
+  if edit @gesture is some(held) and held.pointer == event.id {
+    extend_trail(edit held.trail, place_of(event))
+  }
+}
+
+pub fn lift(event: PointerEvent) {
+  if @gesture?.pointer != event.id { return }
+  if stroke_so_far() is some(stroke) { desk.draw(stroke) }
+  let_go()
+}
+
+pub fn interrupt(event: PointerEvent) {
+  if @gesture?.pointer == event.id { let_go() }
+}
+
+// Drops whatever was under way.
+pub fn let_go() { @gesture = none }
+
+fn place_of(event: PointerEvent) -> Point {
+  scale = F64(sheet_size / pixel) / max(event.width, 1.0)
+  nearest_on_sheet((Vector { x: event.x, y: event.y } * scale).rounded())
+}

@@ -1,0 +1,70 @@
+// Paints on a canvas. The brush is scaled first, so that everything here is in the sheet's units.
+import browser
+import ./rules/bounds { Bounds }
+import ./rules/doodle { Stroke }
+import ./rules/picture { Picture }
+import ./rules/point { Point }
+
+pub type Brush = CanvasRenderingContext2D
+
+// Wipes a canvas, and returns a brush for which it shows just the part of the sheet that is
+// `shown`.
+pub fn fresh_brush(canvas: HTMLCanvasElement, shown: Bounds) -> Brush {
+  brush = canvas.get_context("2d") else panic("a canvas has a 2D context")
+  brush.reset_transform()
+  brush.clear_rect(0, 0, canvas.width, canvas.height)
+  brush.scale(F64(canvas.width) / F64(shown.width()), F64(canvas.height) / F64(shown.height()))
+  brush.translate(-shown.left, -shown.top)
+  brush.line_cap = :round
+  brush.line_join = :round
+  brush
+}
+
+// `places` says where each knot is in this frame.
+pub fn paint_picture(brush: Brush, picture: Picture, places: [Point]) {
+  for patch in picture.patches {
+    brush.begin_path()
+    for ring in patch.rings { trace_knots(brush, ring, places) }
+    brush.fill_style = patch.color.css
+    brush.fill()
+  }
+
+  (web, strokes) = (picture.cartoon.rig.web, picture.doodle.strokes)
+  for thread in web.threads {
+    if not thread.is_stitch { continue }
+    brush.begin_path()
+    trace_knots(brush, thread.knots, places)
+    ink(brush, strokes[thread.stroke].color.css, thread.segment.radius)
+  }
+
+  for i, stroke in strokes {
+    brush.begin_path()
+    trace_knots(brush, web.lines[i], places)
+    ink(brush, stroke.color.css, stroke.nib.radius)
+  }
+}
+
+// Paints a stroke just as it was drawn.
+pub fn paint_stroke(brush: Brush, stroke: Stroke) {
+  brush.begin_path()
+  start_at(brush, stroke.points[0])
+  for point in stroke.points { brush.line_to(point.x, point.y) }
+  ink(brush, stroke.color.css, stroke.nib.radius)
+}
+
+pub fn trace_knots(brush: Brush, knots: [Size], places: [Point]) {
+  start_at(brush, places[knots[0]])
+  for knot in knots[1..] { brush.line_to(places[knot].x, places[knot].y) }
+}
+
+// Some browsers draw nothing for a line of no length, so a dot begins with a tiny step.
+fn start_at(brush: Brush, point: Point) {
+  brush.move_to(F64(point.x) - 0.1, point.y)
+  brush.line_to(point.x, point.y)
+}
+
+pub fn ink(brush: Brush, color: Str, radius: Int) {
+  brush.stroke_style = color
+  brush.line_width = 2 * radius
+  brush.stroke()
+}

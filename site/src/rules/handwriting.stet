@@ -1,0 +1,58 @@
+// Turns the places that a pointer reported into the line that the hand meant.
+import ./doodle { nearest_on_sheet }
+import ./point { Point, pixel }
+import ./vector { Vector }
+
+// Reports that are closer together than this are mostly the jitter of a mouse.
+const shortest_step = 4 * pixel
+const curve_step = 5.0
+
+// Adds a place to a line that's being drawn. The last point follows the pointer until it has moved
+// far enough to be worth keeping.
+pub fn extend_trail(edit trail: List<Point>, point: Point) {
+  claim trail.last() == point
+
+  if trail.size >= 2 and trail[trail.size - 2].distance(trail[trail.size - 1]) < shortest_step {
+    _ = trail.pop()
+  }
+
+  trail.push(point)
+}
+
+// A curve through the trail's points. A quick hand leaves few of them, and would otherwise draw a
+// polygon. Sharp corners stay sharp.
+pub fn smoothed(trail: [Point]) -> List<Point> {
+  places = trail.map(point => Vector.of(point))
+  var curve: List<Point> = [trail.first() else return []]
+  for i in 1..places.size {
+    (from, to) = (places[i - 1], places[i])
+    if from == to { continue }
+    length = (to - from).length()
+    ahead = (to - from).direction()
+    leaving = heading(ahead, (from - places[max(i - 2, 0)]).direction()) * (length / 3.0)
+    arriving =
+      heading(ahead, (places[min(i + 1, places.size - 1)] - to).direction()) * (length / 3.0)
+    for place in bezier(from, from + leaving, to - arriving, to) {
+      curve.push(nearest_on_sheet(place.rounded()))
+    }
+  }
+
+  curve
+}
+
+// Halfway between this step's direction and its neighbor's, unless they make a corner of more than
+// about 55 degrees.
+fn heading(own: Vector, neighbor: Vector) -> Vector {
+  if (own - neighbor).length() > 0.92 { own } else { (own + neighbor).direction() }
+}
+
+// Points along a cubic Bézier curve, leaving out its start.
+pub fn bezier(a: Vector, b: Vector, c: Vector, d: Vector) -> List<Vector> {
+  length = (b - a).length() + (c - b).length() + (d - c).length()
+  count = (length / curve_step).ceil().to_int_clamped(1, 1000)
+  List.filled_by(count, i => {
+    t = F64(i + 1) / F64(count)
+    u = 1.0 - t
+    a * (u * u * u) + b * (3.0 * u * u * t) + c * (3.0 * u * t * t) + d * (t * t * t)
+  })
+}

@@ -1,0 +1,16 @@
+.paper {
+  border: var(--outline);
+  border-radius: 18px;
+  box-shadow: 6px 7px 0 var(--shadow);
+  overflow: hidden;
+  background: var(--paper) radial-gradient(circle, #2b244020 1px, transparent 1.5px) center / 5% 5%;
+}
+
+canvas {
+  display: block;
+  width: 100%;
+  aspect-ratio: 1;
+  cursor: crosshair;
+  touch-action: none;
+  user-select: none;
+}

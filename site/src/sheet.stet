@@ -1,0 +1,32 @@
+// The sheet of paper that's drawn on.
+import browser
+import ./desk
+import ./hand
+import ./paint { fresh_brush, paint_picture, paint_stroke }
+import ./projector
+import ./rules/doodle { sheet }
+
+pub view Sheet() {
+  task repaint {
+    restart on desk.revision, projector.frame_number, hand.wet_stroke
+
+    await next_draw()
+    brush = fresh_brush(document.element("canvas#sheet"), sheet)
+    paint_picture(brush, desk.picture, projector.places)
+    if hand.wet_stroke is some(stroke) { paint_stroke(brush, stroke) }
+  }
+
+  <div class="paper">
+    <canvas
+      id="sheet"
+      width="1280"
+      height="1280"
+      role="img"
+      aria-label="Drawing sheet"
+      on.pointerdown={hand.press(event)}
+      on.pointermove={hand.move(event)}
+      on.pointerup={hand.lift(event)}
+      on.pointercancel={hand.interrupt(event)}
+    ></canvas>
+  </div>
+}

@@ -1,0 +1,52 @@
+import test_tabs { css, open_blank_tab, wait }
+import ./doodler {
+  drag, has_ink_near, ink, move_to, on_screen, open_blank_sheet, rows_of, start_drag,
+}
+
+with test_tabs
+
+test "a line holds still under the pen, and then wiggles near where it was drawn" {
+  tab = open_blank_sheet()
+  start_drag(tab, [(100, 200), (500, 200)])
+  wet = rows_of(tab, ink, 300, 200)
+  wait(100ms)
+  expect wet.has(200) and rows_of(tab, ink, 300, 200) == wet
+
+  tab.pointer_up()
+  var tracings = Set<List<Int>>()
+  for _ in 0..6 {
+    tracings.add(rows_of(tab, ink, 300, 200) + rows_of(tab, ink, 400, 200))
+    wait(100ms)
+  }
+
+  expect tracings.size == 3 and not tracings.has([])
+  expect not has_ink_near(tab, 300, 225)
+}
+
+test "a tap leaves a dot, and moving without pressing leaves nothing" {
+  tab = open_blank_sheet()
+  drag(tab, [(100, 200)])
+  move_to(tab, 300, 200)
+  expect has_ink_near(tab, 100, 200) and not has_ink_near(tab, 200, 200)
+}
+
+test "a line that runs off the sheet stops at its edge" {
+  tab = open_blank_sheet()
+  drag(tab, [(500, 200), (700, 200)])
+  expect has_ink_near(tab, 630, 200)
+}
+
+test "a second finger doesn't draw, and an interrupted touch leaves nothing" {
+  tab = open_blank_tab()
+  tab.add_touch_screen()
+  tab.visit("/")
+  canvas = css("#sheet")
+  tab.finger_down(canvas, on_screen(tab, 20), on_screen(tab, 20))
+  tab.finger_down(canvas, on_screen(tab, 20), on_screen(tab, 620), finger: 2)
+  tab.finger_move(canvas, on_screen(tab, 100), on_screen(tab, 620), finger: 2)
+  tab.finger_up(finger: 2)
+  tab.finger_move(canvas, on_screen(tab, 100), on_screen(tab, 20))
+  expect has_ink_near(tab, 60, 20) and not has_ink_near(tab, 60, 620)
+  tab.cancel_touch()
+  expect not has_ink_near(tab, 60, 20)
+}
