@@ -1,12 +1,77 @@
 @import "stet/look";
 
-@palette { color: #e8453c; gray: warm }
+@palette { color: #d93a32; gray: warm }
 
+/* The page is a sunny desk in any light, since the ink and the colors are chosen for pale paper. */
 :root {
-  --paper: #fffaf0;
-  --line: light-dark(#2b2440, #0e0b18);
-  --outline: 2px solid var(--line);
-  --shadow: light-dark(#2b244026, #00000059);
+  color-scheme: light;
+  --ink: #2b2440;
+  --desk: #fbe9cf;
+  --panel: #fff5e4;
+  --paper: #fffcf5;
+  --chosen: #ffd83d;
+  --shadow: #2b244024;
+  --outline: 2px solid var(--ink);
+  --radius: 12px;
+  --font-sans: ui-rounded, "SF Pro Rounded", Nunito, "Trebuchet MS", system-ui, sans-serif;
 }
 
-.studio { max-width: 640px; margin: auto; }
+html, body, .studio { background: var(--desk); color: var(--ink); }
+
+/* The sheet is as big as the window allows, with a panel on each side. */
+.studio {
+  --panel-width: 256px;
+  --sheet-width: clamp(340px, min(100dvh - 140px, 100vw - 2 * var(--panel-width) - 88px), 920px);
+  width: fit-content;
+  margin: auto;
+  padding: 0 16px 12px;
+}
+
+.studio > header {
+  display: flex;
+  align-items: center;
+  justify-content: space-between;
+  gap: 4px 16px;
+  min-height: 76px;
+}
+
+.studio > main {
+  display: grid;
+  grid-template-columns: var(--panel-width) var(--sheet-width) var(--panel-width);
+  align-items: start;
+  gap: 20px;
+}
+
+.panel {
+  display: grid;
+  gap: 16px;
+  padding: 14px;
+  border: var(--outline);
+  border-radius: 18px;
+  background: var(--panel);
+  box-shadow: 4px 5px 0 var(--shadow);
+}
+
+/* One of several choices, with a picture above its name. */
+.tile {
+  display: grid;
+  place-items: center;
+  gap: 2px;
+  min-width: 0;
+  height: auto;
+  padding: 6px 4px;
+  border: 2px solid #2b244026;
+  background: var(--paper);
+  box-shadow: none;
+  color: var(--ink);
+  font-size: 13px;
+  font-weight: 700;
+}
+
+.tile:hover { border-color: var(--ink); }
+.tile[aria-pressed="true"] { border-color: var(--ink); background: var(--chosen); }
+
+@media (max-width: 760px) {
+  .studio { width: auto; padding-inline: 12px; }
+  .studio > main { grid-template-columns: minmax(0, 1fr); gap: 12px; }
+}

@@ -1,8 +1,14 @@
+import widgets/tooltips
 import ./sheet { Sheet }
+import ./toolbox { Toolbox }
 
 view Page() {
-  <main class="studio">
-    <h1>"Lines That Cannot Sit Still"</h1>
-    <Sheet/>
-  </main>
+  <div class="studio light">
+    <header><h1>"Lines That Cannot Sit Still"</h1></header>
+    <main>
+      <Toolbox/>
+      <Sheet/>
+    </main>
+    <tooltips.Tooltips/>
+  </div>
 }

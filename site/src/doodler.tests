@@ -30,14 +30,20 @@ pub fn draw_square(tab: BrowserTab, left: Int, top: Int, size: Int) {
   drag(tab, [(left, top), (right, top), (right, bottom), (left, bottom), (left, top)])
 }
 
-// The color on the sheet as CSS writes it, or "bare" where there's only paper.
+// The color on the sheet as CSS writes it, "bare" where there's only paper, or "faint" where the
+// paper shows through, as at the edge of a line.
 pub fn color_at(tab: BrowserTab, x: Int, y: Int) -> Text {
   scaled_color_at(tab, on_screen(tab, 1), x, y)
 }
 
 fn scaled_color_at(tab: BrowserTab, scale: F64, x: Int, y: Int) -> Text {
-  color = tab.color_at(css("#sheet"), F64(x) * scale, F64(y) * scale)
-  if color.a == 0 { "bare" } else { "#{color.r.hex(2)}{color.g.hex(2)}{color.b.hex(2)}" }
+  // This aims at the middle of one of the canvas's own pixels, so that rounding can't change which.
+  color = tab.color_at(css("#sheet"), (F64(x) + 0.25) * scale, (F64(y) + 0.25) * scale)
+  match color.a {
+    0 => "bare"
+    255 => "#{color.r.hex(2)}{color.g.hex(2)}{color.b.hex(2)}"
+    else => "faint"
+  }
 }
 
 // The rows near `y` that have this color, in one column.

@@ -1,5 +1,6 @@
 // What the pointer is doing on the sheet. Nothing changes the picture until it's lifted.
 import ./desk
+import ./tools
 import ./rules/doodle { Course, Stroke, nearest_on_sheet, sheet_size }
 import ./rules/handwriting { extend_trail, smoothed }
 import ./rules/point { Point, pixel }
@@ -14,7 +15,7 @@ pub live wet_stroke = stroke_so_far()
 
 fn stroke_so_far() -> Stroke? {
   points = try Course.of(smoothed((try @gesture).trail))
-  Stroke { pen: :shiver, color: :ink, nib: :medium, points }
+  Stroke { pen: tools.pen, color: tools.color, nib: tools.nib, points }
 }
 
 pub fn press(event: PointerEvent) {

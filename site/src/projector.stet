@@ -1,7 +1,7 @@
 // Runs the loop.
 import ./desk
 
-var tick: Size = 0
+pub var tick: Size = 0
 
 pub live frame_number = @tick % desk.picture.cartoon.frame_count
 pub live places = desk.picture.cartoon.frame(@frame_number, :lively)

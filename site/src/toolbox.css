@@ -1,0 +1,23 @@
+.toolbox > div { display: grid; gap: 6px; }
+.pens { grid-template-columns: repeat(2, 1fr); }
+.nibs { grid-template-columns: repeat(3, 1fr); }
+.colors { grid-template-columns: repeat(7, 1fr); }
+
+.nibs .tile { grid-template-rows: 16px auto; }
+.nib { width: 34px; border-radius: 99px; background: currentColor; }
+
+.swatch {
+  min-width: 0;
+  min-height: 0;
+  height: auto;
+  aspect-ratio: 1;
+  padding: 0;
+  border: var(--outline);
+  border-radius: 46% 54% 50% 50% / 54% 48% 52% 46%;
+}
+
+.swatch[aria-pressed="true"] { box-shadow: 0 0 0 2px var(--panel), 0 0 0 4px var(--ink); }
+
+@media (max-width: 760px) {
+  .pens { grid-template-columns: repeat(4, 1fr); }
+}

@@ -1,0 +1,64 @@
+// The panel of pens, widths and colors.
+import ./ornament { Ornament }
+import ./rules/colors { Color }
+import ./rules/doodle { Nib, Stroke }
+import ./rules/outlines { outline }
+import ./rules/pens { Pen }
+import ./tools
+
+pub view Toolbox() {
+  <section class="panel toolbox" aria-label="Toolbox">
+    <Pens/>
+    <Nibs/>
+    <Colors/>
+  </section>
+}
+
+table sample_path(pen: Pen) -> Str {
+  :shiver => "M 16 44, L 40 18, L 64 44, L 88 18, L 112 44, L 134 20"
+  :ripple => "M 14 31, L 136 31"
+  :hiccup => "M 14 48, L 46 48, C 46 8 104 8 104 48, L 136 48"
+  :doze   => "O 75 32 116 34"
+}
+
+view Pens() {
+  <div class="pens" role="group" aria-label="Pen">
+    for pen in Pen.all {
+      <button
+        class="tile"
+        aria-pressed={tools.pen == pen}
+        data-tip={pen.manner}
+        on.click={tools.pick_pen(pen)}
+      >
+        <Ornament strokes={[outline(pen, sample_path(pen))]} width={150} height={62}/>
+        {pen.label}
+      </button>
+    }
+  </div>
+}
+
+view Nibs() {
+  <div class="nibs" role="group" aria-label="Width">
+    for nib in Nib.all {
+      <button class="tile" aria-pressed={tools.nib == nib} on.click={tools.pick_nib(nib)}>
+        <span class="nib" style.height="{nib.radius / 5}px"></span>
+        {nib.label}
+      </button>
+    }
+  </div>
+}
+
+view Colors() {
+  <div class="colors" role="group" aria-label="Color">
+    for color in Color.all {
+      <button
+        class="swatch"
+        style.background-color={color.css}
+        aria-label={color.label}
+        aria-pressed={tools.color == color}
+        data-tip={color.label}
+        on.click={tools.pick_color(color)}
+      ></button>
+    }
+  </div>
+}
