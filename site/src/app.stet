@@ -1,3 +1,4 @@
+import widgets/toasts
 import widgets/tooltips
 import ./sheet { Sheet }
 import ./toolbox { Toolbox }
@@ -9,6 +10,7 @@ view Page() {
       <Toolbox/>
       <Sheet/>
     </main>
+    <toasts.ToastList/>
     <tooltips.Tooltips/>
   </div>
 }

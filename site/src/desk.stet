@@ -1,6 +1,9 @@
 // The picture that's being worked on.
+import widgets/toasts
 import ./rules/doodle { Doodle, Stroke }
-import ./rules/picture { Picture }
+import ./rules/picture { Picture, Refusal }
+import ./rules/colors { Color }
+import ./rules/point { Point }
 
 pub var picture = Picture(Doodle {})
 
@@ -8,6 +11,15 @@ pub var picture = Picture(Doodle {})
 pub var revision = 0
 
 pub fn draw(stroke: Stroke) { show(@picture.with_stroke(stroke)) }
+
+pub fn pour(at: Point, color: Color) {
+  show(@picture.with_fill(at, color)) catch refusal { toasts.show(explanation(refusal)) }
+}
+
+table explanation(refusal: Refusal) -> Str {
+  :on_a_line    => "That's a line. Tap inside a shape to color it."
+  :not_enclosed => "The color would leak out there. Close the shape first."
+}
 
 fn show(take next: Picture) {
   @picture = next

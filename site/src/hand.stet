@@ -6,7 +6,8 @@ import ./rules/handwriting { extend_trail, smoothed }
 import ./rules/point { Point, pixel }
 import ./rules/vector { Vector }
 
-data Gesture { pointer: Int, trail: List<Point> }
+// It keeps the tool that it began with.
+data Gesture { pointer: Int, tool: tools.Tool, trail: List<Point> }
 
 var gesture: Gesture? = none
 
@@ -14,14 +15,16 @@ var gesture: Gesture? = none
 pub live wet_stroke = stroke_so_far()
 
 fn stroke_so_far() -> Stroke? {
-  points = try Course.of(smoothed((try @gesture).trail))
-  Stroke { pen: tools.pen, color: tools.color, nib: tools.nib, points }
+  held = try @gesture
+  if held.tool != :draw { return none }
+  points = try Course.of(smoothed(held.trail))
+  Stroke { pen: tools.pen, color: tools.line_color, nib: tools.nib, points }
 }
 
 pub fn press(event: PointerEvent) {
   // A second finger, or the side of a hand, doesn't take over from the first.
   if event.button != 0 or (@gesture is some(held) and held.pointer != event.id) { return }
-  @gesture = Gesture { pointer: event.id, trail: [place_of(event)] }
+  @gesture = Gesture { pointer: event.id, tool: tools.tool, trail: [place_of(event)] }
 }
 
 pub fn move(event: PointerEvent) {
@@ -31,8 +34,13 @@ pub fn move(event: PointerEvent) {
 }
 
 pub fn lift(event: PointerEvent) {
-  if @gesture?.pointer != event.id { return }
-  if stroke_so_far() is some(stroke) { desk.draw(stroke) }
+  held = @gesture else return
+  if held.pointer != event.id { return }
+  match held.tool {
+    :draw => if stroke_so_far() is some(stroke) { desk.draw(stroke) }
+    :fill => desk.pour(held.trail[0], tools.fill_color)
+  }
+
   let_go()
 }
 

@@ -14,3 +14,5 @@ canvas {
   touch-action: none;
   user-select: none;
 }
+
+.hint { margin: 14px 0 0; font-size: 14px; text-align: center; }

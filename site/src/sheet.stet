@@ -4,6 +4,7 @@ import ./desk
 import ./hand
 import ./paint { fresh_brush, paint_picture, paint_stroke }
 import ./projector
+import ./tools
 import ./rules/doodle { sheet }
 
 pub view Sheet() {
@@ -16,17 +17,20 @@ pub view Sheet() {
     if hand.wet_stroke is some(stroke) { paint_stroke(brush, stroke) }
   }
 
-  <div class="paper">
-    <canvas
-      id="sheet"
-      width="1280"
-      height="1280"
-      role="img"
-      aria-label="Drawing sheet"
-      on.pointerdown={hand.press(event)}
-      on.pointermove={hand.move(event)}
-      on.pointerup={hand.lift(event)}
-      on.pointercancel={hand.interrupt(event)}
-    ></canvas>
-  </div>
+  <section class="easel">
+    <div class="paper">
+      <canvas
+        id="sheet"
+        width="1280"
+        height="1280"
+        role="img"
+        aria-label="Drawing sheet"
+        on.pointerdown={hand.press(event)}
+        on.pointermove={hand.move(event)}
+        on.pointerup={hand.lift(event)}
+        on.pointercancel={hand.interrupt(event)}
+      ></canvas>
+    </div>
+    <p class="hint">{tools.tool.hint}</p>
+  </section>
 }

@@ -1,17 +1,33 @@
 // The panel of pens, widths and colors.
+import icons { Icon }
 import ./ornament { Ornament }
 import ./rules/colors { Color }
 import ./rules/doodle { Nib, Stroke }
 import ./rules/outlines { outline }
 import ./rules/pens { Pen }
-import ./tools
+import ./tools { Tool }
 
 pub view Toolbox() {
   <section class="panel toolbox" aria-label="Toolbox">
+    <Tools/>
     <Pens/>
     <Nibs/>
     <Colors/>
   </section>
+}
+
+view Tools() {
+  <div class="tools" role="group" aria-label="Tool">
+    for tool in Tool.all {
+      <button class="tile" aria-pressed={tools.tool == tool} on.click={tools.pick_tool(tool)}>
+        match tool {
+          :draw => <Icon name={icons.pencil}/>
+          :fill => <Icon name={icons.paint_bucket}/>
+        }
+        {tool.label}
+      </button>
+    }
+  </div>
 }
 
 table sample_path(pen: Pen) -> Str {
@@ -49,7 +65,11 @@ view Nibs() {
 }
 
 view Colors() {
-  <div class="colors" role="group" aria-label="Color">
+  <div
+    class="colors"
+    role="group"
+    aria-label={if tools.tool == :fill { "Fill color" } else { "Line color" }}
+  >
     for color in Color.all {
       <button
         class="swatch"

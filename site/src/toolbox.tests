@@ -12,7 +12,7 @@ test "a line has the color and the width that were picked" {
   drag(tab, [(100, 200), (500, 200)])
   expect 1 <= rows_of(tab, ink, 300, 100).size <= 3
   expect 11 <= rows_of(tab, "#3b74e8", 300, 200).size <= 13
-  expect tab.texts(css(".toolbox .tile[aria-pressed=true]")) == ["Shiver", "Bold"]
+  expect tab.texts(css(".toolbox .tile[aria-pressed=true]")) == ["Draw", "Shiver", "Bold"]
 }
 
 test "a hiccup waits, and then leaps upward" {

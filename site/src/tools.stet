@@ -3,10 +3,32 @@ import ./rules/colors { Color }
 import ./rules/doodle { Nib }
 import ./rules/pens { Pen }
 
+pub table Tool | label: Str | hint: Str {
+  draw         | "Draw"     | "Draw anything. Lines that touch will stay joined."
+  fill         | "Fill"     | "Tap inside a closed shape to color it."
+}
+
+pub var tool = Tool.draw
 pub var pen = Pen.shiver
 pub var nib = Nib.medium
-pub var color = Color.ink
 
-pub fn pick_pen(choice: Pen) { @pen = choice }
-pub fn pick_nib(choice: Nib) { @nib = choice }
-pub fn pick_color(choice: Color) { @color = choice }
+// Each tool remembers its own color, so that filling a shape doesn't change the next outline.
+pub var line_color = Color.ink
+pub var fill_color = Color.lemon
+pub live color = if @tool == :fill { @fill_color } else { @line_color }
+
+pub fn pick_tool(choice: Tool) { @tool = choice }
+
+pub fn pick_pen(choice: Pen) {
+  @pen = choice
+  @tool = :draw
+}
+
+pub fn pick_nib(choice: Nib) {
+  @nib = choice
+  @tool = :draw
+}
+
+pub fn pick_color(choice: Color) {
+  if @tool == :fill { @fill_color = choice } else { @line_color = choice }
+}

@@ -44,11 +44,6 @@ pub fn Stroke.segments(self) -> List<Segment> {
   segments
 }
 
-// How far `point` is from the stroke's ink. It's negative for a point that the ink covers.
-pub fn Stroke.gap_to(self, point: Point) -> Int {
-  @segments().map(segment => segment.gap_to(point)).min() else panic("a stroke has a segment")
-}
-
 // Color that was poured at a point when there were `stroke_count` strokes. With no color, it wipes
 // the area clean.
 pub data Fill { at: Point, color: Color?, stroke_count: Size } where sheet.has(at)

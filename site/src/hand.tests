@@ -1,0 +1,47 @@
+import test_tabs { wait }
+import ./doodler { color_at, drag, draw_square, has_ink_near, ink, open_blank_sheet, rows_of }
+
+with test_tabs
+
+const lemon = "#ffd83d"
+const sky = "#8fd8f5"
+
+test "a fill colors one area, and meets its outline in every frame" {
+  tab = open_blank_sheet()
+  draw_square(tab, 100, 100, 300)
+  draw_square(tab, 200, 200, 100)
+  tab.click("Fill")
+  drag(tab, [(150, 150)])
+  expect color_at(tab, 350, 350) == lemon
+  expect color_at(tab, 250, 250) == "bare" and color_at(tab, 50, 50) == "bare"
+
+  for _ in 0..3 {
+    edge = rows_of(tab, ink, 250, 100)
+    expect color_at(tab, 250, edge[0] - 2) == "bare"
+    expect color_at(tab, 250, edge[edge.size - 1] + 2) == lemon
+    wait(100ms)
+  }
+}
+
+test "a fill that would leak, or that lands on a line, is refused with a reason" {
+  tab = open_blank_sheet()
+  drag(tab, [(100, 100), (400, 100), (400, 400), (100, 400), (100, 160)])
+  tab.click("Fill")
+  drag(tab, [(250, 250)])
+  expect tab.is_visible("The color would leak out there. Close the shape first.")
+  expect color_at(tab, 250, 250) == "bare"
+  drag(tab, [(250, 100)])
+  expect tab.is_visible("That's a line. Tap inside a shape to color it.")
+}
+
+test "filling has a color of its own, and picking a pen goes back to drawing" {
+  tab = open_blank_sheet()
+  draw_square(tab, 100, 100, 300)
+  tab.click("Fill")
+  tab.click("Sky")
+  drag(tab, [(150, 150)])
+  tab.click("Ripple")
+  drag(tab, [(50, 250), (450, 250)])
+  expect has_ink_near(tab, 250, 250)
+  expect color_at(tab, 250, 150) == sky and color_at(tab, 250, 350) == sky
+}
