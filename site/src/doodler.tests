@@ -58,3 +58,15 @@ pub const ink = "#2b2440"
 pub fn has_ink_near(tab: BrowserTab, x: Int, y: Int) -> Bool {
   not rows_of(tab, ink, x, y).is_empty()
 }
+
+// In how many of the next twelve frames a level line is wholly above where it was drawn. A shiver
+// repeats every three frames, so only a hiccup can give 1 or 2.
+pub fn count_leaps(tab: BrowserTab, x: Int, y: Int) -> Int {
+  var leaps = 0
+  for _ in 0..12 {
+    if rows_of(tab, ink, x, y).all(row => row < y) { leaps += 1 }
+    wait(100ms)
+  }
+
+  leaps
+}

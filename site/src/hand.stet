@@ -7,12 +7,15 @@ import ./rules/point { Point, pixel }
 import ./rules/vector { Vector }
 
 // It keeps the tool that it began with.
-data Gesture { pointer: Int, tool: tools.Tool, trail: List<Point> }
+data Gesture { pointer: Int, tool: tools.Tool, trail: List<Point>, swept: Set<Size> = Set() }
 
 var gesture: Gesture? = none
 
 // The line under the pen, which holds still until it's finished.
 pub live wet_stroke = stroke_so_far()
+
+// The strokes that will be erased or get another pen when the pointer is lifted.
+pub live swept: Set<Size> = @gesture?.swept else Set()
 
 fn stroke_so_far() -> Stroke? {
   held = try @gesture
@@ -25,11 +28,16 @@ pub fn press(event: PointerEvent) {
   // A second finger, or the side of a hand, doesn't take over from the first.
   if event.button != 0 or (@gesture is some(held) and held.pointer != event.id) { return }
   @gesture = Gesture { pointer: event.id, tool: tools.tool, trail: [place_of(event)] }
+  move(event)
 }
 
 pub fn move(event: PointerEvent) {
   if edit @gesture is some(held) and held.pointer == event.id {
-    extend_trail(edit held.trail, place_of(event))
+    (from, to) = (held.trail[held.trail.size - 1], place_of(event))
+    extend_trail(edit held.trail, to)
+    if held.tool is :erase | :swap {
+      for stroke in desk.picture.strokes_along(from, to) { held.swept.add(stroke) }
+    }
   }
 }
 
@@ -39,6 +47,9 @@ pub fn lift(event: PointerEvent) {
   match held.tool {
     :draw => if stroke_so_far() is some(stroke) { desk.draw(stroke) }
     :fill => desk.pour(held.trail[0], tools.fill_color)
+    :erase if not held.swept.is_empty() => desk.erase(held.swept)
+    :erase => if desk.picture.color_at(held.trail[0]) is not none { desk.pour(held.trail[0], none) }
+    :swap => if not held.swept.is_empty() { desk.swap_pen(held.swept, tools.pen) }
   }
 
   let_go()

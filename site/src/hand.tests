@@ -1,5 +1,7 @@
 import test_tabs { wait }
-import ./doodler { color_at, drag, draw_square, has_ink_near, ink, open_blank_sheet, rows_of }
+import ./doodler {
+  color_at, count_leaps, drag, draw_square, has_ink_near, ink, open_blank_sheet, rows_of,
+}
 
 with test_tabs
 
@@ -44,4 +46,28 @@ test "filling has a color of its own, and picking a pen goes back to drawing" {
   drag(tab, [(50, 250), (450, 250)])
   expect has_ink_near(tab, 250, 250)
   expect color_at(tab, 250, 150) == sky and color_at(tab, 250, 350) == sky
+}
+
+test "the eraser takes the lines that it sweeps over, and a tap wipes a color" {
+  tab = open_blank_sheet()
+  draw_square(tab, 100, 100, 100)
+  for y in [300, 400, 500] { drag(tab, [(100, y), (500, y)]) }
+  tab.click("Fill")
+  drag(tab, [(150, 150)])
+
+  tab.click("Erase")
+  drag(tab, [(200, 270), (200, 430)])
+  expect [300, 400, 500].map(y => has_ink_near(tab, 400, y)) == [false, false, true]
+  expect color_at(tab, 150, 150) == lemon
+  drag(tab, [(150, 150)])
+  expect color_at(tab, 150, 150) == "bare" and has_ink_near(tab, 150, 100)
+}
+
+test "a line that's swapped to the hiccup starts to leap" {
+  tab = open_blank_sheet()
+  drag(tab, [(100, 200), (500, 200)])
+  tab.click("Swap")
+  tab.click("Hiccup")
+  drag(tab, [(300, 200)])
+  expect 1 <= count_leaps(tab, 300, 200) <= 2
 }

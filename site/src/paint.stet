@@ -3,7 +3,7 @@ import browser
 import ./rules/bounds { Bounds }
 import ./rules/doodle { Stroke }
 import ./rules/picture { Picture }
-import ./rules/point { Point }
+import ./rules/point { Point, pixel }
 
 pub type Brush = CanvasRenderingContext2D
 
@@ -41,6 +41,15 @@ pub fn paint_picture(brush: Brush, picture: Picture, places: [Point]) {
     brush.begin_path()
     trace_knots(brush, web.lines[i], places)
     ink(brush, stroke.color.css, stroke.nib.radius)
+  }
+}
+
+// Veils some of the strokes, to show that they've been picked out.
+pub fn paint_veil(brush: Brush, picture: Picture, places: [Point], chosen: Set<Size>) {
+  for i in chosen {
+    brush.begin_path()
+    trace_knots(brush, picture.cartoon.rig.web.lines[i], places)
+    ink(brush, "rgb(255 170 200 / 0.75)", picture.doodle.strokes[i].nib.radius + 3 * pixel)
   }
 }
 

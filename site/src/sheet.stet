@@ -2,18 +2,19 @@
 import browser
 import ./desk
 import ./hand
-import ./paint { fresh_brush, paint_picture, paint_stroke }
+import ./paint { fresh_brush, paint_picture, paint_stroke, paint_veil }
 import ./projector
 import ./tools
 import ./rules/doodle { sheet }
 
 pub view Sheet() {
   task repaint {
-    restart on desk.revision, projector.frame_number, hand.wet_stroke
+    restart on desk.revision, projector.frame_number, hand.wet_stroke, hand.swept
 
     await next_draw()
     brush = fresh_brush(document.element("canvas#sheet"), sheet)
     paint_picture(brush, desk.picture, projector.places)
+    paint_veil(brush, desk.picture, projector.places, hand.swept)
     if hand.wet_stroke is some(stroke) { paint_stroke(brush, stroke) }
   }
 

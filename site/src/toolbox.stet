@@ -23,6 +23,8 @@ view Tools() {
         match tool {
           :draw => <Icon name={icons.pencil}/>
           :fill => <Icon name={icons.paint_bucket}/>
+          :erase => <Icon name={icons.eraser}/>
+          :swap => <Icon name={icons.wand_sparkles}/>
         }
         {tool.label}
       </button>

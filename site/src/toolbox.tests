@@ -1,5 +1,5 @@
 import test_tabs { css, wait }
-import ./doodler { drag, ink, open_blank_sheet, rows_of }
+import ./doodler { count_leaps, drag, ink, open_blank_sheet, rows_of }
 
 with test_tabs
 
@@ -19,11 +19,5 @@ test "a hiccup waits, and then leaps upward" {
   tab = open_blank_sheet()
   tab.click("Hiccup")
   drag(tab, [(100, 200), (500, 200)])
-  var leaps = 0
-  for _ in 0..12 {
-    if rows_of(tab, ink, 300, 200).all(row => row < 200) { leaps += 1 }
-    wait(100ms)
-  }
-
-  expect 1 <= leaps <= 2
+  expect 1 <= count_leaps(tab, 300, 200) <= 2
 }

@@ -6,6 +6,8 @@ import ./rules/pens { Pen }
 pub table Tool | label: Str | hint: Str {
   draw         | "Draw"     | "Draw anything. Lines that touch will stay joined."
   fill         | "Fill"     | "Tap inside a closed shape to color it."
+  erase        | "Erase"    | "Sweep over lines to erase them, or tap a color to wipe it."
+  swap         | "Swap"     | "Pick a pen, and sweep over lines to make them move its way."
 }
 
 pub var tool = Tool.draw
@@ -21,7 +23,7 @@ pub fn pick_tool(choice: Tool) { @tool = choice }
 
 pub fn pick_pen(choice: Pen) {
   @pen = choice
-  @tool = :draw
+  if @tool != :swap { @tool = :draw }
 }
 
 pub fn pick_nib(choice: Nib) {
@@ -30,5 +32,10 @@ pub fn pick_nib(choice: Nib) {
 }
 
 pub fn pick_color(choice: Color) {
-  if @tool == :fill { @fill_color = choice } else { @line_color = choice }
+  if @tool == :fill {
+    @fill_color = choice
+  } else {
+    @line_color = choice
+    @tool = :draw
+  }
 }

@@ -3,7 +3,9 @@ import ./areas { Areas, Patch, color_at }
 import ./cartoon { Cartoon }
 import ./colors { Color }
 import ./doodle { Doodle, Fill, Stroke }
-import ./point { Point }
+import ./pens { Pen }
+import ./point { Point, pixel }
+import ./segment { Segment }
 
 // Why a change couldn't be made.
 pub type Refusal = on_a_line | not_enclosed
@@ -37,11 +39,64 @@ pub fn Picture.color_at(self, point: Point) -> Color? {
 pub fn Picture.with_fill(self, at: Point, color: Color?) -> Picture fails Refusal {
   claim if succeeds { result.doodle.strokes == @doodle.strokes }
 
-  web = @cartoon.rig.web
   fill = Fill { at, color, stroke_count: @doodle.strokes.size }
-  if web.threads.any(thread => thread.segment.gap_to(at) < 0) { fail Refusal.on_a_line }
-  if @areas.spread(web, fill) == 0 { fail Refusal.not_enclosed }
+  if @cartoon.rig.web.threads.any(thread => thread.segment.gap_to(at) < 0) {
+    fail Refusal.on_a_line
+  }
+
+  if @spread(fill) == 0 { fail Refusal.not_enclosed }
   if @color_at(at) == color { return self }
-  doodle = Doodle { ..@doodle, fills: @doodle.fills + [fill] }
-  Picture { ..self, patches: @areas.patches(web, doodle.fills), doodle }
+  @with_fills(@doodle.fills + [fill])
+}
+
+// The strokes that a pointer brushes on its way between two points. A line counts anywhere that its
+// leash lets it be seen.
+pub fn Picture.strokes_along(self, from: Point, to: Point) -> Set<Size> {
+  rig = @cartoon.rig
+  sweep = Segment { from, to, radius: 3 * pixel }
+  var brushed = Set<Size>()
+  for thread in rig.web.threads {
+    if thread.is_stitch { continue }
+    if sweep.crossing(thread.segment) is not none
+        or sweep.gap(thread.segment) <= rig.leash(thread.first()) {
+      brushed.add(thread.stroke)
+    }
+  }
+
+  brushed
+}
+
+pub fn Picture.with_pen(self, chosen: Set<Size>, pen: Pen) -> Picture {
+  var doodle = @doodle
+  for i in chosen { doodle.strokes[i].pen = pen }
+  Picture(doodle)
+}
+
+// Where an erased line kept two areas apart, the larger one keeps its color. So erasing an eye
+// doesn't flood the face with the color of the eye.
+pub fn Picture.without(self, erased: Set<Size>) -> Picture {
+  var strokes = List<Stroke>()
+  for i, stroke in @doodle.strokes {
+    if not erased.has(i) { strokes.push(stroke) }
+  }
+
+  bare = Picture(Doodle { strokes })
+  bare.with_fills(@doodle.fills.filter_map(fill => {
+    moved = Fill {
+      ..fill,
+      stroke_count: fill.stroke_count - erased.count(i => i < fill.stroke_count),
+    }
+
+    if 0 < bare.spread(moved) <= 2 * @spread(fill) { moved } else { none }
+  }))
+}
+
+fn Picture.spread(self, fill: Fill) -> Int { @areas.spread(@cartoon.rig.web, fill) }
+
+fn Picture.with_fills(self, take fills: List<Fill>) -> Picture {
+  Picture {
+    ..self,
+    patches: @areas.patches(@cartoon.rig.web, fills),
+    doodle: Doodle { ..@doodle, fills },
+  }
 }

@@ -1,0 +1,51 @@
+import ./sketches { at, line, square }
+
+// A face with an eye in it, and a stray line that was drawn before both.
+fn face() -> Picture {
+  Picture(Doodle {
+    strokes: [line([(20, 20), (60, 20)]), square(100, 100, 300), square(150, 150, 50)],
+  })
+}
+
+const cheek = at(300, 300)
+const eye = at(175, 175)
+
+fn colored_face() -> Picture { face().with_fill(cheek, :lemon).with_fill(eye, :white) }
+
+fn colors(picture: Picture) -> List<Color?> { [picture.color_at(cheek), picture.color_at(eye)] }
+
+test "a fill needs a closed area" {
+  expect face().with_fill(at(50, 300), :sky) fails Refusal.not_enclosed
+  expect face().with_fill(at(102, 300), :sky) fails Refusal.on_a_line
+}
+
+test "the same fill twice changes nothing, and a wipe clears just one area" {
+  expect colored_face().with_fill(cheek, :lemon).doodle == colored_face().doodle
+  expect colors(colored_face().with_fill(cheek, none)) == [none, :white]
+}
+
+test "erasing an eye leaves the color of the face" {
+  expect colors(colored_face().without(Set.of([2]))) == [:lemon, :lemon]
+  expect colors(face().with_fill(eye, :white).without(Set.of([2]))) == [none, none]
+}
+
+test "erasing an outline takes its color with it, and leaves the rest" {
+  expect colors(colored_face().without(Set.of([1]))) == [none, :white]
+}
+
+test "erasing an earlier line doesn't let a later one cut into a color" {
+  crossed = colored_face().with_stroke(line([(250, 50), (250, 450)]))
+  expect crossed.without(Set.of([0])).color_at(at(120, 300)) == :lemon
+}
+
+test "a sweep finds the lines that it crosses or brushes" {
+  expect face().strokes_along(at(50, 175), at(175, 175)) == Set.of([1, 2])
+  expect face().strokes_along(at(40, 32), at(40, 32)) == Set.of([0])
+  expect face().strokes_along(cheek, cheek).is_empty()
+}
+
+test "another pen changes the loop, and keeps the colors" {
+  swapped = colored_face().with_pen(Set.of([2]), :hiccup)
+  expect swapped.doodle.strokes.map(stroke => stroke.pen) == [:shiver, :shiver, :hiccup]
+  expect swapped.cartoon.frame_count == 12 and colors(swapped) == [:lemon, :white]
+}
