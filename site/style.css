@@ -27,14 +27,6 @@ html, body, .studio { background: var(--desk); color: var(--ink); }
   padding: 0 16px 12px;
 }
 
-.studio > header {
-  display: flex;
-  align-items: center;
-  justify-content: space-between;
-  gap: 4px 16px;
-  min-height: 76px;
-}
-
 .studio > main {
   display: grid;
   grid-template-columns: var(--panel-width) var(--sheet-width) var(--panel-width);
@@ -50,6 +42,12 @@ html, body, .studio { background: var(--desk); color: var(--ink); }
   border-radius: 18px;
   background: var(--panel);
   box-shadow: 4px 5px 0 var(--shadow);
+}
+
+.actions button, dialog footer button {
+  border: var(--outline);
+  box-shadow: 2px 3px 0 var(--shadow);
+  font-weight: 700;
 }
 
 /* One of several choices, with a picture above its name. */

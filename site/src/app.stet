@@ -1,11 +1,13 @@
 import widgets/toasts
 import widgets/tooltips
+import ./commands
+import ./masthead { Masthead }
 import ./sheet { Sheet }
 import ./toolbox { Toolbox }
 
 view Page() {
-  <div class="studio light">
-    <header><h1>"Lines That Cannot Sit Still"</h1></header>
+  <div class="studio light" on.keydown={commands.press_key(event)}>
+    <Masthead/>
     <main>
       <Toolbox/>
       <Sheet/>

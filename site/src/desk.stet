@@ -1,31 +1,69 @@
-// The picture that's being worked on.
+// The picture that's being worked on, its earlier versions, and its copy in the browser's storage.
+import storage
+import extra/undo
 import widgets/toasts
-import ./rules/doodle { Doodle, Stroke }
-import ./rules/picture { Picture, Refusal }
 import ./rules/colors { Color }
+import ./rules/doodle { Doodle, Stroke }
 import ./rules/pens { Pen }
+import ./rules/picture { Picture, Refusal }
 import ./rules/point { Point }
 
-pub var picture = Picture(Doodle {})
+live saved = storage.slot("doodle", Doodle {}, on.outside_change: follow_other_tab())
 
-// This counts the changes, so that a canvas needn't compare pictures to see that it's out of date.
+pub var picture = Picture(@saved.value)
+
+// This counts the changes, so that nothing has to compare pictures to see that it's out of date.
 pub var revision = 0
 
-pub fn draw(stroke: Stroke) { show(@picture.with_stroke(stroke)) }
+var history = undo.History<Doodle>.new(max_steps: 100)
+
+pub live is_blank = @picture.doodle.strokes.is_empty()
+pub live can_undo = @history.can_undo()
+pub live can_redo = @history.can_redo()
+
+pub fn draw(stroke: Stroke) { change(@picture.with_stroke(stroke)) }
 
 pub fn pour(at: Point, color: Color?) {
-  show(@picture.with_fill(at, color)) catch refusal { toasts.show(explanation(refusal)) }
+  change(@picture.with_fill(at, color)) catch refusal { toasts.show(explanation(refusal)) }
 }
 
-pub fn erase(strokes: Set<Size>) { show(@picture.without(strokes)) }
-pub fn swap_pen(strokes: Set<Size>, pen: Pen) { show(@picture.with_pen(strokes, pen)) }
+pub fn erase(strokes: Set<Size>) { change(@picture.without(strokes)) }
+pub fn swap_pen(strokes: Set<Size>, pen: Pen) { change(@picture.with_pen(strokes, pen)) }
+pub fn start_from(doodle: Doodle) { change(Picture(doodle)) }
+
+pub fn step_back() {
+  var doodle = @picture.doodle
+  if @history.undo(edit doodle) { keep(Picture(doodle)) }
+}
+
+pub fn step_forward() {
+  var doodle = @picture.doodle
+  if @history.redo(edit doodle) { keep(Picture(doodle)) }
+}
 
 table explanation(refusal: Refusal) -> Str {
   :on_a_line    => "That's a line. Tap inside a shape to color it."
   :not_enclosed => "The color would leak out there. Close the shape first."
 }
 
+fn change(take next: Picture) {
+  if next.doodle == @picture.doodle { return }
+  @history.record(@picture.doodle)
+  keep(next)
+}
+
+fn keep(take next: Picture) {
+  show(next)
+  @saved.set(@picture.doodle)
+}
+
 fn show(take next: Picture) {
   @picture = next
   @revision += 1
+}
+
+// The history goes, or Undo here would take back what was drawn there.
+fn follow_other_tab() {
+  @history.clear()
+  show(Picture(@saved.value))
 }

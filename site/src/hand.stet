@@ -11,6 +11,16 @@ data Gesture { pointer: Int, tool: tools.Tool, trail: List<Point>, swept: Set<Si
 
 var gesture: Gesture? = none
 
+pub live is_busy = @gesture is not none
+
+// A sweep knows strokes by their places in the list, so it can't outlast a change to the picture.
+// Redo or another tab could make one.
+task drop_stale_sweep {
+  restart on desk.revision
+
+  if @gesture?.tool is some(:erase | :swap) { let_go() }
+}
+
 // The line under the pen, which holds still until it's finished.
 pub live wet_stroke = stroke_so_far()
 

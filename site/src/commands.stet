@@ -1,0 +1,40 @@
+// What the buttons and the keyboard can ask for.
+import widgets/shortcuts { Command }
+import ./desk
+import ./hand
+import ./rules/doodle { Doodle }
+import ./rules/pens { Pen }
+import ./tools { Tool }
+
+pub type Request = tool(Tool) | pen(Pen) | undo | redo | new_sheet | let_go
+
+pub const keyboard: List<Command<Request>> = [
+  Command { id: :tool(:draw), label: "Draw", keys: "d" },
+  Command { id: :tool(:fill), label: "Fill", keys: "f" },
+  Command { id: :tool(:erase), label: "Erase", keys: "e" },
+  Command { id: :tool(:swap), label: "Swap a line's pen", keys: "s" },
+  Command { id: :pen(:shiver), label: "Shiver", keys: "1" },
+  Command { id: :pen(:ripple), label: "Ripple", keys: "2" },
+  Command { id: :pen(:hiccup), label: "Hiccup", keys: "3" },
+  Command { id: :pen(:doze), label: "Doze", keys: "4" },
+  Command { id: :undo, label: "Undo", keys: "mod+z" },
+  Command { id: :redo, label: "Redo", keys: "mod+shift+z" },
+  Command { id: :let_go, label: "Drop the line in hand", keys: "escape" },
+]
+
+var listener = shortcuts.Listener()
+
+pub fn press_key(event: KeyEvent) {
+  if @listener.press(event, keyboard) is some(request) { run(request) }
+}
+
+pub fn run(request: Request) {
+  match request {
+    :tool(tool) => tools.pick_tool(tool)
+    :pen(pen) => tools.pick_pen(pen)
+    :undo => if hand.is_busy { hand.let_go() } else { desk.step_back() }
+    :redo => desk.step_forward()
+    :new_sheet => desk.start_from(Doodle {})
+    :let_go => hand.let_go()
+  }
+}

@@ -1,0 +1,91 @@
+import test_tabs { BrowserTab, open_blank_tab, open_tab, wait }
+import ./doodler { color_at, drag, draw_square, has_ink_near, open_blank_sheet, start_drag }
+
+with test_tabs
+
+fn lines_at(tab: BrowserTab, rows: [Int]) -> List<Bool> { rows.map(y => has_ink_near(tab, 300, y)) }
+
+test "undo and redo go a step at a time, and a new line ends the redoing" {
+  tab = open_blank_sheet()
+  for y in [100, 200] { drag(tab, [(100, y), (500, y)]) }
+  tab.click("Undo")
+  expect lines_at(tab, [100, 200]) == [true, false]
+  tab.press("ctrl+z")
+  expect lines_at(tab, [100, 200]) == [false, false]
+  tab.press("ctrl+shift+z")
+  expect lines_at(tab, [100, 200]) == [true, false] and tab.is_enabled("Redo")
+  drag(tab, [(100, 300), (500, 300)])
+  expect tab.is_disabled("Redo")
+}
+
+test "pouring the same color twice is one step" {
+  tab = open_blank_sheet()
+  draw_square(tab, 100, 100, 300)
+  tab.press("f")
+  for _ in 0..2 { drag(tab, [(200, 200)]) }
+  expect color_at(tab, 200, 200) == "#ffd83d"
+  tab.click("Undo")
+  expect color_at(tab, 200, 200) == "bare" and has_ink_near(tab, 300, 100)
+}
+
+test "a new sheet can be undone" {
+  tab = open_blank_sheet()
+  drag(tab, [(100, 100), (500, 100)])
+  tab.click("New sheet")
+  expect lines_at(tab, [100]) == [false] and tab.is_disabled("New sheet")
+  tab.click("Undo")
+  expect lines_at(tab, [100]) == [true]
+}
+
+test "Escape or Undo drops just the line that's in hand" {
+  tab = open_blank_sheet()
+  drag(tab, [(100, 100), (500, 100)])
+  start_drag(tab, [(100, 200), (500, 200)])
+  tab.press(each("escape", "ctrl+z"))
+  tab.pointer_up()
+  expect lines_at(tab, [100, 200]) == [true, false]
+}
+
+test "the doodle and its colors are still there after a reload" {
+  tab = open_blank_sheet()
+  draw_square(tab, 100, 100, 300)
+  tab.click("Fill")
+  drag(tab, [(200, 200)])
+  tab.reload()
+  expect color_at(tab, 200, 200) == "#ffd83d" and has_ink_near(tab, 300, 100)
+}
+
+test "two tabs share one doodle, and neither undoes the other's work" {
+  first = open_blank_sheet()
+  drag(first, [(100, 100), (500, 100)])
+  second = open_tab("/")
+  start_drag(first, [(100, 300), (500, 300)])
+  drag(second, [(100, 200), (500, 200)])
+  wait(200ms)
+  expect first.is_disabled("Undo")
+  first.pointer_up()
+  wait(200ms)
+  expect lines_at(first, [100, 200, 300]) == [true, true, true]
+  expect lines_at(second, [100, 200, 300]) == [true, true, true]
+}
+
+test "an eraser's sweep is dropped if another tab changes the doodle under it" {
+  first = open_blank_sheet()
+  for y in [100, 200] { drag(first, [(100, y), (500, y)]) }
+  second = open_tab("/")
+  first.click("Erase")
+  start_drag(first, [(300, 200)])
+  second.click("Erase")
+  drag(second, [(300, 100)])
+  wait(200ms)
+  first.pointer_up()
+  expect lines_at(first, [100, 200]) == [false, true]
+}
+
+test "a saved doodle that's damaged doesn't stop the page" {
+  tab = open_blank_tab()
+  tab.store(:local, "doodle", `{"strokes":[{"pen":"doze","color":"ink","nib":"fine","points":[]}]}`)
+  tab.visit("/")
+  drag(tab, [(100, 20), (500, 20)])
+  expect lines_at(tab, [20]) == [true]
+}
