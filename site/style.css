@@ -44,11 +44,14 @@ html, body, .studio { background: var(--desk); color: var(--ink); }
   box-shadow: 4px 5px 0 var(--shadow);
 }
 
-.actions button, dialog footer button {
+.actions > button, dialog footer button {
   border: var(--outline);
+  background: var(--paper);
   box-shadow: 2px 3px 0 var(--shadow);
   font-weight: 700;
 }
+
+.actions > button:hover:enabled, dialog footer button:hover:enabled { background: var(--chosen); }
 
 /* One of several choices, with a picture above its name. */
 .tile {

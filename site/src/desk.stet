@@ -4,11 +4,12 @@ import extra/undo
 import widgets/toasts
 import ./rules/colors { Color }
 import ./rules/doodle { Doodle, Stroke }
+import ./rules/examples { Example }
 import ./rules/pens { Pen }
 import ./rules/picture { Picture, Refusal }
 import ./rules/point { Point }
 
-live saved = storage.slot("doodle", Doodle {}, on.outside_change: follow_other_tab())
+live saved = storage.slot("doodle", Example.cat.doodle(), on.outside_change: follow_other_tab())
 
 pub var picture = Picture(@saved.value)
 

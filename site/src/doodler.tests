@@ -1,7 +1,11 @@
 // What a doodler does and sees, for page tests. Positions are the sheet's pixels, from 0 to 640.
 import test_tabs { BrowserTab, css, open_tab, wait }
 
-pub fn open_blank_sheet() -> BrowserTab { open_tab("/") }
+pub fn open_blank_sheet() -> BrowserTab {
+  tab = open_tab("/")
+  tab.click("New sheet")
+  tab
+}
 
 // A position on the sheet, in the pixels of the screen.
 pub fn on_screen(tab: BrowserTab, position: Int) -> F64 {

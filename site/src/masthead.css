@@ -8,3 +8,11 @@ header {
 }
 
 .actions { display: flex; gap: 8px; }
+
+h1 {
+  display: grid;
+  grid-template-columns: 604fr 290fr;
+  flex: 1 1 320px;
+  max-width: 600px;
+  margin: 0;
+}

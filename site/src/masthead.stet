@@ -1,11 +1,25 @@
 // The top of the page, with its name and the buttons that act on the whole doodle.
 import icons { Icon }
+import widgets/menus
 import ./commands
 import ./desk
+import ./ornament { Ornament }
+import ./rules/examples { Example }
+import ./rules/lettering { lettering }
+
+// The name is wider than a sheet, so it's written in two parts.
+const first_words =
+  lettering([("LINES", :shiver, :ink), ("THAT", :doze, :ink), ("CANNOT", :hiccup, :tomato)])
+
+const last_words = lettering([("SIT", :shiver, :ink), ("STILL", :ripple, :blue)])
 
 pub view Masthead() {
   <header>
-    <h1>"Lines That Cannot Sit Still"</h1>
+    <h1>
+      <span class="sr-only">"Lines That Cannot Sit Still"</span>
+      <Ornament strokes={first_words} width={604} height={64}/>
+      <Ornament strokes={last_words} width={290} height={64}/>
+    </h1>
     <div class="actions">
       <button
         class="icon"
@@ -26,6 +40,14 @@ pub view Masthead() {
         <Icon name={icons.redo_2}/>
       </button>
       <button disabled={desk.is_blank} on.click={commands.run(:new_sheet)}>"New sheet"</button>
+      <menus.Menu>
+        view label() { "Examples" }
+        for example in Example.all {
+          <menus.MenuItem on.click={desk.start_from(example.doodle())}>
+            {example.label}
+          </menus.MenuItem>
+        }
+      </menus.Menu>
     </div>
   </header>
 }

@@ -40,6 +40,7 @@ test "a second finger doesn't draw, and an interrupted touch leaves nothing" {
   tab = open_blank_tab()
   tab.add_touch_screen()
   tab.visit("/")
+  tab.click("New sheet")
   canvas = css("#sheet")
   tab.finger_down(canvas, on_screen(tab, 20), on_screen(tab, 20))
   tab.finger_down(canvas, on_screen(tab, 20), on_screen(tab, 620), finger: 2)

@@ -4,15 +4,22 @@ import ./colors { Color }
 import ./doodle { Nib, Stroke }
 import ./handwriting { bezier }
 import ./pens { Pen }
+import ./point { Point }
 import ./vector { Vector }
 
-// The path is in pixels, with a comma between its steps:
+// The path is in pixels from `corner`, with a comma between its steps:
 //
 //     M x y              starts here
 //     L x y              goes straight there
 //     C x y x y x y      curves there, by way of two handles
 //     O x y width height is a whole oval around that center
-pub fn outline(pen: Pen, path: Str, color: Color = :ink, nib: Nib = :medium) -> Stroke {
+pub fn outline(
+  pen: Pen,
+  path: Str,
+  color: Color = :ink,
+  nib: Nib = :medium,
+  corner: Point = Point { x: 0, y: 0 },
+) -> Stroke {
   var places = List<Vector>()
   for step in path.split(',') {
     words = step.words().list()
@@ -27,7 +34,7 @@ pub fn outline(pen: Pen, path: Str, color: Color = :ink, nib: Nib = :medium) -> 
     }
   }
 
-  Stroke { pen, color, nib, points: places.map(place => place.rounded()) }
+  Stroke { pen, color, nib, points: places.map(place => corner.plus(place.rounded())) }
 }
 
 fn oval(center: Vector, size: Vector) -> List<Vector> {
