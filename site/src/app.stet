@@ -1,6 +1,7 @@
 import widgets/toasts
 import widgets/tooltips
 import ./commands
+import ./film { Film }
 import ./masthead { Masthead }
 import ./sheet { Sheet }
 import ./toolbox { Toolbox }
@@ -11,6 +12,7 @@ view Page() {
     <main>
       <Toolbox/>
       <Sheet/>
+      <Film/>
     </main>
     <toasts.ToastList/>
     <tooltips.Tooltips/>

@@ -2,11 +2,12 @@
 import widgets/shortcuts { Command }
 import ./desk
 import ./hand
+import ./projector
 import ./rules/doodle { Doodle }
 import ./rules/pens { Pen }
 import ./tools { Tool }
 
-pub type Request = tool(Tool) | pen(Pen) | undo | redo | new_sheet | let_go
+pub type Request = tool(Tool) | pen(Pen) | undo | redo | play_or_pause | new_sheet | let_go
 
 pub const keyboard: List<Command<Request>> = [
   Command { id: :tool(:draw), label: "Draw", keys: "d" },
@@ -17,6 +18,7 @@ pub const keyboard: List<Command<Request>> = [
   Command { id: :pen(:ripple), label: "Ripple", keys: "2" },
   Command { id: :pen(:hiccup), label: "Hiccup", keys: "3" },
   Command { id: :pen(:doze), label: "Doze", keys: "4" },
+  Command { id: :play_or_pause, label: "Play or pause", keys: "p" },
   Command { id: :undo, label: "Undo", keys: "mod+z" },
   Command { id: :redo, label: "Redo", keys: "mod+shift+z" },
   Command { id: :let_go, label: "Drop the line in hand", keys: "escape" },
@@ -34,6 +36,7 @@ pub fn run(request: Request) {
     :pen(pen) => tools.pick_pen(pen)
     :undo => if hand.is_busy { hand.let_go() } else { desk.step_back() }
     :redo => desk.step_forward()
+    :play_or_pause => projector.play_or_pause()
     :new_sheet => desk.start_from(Doodle {})
     :let_go => hand.let_go()
   }

@@ -9,7 +9,7 @@ import ./rules/doodle { sheet }
 
 pub view Sheet() {
   task repaint {
-    restart on desk.revision, projector.frame_number, hand.wet_stroke, hand.swept
+    restart on desk.revision, projector.frame_number, projector.energy, hand.wet_stroke, hand.swept
 
     await next_draw()
     brush = fresh_brush(document.element("canvas#sheet"), sheet)

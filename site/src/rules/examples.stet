@@ -65,7 +65,8 @@ fn cat() -> Doodle {
   ]
   colored(cup[..] + head + face + air, [
     (310, 368, :sky), (310, 403, :white), (220, 470, :sky), (535, 410, :sky), (310, 555, :blue),
-    (310, 487, :tomato), (310, 245, :orange), (224, 191, :pink), (396, 191, :pink), (310, 289, :pink),
+    (310, 487, :tomato), (310, 245, :orange), (224, 191, :pink), (396, 191, :pink),
+    (310, 289, :pink),
   ])
 }
 
