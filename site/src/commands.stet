@@ -7,7 +7,7 @@ import ./rules/doodle { Doodle }
 import ./rules/pens { Pen }
 import ./tools { Tool }
 
-pub type Request = tool(Tool) | pen(Pen) | undo | redo | play_or_pause | new_sheet | let_go
+pub type Request = tool(Tool) | pen(Pen) | undo | redo | play_or_pause | xray | new_sheet | let_go
 
 pub const keyboard: List<Command<Request>> = [
   Command { id: :tool(:draw), label: "Draw", keys: "d" },
@@ -19,6 +19,7 @@ pub const keyboard: List<Command<Request>> = [
   Command { id: :pen(:hiccup), label: "Hiccup", keys: "3" },
   Command { id: :pen(:doze), label: "Doze", keys: "4" },
   Command { id: :play_or_pause, label: "Play or pause", keys: "p" },
+  Command { id: :xray, label: "X-ray", keys: "x" },
   Command { id: :undo, label: "Undo", keys: "mod+z" },
   Command { id: :redo, label: "Redo", keys: "mod+shift+z" },
   Command { id: :let_go, label: "Drop the line in hand", keys: "escape" },
@@ -37,6 +38,7 @@ pub fn run(request: Request) {
     :undo => if hand.is_busy { hand.let_go() } else { desk.step_back() }
     :redo => desk.step_forward()
     :play_or_pause => projector.play_or_pause()
+    :xray => tools.switch_xray()
     :new_sheet => desk.start_from(Doodle {})
     :let_go => hand.let_go()
   }

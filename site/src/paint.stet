@@ -29,6 +29,10 @@ pub fn paint_picture(brush: Brush, picture: Picture, places: [Point]) {
     brush.fill()
   }
 
+  paint_lines(brush, picture, places)
+}
+
+pub fn paint_lines(brush: Brush, picture: Picture, places: [Point]) {
   (web, strokes) = (picture.cartoon.rig.web, picture.doodle.strokes)
   for thread in web.threads {
     if not thread.is_stitch { continue }

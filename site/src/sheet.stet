@@ -5,15 +5,22 @@ import ./hand
 import ./paint { fresh_brush, paint_picture, paint_stroke, paint_veil }
 import ./projector
 import ./tools
+import ./xray { paint_xray }
 import ./rules/doodle { sheet }
 
 pub view Sheet() {
   task repaint {
     restart on desk.revision, projector.frame_number, projector.energy, hand.wet_stroke, hand.swept
+    restart on tools.shows_xray
 
     await next_draw()
     brush = fresh_brush(document.element("canvas#sheet"), sheet)
-    paint_picture(brush, desk.picture, projector.places)
+    if tools.shows_xray {
+      paint_xray(brush, desk.picture, projector.places)
+    } else {
+      paint_picture(brush, desk.picture, projector.places)
+    }
+
     paint_veil(brush, desk.picture, projector.places, hand.swept)
     if hand.wet_stroke is some(stroke) { paint_stroke(brush, stroke) }
   }

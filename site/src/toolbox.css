@@ -20,6 +20,9 @@
 
 .swatch[aria-pressed="true"] { box-shadow: 0 0 0 2px var(--panel), 0 0 0 4px var(--ink); }
 
+.xray label { font-weight: 700; }
+.xray small { font-size: 13px; line-height: 1.35; }
+
 @media (max-width: 760px) {
   .pens { grid-template-columns: repeat(4, 1fr); }
 }

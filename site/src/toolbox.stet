@@ -13,6 +13,7 @@ pub view Toolbox() {
     <Pens/>
     <Nibs/>
     <Colors/>
+    <XraySwitch/>
   </section>
 }
 
@@ -82,5 +83,26 @@ view Colors() {
         on.click={tools.pick_color(color)}
       ></button>
     }
+  </div>
+}
+
+view XraySwitch() {
+  <div class="xray">
+    <label>
+      <input
+        type="checkbox"
+        role="switch"
+        checked={tools.shows_xray}
+        on.change={tools.switch_xray()}
+      />
+      "X-ray"
+    </label>
+    <small>
+      if tools.shows_xray {
+        "Pink dots are joints. A green band is the room that a line has to move in."
+      } else {
+        "See where lines are joined, and how far they may stray."
+      }
+    </small>
   </div>
 }

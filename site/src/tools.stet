@@ -19,6 +19,9 @@ pub var line_color = Color.ink
 pub var fill_color = Color.lemon
 pub live color = if @tool == :fill { @fill_color } else { @line_color }
 
+pub var shows_xray = false
+
+pub fn switch_xray() { @shows_xray = not @shows_xray }
 pub fn pick_tool(choice: Tool) { @tool = choice }
 
 pub fn pick_pen(choice: Pen) {

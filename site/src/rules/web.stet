@@ -43,6 +43,23 @@ pub fn Thread.last(self) -> Size { @knots[@knots.size - 1] }
 
 pub fn Web.piece_of(self, thread: Thread) -> Size { @pieces[thread.first()] }
 
+// A knot at each place where lines meet, including where a line meets itself.
+pub fn Web.meetings(self) -> Set<Size> {
+  var meetings = Set<Size>(), is_visited = List.filled(@knots.size, false)
+  for line in @lines {
+    for knot in line {
+      if is_visited[knot] { meetings.add(knot) }
+      is_visited[knot] = true
+    }
+  }
+
+  for thread in @threads {
+    if thread.is_stitch { meetings.add(thread.first()) }
+  }
+
+  meetings
+}
+
 // The ends of the stretches and the crossings, each once, from left to right.
 fn knots_of(stretches: [Stretch]) -> List<Point> {
   var points = find_crossings(stretches)

@@ -24,6 +24,12 @@ test "a line that stops on another's ink is stitched to its center" {
   expect are_one_piece(web, 0, 1)
 }
 
+test "lines meet where they cross or touch, and nowhere else" {
+  web = weave([line([(10, 50), (90, 50)]), line([(33, 10), (33, 90)]), line([(70, 10), (70, 45)])])
+  expect web.meetings().size == 2
+  expect web.meetings().all(knot => [at(33, 50), at(70, 50)].has(web.knots[knot]))
+}
+
 test "ink bleeds across two pixels, and not across three" {
   ground = line([(10, 50), (90, 50)])
   expect are_one_piece(weave([ground, line([(33, 42)])]), 0, 1)
