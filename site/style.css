@@ -51,7 +51,13 @@ html, body, .studio { background: var(--desk); color: var(--ink); }
   font-weight: 700;
 }
 
-.actions > button:hover:enabled, dialog footer button:hover:enabled { background: var(--chosen); }
+.actions > .main, dialog footer .main { background: var(--primary); color: white; }
+.actions > button:hover:enabled, dialog footer button:hover:enabled {
+  background: var(--chosen);
+  color: var(--ink);
+}
+
+dialog { border: var(--outline); border-radius: 18px; background: var(--panel); color: var(--ink); }
 
 /* One of several choices, with a picture above its name. */
 .tile {

@@ -3,6 +3,7 @@ import widgets/tooltips
 import ./commands
 import ./film { Film }
 import ./masthead { Masthead }
+import ./saving
 import ./sheet { Sheet }
 import ./toolbox { Toolbox }
 
@@ -14,6 +15,7 @@ view Page() {
       <Sheet/>
       <Film/>
     </main>
+    if saving.is_open { <saving.SaveDialog/> }
     <toasts.ToastList/>
     <tooltips.Tooltips/>
   </div>

@@ -3,6 +3,7 @@ import icons { Icon }
 import widgets/menus
 import ./commands
 import ./desk
+import ./saving
 import ./ornament { Ornament }
 import ./rules/examples { Example }
 import ./rules/lettering { lettering }
@@ -48,6 +49,7 @@ pub view Masthead() {
           </menus.MenuItem>
         }
       </menus.Menu>
+      <button class="main" disabled={desk.is_blank} on.click={saving.open()}>"Save"</button>
     </div>
   </header>
 }

@@ -104,6 +104,11 @@ pub fn Areas.patches(self, web: Web, fills: [Fill]) -> List<Patch> {
   })
 }
 
+// The ring around the outside of each piece.
+pub fn Areas.silhouettes(self) -> List<List<Size>> {
+  @rings.filter(ring => ring.size < 0).map(ring => ring.knots)
+}
+
 // The color at `point`, when the knots are at `places`.
 pub fn color_at(patches: [Patch], places: [Point], point: Point) -> Color? {
   patches.first_where(patch => patch.rings.sum(ring => winding(ring, places, point)) != 0)?.color

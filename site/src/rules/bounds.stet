@@ -9,10 +9,12 @@ pub fn Bounds.between(a: Point, b: Point) -> Bounds {
 }
 
 pub fn Bounds.around(points: [Point]) -> Bounds? {
+  claim every point in points { result is some(bounds) and bounds.has(point) }
+
   first = try points.first()
-  var bounds = Bounds.between(first, first)
-  for point in points { bounds = bounds.joined(Bounds.between(point, point)) }
-  bounds
+  var found = Bounds.between(first, first)
+  for point in points { found = found.joined(Bounds.between(point, point)) }
+  found
 }
 
 pub fn Bounds.width(self) -> Int { @right - @left }

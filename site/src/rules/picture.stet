@@ -31,6 +31,8 @@ pub fn Picture.with_stroke(self, take stroke: Stroke) -> Picture {
   Picture(Doodle { ..@doodle, strokes: @doodle.strokes + [stroke] })
 }
 
+pub fn Picture.silhouettes(self) -> List<List<Size>> { @areas.silhouettes() }
+
 pub fn Picture.color_at(self, point: Point) -> Color? {
   color_at(@patches, @cartoon.rig.web.knots, point)
 }

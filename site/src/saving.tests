@@ -1,0 +1,80 @@
+import test_tabs { BrowserTab, TestColor, becomes_true, css, open_tab }
+import ./doodler { drag, draw_square, open_blank_sheet }
+
+with test_tabs
+
+// A hiccuping square, which is 200 pixels wide in a crop of 259, with a smaller one inside it. The
+// space between them is colored.
+fn open_with_a_square() -> BrowserTab {
+  tab = open_blank_sheet()
+  tab.click("Hiccup")
+  draw_square(tab, 100, 100, 200)
+  draw_square(tab, 160, 160, 80)
+  tab.click("Fill")
+  drag(tab, [(130, 130)])
+  tab.click("Save")
+  tab
+}
+
+// The strip's color in one frame, at a position that's given as fractions of the frame.
+fn strip_color(tab: BrowserTab, frame: Int, x: F64, y: F64) -> TestColor {
+  height = tab.bounding_box(css("#strip")).height
+  tab.color_at(css("#strip"), (F64(frame) + x) * height, y * height)
+}
+
+const lemon = TestColor { r: 0xff, g: 0xd8, b: 0x3d, a: 255 }
+const white = TestColor { r: 255, g: 255, b: 255, a: 255 }
+const paper = TestColor { r: 0xff, g: 0xfc, b: 0xf5, a: 255 }
+
+test "the strip is saved as a picture with room for each frame" {
+  tab = open_with_a_square()
+  tab.click("128 px")
+  expect tab.texts(css(".measures"))
+    == ["12 frames of 128 × 128, in a strip 1,536 pixels long. Show each for 100 ms."]
+  tab.click("Save strip")
+  expect becomes_true(5s, () => tab.downloads().size == 1)
+  png = tab.downloads()[0]
+  expect png.name == "doodle-strip-12-frames.png" and png.body[1..4] == "PNG".bytes
+  expect png.body.be32(16) == 1536 and png.body.be32(20) == 128
+}
+
+test "the strip has every frame in order, so the leap is in the ninth" {
+  tab = open_with_a_square()
+  tab.click("Clear")
+  for frame in 0..12 { expect strip_color(tab, frame, 0.23, 0.5) == lemon }
+
+  // The top of the square's ink rests at 0.10, and a leap lifts it past 0.09.
+  expect strip_color(tab, 8, 0.5, 0.09).a > 0
+  for frame in [0, 3, 6, 7, 10, 11] { expect strip_color(tab, frame, 0.5, 0.09).a == 0 }
+}
+
+fn backing_colors(tab: BrowserTab) -> List<TestColor> {
+  [(0.0, 0.0), (0.08, 0.5), (0.5, 0.5)].map(((x, y)) => strip_color(tab, 1, x + 0.005, y + 0.005))
+}
+
+test "each backing shows in the corner, beside the ink, and in an area with no color" {
+  tab = open_with_a_square()
+  expect backing_colors(tab) == [TestColor {}, white, white]
+  tab.click("Paper")
+  expect backing_colors(tab) == [paper, paper, paper]
+  tab.click("Clear")
+  expect backing_colors(tab) == [TestColor {}, TestColor {}, TestColor {}]
+}
+
+test "a blank sheet can't be saved, and shortcuts don't reach the sheet behind the dialog" {
+  tab = open_blank_sheet()
+  expect tab.is_disabled("Save")
+  drag(tab, [(100, 100), (200, 200)])
+  tab.click("Save")
+  tab.press("ctrl+z")
+  tab.press("escape")
+  expect not tab.is_visible("Save strip") and tab.is_visible("A loop of 3 frames")
+}
+
+test "the dialog closes if another tab clears the sheet" {
+  tab = open_tab("/")
+  tab.click("Save")
+  expect tab.is_visible("Save strip")
+  _ = open_blank_sheet()
+  expect becomes_true(1s, () => not tab.is_visible("Save strip"))
+}
