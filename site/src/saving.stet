@@ -5,7 +5,7 @@ import widgets/toasts
 import ./desk
 import ./projector
 import ./rules/sticker { Backing, Format, Style }
-import ./strip { paint_strip }
+import ./strip { gif_of, paint_strip }
 
 pub var is_open = false
 
@@ -32,6 +32,17 @@ fn save_strip() {
   } else {
     toasts.show("This browser couldn't make the strip. Try a smaller size.", kind: :error)
   }
+}
+
+action save_gif() {
+  skip if running
+
+  // A large one takes a moment, so let the button say so first.
+  canvas = strip_canvas()
+  await sleep(50ms)
+  Files.download(
+    Files.from_bytes("doodle.gif", "image/gif", gif_of(canvas, projector.speed.frame_time))
+  )
 }
 
 pub view SaveDialog() {
@@ -77,6 +88,9 @@ pub view SaveDialog() {
     </p>
     <footer>
       <button type="button" on.click={@is_open = false}>"Close"</button>
+      <button type="button" on.click={save_gif()}>
+        if save_gif.running { "Saving…" } else { "Save GIF" }
+      </button>
       <button type="button" class="main" on.click={await save_strip()}>"Save strip"</button>
     </footer>
   </dialog.Dialog>

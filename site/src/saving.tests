@@ -1,4 +1,5 @@
-import test_tabs { BrowserTab, TestColor, becomes_true, css, open_tab }
+import test_tabs { BrowserTab, TestColor, becomes_true, css, open_tab, wait }
+import ./rules/gif_reader { read_gif }
 import ./doodler { drag, draw_square, open_blank_sheet }
 
 with test_tabs
@@ -46,6 +47,29 @@ test "the strip has every frame in order, so the leap is in the ninth" {
   // The top of the square's ink rests at 0.10, and a leap lifts it past 0.09.
   expect strip_color(tab, 8, 0.5, 0.09).a > 0
   for frame in [0, 3, 6, 7, 10, 11] { expect strip_color(tab, frame, 0.5, 0.09).a == 0 }
+}
+
+test "the GIF has the same frames, at the speed that was chosen" {
+  tab = open_with_a_square()
+  tab.click("Close")
+  tab.click("Slow")
+  tab.click("Save")
+  tab.click("Clear")
+  tab.click("128 px")
+  tab.double_click("Save GIF")
+  wait(2s)
+  expect tab.downloads().map(file => file.name) == ["doodle.gif"]
+
+  movie = read_gif(tab.downloads()[0].body)
+  expect movie.side == 128 and movie.loops_forever and movie.frames.size == 12
+  for frame in movie.frames {
+    expect frame.hundredths == 16
+    expect frame.pixels[64 * 128 + 29] == "#ffd83d" and frame.pixels[64 * 128 + 64] == "clear"
+  }
+
+  tops =
+    movie.frames.map(frame => (frame.pixels.find_where(pixel => pixel != "clear") else 0) / 128)
+  expect tops.min() == tops[8] and tops[8] < tops[0]
 }
 
 fn backing_colors(tab: BrowserTab) -> List<TestColor> {

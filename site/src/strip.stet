@@ -2,13 +2,15 @@
 import browser
 import ./paint { Brush, fresh_brush, ink, paint_picture, trace_knots }
 import ./rules/cartoon { Energy }
+import ./rules/colors { Color }
+import ./rules/gif { Gif, Rgb }
 import ./rules/picture { Picture }
 import ./rules/point { Point, pixel }
 import ./rules/sticker { Backing, crop, edge_width }
 import ./rules/bounds { Bounds }
 
-pub const paper_color = "#fffcf5"
-pub const cut_color = "#d8d4e0"
+const paper_color = "#fffcf5"
+const cut_color = "#d8d4e0"
 
 // The canvas has to be as many times wider than it's high as there are frames.
 pub fn paint_strip(canvas: HTMLCanvasElement, picture: Picture, energy: Energy, backing: Backing) {
@@ -45,4 +47,24 @@ fn paint_halo(brush: Brush, picture: Picture, places: [Point], color: Str, width
     trace_knots(brush, picture.cartoon.rig.web.lines[i], places)
     ink(brush, color, width + stroke.nib.radius)
   }
+}
+
+// The frames of a strip that has been painted, as a GIF.
+pub fn gif_of(canvas: HTMLCanvasElement, frame_time: Duration) -> List<u8> {
+  brush = canvas.get_context("2d") else panic("a canvas has a 2D context")
+  side = canvas.height
+  var gif = Gif(
+    u16(side),
+    Color.all.map(color => rgb_of(color.css)) + [rgb_of(paper_color), rgb_of(cut_color)],
+  )
+  for number in 0..canvas.width / side {
+    gif.add_frame(brush.get_image_data(number * side, 0, side, side).data.list(), frame_time)
+  }
+
+  gif.finish()
+}
+
+fn rgb_of(css: Str) -> Rgb {
+  value = css[1..].parse_digits(16) else panic("a color is written as #rrggbb")
+  (u8.wrap(value >> 16), u8.wrap(value >> 8), u8.wrap(value))
 }
