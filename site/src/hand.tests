@@ -36,6 +36,14 @@ test "a fill that would leak, or that lands on a line, is refused with a reason"
   expect tab.is_visible("That's a line. Tap inside a shape to color it.")
 }
 
+test "a shape that's drawn a little short of closed can still be filled" {
+  tab = open_blank_sheet()
+  drag(tab, [(100, 100), (400, 100), (400, 400), (100, 400), (100, 112)])
+  tab.click("Fill")
+  drag(tab, [(250, 250)])
+  expect color_at(tab, 250, 250) == lemon
+}
+
 test "filling has a color of its own, and picking a pen goes back to drawing" {
   tab = open_blank_sheet()
   draw_square(tab, 100, 100, 300)

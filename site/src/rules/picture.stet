@@ -3,6 +3,7 @@ import ./areas { Areas, Patch, color_at }
 import ./cartoon { Cartoon }
 import ./colors { Color }
 import ./doodle { Doodle, Fill, Stroke }
+import ./magnet { with_ends_joined }
 import ./pens { Pen }
 import ./point { Point, pixel }
 import ./segment { Segment }
@@ -27,8 +28,9 @@ pub fn Picture.new(take doodle: Doodle) -> Picture {
   Picture { patches: areas.patches(cartoon.rig.web, doodle.fills), doodle, cartoon, areas }
 }
 
-pub fn Picture.with_stroke(self, take stroke: Stroke) -> Picture {
-  Picture(Doodle { ..@doodle, strokes: @doodle.strokes + [stroke] })
+pub fn Picture.with_stroke(self, stroke: Stroke) -> Picture {
+  joined = with_ends_joined(stroke, @doodle.strokes.flat_map(other => other.segments()))
+  Picture(Doodle { ..@doodle, strokes: @doodle.strokes + [joined] })
 }
 
 pub fn Picture.silhouettes(self) -> List<List<Size>> { @areas.silhouettes() }
