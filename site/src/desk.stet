@@ -22,7 +22,9 @@ pub live is_blank = @picture.doodle.strokes.is_empty()
 pub live can_undo = @history.can_undo()
 pub live can_redo = @history.can_redo()
 
-pub fn draw(stroke: Stroke) { change(@picture.with_stroke(stroke)) }
+pub fn draw(stroke: Stroke) {
+  change(@picture.with_stroke(stroke)) catch refusal { toasts.show(explanation(refusal)) }
+}
 
 pub fn pour(at: Point, color: Color?) {
   change(@picture.with_fill(at, color)) catch refusal { toasts.show(explanation(refusal)) }
@@ -45,6 +47,7 @@ pub fn step_forward() {
 table explanation(refusal: Refusal) -> Str {
   :on_a_line    => "That's a line. Tap inside a shape to color it."
   :not_enclosed => "The color would leak out there. Close the shape first."
+  :too_tangled  => "There's too much ink here to add that line. Erase some to make room."
 }
 
 fn change(take next: Picture) {

@@ -1,10 +1,14 @@
-// What the pointer is doing on the sheet. Nothing changes the picture until it's lifted.
+// What the pointer is doing on the sheet. The picture changes when it's lifted.
 import ./desk
 import ./tools
 import ./rules/doodle { Course, Stroke, nearest_on_sheet, sheet_size }
 import ./rules/handwriting { extend_trail, smoothed }
 import ./rules/point { Point, pixel }
 import ./rules/vector { Vector }
+
+// That's about ten seconds of drawing. A longer line goes on as a new stroke, so that an endless
+// scribble can't build up more work than the page could do at once.
+const longest_trail = 600
 
 // It keeps the tool that it began with.
 data Gesture { pointer: Int, tool: tools.Tool, trail: List<Point>, swept: Set<Size> = Set() }
@@ -22,13 +26,12 @@ task drop_stale_sweep {
 }
 
 // The line under the pen, which holds still until it's finished.
-pub live wet_stroke = stroke_so_far()
+pub live wet_stroke = if @gesture is some(held) { stroke_of(held) } else { none }
 
 // The strokes that will be erased or get another pen when the pointer is lifted.
 pub live swept: Set<Size> = @gesture?.swept else Set()
 
-fn stroke_so_far() -> Stroke? {
-  held = try @gesture
+fn stroke_of(held: Gesture) -> Stroke? {
   if held.tool != :draw { return none }
   points = try Course.of(smoothed(held.trail))
   Stroke { pen: tools.pen, color: tools.line_color, nib: tools.nib, points }
@@ -49,20 +52,28 @@ pub fn move(event: PointerEvent) {
       for stroke in desk.picture.strokes_along(from, to) { held.swept.add(stroke) }
     }
   }
+
+  if @gesture is some(held) and held.tool == :draw and held.trail.size >= longest_trail {
+    finish(held)
+    @gesture = Gesture { ..held, trail: [held.trail[held.trail.size - 1]] }
+  }
 }
 
 pub fn lift(event: PointerEvent) {
   held = @gesture else return
   if held.pointer != event.id { return }
+  finish(held)
+  let_go()
+}
+
+fn finish(held: Gesture) {
   match held.tool {
-    :draw => if stroke_so_far() is some(stroke) { desk.draw(stroke) }
+    :draw => if stroke_of(held) is some(stroke) { desk.draw(stroke) }
     :fill => desk.pour(held.trail[0], tools.fill_color)
     :erase if not held.swept.is_empty() => desk.erase(held.swept)
     :erase => if desk.picture.color_at(held.trail[0]) is not none { desk.pour(held.trail[0], none) }
     :swap => if not held.swept.is_empty() { desk.swap_pen(held.swept, tools.pen) }
   }
-
-  let_go()
 }
 
 pub fn interrupt(event: PointerEvent) {

@@ -1,4 +1,4 @@
-import test_tabs { css, open_blank_tab, wait }
+import test_tabs { BrowserTab, css, open_blank_tab, wait }
 import ./doodler {
   drag, has_ink_near, ink, move_to, on_screen, open_blank_sheet, rows_of, start_drag,
 }
@@ -36,11 +36,16 @@ test "a line that runs off the sheet stops at its edge" {
   expect has_ink_near(tab, 630, 200)
 }
 
-test "a second finger doesn't draw, and an interrupted touch leaves nothing" {
+fn open_touch_sheet() -> BrowserTab {
   tab = open_blank_tab()
   tab.add_touch_screen()
   tab.visit("/")
   tab.click("New sheet")
+  tab
+}
+
+test "a second finger doesn't draw, and an interrupted touch leaves nothing" {
+  tab = open_touch_sheet()
   canvas = css("#sheet")
   tab.finger_down(canvas, on_screen(tab, 20), on_screen(tab, 20))
   tab.finger_down(canvas, on_screen(tab, 20), on_screen(tab, 620), finger: 2)
@@ -50,4 +55,25 @@ test "a second finger doesn't draw, and an interrupted touch leaves nothing" {
   expect has_ink_near(tab, 60, 20) and not has_ink_near(tab, 60, 620)
   tab.cancel_touch()
   expect not has_ink_near(tab, 60, 20)
+}
+
+test "a very long line is taken in parts, with no break in it" {
+  set_time_limit(120s)
+  tab = open_touch_sheet()
+  scale = on_screen(tab, 1)
+
+  // It winds back and forth down the sheet. Each slide is eight moves, so a part ends in the last
+  // row.
+  tab.finger_down(css("#sheet"), 50.0 * scale, 50.0 * scale)
+  for slide in 1..84 {
+    (row, column) = (slide / 12, slide % 12)
+    x = 50 + 48 * (if row % 2 == 0 { column } else { 11 - column })
+    tab.finger_move(css("#sheet"), F64(x) * scale, F64(50 + 80 * row) * scale)
+  }
+
+  tab.finger_up()
+  for x in 170..=210 by 8 { expect has_ink_near(tab, x, 530) }
+  expect has_ink_near(tab, 400, 530)
+  tab.click("Undo")
+  expect has_ink_near(tab, 120, 530) and not has_ink_near(tab, 400, 530)
 }

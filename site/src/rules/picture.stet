@@ -9,7 +9,11 @@ import ./point { Point, pixel }
 import ./segment { Segment }
 
 // Why a change couldn't be made.
-pub type Refusal = on_a_line | not_enclosed
+pub type Refusal = on_a_line | not_enclosed | too_tangled
+
+// Each new line means working out the whole picture again, and past this that takes over a second.
+// The examples have about a thousand knots each.
+const most_knots = 30_000
 
 pub type Picture {
   pub readonly doodle: Doodle,
@@ -28,9 +32,11 @@ pub fn Picture.new(take doodle: Doodle) -> Picture {
   Picture { patches: areas.patches(cartoon.rig.web, doodle.fills), doodle, cartoon, areas }
 }
 
-pub fn Picture.with_stroke(self, stroke: Stroke) -> Picture {
+pub fn Picture.with_stroke(self, stroke: Stroke) -> Picture fails Refusal {
   joined = with_ends_joined(stroke, @doodle.strokes.flat_map(other => other.segments()))
-  Picture(Doodle { ..@doodle, strokes: @doodle.strokes + [joined] })
+  next = Picture(Doodle { ..@doodle, strokes: @doodle.strokes + [joined] })
+  if next.cartoon.rig.web.knots.size > most_knots { fail Refusal.too_tangled }
+  next
 }
 
 pub fn Picture.silhouettes(self) -> List<List<Size>> { @areas.silhouettes() }

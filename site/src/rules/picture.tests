@@ -49,3 +49,15 @@ test "another pen changes the loop, and keeps the colors" {
   expect swapped.doodle.strokes.map(stroke => stroke.pen) == [:shiver, :shiver, :hiccup]
   expect swapped.cartoon.frame_count == 12 and colors(swapped) == [:lemon, :white]
 }
+
+// A zigzag of 180 passes, which crosses one that's turned the other way 32,400 times.
+fn hatching(is_turned: Bool) -> Stroke {
+  corners = List.filled_by(181, i => (10 + 3 * i, if i % 2 == 0 { 0 } else { 560 }))
+  line(corners.map(((x, y)) => if is_turned { (y, x) } else { (x, y) }), nib: :fine)
+}
+
+test "a line is refused if it would make the picture too tangled" {
+  set_time_limit(60s)
+  hatched = Picture(Doodle {}).with_stroke(hatching(false))
+  expect hatched.with_stroke(hatching(true)) fails Refusal.too_tangled
+}
