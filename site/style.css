@@ -78,7 +78,20 @@ dialog { border: var(--outline); border-radius: 18px; background: var(--panel); 
 .tile:hover { border-color: var(--ink); }
 .tile[aria-pressed="true"] { border-color: var(--ink); background: var(--chosen); }
 
+/* On a tablet the loop's panel goes below the others, and on a phone the sheet comes first. */
+@media (max-width: 1100px) {
+  .studio {
+    --sheet-width: clamp(300px, min(100dvh - 140px, 100vw - var(--panel-width) - 68px), 920px);
+    max-width: calc(var(--panel-width) + var(--sheet-width) + 52px);
+  }
+
+  .studio > main { grid-template-columns: var(--panel-width) var(--sheet-width); }
+  .studio > main > :last-child { grid-column: 1 / -1; }
+}
+
 @media (max-width: 760px) {
-  .studio { width: auto; padding-inline: 12px; }
-  .studio > main { grid-template-columns: minmax(0, 1fr); gap: 12px; }
+  .studio { width: auto; max-width: 560px; padding-inline: 12px; }
+  .studio > main { grid-template-columns: minmax(0, 1fr); gap: 10px; }
+  .easel { order: -1; }
+  .panel { gap: 10px; padding: 10px; }
 }

@@ -13,7 +13,7 @@ pub const keyboard: List<Command<Request>> = [
   Command { id: :tool(:draw), label: "Draw", keys: "d" },
   Command { id: :tool(:fill), label: "Fill", keys: "f" },
   Command { id: :tool(:erase), label: "Erase", keys: "e" },
-  Command { id: :tool(:swap), label: "Swap a line's pen", keys: "s" },
+  Command { id: :tool(:swap), label: "Swap", keys: "s" },
   Command { id: :pen(:shiver), label: "Shiver", keys: "1" },
   Command { id: :pen(:ripple), label: "Ripple", keys: "2" },
   Command { id: :pen(:hiccup), label: "Hiccup", keys: "3" },
@@ -22,7 +22,7 @@ pub const keyboard: List<Command<Request>> = [
   Command { id: :xray, label: "X-ray", keys: "x" },
   Command { id: :undo, label: "Undo", keys: "mod+z" },
   Command { id: :redo, label: "Redo", keys: "mod+shift+z" },
-  Command { id: :let_go, label: "Drop the line in hand", keys: "escape" },
+  Command { id: :let_go, label: "Drop a line", keys: "escape" },
 ]
 
 var listener = shortcuts.Listener()

@@ -2,7 +2,7 @@
 .choices { display: grid; grid-template-columns: repeat(3, 1fr); gap: 6px; }
 
 .heading { display: flex; align-items: center; justify-content: space-between; margin-top: 6px; }
-.heading h2 { margin: 0; font-size: 15px; }
+h2 { margin: 0; font-size: 15px; }
 .heading .tile { width: 36px; height: 36px; }
 p { margin: 0; font-size: 14px; }
 
@@ -36,3 +36,7 @@ p { margin: 0; font-size: 14px; }
 .bars { display: flex; gap: 2px; }
 .bars span { flex: 1; height: 10px; border-radius: 5px; background: #2b244026; }
 .bars .now { background: var(--ink); }
+
+@media (760px < width <= 1100px) {
+  .frames { grid-template-columns: repeat(12, 1fr); }
+}

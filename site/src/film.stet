@@ -10,6 +10,7 @@ import ./rules/pens { Pen }
 
 pub view Film() {
   <section class="panel" aria-label="The loop">
+    <h2>"How it moves"</h2>
     <Settings/>
     <div class="heading">
       <h2>

@@ -7,7 +7,7 @@ header {
   padding-block: 12px;
 }
 
-.actions { display: flex; gap: 8px; }
+.actions { display: flex; flex-wrap: wrap; justify-content: center; gap: 8px; }
 
 h1 {
   display: grid;
@@ -15,4 +15,10 @@ h1 {
   flex: 1 1 320px;
   max-width: 600px;
   margin: 0;
+}
+
+@media (max-width: 760px) {
+  header { justify-content: center; padding-block: 8px 12px; }
+  .actions { gap: 6px; }
+  .actions > :global(button:not(.icon)) { padding-inline: 8px; font-size: 13px; }
 }

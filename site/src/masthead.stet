@@ -4,6 +4,7 @@ import widgets/menus
 import ./commands
 import ./desk
 import ./saving
+import ./help { HelpDialog }
 import ./ornament { Ornament }
 import ./rules/examples { Example }
 import ./rules/lettering { lettering }
@@ -15,6 +16,8 @@ const first_words =
 const last_words = lettering([("SIT", :shiver, :ink), ("STILL", :ripple, :blue)])
 
 pub view Masthead() {
+  var shows_help = false
+
   <header>
     <h1>
       <span class="sr-only">"Lines That Cannot Sit Still"</span>
@@ -22,6 +25,9 @@ pub view Masthead() {
       <Ornament strokes={last_words} width={290} height={64}/>
     </h1>
     <div class="actions">
+      <button class="icon" aria-label="Help" data-tip="Help" on.click={@shows_help = true}>
+        <Icon name={icons.circle_question_mark}/>
+      </button>
       <button
         class="icon"
         aria-label="Undo"
@@ -40,7 +46,9 @@ pub view Masthead() {
       >
         <Icon name={icons.redo_2}/>
       </button>
-      <button disabled={desk.is_blank} on.click={commands.run(:new_sheet)}>"New sheet"</button>
+      <button aria-label="New sheet" disabled={desk.is_blank} on.click={commands.run(:new_sheet)}>
+        <span>"New" <span class="wide-only">" sheet"</span></span>
+      </button>
       <menus.Menu>
         view label() { "Examples" }
         for example in Example.all {
@@ -51,5 +59,6 @@ pub view Masthead() {
       </menus.Menu>
       <button class="main" disabled={desk.is_blank} on.click={saving.open()}>"Save"</button>
     </div>
+    if @shows_help { <HelpDialog on.close={@shows_help = false}/> }
   </header>
 }

@@ -1,4 +1,5 @@
 .paper {
+  position: relative;
   border: var(--outline);
   border-radius: 18px;
   box-shadow: 6px 7px 0 var(--shadow);
@@ -16,3 +17,19 @@ canvas {
 }
 
 .hint { margin: 14px 0 0; font-size: 14px; text-align: center; }
+
+.invitation {
+  position: absolute;
+  inset: 0;
+  display: grid;
+  place-items: center;
+  margin: 0;
+  color: #6f6884;
+  font-size: 22px;
+  font-weight: 700;
+  pointer-events: none;
+}
+
+@media (max-width: 760px) {
+  .hint { margin-top: 10px; font-size: 12px; }
+}

@@ -38,6 +38,7 @@ pub view Sheet() {
         on.pointerup={hand.lift(event)}
         on.pointercancel={hand.interrupt(event)}
       ></canvas>
+      if desk.is_blank and not hand.is_busy { <p class="invitation">"Draw something here"</p> }
     </div>
     <p class="hint">{tools.tool.hint}</p>
   </section>
