@@ -40,6 +40,16 @@ test "a frame can be held, and the loop goes on from there and wraps around" {
   expect current_frame(tab) == "Frame 2"
 }
 
+test "each rhythm marks the repeat that the frame is in" {
+  tab = open_tab("/")
+  tab.click("Frame 14")
+  for (row, bar) in [(1, 5), (2, 2), (3, 2), (4, 1)] {
+    expect tab.count(css(".rhythms li:nth-child({row}) .now:nth-child({bar})")) == 1
+  }
+
+  expect tab.count(css(".rhythms .now")) == 4
+}
+
 test "the speed sets the pace, and is remembered" {
   tab = open_tab("/")
   tab.click("Slow")

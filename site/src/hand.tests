@@ -1,6 +1,7 @@
 import test_tabs { wait }
 import ./doodler {
   color_at, count_leaps, drag, draw_square, has_ink_near, ink, open_blank_sheet, rows_of,
+  start_drag,
 }
 
 with test_tabs
@@ -69,6 +70,17 @@ test "the eraser takes the lines that it sweeps over, and a tap wipes a color" {
   expect color_at(tab, 150, 150) == lemon
   drag(tab, [(150, 150)])
   expect color_at(tab, 150, 150) == "bare" and has_ink_near(tab, 150, 100)
+}
+
+test "a line fades under the eraser, and comes back if the sweep is dropped" {
+  tab = open_blank_sheet()
+  for y in [200, 300] { drag(tab, [(100, y), (500, y)]) }
+  tab.click("Erase")
+  start_drag(tab, [(200, 170), (200, 230)])
+  expect not has_ink_near(tab, 400, 200) and has_ink_near(tab, 400, 300)
+  tab.press("escape")
+  tab.pointer_up()
+  expect has_ink_near(tab, 400, 200)
 }
 
 test "a line that's swapped to the hiccup starts to leap" {

@@ -49,6 +49,26 @@ test "the strip has every frame in order, so the leap is in the ninth" {
   for frame in [0, 3, 6, 7, 10, 11] { expect strip_color(tab, frame, 0.5, 0.09).a == 0 }
 }
 
+// How many clear rows there are above the square, in the preview.
+fn headroom(tab: BrowserTab, frame: Str, energy: Str) -> Int {
+  tab.click("Close")
+  tab.click(frame)
+  tab.click(energy)
+  tab.click("Save")
+  side_on_screen = tab.bounding_box(css("#preview")).width
+  List
+      .filled_by(50, row => tab.color_at(css("#preview"), side_on_screen / 2.0, F64(row)))
+      .find_where(color => color.a > 0)
+    else panic("the square isn't in the preview")
+}
+
+test "the preview shows the current frame, with the energy that was chosen" {
+  tab = open_with_a_square()
+  tab.click("Clear")
+  calm_leap = headroom(tab, "Frame 9", "Calm")
+  expect headroom(tab, "Frame 9", "Lively") < calm_leap < headroom(tab, "Frame 1", "Calm")
+}
+
 test "the GIF has the same frames, at the speed that was chosen" {
   tab = open_with_a_square()
   tab.click("Close")

@@ -1,6 +1,6 @@
 import test_tabs { BrowserTab, css, open_blank_tab, wait }
 import ./doodler {
-  drag, has_ink_near, ink, move_to, on_screen, open_blank_sheet, rows_of, start_drag,
+  color_at, drag, has_ink_near, ink, move_to, on_screen, open_blank_sheet, rows_of, start_drag,
 }
 
 with test_tabs
@@ -28,6 +28,35 @@ test "a tap leaves a dot, and moving without pressing leaves nothing" {
   drag(tab, [(100, 200)])
   move_to(tab, 300, 200)
   expect has_ink_near(tab, 100, 200) and not has_ink_near(tab, 200, 200)
+}
+
+test "the other mouse button doesn't draw" {
+  tab = open_blank_sheet()
+  expect tab.is_visible("Draw something here")
+  tab.right_click(css("#sheet"))
+  expect tab.is_visible("Draw something here")
+  tab.click(css("#sheet"))
+  expect not tab.is_visible("Draw something here")
+}
+
+test "ink bleeds across a hair's gap" {
+  tab = open_blank_sheet()
+  tab.click("Fine")
+  drag(tab, [(100, 200), (500, 200)])
+  drag(tab, [(300, 204)])
+
+  // The line and the dot are 3 pixels thick each, and there's a pixel between them. The canvas
+  // rounds a color where edges overlap, so this looks for a solid column of any color.
+  var longest = 0
+  for x in 295..=305 {
+    var run = 0
+    for y in 194..=210 {
+      run = if color_at(tab, x, y).starts_with("#") { run + 1 } else { 0 }
+      longest = max(longest, run)
+    }
+  }
+
+  expect longest >= 6
 }
 
 test "a line that runs off the sheet stops at its edge" {

@@ -55,6 +55,15 @@ test "a line is carried along near where a hiccup is joined to it, and not far a
   expect height_in_leap(joined, at(452, 200)) == height_in_leap(alone, at(452, 200))
 }
 
+test "a line doesn't catch the motion of a neighbor that it isn't joined to" {
+  sleeper = line([(50, 200), (300, 200)], pen: :doze)
+  quiet = Cartoon([sleeper, line([(50, 212), (300, 212)], pen: :doze)])
+  noisy = Cartoon([sleeper, line([(50, 212), (300, 212)], pen: :hiccup)])
+  for knot in quiet.rig.web.lines[0] {
+    expect noisy.frame(8, :lively)[knot] == quiet.frame(8, :lively)[knot]
+  }
+}
+
 fn height_in_leap(cartoon: Cartoon, home: Point) -> Int {
   knot = cartoon.rig.web.knots.find(home) else panic("there's no knot there")
   home.y - cartoon.frame(8, :lively)[knot].y
