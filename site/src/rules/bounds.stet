@@ -85,11 +85,7 @@ pub fn overlapping_pairs(boxes: [Bounds], groups: [Size]) -> List<(Size, Size)> 
       every j in done + 1..order.size { is_covered(boxes, groups, pairs, order[done], order[j]) }
     }
 
-    spec earlier = pairs
     for j in i + 1..order.size {
-      invariant every pair in earlier { pairs.has(pair) }
-      invariant every done in i + 1..j { is_covered(boxes, groups, pairs, a, order[done]) }
-
       b = order[j]
       if boxes[b].left > boxes[a].right { break }
       if groups[a] != groups[b] and boxes[a].overlaps(boxes[b]) { pairs.push((a, b)) }

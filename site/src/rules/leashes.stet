@@ -70,6 +70,7 @@ fn neighbors(segments: [Segment], pieces: [Size]) -> List<(Size, Size)> {
   pairs + pairs.map(((a, b)) => (b, a))
 }
 
+// This is why it's safe to look only at nearby segments.
 proof fn far_is_no_limit(segment: Segment, neighbor: Segment) {
   claim surroundings(segment).overlaps(surroundings(neighbor))
     or limit(segment, neighbor) >= longest_leash

@@ -132,9 +132,5 @@ fn thread_leashes(web: Web) -> List<Int> {
 
   segments = web.threads.map(thread => thread.segment)
   pieces = web.threads.map(thread => web.piece_of(thread))
-  prove every i, thread in web.threads {
-    segments[i] == thread.segment and pieces[i] == web.piece_of(thread)
-  }
-
   segment_leashes(segments, pieces)
 }
