@@ -127,11 +127,13 @@ fn rocket() -> Doodle {
   sky = [
     outline(
       :hiccup,
-      "M 110 90, L 123 127, L 160 140, L 123 153, L 110 190, L 97 153, L 60 140, L 97 127, L 110 90",
+      "M 110 90, L 123 127, L 160 140, L 123 153, L 110 190, "
+        + "L 97 153, L 60 140, L 97 127, L 110 90",
     ),
     outline(
       :hiccup,
-      "M 545 470, L 555 498, L 583 508, L 555 518, L 545 546, L 535 518, L 507 508, L 535 498, L 545 470",
+      "M 545 470, L 555 498, L 583 508, L 555 518, L 545 546, "
+        + "L 535 518, L 507 508, L 535 498, L 545 470",
     ),
     outline(:doze, "M 520 80, C 610 85 610 205 505 200, C 560 175 560 115 520 80"),
     outline(:ripple, "M 90 280, L 90 400", color: :slate),

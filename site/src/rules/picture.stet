@@ -11,7 +11,7 @@ import ./segment { Segment }
 // Why a change couldn't be made.
 pub type Refusal = on_a_line | not_enclosed | too_tangled
 
-// Each new line means working out the whole picture again, and past this that takes over a second.
+// Each new line means working out the whole picture again, and at this size that takes a second.
 // The examples have about a thousand knots each.
 const most_knots = 30_000
 
