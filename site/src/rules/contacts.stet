@@ -8,6 +8,7 @@ import ./segment { Segment }
 pub const bleed = 2 * pixel
 
 const stitch_radius = pixel
+const rounding_bump = pixel / 2
 
 // A segment of a stroke, or a stitch. A stitch is a hair of ink between the centers of two lines
 // that touch, and it belongs to the later of them.
@@ -44,18 +45,39 @@ fn stitch_between(stretches: [Stretch], a: Int, b: Int) -> Stretch? {
   (first, second) = (stretches[a].segment, stretches[b].segment)
   if first.crossing(second) is not none or first.gap(second) > bleed { return none }
   (from, to) = first.closest_points(second)
-  if from == to or has_closer_neighbors(stretches, a, b) { return none }
+  if from == to or comes_closer_nearby(stretches, a, b) { return none }
   Stretch { segment: Segment { from, to, radius: stitch_radius }, stroke: stretches[b].stroke }
 }
 
-// Whether the lines come closer one segment along either of them. A tie goes to the earlier
-// segments, so that parallel lines aren't stitched into a ladder.
-fn has_closer_neighbors(stretches: [Stretch], a: Int, b: Int) -> Bool {
+// Whether the lines come closer somewhere along the same contact. A tie goes to the earlier
+// segments. The search goes on over bumps that are only due to rounding, or lines that run side by
+// side would be stitched into a ladder.
+fn comes_closer_nearby(stretches: [Stretch], a: Int, b: Int) -> Bool {
   here = separation(stretches, a, b)
-  (continues(stretches, a + 1) and separation(stretches, a + 1, b) < here)
-    or (continues(stretches, b) and separation(stretches, a, b - 1) <= here)
-    or (continues(stretches, a) and separation(stretches, a - 1, b) <= here)
-    or (continues(stretches, b + 1) and separation(stretches, a, b + 1) < here)
+  var seen: List<(Int, Int)> = [(a, b)], done = 0
+  while done < seen.size {
+    for (c, d) in steps_from(stretches, seen[done].0, seen[done].1) {
+      there = separation(stretches, c, d)
+      if (there, c, d) < (here, a, b) { return true }
+      if there.isqrt() <= here.isqrt() + rounding_bump and not seen.has((c, d)) {
+        seen.push((c, d))
+      }
+    }
+
+    done += 1
+  }
+
+  false
+}
+
+// The pairs of segments that are one step along either line.
+fn steps_from(stretches: [Stretch], a: Int, b: Int) -> List<(Int, Int)> {
+  var steps = List<(Int, Int)>()
+  if continues(stretches, a) { steps.push((a - 1, b)) }
+  if continues(stretches, b) { steps.push((a, b - 1)) }
+  if continues(stretches, a + 1) { steps.push((a + 1, b)) }
+  if continues(stretches, b + 1) { steps.push((a, b + 1)) }
+  steps
 }
 
 // Whether a stretch carries on from the one before it.

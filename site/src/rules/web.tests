@@ -41,6 +41,13 @@ test "parallel lines get one stitch, and a plain line gets none" {
   expect stitches(weave([line([(10, 50), (90, 50), (90, 90)], nib: :bold)])).is_empty()
 }
 
+test "lines that are nearly parallel get one stitch too" {
+  first = line([(100, 500), (540, 505)], nib: :fine)
+  second = line([(110, 506), (530, 509)], nib: :fine)
+  expect stitches(weave([first, second])).size == 1
+  expect stitches(weave([second, first])).size == 1
+}
+
 test "a line that a stitch crosses gets a knot there" {
   web = weave([
     line([(50, 50)], nib: :bold),
