@@ -1,6 +1,7 @@
 // Positions are whole numbers of tenths of a pixel, with y pointing down. Whole numbers make "do
 // these lines cross?" a question with an exact answer.
 import json { Json }
+import ./exact { Fraction, between, squared_distance }
 
 pub const pixel = 10
 
@@ -16,6 +17,8 @@ pub fn Point.dot(self, other: Point) -> Int { @x * other.x + @y * other.y }
 pub fn Point.cross(self, other: Point) -> Int { @x * other.y - @y * other.x }
 
 pub fn Point.distance_squared(self, other: Point) -> Int {
+  claim result == squared_distance(self, other)
+
   step = @minus(other)
   step.dot(step)
 }
@@ -23,6 +26,7 @@ pub fn Point.distance_squared(self, other: Point) -> Int {
 // The distance, rounded down.
 pub fn Point.distance(self, other: Point) -> Int {
   claim result >= (@x - other.x).abs() and result >= (@y - other.y).abs()
+  claim result * result <= squared_distance(self, other) < (result + 1) * (result + 1)
 
   @distance_squared(other).isqrt()
 }
@@ -32,6 +36,7 @@ pub fn Point.toward(self, goal: Point, part: Int, whole: Int) -> Point {
   require 0 <= part <= whole, whole > 0
   claim min(@x, goal.x) <= result.x <= max(@x, goal.x)
   claim min(@y, goal.y) <= result.y <= max(@y, goal.y)
+  claim between(self, goal, Fraction { part, whole }).rounds_to(result)
 
   Point { x: @x + share(goal.x - @x, part, whole), y: @y + share(goal.y - @y, part, whole) }
 }
@@ -40,6 +45,7 @@ pub fn Point.toward(self, goal: Point, part: Int, whole: Int) -> Point {
 fn share(amount: Int, part: Int, whole: Int) -> Int {
   require 0 <= part <= whole, whole > 0
   claim min(0, amount) <= result <= max(0, amount)
+  claim -whole < 2 * (result * whole - amount * part) <= whole
 
   (2 * amount * part + whole).floor_div(2 * whole)
 }

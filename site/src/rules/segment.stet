@@ -1,6 +1,9 @@
 // A short, straight stretch of ink, and how two of them lie.
 import ./bounds { Bounds }
+import ./exact { Fraction, Place, between, exactly, measures_within }
 import ./point { Point }
+
+part proofs/segment
 
 // The ink is everything within `radius` of the center line. A dot has both ends in one place.
 pub data Segment { from: Point, to: Point, radius: u16 } where is_modest(from) and is_modest(to)
@@ -13,15 +16,63 @@ fn is_modest(point: Point) -> Bool {
 pub fn Segment.step(self) -> Point { @to.minus(@from) }
 pub fn Segment.bounds(self) -> Bounds { Bounds.between(@from, @to) }
 
+pub spec fn Segment.at(self, along: Fraction) -> Place { between(@from, @to, along) }
+
+// Whether any place on the center line is within `reach` of `place`.
+pub spec fn Segment.comes_near(self, place: Place, reach: Int) -> Bool {
+  opaque
+
+  any along: Fraction { place.is_within(@at(along), reach) }
+}
+
+// Whether any two places, one on each center line, are within `reach` of each other.
+pub spec fn Segment.comes_within(self, other: Segment, reach: Int) -> Bool {
+  opaque
+
+  any here: Fraction {
+    any there: Fraction { @at(here).is_within(other.at(there), reach) }
+  }
+}
+
+// Whether any place on the center line rounds to `point`.
+pub spec fn Segment.rounds_to(self, point: Point) -> Bool {
+  opaque
+
+  any along: Fraction { @at(along).rounds_to(point) }
+}
+
+// Whether each has an end on either side of the other.
+pub spec fn Segment.crosses(self, other: Segment) -> Bool {
+  opaque
+
+  are_opposite(@offside(other.from), @offside(other.to))
+    and are_opposite(other.offside(@from), other.offside(@to))
+}
+
+spec fn Segment.offside(self, point: Point) -> Int {
+  (@to.x - @from.x) * (point.y - @from.y) - (@to.y - @from.y) * (point.x - @from.x)
+}
+
+spec fn are_opposite(a: Int, b: Int) -> Bool { a < 0 < b or b < 0 < a }
+
 // The point of the center line that's closest to `point`.
 pub fn Segment.closest_to(self, point: Point) -> Point {
   require is_modest(point)
   claim never panics
-  claim @bounds().has(result)
+  claim @bounds().has(result) and @rounds_to(result)
+  claim every reach: Size {
+    if @comes_near(exactly(point), reach) { measures_within(point, result, reach) }
+  }
 
   whole = @from.distance_squared(@to)
-  if whole <= 0 { return @from }
-  @from.toward(@to, point.minus(@from).dot(@step()).clamp(0, whole), whole)
+  closest = if whole <= 0 {
+    @from
+  } else {
+    @from.toward(@to, point.minus(@from).dot(@step()).clamp(0, whole), whole)
+  }
+
+  proof foot_measures_least(self, point, closest)
+  closest
 }
 
 // How far `point` is from the ink. It's negative for a point that the ink covers.
@@ -42,7 +93,26 @@ fn Segment.side_of(self, point: Point) -> Int { @step().cross(point.minus(@from)
 pub fn Segment.closest_points(self, other: Segment) -> (Point, Point) {
   claim never panics
   claim @bounds().has(result.0) and other.bounds().has(result.1)
+  claim @rounds_to(result.0) and other.rounds_to(result.1)
+  claim every reach: Size {
+    if not @crosses(other) and @comes_within(other, reach) {
+      measures_within(result.0, result.1, reach)
+    }
+  }
 
+  prove every reach: Size {
+    if not @crosses(other) and @comes_within(other, reach) {
+      other.comes_near(exactly(@from), reach)
+        or other.comes_near(exactly(@to), reach)
+        or @comes_near(exactly(other.from), reach)
+        or @comes_near(exactly(other.to), reach)
+    }
+  } by {
+    closest_at_an_end(self, other, reach)
+  }
+
+  proof rounds_to_its_ends(self)
+  proof rounds_to_its_ends(other)
   shorter(
     shorter((@from, other.closest_to(@from)), (@to, other.closest_to(@to))),
     shorter((@closest_to(other.from), other.from), (@closest_to(other.to), other.to)),
@@ -59,8 +129,20 @@ pub fn Segment.gap(self, other: Segment) -> Int {
   claim never panics
   claim result >= @bounds().separation(other.bounds()) - @radius - other.radius
 
+  // It's never more than the true gap, rounded up to a tenth of a pixel.
+  claim every reach: Size {
+    if not @crosses(other) and @comes_within(other, reach) {
+      result <= reach - @radius - other.radius
+    }
+  }
+
+  // And the true gap is at most three tenths more than it.
+  claim @comes_within(other, result + @radius + other.radius + 3)
+
   (here, there) = @closest_points(other)
-  here.distance(there) - @radius - other.radius
+  distance = here.distance(there)
+  proof within_if_measured(self, other, here, there, distance)
+  distance - @radius - other.radius
 }
 
 // Whether some point of the center line rounds to `point`.

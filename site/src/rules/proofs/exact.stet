@@ -1,0 +1,107 @@
+// The facts about lengths that the other proofs build on.
+part of exact
+
+pub proof fn product_signs(a: Int, b: Int) {
+  claim if a >= 0 and b >= 0 { a * b >= 0 }
+  claim if a > 0 and b > 0 { a * b > 0 }
+}
+
+pub proof fn square_sign(a: Int) {
+  claim a * a >= 0
+  claim (a * a == 0) == (a == 0)
+}
+
+pub proof fn squares_keep_order(a: Int, b: Int) {
+  require b >= 0
+  claim (a * a <= b * b) == (-b <= a <= b)
+}
+
+pub proof fn short_when_scaled(x: Int, y: Int, reach: Int, factor: Int) {
+  require factor > 0
+  claim is_short(x * factor, y * factor, reach * factor) == is_short(x, y, reach)
+
+  scaling_keeps_order(0, reach, factor)
+  scaling_keeps_order(x * x + y * y, reach * reach, factor * factor)
+}
+
+// The triangle inequality.
+pub proof fn short_when_added(x: Int, y: Int, reach: Int, u: Int, v: Int, more: Int) {
+  require is_short(x, y, reach), is_short(u, v, more)
+  claim is_short(x + u, y + v, reach + more)
+
+  square_sign(x * v - y * u)
+  product_signs(reach * reach - x * x - y * y, u * u + v * v)
+  product_signs(reach * reach, more * more - u * u - v * v)
+  product_signs(reach, more)
+  squares_keep_order(x * u + y * v, reach * more)
+}
+
+pub proof fn short_when_weighted(x: Int, y: Int, reach: Int, weight: Int) {
+  require is_short(x, y, reach), weight >= 0
+  claim is_short(x * weight, y * weight, reach * weight)
+
+  if weight > 0 { short_when_scaled(x, y, reach, weight) }
+}
+
+pub proof fn within_both_ways(a: Place, b: Place, reach: Int) {
+  require a.is_within(b, reach)
+  claim b.is_within(a, reach) and reach >= 0
+
+  unfold a.is_within(b, reach)
+  unfold b.is_within(a, reach)
+  product_signs(a.scale, b.scale)
+  scaling_keeps_order(0, reach, a.scale * b.scale)
+}
+
+pub proof fn within_by_way_of(a: Place, b: Place, c: Place, reach: Int, more: Int) {
+  require a.is_within(b, reach), b.is_within(c, more)
+  claim a.is_within(c, reach + more)
+
+  unfold a.is_within(b, reach)
+  unfold b.is_within(c, more)
+  unfold a.is_within(c, reach + more)
+  (x, y) = (a.x * b.scale - b.x * a.scale, a.y * b.scale - b.y * a.scale)
+  (u, v) = (b.x * c.scale - c.x * b.scale, b.y * c.scale - c.y * b.scale)
+  scale = a.scale * b.scale * c.scale
+  short_when_scaled(x, y, reach * a.scale * b.scale, c.scale)
+  short_when_scaled(u, v, more * b.scale * c.scale, a.scale)
+  short_when_added(x * c.scale, y * c.scale, reach * scale, u * a.scale, v * a.scale, more * scale)
+  short_when_scaled(
+    a.x * c.scale - c.x * a.scale,
+    a.y * c.scale - c.y * a.scale,
+    (reach + more) * a.scale * c.scale,
+    b.scale,
+  )
+}
+
+// Rounding moves a place by less than three quarters of a tenth.
+pub proof fn rounding_is_short(place: Place, point: Point) {
+  require place.rounds_to(point)
+
+  spec x = place.x - point.x * place.scale
+  spec y = place.y - point.y * place.scale
+  claim is_short(4 * x, 4 * y, 3 * place.scale)
+  claim place.is_within(exactly(point), 1)
+
+  squares_keep_order(2 * x, place.scale)
+  squares_keep_order(2 * y, place.scale)
+  square_sign(place.scale)
+  unfold place.is_within(exactly(point), 1)
+}
+
+// So a distance that's measured to a rounded place, and rounded down, is never too long.
+pub proof fn measures_after_rounding(start: Point, place: Place, point: Point, reach: Int) {
+  require exactly(start).is_within(place, reach), place.rounds_to(point)
+  claim measures_within(start, point, reach)
+
+  unfold exactly(start).is_within(place, reach)
+  within_both_ways(exactly(start), place, reach)
+  rounding_is_short(place, point)
+  scale = place.scale
+  (x, y) = (start.x * scale - place.x, start.y * scale - place.y)
+  (u, v) = (place.x - point.x * scale, place.y - point.y * scale)
+  short_when_scaled(x, y, reach * scale, 4)
+  short_when_added(4 * x, 4 * y, 4 * reach * scale, 4 * u, 4 * v, 3 * scale)
+  short_when_scaled(4 * (start.x - point.x), 4 * (start.y - point.y), 4 * reach + 3, scale)
+  unfold is_short(4 * (start.x - point.x), 4 * (start.y - point.y), 4 * reach + 3)
+}

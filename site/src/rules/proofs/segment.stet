@@ -1,0 +1,326 @@
+// Why four measurements, one from each end, find the distance between two segments.
+part of segment
+
+import ../exact {
+  is_short, measures_after_rounding, product_signs, short_when_added, short_when_scaled,
+  short_when_weighted, square_sign, squared_distance, within_both_ways, within_by_way_of,
+  rounding_is_short,
+}
+
+// Where a perpendicular from the point lands, or else the nearer end.
+spec fn Segment.foot_of(self, point: Point) -> Fraction {
+  whole = squared_distance(@from, @to)
+  if whole <= 0 { return Fraction { part: 0, whole: 1 } }
+  along = (point.x - @from.x) * (@to.x - @from.x) + (point.y - @from.y) * (@to.y - @from.y)
+  Fraction { part: min(max(along, 0), whole), whole }
+}
+
+// Pythagoras, for a point at (x, y) and a line from the origin to (u, v).
+proof fn foot_is_short(
+  x: Int,
+  y: Int,
+  u: Int,
+  v: Int,
+  foot: Fraction,
+  other: Fraction,
+  reach: Int,
+) {
+  require foot.whole == u * u + v * v, foot.part == min(max(x * u + y * v, 0), foot.whole)
+  require is_short(
+    x * other.whole - u * other.part,
+    y * other.whole - v * other.part,
+    reach * other.whole,
+  )
+  claim is_short(x * foot.whole - u * foot.part, y * foot.whole - v * foot.part, reach * foot.whole)
+
+  beyond = other.part * foot.whole - foot.part * other.whole
+  overhang = foot.part - x * u - y * v
+  prove beyond * overhang >= 0
+  square_sign(beyond)
+  product_signs(other.whole, beyond * overhang)
+  product_signs(foot.whole, beyond * beyond + 2 * other.whole * beyond * overhang)
+  short_when_scaled(
+    x * other.whole - u * other.part,
+    y * other.whole - v * other.part,
+    reach * other.whole,
+    foot.whole,
+  )
+  short_when_scaled(
+    x * foot.whole - u * foot.part,
+    y * foot.whole - v * foot.part,
+    reach * foot.whole,
+    other.whole,
+  )
+}
+
+proof fn foot_is_nearest(segment: Segment, point: Point, along: Fraction, reach: Int) {
+  require exactly(point).is_within(segment.at(along), reach)
+  claim exactly(point).is_within(segment.at(segment.foot_of(point)), reach)
+
+  foot = segment.foot_of(point)
+  (x, y) = (point.x - segment.from.x, point.y - segment.from.y)
+  (u, v) = (segment.to.x - segment.from.x, segment.to.y - segment.from.y)
+  unfold exactly(point).is_within(segment.at(along), reach)
+  unfold exactly(point).is_within(segment.at(foot), reach)
+  square_sign(u)
+  square_sign(v)
+  if u == 0 and v == 0 {
+    short_when_scaled(x, y, reach, along.whole)
+  } else {
+    foot_is_short(x, y, u, v, foot, along, reach)
+  }
+}
+
+proof fn foot_measures_least(segment: Segment, point: Point, closest: Point) {
+  require segment.at(segment.foot_of(point)).rounds_to(closest)
+  claim every reach: Size {
+    if segment.comes_near(exactly(point), reach) { measures_within(point, closest, reach) }
+  } by {
+    unfold segment.comes_near(exactly(point), reach)
+    prove every along: Fraction {
+      if exactly(point).is_within(segment.at(along), reach) {
+        measures_within(point, closest, reach)
+      }
+    } by {
+      foot_is_nearest(segment, point, along, reach)
+      measures_after_rounding(point, segment.at(segment.foot_of(point)), closest, reach)
+    }
+  }
+}
+
+// A place on each of two lines, `here / whole` and `there / whole` of the way along. They may be
+// past the ends. With a `whole` of 0, it's a way to slide both places along.
+spec data Pairing { here: Int, there: Int, whole: Int }
+
+spec fn Pairing.is_on_both(self) -> Bool {
+  0 <= @here <= @whole and 0 <= @there <= @whole and @whole > 0
+}
+
+spec fn Pairing.is_clear_of_ends(self) -> Bool { 0 < @here < @whole and 0 < @there < @whole }
+
+spec fn Pairing.x(self, a: Segment, b: Segment) -> Int {
+  (a.from.x - b.from.x) * @whole + (a.to.x - a.from.x) * @here - (b.to.x - b.from.x) * @there
+}
+
+spec fn Pairing.y(self, a: Segment, b: Segment) -> Int {
+  (a.from.y - b.from.y) * @whole + (a.to.y - a.from.y) * @here - (b.to.y - b.from.y) * @there
+}
+
+spec fn Pairing.is_close(self, a: Segment, b: Segment, reach: Int) -> Bool {
+  opaque
+
+  is_short(@x(a, b), @y(a, b), reach * @whole)
+}
+
+spec fn mixed(one: Pairing, weight: Int, other: Pairing, other_weight: Int) -> Pairing {
+  Pairing {
+    here: one.here * weight + other.here * other_weight,
+    there: one.there * weight + other.there * other_weight,
+    whole: one.whole * weight + other.whole * other_weight,
+  }
+}
+
+proof fn close_when_mixed(
+  a: Segment,
+  b: Segment,
+  reach: Int,
+  one: Pairing,
+  weight: Int,
+  other: Pairing,
+  other_weight: Int,
+) {
+  require one.is_close(a, b, reach), other.is_close(a, b, reach), weight >= 0, other_weight >= 0
+  claim mixed(one, weight, other, other_weight).is_close(a, b, reach)
+
+  unfold one.is_close(a, b, reach)
+  unfold other.is_close(a, b, reach)
+  unfold mixed(one, weight, other, other_weight).is_close(a, b, reach)
+  short_when_weighted(one.x(a, b), one.y(a, b), reach * one.whole, weight)
+  short_when_weighted(other.x(a, b), other.y(a, b), reach * other.whole, other_weight)
+  short_when_added(
+    one.x(a, b) * weight,
+    one.y(a, b) * weight,
+    reach * one.whole * weight,
+    other.x(a, b) * other_weight,
+    other.y(a, b) * other_weight,
+    reach * other.whole * other_weight,
+  )
+}
+
+spec fn an_end_is_near(a: Segment, b: Segment, reach: Int) -> Bool {
+  b.comes_near(exactly(a.from), reach)
+    or b.comes_near(exactly(a.to), reach)
+    or a.comes_near(exactly(b.from), reach)
+    or a.comes_near(exactly(b.to), reach)
+}
+
+proof fn close_at_an_end(a: Segment, b: Segment, reach: Int, pairing: Pairing) {
+  require pairing.is_close(a, b, reach), pairing.is_on_both(), not pairing.is_clear_of_ends()
+  claim an_end_is_near(a, b, reach)
+
+  unfold pairing.is_close(a, b, reach)
+  on_a = a.at(Fraction { part: pairing.here, whole: pairing.whole })
+  on_b = b.at(Fraction { part: pairing.there, whole: pairing.whole })
+  if pairing.here == 0 or pairing.here == pairing.whole {
+    end = exactly(if pairing.here == 0 { a.from } else { a.to })
+    prove end.is_within(on_b, reach) by { unfold end.is_within(on_b, reach) }
+    unfold b.comes_near(end, reach)
+  } else {
+    end = exactly(if pairing.there == 0 { b.from } else { b.to })
+    prove on_a.is_within(end, reach) by { unfold on_a.is_within(end, reach) }
+    within_both_ways(on_a, end, reach)
+    unfold a.comes_near(end, reach)
+  }
+}
+
+// How far a pairing is inside each of the four ends.
+spec fn Pairing.room(self, end: Int) -> Int {
+  match end {
+    0 => @here
+    1 => @there
+    2 => @whole - @here
+    else => @whole - @there
+  }
+}
+
+// Going from `start` toward `goal`, the places stay close, and one of them reaches an end. Each
+// call pulls the goal back inside one more end.
+proof fn slides_to_an_end(
+  a: Segment,
+  b: Segment,
+  reach: Int,
+  start: Pairing,
+  goal: Pairing,
+  end: Int,
+) {
+  require start.is_close(a, b, reach), start.is_on_both()
+  require goal.is_close(a, b, reach), not goal.is_clear_of_ends()
+  require goal.whole > 0 or (goal.whole == 0 and (goal.here != 0 or goal.there != 0))
+  require 0 <= end <= 4
+  require end < 1 or goal.room(0) >= 0, end < 2 or goal.room(1) >= 0
+  require end < 3 or goal.room(2) >= 0, end < 4 or goal.room(3) >= 0
+  decreases 4 - end
+  claim an_end_is_near(a, b, reach)
+
+  if end == 4 {
+    close_at_an_end(a, b, reach, goal)
+    return
+  }
+
+  if goal.room(end) >= 0 {
+    slides_to_an_end(a, b, reach, start, goal, end + 1)
+    return
+  }
+
+  (past, left) = (-goal.room(end), start.room(end))
+  close_when_mixed(a, b, reach, start, past, goal, left)
+  product_signs(start.whole, past)
+  product_signs(goal.whole, left)
+  product_signs(start.room(0), past)
+  product_signs(start.room(1), past)
+  product_signs(start.room(2), past)
+  product_signs(goal.room(0), left)
+  product_signs(goal.room(1), left)
+  product_signs(goal.room(2), left)
+  prove mixed(start, past, goal, left).room(end) == 0 by { cases end }
+  slides_to_an_end(a, b, reach, start, mixed(start, past, goal, left), end + 1)
+}
+
+// Where the two lines would meet if they went on, or a way to slide along them if they're parallel.
+spec fn meeting(a: Segment, b: Segment) -> Pairing {
+  whole = b.offside(a.from) - b.offside(a.to)
+  if whole > 0 {
+    return Pairing { here: b.offside(a.from), there: -a.offside(b.from), whole }
+  }
+
+  if whole < 0 {
+    return Pairing { here: -b.offside(a.from), there: a.offside(b.from), whole: -whole }
+  }
+
+  if a.to.x != a.from.x {
+    return Pairing { here: b.to.x - b.from.x, there: a.to.x - a.from.x, whole: 0 }
+  }
+
+  if a.to.y != a.from.y {
+    return Pairing { here: b.to.y - b.from.y, there: a.to.y - a.from.y, whole: 0 }
+  }
+
+  Pairing { here: 1, there: 0, whole: 0 }
+}
+
+proof fn meeting_is_exact(a: Segment, b: Segment) {
+  claim meeting(a, b).x(a, b) == 0 and meeting(a, b).y(a, b) == 0
+  claim meeting(a, b).is_clear_of_ends() == a.crosses(b)
+
+  unfold a.crosses(b)
+}
+
+proof fn close_if_within(a: Segment, b: Segment, here: Fraction, there: Fraction, reach: Int) {
+  require not a.crosses(b), a.at(here).is_within(b.at(there), reach), reach >= 0
+  claim an_end_is_near(a, b, reach)
+
+  start = Pairing {
+    here: here.part * there.whole,
+    there: there.part * here.whole,
+    whole: here.whole * there.whole,
+  }
+
+  prove start.is_close(a, b, reach) by {
+    unfold start.is_close(a, b, reach)
+    unfold a.at(here).is_within(b.at(there), reach)
+  }
+
+  meeting_is_exact(a, b)
+  prove meeting(a, b).is_close(a, b, reach) by {
+    product_signs(reach, meeting(a, b).whole)
+    square_sign(reach * meeting(a, b).whole)
+    prove is_short(0, 0, reach * meeting(a, b).whole)
+  }
+
+  slides_to_an_end(a, b, reach, start, meeting(a, b), 0)
+}
+
+// Two segments that don't cross are closest at an end of one of them.
+proof fn closest_at_an_end(a: Segment, b: Segment, reach: Size) {
+  require not a.crosses(b), a.comes_within(b, reach)
+  claim an_end_is_near(a, b, reach)
+
+  unfold a.comes_within(b, reach)
+  prove every here: Fraction {
+    every there: Fraction {
+      if a.at(here).is_within(b.at(there), reach) { an_end_is_near(a, b, reach) }
+    }
+  } by {
+    close_if_within(a, b, here, there, reach)
+  }
+}
+
+pub proof fn rounds_to_its_ends(segment: Segment) {
+  claim segment.rounds_to(segment.from) and segment.rounds_to(segment.to)
+
+  prove segment.at(Fraction { part: 0, whole: 1 }).rounds_to(segment.from)
+  prove segment.at(Fraction { part: 1, whole: 1 }).rounds_to(segment.to)
+}
+
+proof fn within_if_measured(a: Segment, b: Segment, on_a: Point, on_b: Point, reach: Int) {
+  require a.rounds_to(on_a), b.rounds_to(on_b), measures_within(on_a, on_b, reach)
+  claim a.comes_within(b, reach + 3)
+
+  unfold a.rounds_to(on_a)
+  unfold b.rounds_to(on_b)
+  unfold a.comes_within(b, reach + 3)
+  prove exactly(on_a).is_within(exactly(on_b), reach + 1)
+  prove every here: Fraction {
+    every there: Fraction {
+      if a.at(here).rounds_to(on_a) and b.at(there).rounds_to(on_b) {
+        a.at(here).is_within(b.at(there), reach + 3)
+      }
+    }
+  } by {
+    rounding_is_short(a.at(here), on_a)
+    rounding_is_short(b.at(there), on_b)
+    within_both_ways(b.at(there), exactly(on_b), 1)
+    within_by_way_of(a.at(here), exactly(on_a), exactly(on_b), 1, reach + 1)
+    within_by_way_of(a.at(here), exactly(on_b), b.at(there), reach + 2, 1)
+  }
+}
