@@ -2,7 +2,7 @@
 import ./bounds { Bounds, overlapping_pairs }
 import ./doodle { Stroke }
 import ./point { Point, pixel }
-import ./segment { Segment }
+import ./segment { Segment, crossing_boxes_overlap }
 
 // Ink bleeds across a gap this narrow, so lines that look as if they touch count as touching.
 pub const bleed = 2 * pixel
@@ -25,6 +25,26 @@ pub fn stretches_of(strokes: [Stroke]) -> List<Stretch> {
 }
 
 pub fn find_crossings(stretches: [Stretch]) -> List<Point> {
+  claim every a in stretches {
+    every b in stretches {
+      if a.segment.crosses(b.segment) {
+        any point in result { a.segment.rounds_to(point) and b.segment.rounds_to(point) }
+      }
+    }
+  }
+
+  prove every a in stretches {
+    every b in stretches {
+      if a.segment.crosses(b.segment) {
+        a.segment != b.segment
+          and a.segment.bounds().overlaps(b.segment.bounds())
+          and b.segment.crosses(a.segment)
+      }
+    }
+  } by {
+    crossing_boxes_overlap(a.segment, b.segment)
+  }
+
   all_overlaps(stretches.map(it => it.segment.bounds()))
     .filter_map(((a, b)) => stretches[a].segment.crossing(stretches[b].segment))
 }
@@ -35,6 +55,13 @@ pub fn find_stitches(stretches: [Stretch]) -> List<Stretch> {
 }
 
 fn all_overlaps(boxes: [Bounds]) -> List<(Size, Size)> {
+  claim every (a, b) in result { a < boxes.size and b < boxes.size and a != b }
+  claim every a in 0..boxes.size {
+    every b in 0..boxes.size {
+      if a != b and boxes[a].overlaps(boxes[b]) { result.has((a, b)) or result.has((b, a)) }
+    }
+  }
+
   each_alone: List<Size> = List.filled_by(boxes.size, i => i)
   overlapping_pairs(boxes, each_alone)
 }

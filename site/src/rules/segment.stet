@@ -80,11 +80,17 @@ pub fn Segment.gap_to(self, point: Point) -> Int { point.distance(@closest_to(po
 
 // Where the center lines cross. It's none if they only meet at an end, or lie along each other.
 pub fn Segment.crossing(self, other: Segment) -> Point? {
+  claim (result is not none) == @crosses(other)
+  claim if result is some(point) { @rounds_to(point) and other.rounds_to(point) }
+
+  proof unfold @crosses(other)
   before = other.step().cross(@from.minus(other.from))
   after = other.step().cross(@to.minus(other.from))
   if before.sign() * after.sign() >= 0 { return none }
   if @side_of(other.from) * @side_of(other.to) >= 0 { return none }
-  @from.toward(@to, before.abs(), before.abs() + after.abs())
+  point = @from.toward(@to, before.abs(), before.abs() + after.abs())
+  proof crossing_is_on_both(self, other, point)
+  point
 }
 
 fn Segment.side_of(self, point: Point) -> Int { @step().cross(point.minus(@from)).sign() }
@@ -147,6 +153,11 @@ pub fn Segment.gap(self, other: Segment) -> Int {
 
 // Whether some point of the center line rounds to `point`.
 pub fn Segment.passes_through(self, point: Point) -> Bool {
+  claim if @rounds_to(point) { result }
+  claim if result { @comes_near(exactly(point), 1) }
+
+  proof if @rounds_to(point) { rounded_is_in_square(self, point) }
+  proof if @meets_square(point) { square_is_near(self, point) }
   if not @bounds().has(point) { return false }
 
   // What rounds to a point is the square around it, with only its top left corner included.

@@ -3,8 +3,11 @@
 import graph { UnionFind }
 import ./contacts { Stretch, find_crossings, find_stitches, stretches_of }
 import ./doodle { Stroke }
+import ./exact { exactly }
 import ./point { Point }
-import ./segment { Segment }
+import ./segment { Segment, rounded_is_in_square, rounds_to_its_ends }
+
+part proofs/web
 
 // A stretch of ink, with the knots that it runs through in order.
 pub data Thread { segment: Segment, stroke: Size, knots: List<Size>, is_stitch: Bool }
@@ -21,10 +24,41 @@ pub data Web {
   where pieces.size == knots.size
     and threads.all(thread => thread.knots.all(knot => knot < knots.size))
 
+// Whether every thread is on its knots, and threads that cross have a knot in common.
+pub spec fn Web.is_tied(self) -> Bool {
+  opaque
+
+  (every thread in @threads { thread.runs_through(@knots) }) and every a in @threads {
+    every b in @threads {
+      if a.segment.crosses(b.segment) { a.shares_a_knot(b) }
+    }
+  }
+}
+
+// It goes from end to end, by way of every knot that it rounds to and none that it doesn't pass.
+pub spec fn Thread.runs_through(self, places: [Point]) -> Bool {
+  opaque
+
+  (every knot in @knots {
+    knot < places.size and @segment.comes_near(exactly(places[knot]), 1)
+  })
+    and (every knot, place in places {
+      if @segment.rounds_to(place) { @knots.has(knot) }
+    })
+    and places[@first()] == @segment.from
+    and places[@last()] == @segment.to
+}
+
+pub spec fn Thread.shares_a_knot(self, other: Thread) -> Bool {
+  any knot in @knots { other.knots.has(knot) }
+}
+
 // A crossing has to be rounded to a whole position, which could make new crossings. So every
 // segment is led through each knot that it rounds to. That's called snap rounding, and it leaves
 // threads that meet only at knots.
 pub fn weave(strokes: [Stroke]) -> Web {
+  claim result.is_tied()
+
   stretches = stretches_of(strokes)
   stitches = find_stitches(stretches)
   knots = knots_of(stretches + stitches)
@@ -62,15 +96,43 @@ pub fn Web.meetings(self) -> Set<Size> {
 
 // The ends of the stretches and the crossings, each once, from left to right.
 fn knots_of(stretches: [Stretch]) -> List<Point> {
+  claim is_in_order(result)
+  claim every stretch in stretches {
+    result.has(stretch.segment.from) and result.has(stretch.segment.to)
+  }
+
+  claim every a in stretches {
+    every b in stretches {
+      if a.segment.crosses(b.segment) {
+        any point in result { a.segment.rounds_to(point) and b.segment.rounds_to(point) }
+      }
+    }
+  }
+
   var points = find_crossings(stretches)
-  for stretch in stretches {
+  spec crossings = points
+  for i, stretch in stretches {
+    invariant every point in crossings { points.has(point) }
+    invariant every done in stretches[..i] {
+      points.has(done.segment.from) and points.has(done.segment.to)
+    }
+
     points.push(stretch.segment.from)
     points.push(stretch.segment.to)
   }
 
+  in_order(points)
+}
+
+fn in_order(take points: List<Point>) -> List<Point> {
+  claim is_in_order(result) and every point in old points { result.has(point) }
+
   points.sort_with((a, b) => a.x < b.x or (a.x == b.x and a.y < b.y))
   var knots = List<Point>()
-  for point in points {
+  for i, point in points {
+    invariant is_in_order(knots) and every done in points[..i] { knots.has(done) }
+    invariant if i == 0 { knots.is_empty() } else { knots.last() == points[i - 1] }
+
     if knots.last() != point { knots.push(point) }
   }
 
@@ -78,16 +140,62 @@ fn knots_of(stretches: [Stretch]) -> List<Point> {
 }
 
 fn thread_through(knots: [Point], stretch: Stretch, is_stitch: Bool = false) -> Thread {
+  proved require is_in_order(knots)
+  proved require knots.has(stretch.segment.from) and knots.has(stretch.segment.to)
+  claim result.segment == stretch.segment and result.stroke == stretch.stroke
+  claim result.is_stitch == is_stitch and result.runs_through(knots)
+
   segment = stretch.segment
-  bounds = segment.bounds()
-  var route = List<Size>()
-  for knot in knots.partition_point(point => point.x < bounds.left)..knots.size {
-    if knots[knot].x > bounds.right { break }
-    if bounds.has(knots[knot]) and segment.passes_through(knots[knot]) { route.push(knot) }
+  var route = knots_on(knots, segment)
+  proof rounds_to_its_ends(segment)
+  route.sort_by(knot => knots[knot].dot(segment.step()))
+  prove every knot, point in knots {
+    if segment.rounds_to(point) { route.has(knot) }
   }
 
-  route.sort_by(knot => knots[knot].dot(segment.step()))
+  prove any knot in route { knots[knot] == segment.from }
+  prove any knot in route { knots[knot] == segment.to }
+  proof ends_come_first_and_last(segment, knots[route[0]])
+  proof ends_come_first_and_last(segment, knots[route[route.size - 1]])
+  prove knots[route[0]] == segment.from
+  prove knots[route[route.size - 1]] == segment.to
   Thread { segment, stroke: stretch.stroke, knots: route, is_stitch }
+}
+
+fn knots_on(knots: [Point], segment: Segment) -> List<Size> {
+  proved require is_in_order(knots)
+  claim every knot in result {
+    knot < knots.size
+      and segment.bounds().has(knots[knot])
+      and segment.comes_near(exactly(knots[knot]), 1)
+  }
+
+  claim every knot, point in knots {
+    if segment.rounds_to(point) { result.has(knot) }
+  }
+
+  bounds = segment.bounds()
+  prove every point in knots {
+    if segment.rounds_to(point) { bounds.has(point) }
+  } by {
+    rounded_is_in_square(segment, point)
+  }
+
+  var found = List<Size>()
+  for knot in knots.partition_point(point => point.x < bounds.left)..knots.size {
+    invariant every done in 0..knot {
+      if segment.rounds_to(knots[done]) { found.has(done) }
+    }
+
+    invariant every done in found {
+      done < knots.size and bounds.has(knots[done]) and segment.comes_near(exactly(knots[done]), 1)
+    }
+
+    if knots[knot].x > bounds.right { break }
+    if bounds.has(knots[knot]) and segment.passes_through(knots[knot]) { found.push(knot) }
+  }
+
+  found
 }
 
 fn lines_of(threads: [Thread], stroke_count: Size) -> List<List<Size>> {

@@ -3,8 +3,8 @@ part of segment
 
 import ../exact {
   is_short, measures_after_rounding, product_signs, short_when_added, short_when_scaled,
-  short_when_weighted, square_sign, squared_distance, within_both_ways, within_by_way_of,
-  rounding_is_short,
+  short_when_weighted, square_sign, squares_keep_order, squared_distance, within_both_ways,
+  within_by_way_of, rounding_is_short,
 }
 
 // Where a perpendicular from the point lands, or else the nearer end.
@@ -323,4 +323,149 @@ proof fn within_if_measured(a: Segment, b: Segment, on_a: Point, on_b: Point, re
     within_by_way_of(a.at(here), exactly(on_a), exactly(on_b), 1, reach + 1)
     within_by_way_of(a.at(here), exactly(on_b), b.at(there), reach + 2, 1)
   }
+}
+
+proof fn crossing_is_on_both(a: Segment, b: Segment, point: Point) {
+  require a.crosses(b)
+  require are_opposite(b.offside(a.from), b.offside(a.to))
+  require a.at(Fraction {
+    part: b.offside(a.from).abs(),
+    whole: b.offside(a.from).abs() + b.offside(a.to).abs(),
+  }).rounds_to(point)
+
+  claim a.rounds_to(point) and b.rounds_to(point)
+
+  meeting_is_exact(a, b)
+  pairing = meeting(a, b)
+  prove a.at(Fraction { part: pairing.here, whole: pairing.whole }).rounds_to(point)
+  prove b.at(Fraction { part: pairing.there, whole: pairing.whole }).rounds_to(point)
+}
+
+// The test that `passes_through` makes.
+spec fn Segment.meets_square(self, point: Point) -> Bool {
+  (x, y, offside) = (@to.x - @from.x, @to.y - @from.y, 2 * @offside(point))
+  @bounds().has(point) and (offside.abs() < x.abs() + y.abs() or offside == x - y)
+}
+
+// For a line that goes (x, y), and a rounding that moves a place on it by (u, v) / (2 * whole).
+proof fn rounding_stays_beside(x: Int, y: Int, u: Int, v: Int, whole: Int, offside: Int) {
+  require -whole < u <= whole, -whole < v <= whole, offside * whole == x * v - y * u
+  claim offside.abs() < x.abs() + y.abs() or offside == x - y
+
+  product_signs(x.abs(), whole - v)
+  product_signs(x.abs(), whole + v)
+  product_signs(y.abs(), whole - u)
+  product_signs(y.abs(), whole + u)
+  scaling_keeps_order(offside, x.abs() + y.abs(), whole)
+  scaling_keeps_order(-offside, x.abs() + y.abs(), whole)
+}
+
+proof fn rounding_stays_between(from: Int, to: Int, along: Fraction, rounded: Int) {
+  require -along.whole
+    < 2 * ((rounded - from) * along.whole - (to - from) * along.part)
+    <= along.whole
+  claim min(from, to) <= rounded <= max(from, to)
+
+  product_signs((to - from).abs(), along.part)
+  product_signs((to - from).abs(), along.whole - along.part)
+  scaling_keeps_order(rounded, from, along.whole)
+  scaling_keeps_order(rounded, to, along.whole)
+}
+
+pub proof fn rounded_is_in_square(segment: Segment, point: Point) {
+  require segment.rounds_to(point)
+  claim segment.meets_square(point)
+
+  unfold segment.rounds_to(point)
+  prove every along: Fraction {
+    if segment.at(along).rounds_to(point) { segment.meets_square(point) }
+  } by {
+    rounding_stays_between(segment.from.x, segment.to.x, along, point.x)
+    rounding_stays_between(segment.from.y, segment.to.y, along, point.y)
+    rounding_stays_beside(
+      segment.to.x - segment.from.x,
+      segment.to.y - segment.from.y,
+      2 * (point.x * along.whole - segment.at(along).x),
+      2 * (point.y * along.whole - segment.at(along).y),
+      along.whole,
+      2 * segment.offside(point),
+    )
+  }
+}
+
+// For a point at (x, y) in the box of a line from the origin to (u, v).
+proof fn beside_is_short(x: Int, y: Int, u: Int, v: Int) {
+  require min(0, u) <= x <= max(0, u), min(0, v) <= y <= max(0, v)
+  require (2 * (u * y - v * x)).abs() <= u.abs() + v.abs()
+
+  spec whole = u * u + v * v
+  spec part = x * u + y * v
+  claim 0 <= part <= whole
+  claim is_short(x * whole - u * part, y * whole - v * part, whole)
+
+  prove 0 <= x * u <= u * u and 0 <= y * v <= v * v
+  offside = u * y - v * x
+  squares_keep_order(2 * offside, u.abs() + v.abs())
+  square_sign(u.abs() - v.abs())
+  prove offside * offside <= whole
+  scaling_keeps_order(offside * offside, whole, whole)
+}
+
+proof fn within_seen_from_start(segment: Segment, point: Point, along: Fraction, reach: Int) {
+  require is_short(
+    (point.x - segment.from.x) * along.whole - (segment.to.x - segment.from.x) * along.part,
+    (point.y - segment.from.y) * along.whole - (segment.to.y - segment.from.y) * along.part,
+    reach * along.whole,
+  )
+  claim exactly(point).is_within(segment.at(along), reach)
+
+  unfold exactly(point).is_within(segment.at(along), reach)
+}
+
+proof fn square_is_near(segment: Segment, point: Point) {
+  require segment.meets_square(point)
+  claim segment.comes_near(exactly(point), 1)
+
+  (u, v) = (segment.to.x - segment.from.x, segment.to.y - segment.from.y)
+  beside_is_short(point.x - segment.from.x, point.y - segment.from.y, u, v)
+  square_sign(u)
+  square_sign(v)
+  if u == 0 and v == 0 {
+    prove exactly(point).is_within(segment.at(Fraction { part: 0, whole: 1 }), 1)
+  } else {
+    (x, y) = (point.x - segment.from.x, point.y - segment.from.y)
+    along = Fraction { part: x * u + y * v, whole: u * u + v * v }
+    within_seen_from_start(segment, point, along, 1)
+    prove exactly(point).is_within(segment.at(along), 1)
+  }
+
+  unfold segment.comes_near(exactly(point), 1)
+}
+
+pub proof fn crossing_boxes_overlap(a: Segment, b: Segment) {
+  require a.crosses(b)
+  claim a != b and b.crosses(a) and a.bounds().overlaps(b.bounds())
+
+  unfold a.crosses(b)
+  unfold b.crosses(a)
+  meeting_is_exact(a, b)
+  pairing = meeting(a, b)
+  here = Fraction { part: pairing.here, whole: pairing.whole }
+  there = Fraction { part: pairing.there, whole: pairing.whole }
+  spans_overlap(a.from.x, a.to.x, here, b.from.x, b.to.x, there)
+  spans_overlap(a.from.y, a.to.y, here, b.from.y, b.to.y, there)
+}
+
+proof fn spans_overlap(from: Int, to: Int, here: Fraction, start: Int, end: Int, there: Fraction) {
+  require here.whole == there.whole
+  require from * here.whole + (to - from) * here.part
+    == start * here.whole + (end - start) * there.part
+  claim min(from, to) <= max(start, end) and min(start, end) <= max(from, to)
+
+  product_signs((to - from).abs(), here.part)
+  product_signs((to - from).abs(), here.whole - here.part)
+  product_signs((end - start).abs(), there.part)
+  product_signs((end - start).abs(), here.whole - there.part)
+  scaling_keeps_order(min(from, to), max(start, end), here.whole)
+  scaling_keeps_order(min(start, end), max(from, to), here.whole)
 }
