@@ -1,8 +1,11 @@
 // Finds where strokes cross, and where their ink touches without crossing.
 import ./bounds { Bounds, overlapping_pairs }
 import ./doodle { Stroke }
+import ./exact { measures_within, squared_distance }
 import ./point { Point, pixel }
 import ./segment { Segment, crossing_boxes_overlap }
+
+part proofs/contacts
 
 // Ink bleeds across a gap this narrow, so lines that look as if they touch count as touching.
 pub const bleed = 2 * pixel
@@ -16,8 +19,12 @@ pub data Stretch { segment: Segment, stroke: Size }
 
 // The segments of every stroke, in the order that they were drawn.
 pub fn stretches_of(strokes: [Stroke]) -> List<Stretch> {
+  claim are_grouped(result)
+
   var stretches = List<Stretch>()
   for stroke, drawn in strokes {
+    invariant are_grouped(stretches) and every done in stretches { done.stroke < stroke }
+
     for segment in drawn.segments() { stretches.push(Stretch { segment, stroke }) }
   }
 
@@ -49,9 +56,94 @@ pub fn find_crossings(stretches: [Stretch]) -> List<Point> {
     .filter_map(((a, b)) => stretches[a].segment.crossing(stretches[b].segment))
 }
 
+// Whether the stretches of each stroke are together, and of one width.
+pub spec fn are_grouped(stretches: [Stretch]) -> Bool {
+  every j, b in stretches {
+    every a in stretches[..j] {
+      a.stroke <= b.stroke and if a.stroke == b.stroke { a.segment.radius == b.segment.radius }
+    }
+  }
+}
+
+// Whether a stitch goes from one center line to the other, across no more than the ink and the
+// bleed.
+pub spec fn joins(stitch: Segment, a: Segment, b: Segment) -> Bool {
+  a.rounds_to(stitch.from)
+    and b.rounds_to(stitch.to)
+    and measures_within(stitch.from, stitch.to, a.radius + b.radius + bleed)
+}
+
+// Whether two strokes meet somewhere, or have a stitch between them that's no longer than `reach`.
+pub spec fn are_held(
+  stretches: [Stretch],
+  stitches: [Stretch],
+  first: Size,
+  second: Size,
+  reach: Size,
+) -> Bool {
+  opaque
+
+  any a in stretches {
+    any b in stretches {
+      a.stroke == first
+        and b.stroke == second
+        and (a.segment.meets(b.segment) or any stitch in stitches {
+          joins(stitch.segment, a.segment, b.segment)
+            and measures_within(stitch.segment.from, stitch.segment.to, reach)
+        })
+    }
+  }
+}
+
 pub fn find_stitches(stretches: [Stretch]) -> List<Stretch> {
+  proved require are_grouped(stretches)
+
+  // Only ink that touches is stitched.
+  claim every stitch in result {
+    any a in stretches {
+      any b in stretches { joins(stitch.segment, a.segment, b.segment) }
+    }
+  }
+
+  // Strokes that touch are held at least as close as they come anywhere.
+  claim every a in stretches {
+    every b in stretches {
+      every reach: Size {
+        if a.stroke < b.stroke
+            and reach <= a.segment.radius + b.segment.radius + bleed
+            and a.segment.comes_within(b.segment, reach) {
+          are_held(stretches, result, a.stroke, b.stroke, reach)
+        }
+      }
+    }
+  }
+
+  pairs = near_pairs(stretches)
+  stitches = pairs.filter_map(((a, b)) => stitch_between(stretches, a, b))
+  prove every (a, b) in pairs { is_settled(stretches, stitches, a, b) }
+  proof touches_are_held(stretches, stitches)
+  stitches
+}
+
+// Every two stretches that might touch, with the earlier one first.
+fn near_pairs(stretches: [Stretch]) -> List<(Size, Size)> {
+  claim every (a, b) in result { a < b < stretches.size }
+  claim every b in 0..stretches.size {
+    every a in 0..b {
+      if touch(stretches[a].segment, stretches[b].segment) { result.has((a, b)) }
+    }
+  }
+
   boxes = stretches.map(it => it.segment.bounds().grown(it.segment.radius + bleed / 2))
-  all_overlaps(boxes).filter_map(((a, b)) => stitch_between(stretches, min(a, b), max(a, b)))
+  prove every b in 0..stretches.size {
+    every a in 0..b {
+      if touch(stretches[a].segment, stretches[b].segment) { boxes[a].overlaps(boxes[b]) }
+    }
+  } by {
+    touching_boxes_overlap(stretches[a].segment, stretches[b].segment)
+  }
+
+  all_overlaps(boxes).map(((a, b)) => (min(a, b), max(a, b)))
 }
 
 fn all_overlaps(boxes: [Bounds]) -> List<(Size, Size)> {
@@ -69,6 +161,15 @@ fn all_overlaps(boxes: [Bounds]) -> List<(Size, Size)> {
 // Where two lines touch, many of their segments do. Only the closest two get a stitch, and none is
 // needed if the center lines meet.
 fn stitch_between(stretches: [Stretch], a: Int, b: Int) -> Stretch? {
+  proved require 0 <= a < b < stretches.size
+  claim if result is some(stitch) {
+    joins(stitch.segment, stretches[a].segment, stretches[b].segment)
+      and squared_distance(stitch.segment.from, stitch.segment.to)
+        == apart(stretches[a].segment, stretches[b].segment)
+  }
+
+  claim if result is none { needs_no_stitch(stretches, a, b) }
+
   (first, second) = (stretches[a].segment, stretches[b].segment)
   if first.crossing(second) is not none or first.gap(second) > bleed { return none }
   (from, to) = first.closest_points(second)
@@ -80,9 +181,14 @@ fn stitch_between(stretches: [Stretch], a: Int, b: Int) -> Stretch? {
 // segments. The search goes on over bumps that are only due to rounding, or lines that run side by
 // side would be stitched into a ladder.
 fn comes_closer_nearby(stretches: [Stretch], a: Int, b: Int) -> Bool {
+  proved require 0 <= a < stretches.size and 0 <= b < stretches.size
+  claim if result { is_outdone(stretches, a, b) }
+
   here = separation(stretches, a, b)
   var seen: List<(Int, Int)> = [(a, b)], done = 0
   while done < seen.size {
+    invariant every (c, d) in seen { are_alongside(stretches, a, b, c, d) }
+
     for (c, d) in steps_from(stretches, seen[done].0, seen[done].1) {
       there = separation(stretches, c, d)
       if (there, c, d) < (here, a, b) { return true }
@@ -99,6 +205,9 @@ fn comes_closer_nearby(stretches: [Stretch], a: Int, b: Int) -> Bool {
 
 // The pairs of segments that are one step along either line.
 fn steps_from(stretches: [Stretch], a: Int, b: Int) -> List<(Int, Int)> {
+  proved require 0 <= a < stretches.size and 0 <= b < stretches.size
+  claim every (c, d) in result { are_alongside(stretches, a, b, c, d) }
+
   var steps = List<(Int, Int)>()
   if continues(stretches, a) { steps.push((a - 1, b)) }
   if continues(stretches, b) { steps.push((a, b - 1)) }
@@ -114,6 +223,8 @@ fn continues(stretches: [Stretch], i: Int) -> Bool {
 
 // The squared distance between two center lines.
 fn separation(stretches: [Stretch], a: Int, b: Int) -> Int {
+  claim result == apart(stretches[a].segment, stretches[b].segment)
+
   (first, second) = (stretches[a].segment, stretches[b].segment)
   if first.crossing(second) is not none { return 0 }
   (from, to) = first.closest_points(second)

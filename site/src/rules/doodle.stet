@@ -27,6 +27,8 @@ pub Stroke is Json
 
 // The stroke from end to end, in short segments. A dot is one segment of no length.
 pub fn Stroke.segments(self) -> List<Segment> {
+  claim every segment in result { segment.radius == @nib.radius }
+
   radius = @nib.radius
   var segments = List<Segment>(), from = @points[0]
   for goal in @points {

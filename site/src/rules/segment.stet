@@ -49,6 +49,15 @@ pub spec fn Segment.crosses(self, other: Segment) -> Bool {
     and are_opposite(other.offside(@from), other.offside(@to))
 }
 
+// Whether the center lines cross, or an end of one is on the other.
+pub spec fn Segment.meets(self, other: Segment) -> Bool {
+  @crosses(other)
+    or other.rounds_to(@from)
+    or other.rounds_to(@to)
+    or @rounds_to(other.from)
+    or @rounds_to(other.to)
+}
+
 spec fn Segment.offside(self, point: Point) -> Int {
   (@to.x - @from.x) * (point.y - @from.y) - (@to.y - @from.y) * (point.x - @from.x)
 }
@@ -100,6 +109,7 @@ pub fn Segment.closest_points(self, other: Segment) -> (Point, Point) {
   claim never panics
   claim @bounds().has(result.0) and other.bounds().has(result.1)
   claim @rounds_to(result.0) and other.rounds_to(result.1)
+  claim result.0 == @from or result.0 == @to or result.1 == other.from or result.1 == other.to
   claim every reach: Size {
     if not @crosses(other) and @comes_within(other, reach) {
       measures_within(result.0, result.1, reach)

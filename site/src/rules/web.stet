@@ -25,11 +25,11 @@ pub data Web {
     and threads.all(thread => thread.knots.all(knot => knot < knots.size))
 
 // Whether every thread is on its knots, and threads that cross have a knot in common.
-pub spec fn Web.is_tied(self) -> Bool {
+pub spec fn are_knotted(threads: [Thread], knots: [Point]) -> Bool {
   opaque
 
-  (every thread in @threads { thread.runs_through(@knots) }) and every a in @threads {
-    every b in @threads {
+  (every thread in threads { thread.runs_through(knots) }) and every a in threads {
+    every b in threads {
       if a.segment.crosses(b.segment) { a.shares_a_knot(b) }
     }
   }
@@ -57,13 +57,11 @@ pub spec fn Thread.shares_a_knot(self, other: Thread) -> Bool {
 // segment is led through each knot that it rounds to. That's called snap rounding, and it leaves
 // threads that meet only at knots.
 pub fn weave(strokes: [Stroke]) -> Web {
-  claim result.is_tied()
+  claim are_knotted(result.threads, result.knots)
 
   stretches = stretches_of(strokes)
   stitches = find_stitches(stretches)
-  knots = knots_of(stretches + stitches)
-  threads = stretches.map(stretch => thread_through(knots, stretch, is_stitch: false))
-    + stitches.map(stitch => thread_through(knots, stitch, is_stitch: true))
+  (knots, threads) = tie(stretches + stitches, stretches.size)
   Web {
     lines: lines_of(threads, strokes.size),
     pieces: pieces_of(threads, knots.size),
@@ -92,6 +90,32 @@ pub fn Web.meetings(self) -> Set<Size> {
   }
 
   meetings
+}
+
+// A thread for each stretch. The stitches come last, from `first_stitch` on.
+fn tie(stretches: [Stretch], first_stitch: Size) -> (List<Point>, List<Thread>) {
+  claim is_in_order(result.0)
+    and are_knotted(result.1, result.0)
+    and result.1.size == stretches.size
+  claim every i, thread in result.1 {
+    thread.segment == stretches[i].segment
+      and thread.stroke == stretches[i].stroke
+      and thread.is_stitch == (i >= first_stitch)
+  }
+
+  knots = knots_of(stretches)
+  threads =
+    List.filled_by(stretches.size, i => thread_through(knots, stretches[i], i >= first_stitch))
+  prove every i, a in threads {
+    every j, b in threads {
+      if a.segment.crosses(b.segment) { a.shares_a_knot(b) }
+    }
+  } by {
+    prove stretches[i].segment.crosses(stretches[j].segment)
+    shares_if_on_both(a, b, knots)
+  }
+
+  (knots, threads)
 }
 
 // The ends of the stretches and the crossings, each once, from left to right.
@@ -139,7 +163,7 @@ fn in_order(take points: List<Point>) -> List<Point> {
   knots
 }
 
-fn thread_through(knots: [Point], stretch: Stretch, is_stitch: Bool = false) -> Thread {
+fn thread_through(knots: [Point], stretch: Stretch, is_stitch: Bool) -> Thread {
   proved require is_in_order(knots)
   proved require knots.has(stretch.segment.from) and knots.has(stretch.segment.to)
   claim result.segment == stretch.segment and result.stroke == stretch.stroke

@@ -105,3 +105,13 @@ pub proof fn measures_after_rounding(start: Point, place: Place, point: Point, r
   short_when_scaled(4 * (start.x - point.x), 4 * (start.y - point.y), 4 * reach + 3, scale)
   unfold is_short(4 * (start.x - point.x), 4 * (start.y - point.y), 4 * reach + 3)
 }
+
+pub proof fn measures_across_and_down(a: Point, b: Point, reach: Int) {
+  require measures_within(a, b, reach)
+  claim (a.x - b.x).abs() <= reach and (a.y - b.y).abs() <= reach
+
+  square_sign(a.x - b.x)
+  square_sign(a.y - b.y)
+  squares_keep_order(reach + 1, (a.x - b.x).abs())
+  squares_keep_order(reach + 1, (a.y - b.y).abs())
+}

@@ -17,3 +17,12 @@ proof fn ends_come_first_and_last(segment: Segment, point: Point) {
   claim point == segment.from or point.x * x + point.y * y > segment.from.x * x + segment.from.y * y
   claim point == segment.to or point.x * x + point.y * y < segment.to.x * x + segment.to.y * y
 }
+
+proof fn shares_if_on_both(a: Thread, b: Thread, knots: [Point]) {
+  require a.runs_through(knots), b.runs_through(knots)
+  require any point in knots { a.segment.rounds_to(point) and b.segment.rounds_to(point) }
+  claim a.shares_a_knot(b)
+
+  unfold a.runs_through(knots)
+  unfold b.runs_through(knots)
+}
