@@ -1,7 +1,7 @@
 // Finds where strokes cross, and where their ink touches without crossing.
 import ./bounds { Bounds, overlapping_pairs }
 import ./doodle { Stroke }
-import ./exact { measures_within, squared_distance }
+import ./exact { Fraction, measures_within, squared_distance }
 import ./point { Point, pixel }
 import ./segment { Segment, crossing_boxes_overlap }
 
@@ -17,15 +17,60 @@ const rounding_bump = pixel / 2
 // that touch, and it belongs to the later of them.
 pub data Stretch { segment: Segment, stroke: Size }
 
+// Whether these are the strokes, each in one unbroken run, with nothing added or left out.
+pub spec fn are_cut_from(stretches: [Stretch], strokes: [Stroke]) -> Bool {
+  opaque
+
+  are_grouped(stretches)
+    and are_unbroken(stretches)
+    and (every stretch in stretches { is_part_of(stretch, strokes) })
+    and every number, stroke in strokes { is_traced(stretches, number, stroke) }
+}
+
+pub spec fn are_unbroken(stretches: [Stretch]) -> Bool {
+  every i in 1..stretches.size {
+    if stretches[i - 1].stroke == stretches[i].stroke {
+      stretches[i - 1].segment.to == stretches[i].segment.from
+    }
+  }
+}
+
+pub spec fn is_part_of(stretch: Stretch, strokes: [Stroke]) -> Bool {
+  stretch.stroke < strokes.size
+    and stretch.segment.radius == strokes[stretch.stroke].nib.radius
+    and strokes[stretch.stroke].includes(stretch.segment)
+}
+
+pub spec fn is_traced(stretches: [Stretch], number: Int, stroke: Stroke) -> Bool {
+  opaque
+
+  every i in 0..stroke.points.size {
+    every along: Fraction {
+      any stretch in stretches {
+        stretch.stroke == number and stretch.segment.comes_near(stroke.leg(i).at(along), 1)
+      }
+    }
+  }
+}
+
 // The segments of every stroke, in the order that they were drawn.
 pub fn stretches_of(strokes: [Stroke]) -> List<Stretch> {
-  claim are_grouped(result)
+  claim are_cut_from(result, strokes)
 
   var stretches = List<Stretch>()
   for stroke, drawn in strokes {
     invariant are_grouped(stretches) and every done in stretches { done.stroke < stroke }
+    invariant are_unbroken(stretches) and every done in stretches { is_part_of(done, strokes) }
+    invariant every done in 0..stroke { is_traced(stretches, done, strokes[done]) }
 
-    for segment in drawn.segments() { stretches.push(Stretch { segment, stroke }) }
+    segments = drawn.segments()
+    more = segments.map(segment => Stretch { segment, stroke })
+    proof traced_if_covered(segments, more, stroke, drawn)
+    prove every done in 0..=stroke { is_traced(stretches + more, done, strokes[done]) } by {
+      traced_with_more(stretches, more, done, strokes[done])
+    }
+
+    stretches.extend(more)
   }
 
   stretches

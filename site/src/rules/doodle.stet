@@ -2,9 +2,12 @@
 import json { Json }
 import ./bounds { Bounds }
 import ./colors { Color }
+import ./exact { Fraction }
 import ./pens { Pen }
 import ./point { Point, pixel }
-import ./segment { Segment }
+import ./segment { Segment, rounds_to_its_ends }
+
+part proofs/doodle
 
 pub const sheet_size = 640 * pixel
 pub const sheet = Bounds { left: 0, top: 0, right: sheet_size, bottom: sheet_size }
@@ -25,25 +28,103 @@ pub type Course = List<Point> where not it.is_empty() and it.all(point => sheet.
 pub data Stroke { pen: Pen, color: Color, nib: Nib, points: Course }
 pub Stroke is Json
 
+// The straight part that ends at one of the stroke's points. The first is only a dot.
+pub spec fn Stroke.leg(self, i: Int) -> Segment {
+  require 0 <= i < @points.size
+
+  Segment { from: @points[max(i - 1, 0)], to: @points[i], radius: @nib.radius }
+}
+
+// Whether the segment is a part of one of the stroke's legs, with its ends rounded.
+pub spec fn Stroke.includes(self, segment: Segment) -> Bool {
+  opaque
+
+  any i in 0..@points.size {
+    @leg(i).rounds_to(segment.from) and @leg(i).rounds_to(segment.to)
+  }
+}
+
+// Whether every place on the leg is within a tenth of a pixel of one of the segments.
+pub spec fn covers(segments: [Segment], leg: Segment) -> Bool {
+  opaque
+
+  every along: Fraction {
+    any segment in segments { segment.comes_near(leg.at(along), 1) }
+  }
+}
+
+pub spec fn is_unbroken(segments: [Segment]) -> Bool {
+  every i in 1..segments.size { segments[i - 1].to == segments[i].from }
+}
+
 // The stroke from end to end, in short segments. A dot is one segment of no length.
 pub fn Stroke.segments(self) -> List<Segment> {
-  claim every segment in result { segment.radius == @nib.radius }
+  claim not result.is_empty() and is_unbroken(result)
+  claim every segment in result { segment.radius == @nib.radius and @includes(segment) }
+  claim every i in 0..@points.size { covers(result, @leg(i)) }
 
   radius = @nib.radius
   var segments = List<Segment>(), from = @points[0]
-  for goal in @points {
-    start = from
-    if goal == start { continue }
-    count = start.distance(goal).ceil_div(longest_segment)
-    for part in 1..=count {
-      to = start.toward(goal, part, count)
-      segments.push(Segment { from, to, radius })
-      from = to
+  for i, to in @points {
+    invariant from == @points[max(i - 1, 0)] and is_unbroken(segments)
+    invariant every segment in segments { segment.radius == radius and @includes(segment) }
+    invariant if segments.last() is some(last) { last.to == from }
+    invariant every done in 0..i {
+      if segments.is_empty() {
+        @leg(done) == Segment { from, to: from, radius }
+      } else {
+        covers(segments, @leg(done))
+      }
     }
+
+    spec before = segments
+    if to != from {
+      parts = cut_up(Segment { from, to, radius })
+      prove every segment in parts { @includes(segment) } by { unfold @includes(segment) }
+      segments.extend(parts)
+      proof covers_dots(parts, parts[0], Segment { from, to: from, radius })
+      prove every done in 0..=i { covers(segments, @leg(done)) } by {
+        covers_with_more(before, parts, @leg(done))
+      }
+    } else {
+      proof if not segments.is_empty() {
+        covers_dots(segments, segments[segments.size - 1], @leg(i))
+      }
+    }
+
+    from = to
   }
 
-  if segments.is_empty() { segments.push(Segment { from, to: from, radius }) }
+  if segments.is_empty() {
+    dot = Segment { from, to: from, radius }
+    proof rounds_to_its_ends(dot)
+    prove dot == @leg(0)
+    segments.push(dot)
+    proof covers_dots(segments, dot, dot)
+  }
+
   segments
+}
+
+fn cut_up(leg: Segment) -> List<Segment> {
+  proved require leg.from != leg.to
+  claim is_unbroken(result) and covers(result, leg)
+  claim result.size > 0 and result[0].from == leg.from and result[result.size - 1].to == leg.to
+  claim every segment in result {
+    segment.radius == leg.radius and leg.rounds_to(segment.from) and leg.rounds_to(segment.to)
+  }
+
+  count = leg.from.distance(leg.to).ceil_div(longest_segment)
+  parts = List.filled_by(count, i => {
+    Segment {
+      ..leg,
+      from: leg.from.toward(leg.to, i, count),
+      to: leg.from.toward(leg.to, i + 1, count),
+    }
+  })
+
+  proof even_parts_cover(leg, parts)
+  parts
 }
 
 // Color that was poured at a point when there were `stroke_count` strokes. With no color, it wipes

@@ -2,6 +2,7 @@
 // others of the same strokes are closer, and that can't go on forever.
 part of contacts
 
+import ../doodle { covers }
 import ../exact { measures_across_and_down }
 
 // The squared distance between two center lines, as it's measured.
@@ -135,4 +136,34 @@ proof fn touches_are_held(stretches: [Stretch], stitches: [Stretch]) {
     prove are_within(a.segment, b.segment, reach) by { unfold apart(a.segment, b.segment) }
     closest_is_held(stretches, stitches, i, j, reach)
   }
+}
+
+proof fn traced_if_covered(
+  segments: [Segment],
+  stretches: [Stretch],
+  number: Size,
+  stroke: Stroke,
+) {
+  require stretches.size == segments.size
+  require every i, segment in segments { stretches[i] == Stretch { segment, stroke: number } }
+  require every i in 0..stroke.points.size { covers(segments, stroke.leg(i)) }
+  claim is_traced(stretches, number, stroke)
+
+  unfold is_traced(stretches, number, stroke)
+  prove every i in 0..stroke.points.size {
+    every along: Fraction {
+      any segment in segments { segment.comes_near(stroke.leg(i).at(along), 1) }
+    }
+  } by {
+    unfold covers(segments, stroke.leg(i))
+  }
+}
+
+proof fn traced_with_more(first: [Stretch], second: [Stretch], number: Int, stroke: Stroke) {
+  require is_traced(first, number, stroke) or is_traced(second, number, stroke)
+  claim is_traced(first + second, number, stroke)
+
+  unfold is_traced(first, number, stroke)
+  unfold is_traced(second, number, stroke)
+  unfold is_traced(first + second, number, stroke)
 }

@@ -115,3 +115,58 @@ pub proof fn measures_across_and_down(a: Point, b: Point, reach: Int) {
   squares_keep_order(reach + 1, (a.x - b.x).abs())
   squares_keep_order(reach + 1, (a.y - b.y).abs())
 }
+
+// `between`, for ends that needn't be whole.
+pub spec fn mix(a: Place, b: Place, along: Fraction) -> Place {
+  Place {
+    x: a.x * b.scale * (along.whole - along.part) + b.x * a.scale * along.part,
+    y: a.y * b.scale * (along.whole - along.part) + b.y * a.scale * along.part,
+    scale: a.scale * b.scale * along.whole,
+  }
+}
+
+// If two lines are close at both ends, they're as close all the way along.
+pub proof fn within_all_along(
+  from: Point,
+  to: Point,
+  a: Place,
+  b: Place,
+  along: Fraction,
+  reach: Int,
+) {
+  require exactly(from).is_within(a, reach), exactly(to).is_within(b, reach)
+  claim between(from, to, along).is_within(mix(a, b, along), reach)
+
+  unfold exactly(from).is_within(a, reach)
+  unfold exactly(to).is_within(b, reach)
+  unfold between(from, to, along).is_within(mix(a, b, along), reach)
+  (x, y) = (from.x * a.scale - a.x, from.y * a.scale - a.y)
+  (u, v) = (to.x * b.scale - b.x, to.y * b.scale - b.y)
+  (first, second) = (b.scale * (along.whole - along.part), a.scale * along.part)
+  product_signs(b.scale, along.whole - along.part)
+  product_signs(a.scale, along.part)
+  short_when_weighted(x, y, reach * a.scale, first)
+  short_when_weighted(u, v, reach * b.scale, second)
+  short_when_added(
+    x * first,
+    y * first,
+    reach * a.scale * first,
+    u * second,
+    v * second,
+    reach * b.scale * second,
+  )
+  short_when_weighted(
+    x * first + u * second,
+    y * first + v * second,
+    reach * a.scale * b.scale * along.whole,
+    along.whole,
+  )
+}
+
+pub proof fn within_if_same(a: Place, b: Place) {
+  require a.x * b.scale == b.x * a.scale, a.y * b.scale == b.y * a.scale
+  claim a.is_within(b, 0)
+
+  unfold a.is_within(b, 0)
+  prove is_short(0, 0, 0)
+}
