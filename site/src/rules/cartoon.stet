@@ -7,6 +7,7 @@ import ./mesh { Mesh, Pull }
 import ./pens { Pen, frame_count }
 import ./point { Point, pixel }
 import ./rig { Rig, keeps_limits, keeps_stitches }
+import ./weaving { is_web_of }
 import ./web { weave }
 
 pub table Energy | label: Str | gain: F64 {
@@ -24,6 +25,7 @@ pub type Cartoon {
   spots: List<List<Spot>>,
   mesh: Mesh,
 }
+  claim is_web_of(@rig.web, @strokes)
   claim @frame_count > 0
   claim every stroke in @strokes { @frame_count % stroke.pen.period == 0 }
 

@@ -140,28 +140,32 @@ pub spec fn are_held(
   }
 }
 
-pub fn find_stitches(stretches: [Stretch]) -> List<Stretch> {
-  proved require are_grouped(stretches)
+pub spec fn are_stitches_of(stitches: [Stretch], stretches: [Stretch]) -> Bool {
+  opaque
 
   // Only ink that touches is stitched.
-  claim every stitch in result {
+  (every stitch in stitches {
     any a in stretches {
       any b in stretches { joins(stitch.segment, a.segment, b.segment) }
     }
-  }
-
-  // Strokes that touch are held at least as close as they come anywhere.
-  claim every a in stretches {
-    every b in stretches {
-      every reach: Size {
-        if a.stroke < b.stroke
-            and reach <= a.segment.radius + b.segment.radius + bleed
-            and a.segment.comes_within(b.segment, reach) {
-          are_held(stretches, result, a.stroke, b.stroke, reach)
+  })
+    // Strokes that touch are held at least as close as they come anywhere.
+    and every a in stretches {
+      every b in stretches {
+        every reach: Size {
+          if a.stroke < b.stroke
+              and reach <= a.segment.radius + b.segment.radius + bleed
+              and a.segment.comes_within(b.segment, reach) {
+            are_held(stretches, stitches, a.stroke, b.stroke, reach)
+          }
         }
       }
     }
-  }
+}
+
+pub fn find_stitches(stretches: [Stretch]) -> List<Stretch> {
+  proved require are_grouped(stretches)
+  claim are_stitches_of(result, stretches)
 
   pairs = near_pairs(stretches)
   stitches = pairs.filter_map(((a, b)) => stitch_between(stretches, a, b))

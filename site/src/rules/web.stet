@@ -6,6 +6,9 @@ import ./doodle { Stroke }
 import ./exact { exactly }
 import ./point { Point }
 import ./segment { Segment, rounded_is_in_square, rounds_to_its_ends }
+import ./weaving {
+  are_knotted, are_lines_of, are_pieces_of, cuts_no_thread, is_web_of, runs_through, share_a_knot,
+}
 
 part proofs/web
 
@@ -24,44 +27,17 @@ pub data Web {
   where pieces.size == knots.size
     and threads.all(thread => thread.knots.all(knot => knot < knots.size))
 
-// Whether every thread is on its knots, and threads that cross have a knot in common.
-pub spec fn are_knotted(threads: [Thread], knots: [Point]) -> Bool {
-  opaque
-
-  (every thread in threads { thread.runs_through(knots) }) and every a in threads {
-    every b in threads {
-      if a.segment.crosses(b.segment) { a.shares_a_knot(b) }
-    }
-  }
-}
-
-// It goes from end to end, by way of every knot that it rounds to and none that it doesn't pass.
-pub spec fn Thread.runs_through(self, places: [Point]) -> Bool {
-  opaque
-
-  (every knot in @knots {
-    knot < places.size and @segment.comes_near(exactly(places[knot]), 1)
-  })
-    and (every knot, place in places {
-      if @segment.rounds_to(place) { @knots.has(knot) }
-    })
-    and places[@first()] == @segment.from
-    and places[@last()] == @segment.to
-}
-
-pub spec fn Thread.shares_a_knot(self, other: Thread) -> Bool {
-  any knot in @knots { other.knots.has(knot) }
-}
-
 // A crossing has to be rounded to a whole position, which could make new crossings. So every
 // segment is led through each knot that it rounds to. That's called snap rounding, and it leaves
 // threads that meet only at knots.
 pub fn weave(strokes: [Stroke]) -> Web {
-  claim are_knotted(result.threads, result.knots)
+  claim is_web_of(result, strokes)
 
   stretches = stretches_of(strokes)
   stitches = find_stitches(stretches)
-  (knots, threads) = tie(stretches + stitches, stretches.size)
+  (knots, threads) = tie(stretches, stitches)
+  proof threads_follow(threads, knots, stretches, stitches, strokes)
+  proof threads_hold(threads, knots, stretches, stitches)
   Web {
     lines: lines_of(threads, strokes.size),
     pieces: pieces_of(threads, knots.size),
@@ -92,26 +68,20 @@ pub fn Web.meetings(self) -> Set<Size> {
   meetings
 }
 
-// A thread for each stretch. The stitches come last, from `first_stitch` on.
-fn tie(stretches: [Stretch], first_stitch: Size) -> (List<Point>, List<Thread>) {
-  claim is_in_order(result.0)
-    and are_knotted(result.1, result.0)
-    and result.1.size == stretches.size
-  claim every i, thread in result.1 {
-    thread.segment == stretches[i].segment
-      and thread.stroke == stretches[i].stroke
-      and thread.is_stitch == (i >= first_stitch)
-  }
+// The knots, and a thread for each stretch and then each stitch.
+fn tie(stretches: [Stretch], stitches: [Stretch]) -> (List<Point>, List<Thread>) {
+  claim are_made_from(result.1, result.0, stretches, stitches)
 
-  knots = knots_of(stretches)
+  all = stretches + stitches
+  knots = knots_of(all)
   threads =
-    List.filled_by(stretches.size, i => thread_through(knots, stretches[i], i >= first_stitch))
+    List.filled_by(all.size, i => thread_through(knots, all[i], is_stitch: i >= stretches.size))
   prove every i, a in threads {
     every j, b in threads {
-      if a.segment.crosses(b.segment) { a.shares_a_knot(b) }
+      if a.segment.crosses(b.segment) { share_a_knot(a, b) }
     }
   } by {
-    prove stretches[i].segment.crosses(stretches[j].segment)
+    prove all[i].segment.crosses(all[j].segment)
     shares_if_on_both(a, b, knots)
   }
 
@@ -163,11 +133,11 @@ fn in_order(take points: List<Point>) -> List<Point> {
   knots
 }
 
-fn thread_through(knots: [Point], stretch: Stretch, is_stitch: Bool) -> Thread {
+fn thread_through(knots: [Point], stretch: Stretch, is_stitch: Bool = false) -> Thread {
   proved require is_in_order(knots)
   proved require knots.has(stretch.segment.from) and knots.has(stretch.segment.to)
   claim result.segment == stretch.segment and result.stroke == stretch.stroke
-  claim result.is_stitch == is_stitch and result.runs_through(knots)
+  claim result.is_stitch == is_stitch and runs_through(result, knots)
 
   segment = stretch.segment
   var route = knots_on(knots, segment)
@@ -223,10 +193,31 @@ fn knots_on(knots: [Point], segment: Segment) -> List<Size> {
 }
 
 fn lines_of(threads: [Thread], stroke_count: Size) -> List<List<Size>> {
+  proved require are_in_runs(threads)
+  claim result.size == stroke_count and are_lines_of(result, threads)
+
   var lines = List.filled(stroke_count, List<Size>())
-  for thread in threads {
+  for i, thread in threads {
+    invariant lines.size == stroke_count
+    invariant every done in threads[..i] {
+      done.is_stitch
+        or (done.stroke < lines.size and every knot in done.knots { lines[done.stroke].has(knot) })
+    }
+
+    invariant every number, line in lines { steps_along(line, number, threads) }
+    invariant if i == 0 or not threads[i - 1].is_stitch {
+      every number, line in lines {
+        if i == 0 or number > threads[i - 1].stroke {
+          line.is_empty()
+        } else if number == threads[i - 1].stroke {
+          line.last() == threads[i - 1].last()
+        }
+      }
+    }
+
     if thread.is_stitch { continue }
     edit line = lines[thread.stroke]
+    proof steps_go_on(line, thread, threads)
     line.extend(thread.knots[if line.is_empty() { 0 } else { 1 }..])
   }
 
@@ -234,9 +225,23 @@ fn lines_of(threads: [Thread], stroke_count: Size) -> List<List<Size>> {
 }
 
 fn pieces_of(threads: [Thread], knot_count: Size) -> List<Size> {
+  proved require every thread in threads {
+    every knot in thread.knots { knot < knot_count }
+  }
+
+  claim result.size == knot_count and are_pieces_of(result, threads)
+
   var pieces = UnionFind()
-  for thread in threads {
-    for knot in thread.knots { _ = pieces.union(thread.first(), knot) }
+  for i, thread in threads {
+    invariant every done in threads[..i] { is_in_one_set(pieces, done, done.knots.size) }
+    invariant joins_no_more(pieces, threads, knot_count)
+
+    for j, knot in thread.knots {
+      invariant every done in threads[..i] { is_in_one_set(pieces, done, done.knots.size) }
+      invariant is_in_one_set(pieces, thread, j) and joins_no_more(pieces, threads, knot_count)
+
+      _ = pieces.union(thread.first(), knot)
+    }
   }
 
   pieces.labels(knot_count)

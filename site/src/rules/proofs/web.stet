@@ -1,4 +1,12 @@
+// Why what's known of the stretches and the stitches holds of the threads that are made from them.
 part of web
+
+import ../contacts { are_cut_from, are_held, bleed, is_traced, joins, are_stitches_of }
+import ../exact { Fraction, measures_within }
+import ../weaving {
+  follow_strokes, hold_touches, is_on_stroke, is_stitched, steps_along, stitch_only_touches,
+  tie_strokes,
+}
 
 // From left to right and then from top to bottom, with no point twice.
 spec fn is_in_order(points: [Point]) -> Bool {
@@ -19,10 +27,225 @@ proof fn ends_come_first_and_last(segment: Segment, point: Point) {
 }
 
 proof fn shares_if_on_both(a: Thread, b: Thread, knots: [Point]) {
-  require a.runs_through(knots), b.runs_through(knots)
+  require runs_through(a, knots), runs_through(b, knots)
   require any point in knots { a.segment.rounds_to(point) and b.segment.rounds_to(point) }
-  claim a.shares_a_knot(b)
+  claim share_a_knot(a, b)
 
-  unfold a.runs_through(knots)
-  unfold b.runs_through(knots)
+  unfold runs_through(a, knots)
+  unfold runs_through(b, knots)
+}
+
+spec fn are_made_from(
+  threads: [Thread],
+  knots: [Point],
+  stretches: [Stretch],
+  stitches: [Stretch],
+) -> Bool {
+  is_in_order(knots)
+    and are_knotted(threads, knots)
+    and threads.size == stretches.size + stitches.size
+    and every i, thread in threads {
+      thread.is_stitch == (i >= stretches.size)
+        and Stretch { segment: thread.segment, stroke: thread.stroke }
+          == if i < stretches.size { stretches[i] } else { stitches[i - stretches.size] }
+    }
+}
+
+// Each stroke's threads come together, end to end, and the stitches come last.
+spec fn are_in_runs(threads: [Thread]) -> Bool {
+  every i in 1..threads.size {
+    (before, thread) = (threads[i - 1], threads[i])
+    thread.is_stitch
+      or (not before.is_stitch
+        and (before.stroke < thread.stroke
+          or (before.stroke == thread.stroke and before.last() == thread.first())))
+  }
+}
+
+proof fn ends_are_knots(thread: Thread, knots: [Point]) {
+  require runs_through(thread, knots)
+  claim every knot in thread.knots { knot < knots.size }
+  claim thread.first() < knots.size and knots[thread.first()] == thread.segment.from
+  claim thread.last() < knots.size and knots[thread.last()] == thread.segment.to
+
+  unfold runs_through(thread, knots)
+}
+
+proof fn threads_follow(
+  threads: [Thread],
+  knots: [Point],
+  stretches: [Stretch],
+  stitches: [Stretch],
+  strokes: [Stroke],
+) {
+  require are_made_from(threads, knots, stretches, stitches), are_cut_from(stretches, strokes)
+  claim follow_strokes(threads, strokes) and are_in_runs(threads)
+  claim every thread in threads {
+    every knot in thread.knots { knot < knots.size }
+  }
+
+  unfold are_cut_from(stretches, strokes)
+  unfold are_knotted(threads, knots)
+  prove every thread in threads {
+    (every knot in thread.knots { knot < knots.size })
+      and knots[thread.first()] == thread.segment.from
+      and knots[thread.last()] == thread.segment.to
+  } by {
+    ends_are_knots(thread, knots)
+  }
+
+  prove are_in_runs(threads)
+  prove every i, stretch in stretches {
+    is_on_stroke(threads[i], stretch.stroke) and threads[i].segment == stretch.segment
+  }
+
+  prove every number, stroke in strokes {
+    every i in 0..stroke.points.size {
+      every along: Fraction {
+        any thread in threads {
+          is_on_stroke(thread, number) and thread.segment.comes_near(stroke.leg(i).at(along), 1)
+        }
+      }
+    }
+  } by {
+    unfold is_traced(stretches, number, stroke)
+  }
+
+  unfold follow_strokes(threads, strokes)
+}
+
+proof fn has_end_of(thread: Thread, other: Thread, knots: [Point]) {
+  require runs_through(thread, knots), runs_through(other, knots)
+  claim if thread.segment.rounds_to(other.segment.from) { thread.knots.has(other.first()) }
+  claim if thread.segment.rounds_to(other.segment.to) { thread.knots.has(other.last()) }
+
+  ends_are_knots(other, knots)
+  unfold runs_through(thread, knots)
+}
+
+proof fn share_if_they_meet(threads: [Thread], knots: [Point], a: Thread, b: Thread) {
+  require are_knotted(threads, knots), threads.has(a), threads.has(b), a.segment.meets(b.segment)
+  claim share_a_knot(a, b)
+
+  unfold are_knotted(threads, knots)
+  has_end_of(a, b, knots)
+  has_end_of(b, a, knots)
+  prove a.knots.has(a.first()) and a.knots.has(a.last())
+  prove b.knots.has(b.first()) and b.knots.has(b.last())
+}
+
+proof fn tied_if_held(
+  threads: [Thread],
+  knots: [Point],
+  stretches: [Stretch],
+  stitches: [Stretch],
+  first: Size,
+  second: Size,
+  reach: Size,
+) {
+  require are_made_from(threads, knots, stretches, stitches)
+  require are_held(stretches, stitches, first, second, reach)
+  claim tie_strokes(threads, first, second, reach)
+
+  unfold are_held(stretches, stitches, first, second, reach)
+  unfold tie_strokes(threads, first, second, reach)
+  prove every thread in threads { runs_through(thread, knots) } by {
+    unfold are_knotted(threads, knots)
+  }
+
+  prove every i, a in stretches {
+    every j, b in stretches {
+      if a.stroke == first and b.stroke == second and a.segment.meets(b.segment) {
+        tie_strokes(threads, first, second, reach)
+      }
+    }
+  } by {
+    share_if_they_meet(threads, knots, threads[i], threads[j])
+  }
+
+  prove every i, a in stretches {
+    every j, b in stretches {
+      every k, stitch in stitches {
+        if a.stroke == first
+            and b.stroke == second
+            and joins(stitch.segment, a.segment, b.segment)
+            and measures_within(stitch.segment.from, stitch.segment.to, reach) {
+          tie_strokes(threads, first, second, reach)
+        }
+      }
+    }
+  } by {
+    thread = threads[stretches.size + k]
+    has_end_of(threads[i], thread, knots)
+    has_end_of(threads[j], thread, knots)
+    prove is_stitched(thread, threads[i], threads[j], reach)
+  }
+}
+
+proof fn threads_hold(
+  threads: [Thread],
+  knots: [Point],
+  stretches: [Stretch],
+  stitches: [Stretch],
+) {
+  require are_made_from(threads, knots, stretches, stitches), are_stitches_of(stitches, stretches)
+  claim hold_touches(threads) and stitch_only_touches(threads)
+
+  unfold are_stitches_of(stitches, stretches)
+  prove every i, stretch in stretches {
+    not threads[i].is_stitch and threads[i].segment == stretch.segment
+  }
+
+  prove stitch_only_touches(threads) by { unfold stitch_only_touches(threads) }
+  prove every i, a in threads {
+    every j, b in threads {
+      every reach: Size {
+        if not a.is_stitch
+            and not b.is_stitch
+            and a.stroke < b.stroke
+            and reach <= a.segment.radius + b.segment.radius + bleed
+            and a.segment.comes_within(b.segment, reach) {
+          tie_strokes(threads, a.stroke, b.stroke, reach)
+        }
+      }
+    }
+  } by {
+    prove are_held(stretches, stitches, stretches[i].stroke, stretches[j].stroke, reach)
+    tied_if_held(threads, knots, stretches, stitches, a.stroke, b.stroke, reach)
+  }
+
+  unfold hold_touches(threads)
+}
+
+proof fn steps_go_on(line: [Size], thread: Thread, threads: [Thread]) {
+  require threads.has(thread), not thread.is_stitch, steps_along(line, thread.stroke, threads)
+  require line.is_empty() or line.last() == thread.first()
+
+  spec longer = line + thread.knots[if line.is_empty() { 0 } else { 1 }..]
+  claim steps_along(longer, thread.stroke, threads) and longer.last() == thread.last()
+  claim every knot in thread.knots { longer.has(knot) }
+
+  unfold steps_along(line, thread.stroke, threads)
+  unfold steps_along(longer, thread.stroke, threads)
+  prove every i in line.size..longer.size {
+    thread.knots.has(longer[max(i - 1, 0)]) and thread.knots.has(longer[i])
+  }
+}
+
+spec fn is_in_one_set(sets: UnionFind, thread: Thread, count: Int) -> Bool {
+  require 0 <= count <= thread.knots.size
+
+  every knot in thread.knots[..count] {
+    sets.smallest_in_set(knot) == sets.smallest_in_set(thread.first())
+  }
+}
+
+// The sets join no two knots that could be kept apart without cutting a thread.
+spec fn joins_no_more(sets: UnionFind, threads: [Thread], knot_count: Size) -> Bool {
+  (every knot in 0..knot_count { 0 <= sets.smallest_in_set(knot) < knot_count })
+    and every groups: List<Size> {
+      if groups.size == knot_count and cuts_no_thread(groups, threads) {
+        every knot in 0..knot_count { groups[sets.smallest_in_set(knot)] == groups[knot] }
+      }
+    }
 }
