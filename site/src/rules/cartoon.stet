@@ -6,6 +6,7 @@ import ./gestures { Spot, gesture, spots_along }
 import ./mesh { Mesh, Pull }
 import ./pens { Pen, frame_count }
 import ./point { Point, pixel }
+import ./promises { keeps_touches, touches_are_kept }
 import ./rig { Rig, keeps_limits, keeps_stitches }
 import ./weaving { is_web_of }
 import ./web { weave }
@@ -47,8 +48,11 @@ pub fn Cartoon.frame(self, number: Size, energy: Energy) -> List<Point> {
   claim result.size == @rig.web.knots.size
   claim keeps_stitches(@rig.web, result)
   claim keeps_limits(@rig.web, result)
+  claim keeps_touches(@strokes, @rig.web, result)
 
-  @frame_on(@beats(number), energy)
+  frame = @frame_on(@beats(number), energy)
+  proof touches_are_kept(@rig.web, @strokes, frame)
+  frame
 }
 
 // Nothing here counts frames by the loop's length, so this says that there's no jump: what would
@@ -65,6 +69,9 @@ fn Cartoon.beats(self, number: Size) -> List<Int> {
 }
 
 fn Cartoon.frame_on(self, beats: [Int], energy: Energy) -> List<Point> {
+  claim result.size == @rig.web.knots.size
+  claim keeps_stitches(@rig.web, result) and keeps_limits(@rig.web, result)
+
   motions = @mesh.blend(@pulls(beats))
   @rig.pose(motions.map(motion => (motion * energy.gain).rounded()))
 }

@@ -62,7 +62,7 @@ spec fn are_in_runs(threads: [Thread]) -> Bool {
   }
 }
 
-proof fn ends_are_knots(thread: Thread, knots: [Point]) {
+pub proof fn ends_are_knots(thread: Thread, knots: [Point]) {
   require runs_through(thread, knots)
   claim every knot in thread.knots { knot < knots.size }
   claim thread.first() < knots.size and knots[thread.first()] == thread.segment.from
