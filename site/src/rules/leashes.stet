@@ -18,6 +18,14 @@ pub spec fn limit(segment: Segment, neighbor: Segment) -> Int {
 // showing that again at each use.
 fn measured_gap(segment: Segment, neighbor: Segment) -> Int? { segment.gap(neighbor) }
 
+// This holds the limit to the true distance, whatever `gap` does.
+pub proof fn limit_is_a_third(segment: Segment, neighbor: Segment, reach: Size) {
+  require not segment.crosses(neighbor), segment.comes_within(neighbor, reach)
+  claim 0 <= limit(segment, neighbor) <= max(reach - segment.radius - neighbor.radius, 0) / 3
+
+  unfold limit(segment, neighbor)
+}
+
 fn allowance(segment: Segment, neighbor: Segment) -> Int {
   claim result == limit(segment, neighbor) and result >= 0
 

@@ -2,7 +2,8 @@
 // mention no thread, stitch, leash or measured gap. `Cartoon.frame` is proved to keep them.
 import ./contacts { bleed }
 import ./doodle { Stroke }
-import ./exact { measures_within }
+import ./exact { Fraction, Place, between, measures_within }
+import ./leashes { longest_leash }
 import ./point { Point }
 import ./web { Web }
 
@@ -38,4 +39,59 @@ spec fn are_close(web: Web, frame: [Point], a: Int, b: Int, reach: Int) -> Bool 
       here < frame.size and there < frame.size and measures_within(frame[here], frame[there], reach)
     }
   }
+}
+
+// Any place on the center of a painted line: at a knot, or on the way there from the one before.
+spec data Speck { line: Size, step: Size, along: Fraction }
+
+spec fn Speck.is_on(self, web: Web) -> Bool {
+  @line < web.lines.size
+    and @step < web.lines[@line].size
+    and every knot in web.lines[@line] { knot < web.knots.size }
+}
+
+// Where it is when the knots are at `places`.
+spec fn Speck.at(self, web: Web, places: [Point]) -> Place {
+  require @is_on(web), places.size == web.knots.size
+
+  knots = web.lines[@line]
+  between(places[knots[max(@step - 1, 0)]], places[knots[@step]], @along)
+}
+
+spec fn are_connected(web: Web, a: Int, b: Int) -> Bool {
+  opaque
+
+  piece_of_line(web, a) == piece_of_line(web, b)
+}
+
+spec fn piece_of_line(web: Web, number: Int) -> Size? {
+  if number < 0 or number >= web.lines.size or web.lines[number].is_empty() { return none }
+  knot = web.lines[number][0]
+  if knot < web.pieces.size { web.pieces[knot] } else { none }
+}
+
+// No point strays farther than the longest leash, or than a third of the bare paper between it and
+// an unconnected stroke. Rounding may add two tenths of a pixel to that paper.
+pub spec fn keeps_to_its_room(strokes: [Stroke], web: Web, frame: [Point]) -> Bool {
+  opaque
+
+  frame.size == web.knots.size and web.lines.size == strokes.size and every speck: Speck {
+    if speck.is_on(web) {
+      (home, place) = (speck.at(web, web.knots), speck.at(web, frame))
+      place.is_within(home, longest_leash) and every number, neighbor in strokes {
+        every reach: u16 {
+          if not are_connected(web, speck.line, number) and comes_near(neighbor, home, reach) {
+            place.is_within(
+              home,
+              max(reach + 2 - strokes[speck.line].nib.radius - neighbor.nib.radius, 0) / 3,
+            )
+          }
+        }
+      }
+    }
+  }
+}
+
+spec fn comes_near(stroke: Stroke, place: Place, reach: Int) -> Bool {
+  any i in 0..stroke.points.size { stroke.leg(i).comes_near(place, reach) }
 }

@@ -1,12 +1,16 @@
 // Why a frame that keeps the rig's rules, on the web of some strokes, keeps the promises.
 part of promises
 
-import ../exact { Fraction, Place, within_both_ways, within_by_way_of }
-import ../rig { keeps_stitches }
-import ../segment { Segment }
+import ../exact {
+  exactly, mix, squared_distance, squares_keep_order, within_all_along, within_both_ways,
+  within_by_way_of,
+}
+import ../leashes { limit, limit_is_a_third }
+import ../rig { keeps_limits, keeps_stitches }
+import ../segment { Segment, near_all_along }
 import ../weaving {
-  are_knotted, are_lines_of, follow_strokes, hold_touches, is_on_stroke, is_stitched, is_web_of,
-  runs_through, share_a_knot, tie_strokes,
+  are_knotted, are_lines_of, are_pieces_of, steps_along, follow_strokes, hold_touches, is_on_stroke,
+  is_stitched, is_web_of, runs_through, share_a_knot, tie_strokes,
 }
 import ../web { Thread, ends_are_knots }
 
@@ -178,4 +182,255 @@ proof fn touch_is_kept(
     tied_if_touching(web, strokes, on_a, on_b, reach + 2)
     close_if_tied(web, strokes, frame, a, b, reach + 2)
   }
+}
+
+// The thread that one step of a line goes along.
+spec fn thread_under(web: Web, strokes: [Stroke], number: Int, step: Int) -> Thread {
+  opaque
+
+  require is_web_of(web, strokes), 0 <= number < web.lines.size, 0 <= step < web.lines[number].size
+  claim web.threads.has(result) and is_on_stroke(result, number)
+  claim result.knots.has(web.lines[number][max(step - 1, 0)])
+    and result.knots.has(web.lines[number][step])
+
+  line = web.lines[number]
+  unfold is_web_of(web, strokes)
+  unfold are_lines_of(web.lines, web.threads)
+  unfold steps_along(line, number, web.threads)
+  web.threads.first_where(thread => {
+    is_on_stroke(thread, number)
+      and thread.knots.has(line[max(step - 1, 0)])
+      and thread.knots.has(line[step])
+  }) else never
+}
+
+proof fn thread_is_one_piece(web: Web, strokes: [Stroke], thread: Thread) {
+  require is_web_of(web, strokes), web.threads.has(thread)
+  claim thread.first() < web.pieces.size and every knot in thread.knots {
+    knot < web.pieces.size and web.pieces[knot] == web.pieces[thread.first()]
+  }
+
+  unfold is_web_of(web, strokes)
+  unfold are_pieces_of(web.pieces, web.threads)
+}
+
+proof fn line_is_one_piece(web: Web, strokes: [Stroke], number: Int, step: Int) {
+  require is_web_of(web, strokes), 0 <= number < web.lines.size, 0 <= step < web.lines[number].size
+  decreases step
+  claim web.lines[number][step] < web.pieces.size
+    and piece_of_line(web, number) == web.pieces[web.lines[number][step]]
+
+  thread_is_one_piece(web, strokes, thread_under(web, strokes, number, step))
+  if step > 0 { line_is_one_piece(web, strokes, number, step - 1) }
+}
+
+proof fn thread_is_in_its_lines_piece(web: Web, strokes: [Stroke], thread: Thread) {
+  require is_web_of(web, strokes), web.threads.has(thread), not thread.is_stitch
+  claim every knot in thread.knots {
+    knot < web.pieces.size and piece_of_line(web, thread.stroke) == web.pieces[knot]
+  }
+
+  thread_is_sound(web, strokes, thread)
+  prove every step, knot in web.lines[thread.stroke] {
+    knot < web.pieces.size and piece_of_line(web, thread.stroke) == web.pieces[knot]
+  } by {
+    line_is_one_piece(web, strokes, thread.stroke, step)
+  }
+}
+
+proof fn unconnected_threads(web: Web, strokes: [Stroke], a: Thread, b: Thread) {
+  require is_web_of(web, strokes), web.threads.has(a), web.threads.has(b)
+  require not a.is_stitch, not b.is_stitch, not are_connected(web, a.stroke, b.stroke)
+  claim a.first() < web.pieces.size
+    and b.first() < web.pieces.size
+    and web.pieces[a.first()] != web.pieces[b.first()]
+  claim not share_a_knot(a, b) and not a.segment.crosses(b.segment)
+
+  thread_is_in_its_lines_piece(web, strokes, a)
+  thread_is_in_its_lines_piece(web, strokes, b)
+  unfold are_connected(web, a.stroke, b.stroke)
+  prove not share_a_knot(a, b)
+  unfold is_web_of(web, strokes)
+  unfold are_knotted(web.threads, web.knots)
+}
+
+proof fn speck_is_near_its_thread(web: Web, strokes: [Stroke], speck: Speck) {
+  require is_web_of(web, strokes), speck.is_on(web)
+  claim thread_under(web, strokes, speck.line, speck.step).segment
+    .comes_near(speck.at(web, web.knots), 1)
+
+  (thread, line) = (thread_under(web, strokes, speck.line, speck.step), web.lines[speck.line])
+  thread_is_sound(web, strokes, thread)
+  unfold runs_through(thread, web.knots)
+  near_all_along(
+    thread.segment,
+    web.knots[line[max(speck.step - 1, 0)]],
+    web.knots[line[speck.step]],
+    speck.along,
+  )
+}
+
+spec fn strays_within(web: Web, frame: [Point], knot: Size, reach: Int) -> Bool {
+  require knot < web.knots.size, frame.size == web.knots.size
+
+  reach >= 0 and squared_distance(frame[knot], web.knots[knot]) <= reach * reach
+}
+
+proof fn knot_is_within(point: Point, home: Point, reach: Int) {
+  require reach >= 0, squared_distance(point, home) <= reach * reach
+  claim exactly(point).is_within(exactly(home), reach)
+
+  unfold exactly(point).is_within(exactly(home), reach)
+}
+
+// The ink between two knots strays no farther than they do.
+proof fn speck_strays_like_its_knots(web: Web, frame: [Point], speck: Speck, reach: Int) {
+  require speck.is_on(web), frame.size == web.knots.size
+  require strays_within(web, frame, web.lines[speck.line][max(speck.step - 1, 0)], reach)
+  require strays_within(web, frame, web.lines[speck.line][speck.step], reach)
+  claim speck.at(web, frame).is_within(speck.at(web, web.knots), reach)
+
+  (from, to) = (web.lines[speck.line][max(speck.step - 1, 0)], web.lines[speck.line][speck.step])
+  knot_is_within(frame[from], web.knots[from], reach)
+  knot_is_within(frame[to], web.knots[to], reach)
+  within_all_along(
+    frame[from],
+    frame[to],
+    exactly(web.knots[from]),
+    exactly(web.knots[to]),
+    speck.along,
+    reach,
+  )
+  prove mix(exactly(web.knots[from]), exactly(web.knots[to]), speck.along)
+    == speck.at(web, web.knots)
+}
+
+proof fn knot_keeps_its_limit(
+  web: Web,
+  frame: [Point],
+  thread: Thread,
+  neighbor: Thread,
+  knot: Size,
+  reach: Int,
+) {
+  require frame.size == web.knots.size, keeps_limits(web, frame)
+  require web.threads.has(thread), web.threads.has(neighbor), thread.knots.has(knot)
+  require web.pieces[thread.first()] != web.pieces[neighbor.first()]
+  require 0 <= limit(thread.segment, neighbor.segment) <= reach
+  claim strays_within(web, frame, knot, reach)
+
+  prove strays_within(web, frame, knot, limit(thread.segment, neighbor.segment))
+
+  squares_keep_order(limit(thread.segment, neighbor.segment), reach)
+}
+
+// A speck keeps to a third of the gap between its thread and any unconnected one.
+proof fn speck_keeps_its_limit(
+  web: Web,
+  strokes: [Stroke],
+  frame: [Point],
+  speck: Speck,
+  neighbor: Thread,
+  reach: Size,
+) {
+  require is_web_of(web, strokes), frame.size == web.knots.size, keeps_limits(web, frame)
+  require speck.is_on(web), web.threads.has(neighbor), not neighbor.is_stitch
+  require not are_connected(web, speck.line, neighbor.stroke)
+
+  spec own = thread_under(web, strokes, speck.line, speck.step).segment
+
+  require own.comes_within(neighbor.segment, reach)
+
+  claim speck.at(web, frame)
+    .is_within(speck.at(web, web.knots), max(reach - own.radius - neighbor.segment.radius, 0) / 3)
+
+  (thread, line) = (thread_under(web, strokes, speck.line, speck.step), web.lines[speck.line])
+  third = max(reach - thread.segment.radius - neighbor.segment.radius, 0) / 3
+  unconnected_threads(web, strokes, thread, neighbor)
+  limit_is_a_third(thread.segment, neighbor.segment, reach)
+  knot_keeps_its_limit(web, frame, thread, neighbor, line[max(speck.step - 1, 0)], third)
+  knot_keeps_its_limit(web, frame, thread, neighbor, line[speck.step], third)
+  speck_strays_like_its_knots(web, frame, speck, third)
+}
+
+proof fn speck_keeps_to_its_room(
+  web: Web,
+  strokes: [Stroke],
+  frame: [Point],
+  speck: Speck,
+  number: Size,
+  reach: u16,
+) {
+  require is_web_of(web, strokes), frame.size == web.knots.size, keeps_limits(web, frame)
+  require speck.is_on(web), speck.line < strokes.size, number < strokes.size
+  require not are_connected(web, speck.line, number),
+    comes_near(strokes[number], speck.at(web, web.knots), reach)
+  claim speck.at(web, frame).is_within(
+    speck.at(web, web.knots),
+    max(reach + 2 - strokes[speck.line].nib.radius - strokes[number].nib.radius, 0) / 3,
+  )
+
+  (home, thread) = (speck.at(web, web.knots), thread_under(web, strokes, speck.line, speck.step))
+  third = max(reach + 2 - strokes[speck.line].nib.radius - strokes[number].nib.radius, 0) / 3
+  speck_is_near_its_thread(web, strokes, speck)
+  thread_is_sound(web, strokes, thread)
+  prove every i in 0..strokes[number].points.size {
+    every along: Fraction {
+      if home.is_within(strokes[number].leg(i).at(along), reach) {
+        speck.at(web, frame).is_within(home, third)
+      }
+    }
+  } by {
+    neighbor = thread_near(web, strokes, number, i, along)
+    thread_is_sound(web, strokes, neighbor)
+    within_if_both_are_near(
+      thread.segment,
+      neighbor.segment,
+      home,
+      strokes[number].leg(i).at(along),
+      reach,
+    )
+    speck_keeps_its_limit(web, strokes, frame, speck, neighbor, reach + 2)
+  }
+
+  prove every i in 0..strokes[number].points.size {
+    if strokes[number].leg(i).comes_near(home, reach) {
+      speck.at(web, frame).is_within(home, third)
+    }
+  } by {
+    unfold strokes[number].leg(i).comes_near(home, reach)
+  }
+}
+
+pub proof fn room_is_kept(web: Web, strokes: [Stroke], frame: [Point]) {
+  require is_web_of(web, strokes), frame.size == web.knots.size, keeps_limits(web, frame)
+  claim keeps_to_its_room(strokes, web, frame)
+
+  prove web.lines.size == strokes.size by { unfold is_web_of(web, strokes) }
+  prove every speck: Speck {
+    if speck.is_on(web) {
+      speck.at(web, frame).is_within(speck.at(web, web.knots), longest_leash)
+    }
+  } by {
+    speck_strays_like_its_knots(web, frame, speck, longest_leash)
+  }
+
+  prove every speck: Speck {
+    every number, neighbor in strokes {
+      every reach: u16 {
+        if speck.is_on(web)
+            and not are_connected(web, speck.line, number)
+            and comes_near(neighbor, speck.at(web, web.knots), reach) {
+          speck.at(web, frame).is_within(
+            speck.at(web, web.knots),
+            max(reach + 2 - strokes[speck.line].nib.radius - neighbor.nib.radius, 0) / 3,
+          )
+        }
+      }
+    }
+  } by {
+    speck_keeps_to_its_room(web, strokes, frame, speck, number, reach)
+  }
+
+  unfold keeps_to_its_room(strokes, web, frame)
 }

@@ -2,9 +2,9 @@
 part of segment
 
 import ../exact {
-  is_short, measures_after_rounding, product_signs, short_when_added, short_when_scaled,
-  short_when_weighted, square_sign, squares_keep_order, squared_distance, within_both_ways,
-  within_by_way_of, rounding_is_short,
+  is_short, mix, within_all_along, measures_after_rounding, product_signs, short_when_added,
+  short_when_scaled, short_when_weighted, square_sign, squares_keep_order, squared_distance,
+  within_both_ways, within_by_way_of, rounding_is_short,
 }
 
 // Where a perpendicular from the point lands, or else the nearer end.
@@ -468,4 +468,41 @@ proof fn spans_overlap(from: Int, to: Int, here: Fraction, start: Int, end: Int,
   product_signs((end - start).abs(), here.whole - there.part)
   scaling_keeps_order(min(from, to), max(start, end), here.whole)
   scaling_keeps_order(min(start, end), max(from, to), here.whole)
+}
+
+// The way between two points that are near a segment is near it too.
+pub proof fn near_all_along(segment: Segment, from: Point, to: Point, along: Fraction) {
+  require segment.comes_near(exactly(from), 1), segment.comes_near(exactly(to), 1)
+  claim segment.comes_near(between(from, to, along), 1)
+
+  unfold segment.comes_near(exactly(from), 1)
+  unfold segment.comes_near(exactly(to), 1)
+  prove every start: Fraction {
+    every end: Fraction {
+      if exactly(from).is_within(segment.at(start), 1)
+          and exactly(to).is_within(segment.at(end), 1) {
+        segment.comes_near(between(from, to, along), 1)
+      }
+    }
+  } by {
+    within_all_along(from, to, segment.at(start), segment.at(end), along, 1)
+    prove mix(segment.at(start), segment.at(end), along) == segment.at(part_way(start, end, along))
+    unfold segment.comes_near(between(from, to, along), 1)
+  }
+}
+
+spec fn part_way(start: Fraction, end: Fraction, along: Fraction) -> Fraction {
+  rest = along.whole - along.part
+  product_signs(start.whole, end.whole)
+  product_signs(start.whole * end.whole, along.whole)
+  product_signs(end.whole, rest)
+  product_signs(start.whole, along.part)
+  product_signs(start.part, end.whole * rest)
+  product_signs(end.part, start.whole * along.part)
+  product_signs(start.whole - start.part, end.whole * rest)
+  product_signs(end.whole - end.part, start.whole * along.part)
+  Fraction {
+    part: start.part * end.whole * rest + end.part * start.whole * along.part,
+    whole: start.whole * end.whole * along.whole,
+  }
 }
