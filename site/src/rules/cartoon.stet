@@ -6,7 +6,9 @@ import ./gestures { Spot, gesture, spots_along }
 import ./mesh { Mesh, Pull }
 import ./pens { Pen, frame_count }
 import ./point { Point, pixel }
-import ./promises { keeps_to_its_room, keeps_touches, room_is_kept, touches_are_kept }
+import ./promises {
+  keeps_apart, keeps_to_its_room, keeps_touches, lines_stay_apart, room_is_kept, touches_are_kept,
+}
 import ./rig { Rig, keeps_limits, keeps_stitches }
 import ./weaving { is_web_of }
 import ./web { weave }
@@ -50,10 +52,12 @@ pub fn Cartoon.frame(self, number: Size, energy: Energy) -> List<Point> {
   claim keeps_limits(@rig.web, result)
   claim keeps_touches(@strokes, @rig.web, result)
   claim keeps_to_its_room(@strokes, @rig.web, result)
+  claim keeps_apart(@strokes, @rig.web, result)
 
   frame = @frame_on(@beats(number), energy)
   proof touches_are_kept(@rig.web, @strokes, frame)
   proof room_is_kept(@rig.web, @strokes, frame)
+  proof lines_stay_apart(@rig.web, @strokes, frame)
   frame
 }
 

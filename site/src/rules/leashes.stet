@@ -26,6 +26,12 @@ pub proof fn limit_is_a_third(segment: Segment, neighbor: Segment, reach: Size) 
   unfold limit(segment, neighbor)
 }
 
+pub proof fn limit_is_not_negative(segment: Segment, neighbor: Segment) {
+  claim limit(segment, neighbor) >= 0
+
+  unfold limit(segment, neighbor)
+}
+
 fn allowance(segment: Segment, neighbor: Segment) -> Int {
   claim result == limit(segment, neighbor) and result >= 0
 

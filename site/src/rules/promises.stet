@@ -95,3 +95,17 @@ pub spec fn keeps_to_its_room(strokes: [Stroke], web: Web, frame: [Point]) -> Bo
 spec fn comes_near(stroke: Stroke, place: Place, reach: Int) -> Bool {
   any i in 0..stroke.points.size { stroke.leg(i).comes_near(place, reach) }
 }
+
+// The harm that the limit is there to prevent: the ink of unconnected lines never meets.
+pub spec fn keeps_apart(strokes: [Stroke], web: Web, frame: [Point]) -> Bool {
+  opaque
+
+  frame.size == web.knots.size and web.lines.size == strokes.size and every a: Speck {
+    every b: Speck {
+      if a.is_on(web) and b.is_on(web) and not are_connected(web, a.line, b.line) {
+        not a.at(web, frame)
+          .is_within(b.at(web, frame), strokes[a.line].nib.radius + strokes[b.line].nib.radius)
+      }
+    }
+  }
+}

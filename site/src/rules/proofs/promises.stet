@@ -5,7 +5,7 @@ import ../exact {
   exactly, mix, squared_distance, squares_keep_order, within_all_along, within_both_ways,
   within_by_way_of,
 }
-import ../leashes { limit, limit_is_a_third }
+import ../leashes { limit, limit_is_a_third, limit_is_not_negative }
 import ../rig { keeps_limits, keeps_stitches }
 import ../segment { Segment, near_all_along }
 import ../weaving {
@@ -433,4 +433,131 @@ pub proof fn room_is_kept(web: Web, strokes: [Stroke], frame: [Point]) {
   }
 
   unfold keeps_to_its_room(strokes, web, frame)
+}
+
+proof fn connected_if_tied(web: Web, strokes: [Stroke], first: Size, second: Size, reach: Size) {
+  require is_web_of(web, strokes), tie_strokes(web.threads, first, second, reach)
+  claim are_connected(web, first, second) and are_connected(web, second, first)
+
+  unfold tie_strokes(web.threads, first, second, reach)
+  unfold are_connected(web, first, second)
+  unfold are_connected(web, second, first)
+  prove every thread in web.threads {
+    if not thread.is_stitch {
+      every knot in thread.knots {
+        knot < web.pieces.size and piece_of_line(web, thread.stroke) == web.pieces[knot]
+      }
+    }
+  } by {
+    thread_is_in_its_lines_piece(web, strokes, thread)
+  }
+
+  prove every thread in web.threads { web.pieces[thread.last()] == web.pieces[thread.first()] } by {
+    thread_is_one_piece(web, strokes, thread)
+  }
+}
+
+spec fn leash_between(a: Thread, b: Thread) -> Int {
+  min(limit(a.segment, b.segment), longest_leash)
+}
+
+proof fn speck_keeps_its_leash(
+  web: Web,
+  strokes: [Stroke],
+  frame: [Point],
+  speck: Speck,
+  neighbor: Thread,
+) {
+  require is_web_of(web, strokes), frame.size == web.knots.size, keeps_limits(web, frame)
+  require speck.is_on(web), web.threads.has(neighbor), not neighbor.is_stitch
+  require not are_connected(web, speck.line, neighbor.stroke)
+  claim speck.at(web, frame).is_within(
+    speck.at(web, web.knots),
+    leash_between(thread_under(web, strokes, speck.line, speck.step), neighbor),
+  )
+
+  (thread, line) = (thread_under(web, strokes, speck.line, speck.step), web.lines[speck.line])
+  unconnected_threads(web, strokes, thread, neighbor)
+  limit_is_not_negative(thread.segment, neighbor.segment)
+  if limit(thread.segment, neighbor.segment) < longest_leash {
+    knot_keeps_its_limit(
+      web,
+      frame,
+      thread,
+      neighbor,
+      line[max(speck.step - 1, 0)],
+      leash_between(thread, neighbor),
+    )
+    knot_keeps_its_limit(
+      web,
+      frame,
+      thread,
+      neighbor,
+      line[speck.step],
+      leash_between(thread, neighbor),
+    )
+  }
+
+  speck_strays_like_its_knots(web, frame, speck, leash_between(thread, neighbor))
+}
+
+// If they met, two thirds of the gap would have covered nearly all of it. So it would be narrow
+// enough for the ink to bleed across, and they'd have been connected.
+proof fn specks_stay_apart(web: Web, strokes: [Stroke], frame: [Point], a: Speck, b: Speck) {
+  require is_web_of(web, strokes), frame.size == web.knots.size, keeps_limits(web, frame)
+  require a.is_on(web), b.is_on(web), a.line < strokes.size, b.line < strokes.size
+  require not are_connected(web, a.line, b.line)
+  claim not a.at(web, frame)
+    .is_within(b.at(web, frame), strokes[a.line].nib.radius + strokes[b.line].nib.radius)
+
+  ink = strokes[a.line].nib.radius + strokes[b.line].nib.radius
+  if not a.at(web, frame).is_within(b.at(web, frame), ink) { return }
+  (first, second) =
+    (thread_under(web, strokes, a.line, a.step), thread_under(web, strokes, b.line, b.step))
+  (a_home, b_home) = (a.at(web, web.knots), b.at(web, web.knots))
+  (a_leash, b_leash) = (leash_between(first, second), leash_between(second, first))
+  prove not are_connected(web, b.line, a.line) and a.line != b.line by {
+    unfold are_connected(web, a.line, b.line)
+    unfold are_connected(web, b.line, a.line)
+  }
+
+  thread_is_sound(web, strokes, first)
+  thread_is_sound(web, strokes, second)
+  speck_keeps_its_leash(web, strokes, frame, a, second)
+  speck_keeps_its_leash(web, strokes, frame, b, first)
+  within_both_ways(a.at(web, frame), a_home, a_leash)
+  within_by_way_of(a_home, a.at(web, frame), b.at(web, frame), a_leash, ink)
+  within_by_way_of(a_home, b.at(web, frame), b_home, a_leash + ink, b_leash)
+  speck_is_near_its_thread(web, strokes, a)
+  speck_is_near_its_thread(web, strokes, b)
+  within_if_both_are_near(first.segment, second.segment, a_home, b_home, a_leash + ink + b_leash)
+
+  reach = a_leash + ink + b_leash + 2
+  unconnected_threads(web, strokes, first, second)
+  unconnected_threads(web, strokes, second, first)
+  limit_is_a_third(first.segment, second.segment, reach)
+  limit_is_a_third(second.segment, first.segment, reach)
+  prove reach <= ink + bleed
+  (earlier, later) = if a.line < b.line { (first, second) } else { (second, first) }
+  tied_if_touching(web, strokes, earlier, later, reach)
+  connected_if_tied(web, strokes, earlier.stroke, later.stroke, reach)
+}
+
+pub proof fn lines_stay_apart(web: Web, strokes: [Stroke], frame: [Point]) {
+  require is_web_of(web, strokes), frame.size == web.knots.size, keeps_limits(web, frame)
+  claim keeps_apart(strokes, web, frame)
+
+  prove web.lines.size == strokes.size by { unfold is_web_of(web, strokes) }
+  prove every a: Speck {
+    every b: Speck {
+      if a.is_on(web) and b.is_on(web) and not are_connected(web, a.line, b.line) {
+        not a.at(web, frame)
+          .is_within(b.at(web, frame), strokes[a.line].nib.radius + strokes[b.line].nib.radius)
+      }
+    }
+  } by {
+    specks_stay_apart(web, strokes, frame, a, b)
+  }
+
+  unfold keeps_apart(strokes, web, frame)
 }
