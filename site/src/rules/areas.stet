@@ -88,6 +88,18 @@ pub fn Areas.spread(self, web: Web, fill: Fill) -> Int {
   total
 }
 
+// The fills, without any color that later ones have wholly covered or wiped.
+pub fn Areas.unburied(self, web: Web, fills: [Fill]) -> List<Fill> {
+  var covered = Set<Size>(), kept = List<Fill>()
+  for fill in reverse fills {
+    before = covered.size
+    for area in @flood(web, fill) { covered.add(area) }
+    if fill.color is none or covered.size > before { kept.push(fill) }
+  }
+
+  kept.reversed()
+}
+
 pub fn Areas.patches(self, web: Web, fills: [Fill]) -> List<Patch> {
   var colors: List<Color?> = List.filled(@areas.size, none)
   for fill in fills {

@@ -91,7 +91,10 @@ pub fn Picture.without(self, erased: Set<Size>) -> Picture {
   }
 
   bare = Picture(Doodle { strokes })
-  bare.with_fills(@doodle.fills.filter_map(fill => {
+
+  // A color that can't be seen mustn't come back when what covered it is dropped.
+  fills = @areas.unburied(@cartoon.rig.web, @doodle.fills)
+  bare.with_fills(fills.filter_map(fill => {
     moved = Fill {
       ..fill,
       stroke_count: fill.stroke_count - erased.count(i => i < fill.stroke_count),

@@ -38,6 +38,22 @@ test "erasing an earlier line doesn't let a later one cut into a color" {
   expect crossed.without(Set.of([0])).color_at(at(120, 300)) == :lemon
 }
 
+test "erasing a line doesn't bring back a color that was wiped or covered" {
+  cover: Color? = each(none, some(Color.sky))
+  (left, right, next_door) = (at(120, 150), at(180, 150), at(250, 150))
+  boxes = [
+    line([(200, 100), (200, 200)]),
+    line([(100, 100), (300, 100), (300, 200), (100, 200), (100, 100)]),
+  ]
+  covered = Picture(Doodle { strokes: boxes })
+    .with_fill(left, :tomato)
+    .with_stroke(line([(150, 100), (150, 200)]))
+    .with_fill(left, cover)
+    .with_fill(right, cover)
+  opened = covered.without(Set.of([0]))
+  expect [left, right, next_door].map(place => opened.color_at(place)) == [cover, none, none]
+}
+
 test "a sweep finds the lines that it crosses or brushes" {
   expect face().strokes_along(at(50, 175), at(175, 175)) == Set.of([1, 2])
   expect face().strokes_along(at(40, 32), at(40, 32)) == Set.of([0])
