@@ -1,0 +1,261 @@
+// Tries "colors stay inside" on curved shapes with islands, neighbors and gaps, as they move. What
+// counts as inside is found as a paint program would: by inking a grid of pixels and flooding it.
+import math { tau }
+import random { Rng }
+import ./areas { color_at }
+import ./cartoon { Energy }
+import ./colors { Color }
+import ./doodle { Doodle, Nib, Stroke }
+import ./pens { Pen }
+import ./picture { Picture }
+import ./point { Point, pixel }
+import ./sketches { at, distance_between }
+import ./vector { Vector }
+
+// Every scene is within this many pixels of the sheet's corner.
+const side = 200
+const middle = Vector { x: 100.0, y: 100.0 }
+
+data Ink { points: List<Point>, radius: Int }
+
+// For each pixel, the first pixel of its patch of bare paper, or none if it's inked. So the paper
+// around the outside is 0.
+fn papers(inks: [Ink]) -> List<Int?> {
+  var is_taken = List.filled(side * side, false)
+  for ink in inks {
+    for i, to in ink.points {
+      from = ink.points[max(i - 1, 0)]
+      for x in pixels_near(from.x, to.x, ink.radius) {
+        for y in pixels_near(from.y, to.y, ink.radius) {
+          if distance_between([at(x, y)], [from, to]) <= F64(ink.radius) {
+            is_taken[y * side + x] = true
+          }
+        }
+      }
+    }
+  }
+
+  var numbers: List<Int?> = List.filled(side * side, none)
+  for start in 0..side * side {
+    var waiting: List<Int> = [start]
+    while waiting.pop() is some(cell) {
+      if is_taken[cell] { continue }
+      is_taken[cell] = true
+      numbers[cell] = start
+      if cell % side > 0 { waiting.push(cell - 1) }
+      if cell % side < side - 1 { waiting.push(cell + 1) }
+      if cell >= side { waiting.push(cell - side) }
+      if cell < side * side - side { waiting.push(cell + side) }
+    }
+  }
+
+  numbers
+}
+
+fn pixels_near(from: Int, to: Int, radius: Int) -> List<Int> {
+  first = max((min(from, to) - radius) / pixel, 0)
+  last = min((max(from, to) + radius) / pixel, side - 1)
+  List.filled_by(last - first + 1, i => first + i)
+}
+
+fn place_of(cell: Int) -> Point { at(cell % side, cell / side) }
+
+// Every seventh pixel, which shifts from row to row.
+const probes: List<Int> = List.filled_by(side * side / 7, i => 7 * i)
+
+fn drawn_ink(strokes: [Stroke], extra: Int = 0) -> List<Ink> {
+  strokes.map(stroke => Ink { points: stroke.points, radius: stroke.nib.radius + extra })
+}
+
+// What `paint_lines` paints.
+fn painted_ink(picture: Picture, frame: [Point]) -> List<Ink> {
+  web = picture.cartoon.rig.web
+  var inks = List<Ink>()
+  for i, line in web.lines {
+    inks.push(Ink {
+      points: line.map(knot => frame[knot]),
+      radius: picture.doodle.strokes[i].nib.radius,
+    })
+  }
+
+  for thread in web.threads {
+    if thread.is_stitch {
+      inks.push(Ink {
+        points: thread.knots.map(knot => frame[knot]),
+        radius: thread.segment.radius,
+      })
+    }
+  }
+
+  inks
+}
+
+fn toward(angle: F64) -> Vector { Vector { x: angle.cos(), y: angle.sin() } }
+
+fn stroke_through(edit dice: Rng, places: [Vector], nib: Nib) -> Stroke {
+  points = places.map(place => place.rounded())
+  Stroke {
+    pen: Pen.all[dice.below(4)],
+    color: :ink,
+    nib,
+    points: if dice.below(2) == 0 { points } else { points.reversed() },
+  }
+}
+
+// A lumpy oval.
+data Blob { center: Vector, size: F64, lumps: F64, turned: F64 }
+
+fn Blob.edge(self, angle: F64) -> Vector {
+  @center + toward(angle + @turned) * (@size * (1.0 + 0.12 * (@lumps * angle).sin()))
+}
+
+fn Blob.arc(self, from: F64, to: F64) -> List<Vector> {
+  List.filled_by(41, i => @edge(from + (to - from) * F64(i) / 40.0))
+}
+
+// The angle at which the edge is `distance` from where it was at `angle`.
+fn Blob.angle_after(self, angle: F64, distance: F64) -> F64 {
+  var after = angle
+  while (@edge(after) - @edge(angle)).length() < distance { after += 0.001 }
+  after
+}
+
+fn blob_at(edit dice: Rng, center: Vector, size: F64) -> Blob {
+  Blob { center, size, lumps: F64(2 + dice.below(3)), turned: tau * dice.float() }
+}
+
+// An outline in one, two or three strokes. At each break the ends meet, or only their ink does, or
+// there's a hair of paper that the ink bleeds across.
+fn outline_of(edit dice: Rng, blob: Blob) -> List<Stroke> {
+  (count, nib) = (1 + dice.below(3), Nib.all[dice.below(3)])
+  width = F64(2 * nib.radius) / F64(pixel)
+  var strokes = List<Stroke>()
+  for i in 0..count {
+    gap = [0.0, width - 1.0, width + 1.5][dice.below(3)]
+    (from, to) = (tau * F64(i) / F64(count), tau * F64(i + 1) / F64(count))
+    strokes.push(stroke_through(edit dice, blob.arc(blob.angle_after(from, gap), to), nib))
+  }
+
+  strokes
+}
+
+// A shape that's closed, with a wavy line across it and some islands, which may be in each other or
+// touch something.
+data Scene { outline: List<Stroke>, strokes: List<Stroke> }
+
+fn scene_from(seed: u32) -> Scene {
+  var dice = random.new(seed)
+  shape = blob_at(edit dice, middle, 55.0 + 15.0 * dice.float())
+  outline = outline_of(edit dice, shape)
+  var strokes = outline
+  for _ in 0..dice.below(3) {
+    angle = tau * dice.float()
+    (from, to) = (shape.edge(angle), shape.edge(angle + 2.0 + dice.float()))
+
+    // It stops a little short of the outline, or goes a little past.
+    start = from + (to - from).direction() * (12.0 * dice.float() - 6.0)
+    sway = toward(tau * dice.float()) * 9.0
+    wave = List.filled_by(
+      21,
+      i => start + (to - start) * (F64(i) / 20.0) + sway * (tau * F64(i) / 20.0).sin(),
+    )
+    strokes.push(stroke_through(edit dice, wave, Nib.all[dice.below(2)]))
+  }
+
+  for _ in 0..dice.below(3) {
+    center = middle + toward(tau * dice.float()) * (40.0 * dice.float())
+    island = blob_at(edit dice, center, 14.0 + 20.0 * dice.float())
+    strokes.append(outline_of(edit dice, island))
+  }
+
+  Scene { outline, strokes }
+}
+
+// For each pixel, whether it's on the paper inside the outline.
+fn Scene.inside(self) -> List<Bool> {
+  papers(drawn_ink(@outline, extra: 15)).map(paper => paper is not none and paper != 0)
+}
+
+// Pours a color into most of the patches of paper inside. Neighbors sometimes get the same one.
+fn Scene.colored(self, seed: u32) -> Picture {
+  inside = @inside()
+  var dice = random.new(seed), picture = Picture(Doodle { strokes: @strokes })
+  for cell, paper in papers(drawn_ink(@strokes, extra: 15)) {
+    if paper != cell or not inside[cell] or dice.below(5) == 0 { continue }
+    picture = picture.with_fill(place_of(cell), [Color.sky, :lemon, :pink, :lime][dice.below(4)])
+  }
+
+  picture
+}
+
+test "a curved outline holds color, even where it's closed only by a stitch" (seed: u32) {
+  var dice = random.new(seed)
+  shape = blob_at(edit dice, middle, 16.0 + 55.0 * dice.float())
+  picture =
+    Picture(Doodle { strokes: outline_of(edit dice, shape) }).with_fill(middle.rounded(), :sky)
+  for step in 0..24 {
+    edge = shape.edge(tau * F64(step) / 24.0)
+    outward = (edge - middle).direction() * 7.0
+    expect picture.color_at((edge - outward).rounded()) == :sky
+    expect picture.color_at((edge + outward).rounded()) is none
+  }
+}
+
+test "a fill covers its own patch of paper, and no other" (seed: u32, choice: u16) {
+  set_time_limit(120s)
+  scene = scene_from(seed)
+  (strokes, inside) = (scene.strokes, scene.inside())
+
+  // Paper that's joined around fat ink is surely joined, and paper that thin ink parts is parted.
+  (narrow, wide) = (papers(drawn_ink(strokes, extra: 15)), papers(drawn_ink(strokes)))
+  clear = probes.filter(cell => narrow[cell] is not none and inside[cell])
+  tap = clear[choice % clear.size]
+  picture = Picture(Doodle { strokes }).with_fill(place_of(tap), :sky)
+  for cell in probes {
+    if narrow[cell] == narrow[tap] {
+      expect picture.color_at(place_of(cell)) == :sky
+    } else if narrow[cell] == 0 or (narrow[cell] is not none and wide[cell] != wide[tap]) {
+      expect picture.color_at(place_of(cell)) is none
+    }
+  }
+}
+
+test "in every frame, a color ends only under ink, and stays in its own shape" (
+  seed: u32,
+  number: u8,
+  energy: Energy,
+) {
+  set_time_limit(120s)
+  picture = scene_from(seed).colored(seed)
+  strokes = picture.doodle.strokes
+  frame = picture.cartoon.frame(number, energy)
+  numbers = papers(painted_ink(picture, frame))
+  out_of_reach = papers(strokes.map(stroke => Ink { points: stroke.points, radius: 85 }))
+
+  // The patches are tried one at a time, so that one can't hide another's leak.
+  for patch in picture.patches {
+    var is_colored = Map<Int, Bool>()
+    is_colored[0] = false
+    for cell in probes {
+      paper = numbers[cell] else continue
+      is_in = color_at([patch], frame, place_of(cell)) is not none
+      expect is_colored.get_or_insert(paper, is_in) == is_in
+      if out_of_reach[cell] is not none {
+        expect is_in == (picture.color_at(place_of(cell)) == patch.color)
+      }
+    }
+  }
+}
+
+test "drawing over a picture changes none of its colors" (seed: u32, other_seed: u32) {
+  set_time_limit(120s)
+  before = scene_from(seed).colored(seed)
+  var after = before
+  for stroke in scene_from(other_seed).strokes { after = after.with_stroke(stroke) }
+  numbers = papers(drawn_ink(before.doodle.strokes, extra: 15))
+  for cell in probes {
+    if numbers[cell] is not none {
+      expect after.color_at(place_of(cell)) == before.color_at(place_of(cell))
+    }
+  }
+}
