@@ -3,6 +3,7 @@
 import json { Json }
 import ./doodle { Stroke }
 import ./gestures { Spot, gesture, spots_along }
+import ./leashes { longest_leash }
 import ./mesh { Mesh, Pull }
 import ./pens { Pen, frame_count }
 import ./point { Point, pixel }
@@ -78,16 +79,19 @@ fn Cartoon.frame_on(self, beats: [Int], energy: Energy) -> List<Point> {
   claim result.size == @rig.web.knots.size
   claim keeps_stitches(@rig.web, result) and keeps_limits(@rig.web, result)
 
-  motions = @mesh.blend(@pulls(beats))
-  @rig.pose(motions.map(motion => (motion * energy.gain).rounded()))
+  @rig.pose(@mesh.blend(@pulls(beats, energy)).map(motion => motion.rounded()))
 }
 
-fn Cartoon.pulls(self, beats: [Int]) -> List<Pull> {
+fn Cartoon.pulls(self, beats: [Int], energy: Energy) -> List<Pull> {
   var pulls = List<Pull>()
   for i, stroke in @strokes {
     for j, knot in @rig.web.lines[i] {
-      motion = gesture(stroke.pen, beats[i], @spots[i][j])
-      pulls.push(Pull { knot, motion: motion * ease(@rig.leash(knot)) })
+      spot = @spots[i][j]
+      motion = gesture(stroke.pen, beats[i], spot) * (ease(@rig.leash(knot)) * energy.gain)
+
+      // A small detail gets only its share of the leash. With all of it, a wild leap would take it
+      // as far as a big shape.
+      pulls.push(Pull { knot, motion: motion.at_most(spot.strength * F64(longest_leash / pixel)) })
     }
   }
 

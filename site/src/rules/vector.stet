@@ -20,3 +20,9 @@ pub fn Vector.length(self) -> F64 { (@x * @x + @y * @y).sqrt() }
 pub fn Vector.direction(self) -> Vector {
   if @length() == 0.0 { self } else { self / @length() }
 }
+
+// The vector itself if it's no longer than `most`, and otherwise one that long in its direction.
+pub fn Vector.at_most(self, most: F64) -> Vector {
+  length = @length()
+  if length <= most { self } else { self * (most / length) }
+}
