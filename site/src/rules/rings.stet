@@ -2,7 +2,10 @@
 // goes around the inside of an enclosed area, or around the outside of a piece.
 import ./bounds { Bounds }
 import ./point { Point }
+import ./weaving { has_step }
 import ./web { Web }
+
+part proofs/rings
 
 // The ink between two knots, and the first stroke that put ink there.
 pub data Wall { stroke: Size, rings: (Size, Size) }
@@ -17,18 +20,32 @@ pub data Ring {
 // One side of a wall. Sides come in pairs, so the other side of number `n` is `n ^ 1`.
 data Side { from: Size, to: Size, stroke: Size }
 
+// Whether every step of a ring is along a thread, including the one back to its start.
+pub spec fn follows_threads(ring: [Size], web: Web) -> Bool {
+  opaque
+
+  ring.is_empty()
+    or (are_linked(web, ring[ring.size - 1], ring[0])
+      and every i in 1..ring.size { are_linked(web, ring[i - 1], ring[i]) })
+}
+
+pub spec fn are_linked(web: Web, a: Int, b: Int) -> Bool {
+  opaque
+
+  any thread in web.threads { has_step(thread.knots, a, b) or has_step(thread.knots, b, a) }
+}
+
 pub fn find_rings(web: Web) -> (List<Ring>, List<Wall>) {
+  claim every ring in result.0 { follows_threads(ring.knots, web) }
+
   sides = sides_of(web)
   next = next_sides(web, sides)
   var rings = List<Ring>(), ring_of: List<Size?> = List.filled(sides.size, none)
   for start in 0..sides.size {
-    var knots = List<Size>(), side = start
-    while ring_of[side] is none {
-      ring_of[side] = rings.size
-      knots.push(sides[side].from)
-      side = next[side]
-    }
+    invariant every ring in rings { follows_threads(ring.knots, web) }
+    invariant ring_of.size == sides.size and has_whole_rings(next, ring_of)
 
+    knots = walk(web, sides, next, start, edit ring_of, rings.size)
     if ring_through(web, knots) is some(ring) { rings.push(ring) }
   }
 
@@ -40,12 +57,64 @@ pub fn find_rings(web: Web) -> (List<Ring>, List<Wall>) {
   (rings, walls)
 }
 
+// The knots around the ring that `start` is on, or none of them if it has been walked already.
+fn walk(
+  web: Web,
+  sides: [Side],
+  next: [Size],
+  start: Size,
+  edit ring_of: List<Size?>,
+  ring: Size,
+) -> List<Size> {
+  proved require lead_on(sides, next)
+    and every side in sides { are_linked(web, side.from, side.to) }
+  proved require start < sides.size
+    and ring_of.size == sides.size
+    and has_whole_rings(next, ring_of)
+  claim follows_threads(result, web)
+  claim ring_of.size == sides.size and has_whole_rings(next, ring_of)
+
+  var knots = List<Size>(), side = start
+  spec var previous = start
+  while ring_of[side] is none {
+    invariant ring_of.size == sides.size and side < sides.size and 0 <= previous < sides.size
+    invariant every i in 1..knots.size { are_linked(web, knots[i - 1], knots[i]) }
+    invariant if knots.is_empty() {
+      side == start and has_whole_rings(next, ring_of)
+    } else {
+      knots[0] == sides[start].from
+        and knots[knots.size - 1] == sides[previous].from
+        and next[previous] == side
+        and ring_of[previous] is not none
+        and ring_of[start] is not none
+        and (side == start or ring_of[side] is none)
+        and every other in 0..sides.size {
+          ring_of[next[other]] is none or next[other] == start or ring_of[other] is not none
+        }
+    }
+
+    ring_of[side] = ring
+    knots.push(sides[side].from)
+    spec previous = side
+    side = next[side]
+  }
+
+  knots
+}
+
 // Strokes that retrace each other make one wall.
 fn sides_of(web: Web) -> List<Side> {
+  claim are_paired(result) and every side in result { are_linked(web, side.from, side.to) }
+
   var first_strokes = Map<(Int, Int), Size>()
   for thread in web.threads {
+    invariant every (a, b), _ in first_strokes { are_linked(web, a, b) and are_linked(web, b, a) }
+
     for i in 1..thread.knots.size {
+      invariant every (a, b), _ in first_strokes { are_linked(web, a, b) and are_linked(web, b, a) }
+
       (a, b) = (thread.knots[i - 1], thread.knots[i])
+      proof step_is_a_link(web, thread, i)
       edit first = first_strokes.get_or_insert((min(a, b), max(a, b)), thread.stroke)
       first = min(first, thread.stroke)
     }
@@ -53,6 +122,8 @@ fn sides_of(web: Web) -> List<Side> {
 
   var sides = List<Side>()
   for (a, b), stroke in first_strokes {
+    invariant are_paired(sides) and every side in sides { are_linked(web, side.from, side.to) }
+
     sides.push(Side { from: a, to: b, stroke })
     sides.push(Side { from: b, to: a, stroke })
   }
@@ -62,16 +133,44 @@ fn sides_of(web: Web) -> List<Side> {
 
 // At each knot the walk takes the sharpest right turn, or turns back if the line ends there.
 fn next_sides(web: Web, sides: [Side]) -> List<Size> {
-  var leaving = List.filled(web.knots.size, List<Size>())
-  for i, side in sides { leaving[side.from].push(i) }
+  proved require are_paired(sides)
+  claim lead_on(sides, result)
 
+  var leaving = List.filled(web.knots.size, List<Size>())
+  for i, side in sides {
+    invariant every knot, exits in leaving { are_exits(sides, exits, knot, i) }
+    invariant every done in sides[..i] { done.from < leaving.size }
+
+    leaving[side.from].push(i)
+  }
+
+  proof partners_face(sides)
   var next: List<Size> = List.filled(sides.size, 0)
-  for edit exits in leaving {
-    exits.sort_with((a, b) => heading(web, sides[a]) < heading(web, sides[b]))
-    for i, exit in exits { next[exit ^ 1] = exits[(i + exits.size - 1) % exits.size] }
+  for knot, exits in leaving {
+    invariant next.size == sides.size and lead_on_before(sides, next, knot)
+
+    var around = copy exits
+    around.sort_with((a, b) => heading(web, sides[a]) < heading(web, sides[b]))
+    proof exits_in_any_order(sides, exits, around, knot)
+    spec before = next
+    turn_at(around, edit next)
+    proof leads_on_at_one_more(sides, around, before, next, knot)
   }
 
   next
+}
+
+// A walk that comes in along one exit leaves by the one before it.
+fn turn_at(exits: [Size], edit next: List<Size>) {
+  proved require are_distinct(exits)
+  claim is_turned(exits, old next, next, exits.size)
+
+  for i, exit in exits {
+    invariant is_turned(exits, old next, next, i)
+
+    proof partner_flips_a_bit(exit)
+    next[exit ^ 1] = exits[if i == 0 { exits.size - 1 } else { i - 1 }]
+  }
 }
 
 fn heading(web: Web, side: Side) -> F64 {
@@ -80,6 +179,8 @@ fn heading(web: Web, side: Side) -> F64 {
 }
 
 fn ring_through(web: Web, take knots: List<Size>) -> Ring? {
+  claim if result is some(ring) { ring.knots == old knots }
+
   corners = knots.map(knot => web.knots[knot])
   bounds = try Bounds.around(corners)
   var size = 0

@@ -133,6 +133,12 @@ pub spec fn are_lines_of(lines: [List<Size>], threads: [Thread]) -> Bool {
   }) and every number, line in lines { steps_along(line, number, threads) }
 }
 
+pub spec fn has_step(knots: [Size], from: Int, to: Int) -> Bool {
+  opaque
+
+  any i in 1..knots.size { knots[i - 1] == from and knots[i] == to }
+}
+
 pub spec fn steps_along(line: [Size], number: Int, threads: [Thread]) -> Bool {
   opaque
 
