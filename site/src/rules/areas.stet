@@ -3,7 +3,7 @@
 import ./colors { Color }
 import ./doodle { Fill }
 import ./point { Point }
-import ./rings { Ring, find_rings, winding }
+import ./rings { Ring, find_rings, follows_threads, winding }
 import ./web { Web }
 
 // A way into the next area, or out to the open paper if there's none.
@@ -18,7 +18,13 @@ pub data Patch { color: Color, rings: List<List<Size>> }
 // The areas are in order of size, so the first that goes around a point is the one that it's in.
 pub type Areas { rings: List<Ring>, areas: List<Area> }
 
+pub spec fn Areas.are_of(self, web: Web) -> Bool {
+  every ring in @rings { follows_threads(ring.knots, web) }
+}
+
 pub fn Areas.new(web: Web) -> Areas {
+  claim result.are_of(web)
+
   (rings, walls) = find_rings(web)
   var areas = List<Area>()
   for i, ring in rings {
@@ -44,6 +50,8 @@ pub fn Areas.new(web: Web) -> Areas {
 
 // Gives each area the rings of the pieces inside it, and returns the area that each ring is in.
 fn Areas.adopt_islands(edit self, web: Web) -> List<Size?> {
+  claim @rings == old @rings
+
   var owners: List<Size?> = List.filled(@rings.size, none)
   for i, area in @areas { owners[area.rings[0]] = i }
   for i, ring in @rings {
@@ -101,19 +109,33 @@ pub fn Areas.unburied(self, web: Web, fills: [Fill]) -> List<Fill> {
 }
 
 pub fn Areas.patches(self, web: Web, fills: [Fill]) -> List<Patch> {
+  proved require @are_of(web)
+  claim every patch in result {
+    every ring in patch.rings { follows_threads(ring, web) }
+  }
+
   var colors: List<Color?> = List.filled(@areas.size, none)
   for fill in fills {
     for area in @flood(web, fill) { colors[area] = fill.color }
   }
 
   Color.all.filter_map(color => {
-    var rings = List<List<Size>>()
-    for i, area in @areas {
-      if colors[i] == color { rings.extend(area.rings.map(ring => @rings[ring].knots)) }
-    }
-
+    rings = @edges_of(color, colors)
     if rings.is_empty() { none } else { Patch { color, rings } }
   })
+}
+
+fn Areas.edges_of(self, color: Color, colors: [Color?]) -> List<List<Size>> {
+  claim every edge in result {
+    any ring in @rings { ring.knots == edge }
+  }
+
+  var edges = List<List<Size>>()
+  for i, area in @areas {
+    if colors[i] == color { edges.extend(area.rings.map(ring => @rings[ring].knots)) }
+  }
+
+  edges
 }
 
 // The ring around the outside of each piece.

@@ -6,6 +6,7 @@ import ./doodle { Doodle, Fill, Stroke }
 import ./magnet { with_ends_joined }
 import ./pens { Pen }
 import ./point { Point, pixel }
+import ./promises { edges_are_inked, end_under_ink }
 import ./segment { Segment }
 
 // Why a change couldn't be made.
@@ -23,13 +24,23 @@ pub type Picture {
 }
   // What moves is always what was drawn.
   claim @cartoon.strokes == @doodle.strokes
+  claim @areas.are_of(@cartoon.rig.web) and end_under_ink(@patches, @cartoon.rig.web)
 
 pub fn Picture.new(take doodle: Doodle) -> Picture {
   claim result.doodle == doodle
 
   cartoon = Cartoon(doodle.strokes)
   areas = Areas(cartoon.rig.web)
-  Picture { patches: areas.patches(cartoon.rig.web, doodle.fills), doodle, cartoon, areas }
+  Picture { patches: patches_of(cartoon, areas, doodle.fills), doodle, cartoon, areas }
+}
+
+fn patches_of(cartoon: Cartoon, areas: Areas, fills: [Fill]) -> List<Patch> {
+  proved require areas.are_of(cartoon.rig.web)
+  claim end_under_ink(result, cartoon.rig.web)
+
+  patches = areas.patches(cartoon.rig.web, fills)
+  proof edges_are_inked(cartoon.rig.web, cartoon.strokes, patches)
+  patches
 }
 
 pub fn Picture.with_stroke(self, stroke: Stroke) -> Picture fails Refusal {
@@ -109,7 +120,7 @@ fn Picture.spread(self, fill: Fill) -> Int { @areas.spread(@cartoon.rig.web, fil
 fn Picture.with_fills(self, take fills: List<Fill>) -> Picture {
   Picture {
     ..self,
-    patches: @areas.patches(@cartoon.rig.web, fills),
+    patches: patches_of(@cartoon, @areas, fills),
     doodle: Doodle { ..@doodle, fills },
   }
 }

@@ -1,10 +1,13 @@
 // The brief's rules, said of the strokes as they were drawn and the lines as they're painted. They
-// mention no thread, stitch, leash or measured gap. `Cartoon.frame` is proved to keep them.
+// mention no joint, leash or measured gap. `Cartoon.frame` and `Picture` are proved to
+// keep them.
+import ./areas { Patch }
 import ./contacts { bleed }
 import ./doodle { Stroke }
 import ./exact { Fraction, Place, between, measures_within }
 import ./leashes { longest_leash }
 import ./point { Point }
+import ./weaving { has_step }
 import ./web { Web }
 
 part proofs/promises
@@ -108,4 +111,27 @@ pub spec fn keeps_apart(strokes: [Stroke], web: Web, frame: [Point]) -> Bool {
       }
     }
   }
+}
+
+// Each color's edge is closed, and every step of it is a step of a line or a stitch. They're
+// painted through the same knots, so wherever a frame puts those, the color ends under the ink.
+pub spec fn end_under_ink(patches: [Patch], web: Web) -> Bool {
+  opaque
+
+  every patch in patches {
+    every ring in patch.rings {
+      every i, knot in ring {
+        is_inked(web, ring[if i == 0 { ring.size - 1 } else { i - 1 }], knot)
+      }
+    }
+  }
+}
+
+spec fn is_inked(web: Web, a: Size, b: Size) -> Bool {
+  opaque
+
+  (any line in web.lines { has_step(line, a, b) or has_step(line, b, a) })
+    or any thread in web.threads {
+      thread.is_stitch and (has_step(thread.knots, a, b) or has_step(thread.knots, b, a))
+    }
 }

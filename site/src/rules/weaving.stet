@@ -122,15 +122,18 @@ pub spec fn stitch_only_touches(threads: [Thread]) -> Bool {
   }
 }
 
-// A stroke's line has every knot of its threads, and each step of it is along one of them.
+// A stroke's line goes through all of its threads, and each step of it is along one of them.
 pub spec fn are_lines_of(lines: [List<Size>], threads: [Thread]) -> Bool {
   opaque
 
   (every thread in threads {
-    thread.is_stitch
-      or (thread.stroke < lines.size
-        and every knot in thread.knots { lines[thread.stroke].has(knot) })
+    thread.is_stitch or (thread.stroke < lines.size and goes_through(lines[thread.stroke], thread))
   }) and every number, line in lines { steps_along(line, number, threads) }
+}
+
+pub spec fn goes_through(line: [Size], thread: Thread) -> Bool {
+  (every knot in thread.knots { line.has(knot) })
+    and every i in 1..thread.knots.size { has_step(line, thread.knots[i - 1], thread.knots[i]) }
 }
 
 pub spec fn has_step(knots: [Size], from: Int, to: Int) -> Bool {

@@ -7,7 +7,8 @@ import ./exact { exactly }
 import ./point { Point }
 import ./segment { Segment, rounded_is_in_square, rounds_to_its_ends }
 import ./weaving {
-  are_knotted, are_lines_of, are_pieces_of, cuts_no_thread, is_web_of, runs_through, share_a_knot,
+  are_knotted, are_lines_of, are_pieces_of, cuts_no_thread, goes_through, is_web_of, runs_through,
+  share_a_knot,
 }
 
 part proofs/web
@@ -200,8 +201,7 @@ fn lines_of(threads: [Thread], stroke_count: Size) -> List<List<Size>> {
   for i, thread in threads {
     invariant lines.size == stroke_count
     invariant every done in threads[..i] {
-      done.is_stitch
-        or (done.stroke < lines.size and every knot in done.knots { lines[done.stroke].has(knot) })
+      done.is_stitch or (done.stroke < lines.size and goes_through(lines[done.stroke], done))
     }
 
     invariant every number, line in lines { steps_along(line, number, threads) }

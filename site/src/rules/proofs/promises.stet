@@ -7,10 +7,11 @@ import ../exact {
 }
 import ../leashes { limit, limit_is_a_third, limit_is_not_negative }
 import ../rig { keeps_limits, keeps_stitches }
+import ../rings { are_linked, follows_threads }
 import ../segment { Segment, near_all_along }
 import ../weaving {
-  are_knotted, are_lines_of, are_pieces_of, steps_along, follow_strokes, hold_touches, is_on_stroke,
-  is_stitched, is_web_of, runs_through, share_a_knot, tie_strokes,
+  are_knotted, are_lines_of, are_pieces_of, steps_along, follow_strokes, goes_through, hold_touches,
+  is_on_stroke, is_stitched, is_web_of, runs_through, share_a_knot, tie_strokes,
 }
 import ../web { Thread, ends_are_knots }
 
@@ -560,4 +561,45 @@ pub proof fn lines_stay_apart(web: Web, strokes: [Stroke], frame: [Point]) {
   }
 
   unfold keeps_apart(strokes, web, frame)
+}
+
+proof fn inked_if_linked(web: Web, strokes: [Stroke], a: Size, b: Size) {
+  require is_web_of(web, strokes), are_linked(web, a, b)
+  claim is_inked(web, a, b)
+
+  unfold is_web_of(web, strokes)
+  unfold are_lines_of(web.lines, web.threads)
+  unfold are_linked(web, a, b)
+  unfold is_inked(web, a, b)
+  prove every thread in web.threads {
+    if not thread.is_stitch {
+      (if has_step(thread.knots, a, b) { has_step(web.lines[thread.stroke], a, b) })
+        and if has_step(thread.knots, b, a) { has_step(web.lines[thread.stroke], b, a) }
+    }
+  } by {
+    unfold has_step(thread.knots, a, b)
+    unfold has_step(thread.knots, b, a)
+  }
+}
+
+pub proof fn edges_are_inked(web: Web, strokes: [Stroke], patches: [Patch]) {
+  require is_web_of(web, strokes)
+  require every patch in patches {
+    every ring in patch.rings { follows_threads(ring, web) }
+  }
+
+  claim end_under_ink(patches, web)
+
+  prove every patch in patches {
+    every ring in patch.rings {
+      every i, knot in ring {
+        is_inked(web, ring[if i == 0 { ring.size - 1 } else { i - 1 }], knot)
+      }
+    }
+  } by {
+    unfold follows_threads(ring, web)
+    inked_if_linked(web, strokes, ring[if i == 0 { ring.size - 1 } else { i - 1 }], knot)
+  }
+
+  unfold end_under_ink(patches, web)
 }

@@ -4,8 +4,8 @@ part of web
 import ../contacts { are_cut_from, are_held, bleed, is_traced, joins, are_stitches_of }
 import ../exact { Fraction, measures_within }
 import ../weaving {
-  follow_strokes, hold_touches, is_on_stroke, is_stitched, steps_along, stitch_only_touches,
-  tie_strokes,
+  follow_strokes, has_step, hold_touches, is_on_stroke, is_stitched, steps_along,
+  stitch_only_touches, tie_strokes,
 }
 
 // From left to right and then from top to bottom, with no point twice.
@@ -223,7 +223,29 @@ proof fn steps_go_on(line: [Size], thread: Thread, threads: [Thread]) {
 
   spec longer = line + thread.knots[if line.is_empty() { 0 } else { 1 }..]
   claim steps_along(longer, thread.stroke, threads) and longer.last() == thread.last()
-  claim every knot in thread.knots { longer.has(knot) }
+  claim goes_through(longer, thread)
+  claim every other in threads {
+    if goes_through(line, other) { goes_through(longer, other) }
+  }
+
+  prove every i in 1..thread.knots.size {
+    has_step(longer, thread.knots[i - 1], thread.knots[i])
+  } by {
+    at = max(line.size - 1, 0) + i
+    prove longer[at - 1] == thread.knots[i - 1] and longer[at] == thread.knots[i]
+    unfold has_step(longer, thread.knots[i - 1], thread.knots[i])
+  }
+
+  prove every other in threads {
+    every i in 1..other.knots.size {
+      if has_step(line, other.knots[i - 1], other.knots[i]) {
+        has_step(longer, other.knots[i - 1], other.knots[i])
+      }
+    }
+  } by {
+    unfold has_step(line, other.knots[i - 1], other.knots[i])
+    unfold has_step(longer, other.knots[i - 1], other.knots[i])
+  }
 
   unfold steps_along(line, thread.stroke, threads)
   unfold steps_along(longer, thread.stroke, threads)
