@@ -48,10 +48,14 @@ pub fn segment_leashes(segments: [Segment], pieces: [Size]) -> List<Int> {
     }
   }
 
+  // And none is shorter than it has to be.
+  claim every a, leash in result { is_needed(segments, pieces, a, leash) }
+
   var leashes = List.filled(segments.size, longest_leash)
   pairs = neighbors(segments, pieces)
   for i, (a, b) in pairs {
     invariant every (c, d) in pairs[..i] { leashes[c] <= limit(segments[c], segments[d]) }
+    invariant every c, leash in leashes { is_needed(segments, pieces, c, leash) }
 
     leashes[a] = min(leashes[a], allowance(segments[a], segments[b]))
   }
@@ -59,10 +63,21 @@ pub fn segment_leashes(segments: [Segment], pieces: [Size]) -> List<Int> {
   leashes
 }
 
+spec fn is_needed(segments: [Segment], pieces: [Size], a: Int, leash: Int) -> Bool {
+  require 0 <= a < segments.size, pieces.size == segments.size
+
+  leash == longest_leash or any b in 0..segments.size {
+    pieces[a] != pieces[b] and leash == limit(segments[a], segments[b])
+  }
+}
+
 // Each segment with each unconnected one that's near enough to matter.
 fn neighbors(segments: [Segment], pieces: [Size]) -> List<(Size, Size)> {
   require pieces.size == segments.size
-  claim every (a, b) in result { a < segments.size and b < segments.size }
+  claim every (a, b) in result {
+    a < segments.size and b < segments.size and pieces[a] != pieces[b]
+  }
+
   claim every a in 0..segments.size {
     every b in 0..segments.size {
       if pieces[a] != pieces[b] and limit(segments[a], segments[b]) < longest_leash {

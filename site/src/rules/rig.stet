@@ -13,6 +13,7 @@ pub type Rig { pub readonly web: Web, joints: List<Size>, leashes: List<Int> }
   claim every leash in @leashes { 0 <= leash <= longest_leash }
   claim holds_stitches(@web, @joints)
   claim respects_neighbors(@web, @joints, @leashes)
+  claim are_needed(@web, @joints, @leashes)
 
 spec fn holds_stitches(web: Web, joints: [Size]) -> Bool {
   every thread in web.threads {
@@ -32,6 +33,26 @@ spec fn respects_neighbors(web: Web, joints: [Size], leashes: [Int]) -> Bool {
   }
 }
 
+// Holding everything still would respect the neighbors too. So a leash is short only if a thread
+// through its joint has an unconnected neighbor that sets just that limit.
+spec fn are_needed(web: Web, joints: [Size], leashes: [Int]) -> Bool {
+  opaque
+
+  every joint, leash in leashes {
+    leash == longest_leash or any thread in web.threads {
+      is_limit_of(web, thread, leash)
+        and any knot in thread.knots { knot < joints.size and joints[knot] == joint }
+    }
+  }
+}
+
+spec fn is_limit_of(web: Web, thread: Thread, leash: Int) -> Bool {
+  any neighbor in web.threads {
+    web.piece_of(thread) != web.piece_of(neighbor)
+      and leash == limit(thread.segment, neighbor.segment)
+  }
+}
+
 pub fn Rig.new(take web: Web) -> Rig {
   claim identical(result.web, web)
 
@@ -47,6 +68,12 @@ pub fn Rig.pose(self, wishes: [Point]) -> List<Point> {
   claim result.size == @web.knots.size
   claim keeps_stitches(@web, result)
   claim keeps_limits(@web, result)
+
+  // A joint gets its wish in full if its leash is long enough.
+  claim every knot, home in @web.knots {
+    wish = wishes[@joints[knot]]
+    if wish.dot(wish) <= @leash(knot) * @leash(knot) { result[knot] == home.plus(wish) }
+  }
 
   List.filled_by(@web.knots.size, knot => {
     @web.knots[knot].plus(rein_in(wishes[@joints[knot]], @leash(knot)))
@@ -103,12 +130,16 @@ fn joints_of(web: Web) -> List<Size> {
 fn joint_leashes(web: Web, joints: [Size]) -> List<Int> {
   proved require joints.size == web.knots.size and every joint in joints { joint < joints.size }
   claim result.size == web.knots.size and every leash in result { 0 <= leash <= longest_leash }
-  claim respects_neighbors(web, joints, result)
+  claim respects_neighbors(web, joints, result) and are_needed(web, joints, result)
 
   limits = thread_leashes(web)
   var leashes = List.filled(web.knots.size, longest_leash)
   for i, thread in web.threads {
+    invariant are_needed(web, joints, leashes)
+
     for knot in thread.knots {
+      invariant are_needed(web, joints, leashes)
+
       leashes[joints[knot]] = min(leashes[joints[knot]], limits[i])
     }
   }
@@ -128,6 +159,10 @@ fn thread_leashes(web: Web) -> List<Int> {
         result[i] <= limit(thread.segment, neighbor.segment)
       }
     }
+  }
+
+  claim every i, thread in web.threads {
+    result[i] == longest_leash or is_limit_of(web, thread, result[i])
   }
 
   segments = web.threads.map(thread => thread.segment)
