@@ -1,7 +1,12 @@
-import test_tabs { BrowserTab, css, open_blank_tab, wait }
+import test_tabs { BrowserTab, css, open_blank_tab, open_tab, wait }
 import ./doodler {
   color_at, drag, has_ink_near, ink, move_to, on_screen, open_blank_sheet, rows_of, start_drag,
 }
+import ./rules/areas
+import ./rules/examples { Example }
+import ./rules/picture { Picture }
+import ./rules/point { Point, pixel }
+import ./rules/sketches { at, distance_between }
 
 with test_tabs
 
@@ -105,4 +110,35 @@ test "a very long line is taken in parts, with no break in it" {
   expect has_ink_near(tab, 400, 530)
   tab.click("Undo")
   expect has_ink_near(tab, 120, 530) and not has_ink_near(tab, 400, 530)
+}
+
+// Whether there's no ink within a pixel of a place, when the knots are at `frame`.
+fn is_clear(picture: Picture, frame: [Point], place: Point) -> Bool {
+  picture.cartoon.rig.web.threads.all(thread => {
+    distance_between([place], thread.knots.map(knot => frame[knot]))
+      > F64(thread.segment.radius + 10)
+  })
+}
+
+test "the colors are painted where the frame has them, and not where they were drawn" {
+  set_time_limit(120s)
+  tab = open_tab("/")
+  tab.click("Wild")
+  tab.click("Frame 9")
+  picture = Picture(Example.cat.doodle())
+  (web, frame) = (picture.cartoon.rig.web, picture.cartoon.frame(8, :wild))
+
+  // The places beside the lines that have changed color by moving.
+  var tried = 0
+  for knot in 0..web.knots.size by 3 {
+    x = web.knots[knot].x / pixel
+    for y in [web.knots[knot].y / pixel - 1, web.knots[knot].y / pixel + 2] {
+      color = areas.color_at(picture.patches, frame, at(x, y))
+      if color == picture.color_at(at(x, y)) or not is_clear(picture, frame, at(x, y)) { continue }
+      expect color_at(tab, x, y) == if color is some(paint) { "{paint.css}" } else { "bare" }
+      tried += 1
+    }
+  }
+
+  expect tried >= 20
 }

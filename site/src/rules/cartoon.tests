@@ -34,6 +34,12 @@ test "a small detail moves less than a big shape" {
   expect farthest(cartoon, 1) * 3 < farthest(cartoon, 0) * 2
 }
 
+test "a crowded line makes smaller gestures, even where its leash has room for the whole one" {
+  wave = line([(50, 200), (300, 200)], pen: :ripple)
+  crowded = Cartoon([wave, line([(40, 215), (310, 215)])])
+  expect farthest(crowded, 0, energy: :calm) + 3 < farthest(Cartoon([wave]), 0, energy: :calm) < 30
+}
+
 test "more energy means more motion" {
   cartoon = Cartoon([square(50, 50, 200)])
   expect farthest(cartoon, 0, energy: :calm) < farthest(cartoon, 0)

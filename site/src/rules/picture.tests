@@ -54,6 +54,24 @@ test "erasing a line doesn't bring back a color that was wiped or covered" {
   expect [left, right, next_door].map(place => opened.color_at(place)) == [cover, none, none]
 }
 
+test "a wipe that was painted over still hides the color under it" {
+  (left, middle) = (at(115, 150), at(205, 150))
+  wiped = Picture(Doodle { strokes: [square(100, 100, 180)] })
+    .with_fill(left, :tomato)
+    .with_stroke(line([(130, 100), (130, 280)]))
+    .with_fill(middle, none)
+  var striped = wiped.with_stroke(line([(180, 100), (180, 280), (230, 280), (230, 100)]))
+  for x in [155, 205, 255] { striped = striped.with_fill(at(x, 150), :sky) }
+  opened = striped.without(Set.of([2]))
+  expect [opened.color_at(left), opened.color_at(middle)] == [:tomato, none]
+}
+
+test "a thin border's color doesn't flood the middle when its inner edge is erased" {
+  framed = Picture(Doodle { strokes: [square(100, 100, 200), square(120, 120, 160)] })
+  opened = framed.with_fill(at(110, 200), :cocoa).without(Set.of([1]))
+  expect opened.color_at(at(200, 200)) is none
+}
+
 test "a sweep finds the lines that it crosses or brushes" {
   expect face().strokes_along(at(50, 175), at(175, 175)) == Set.of([1, 2])
   expect face().strokes_along(at(40, 32), at(40, 32)) == Set.of([0])

@@ -48,6 +48,28 @@ test "lines that are nearly parallel get one stitch too" {
   expect stitches(weave([second, first])).size == 1
 }
 
+type Dips = Int where 2 <= it <= 6
+
+test "lines that touch in several places are stitched at each" (
+  count: Dips,
+  shift: u8,
+  rise: u8,
+  is_floor_first: Bool,
+) {
+  // The dips have up to 1.5 pixels of paper under them, and the humps between have at least 3.
+  var points = List<Point>()
+  for i in 0..count {
+    x = 1000 + 400 * i + shift
+    points.push(Point { x: x - 200, y: 1940 - rise % 40 })
+    points.push(Point { x, y: 1970 - (shift + 7 * i) % 16 })
+  }
+
+  zigzag = Stroke { ..line([(0, 0)], nib: :fine), points }
+  floor = line([(50, 200), (400, 200)], nib: :fine)
+  web = weave(if is_floor_first { [floor, zigzag] } else { [zigzag, floor] })
+  expect stitches(web).size == count
+}
+
 test "a line that a stitch crosses gets a knot there" {
   web = weave([
     line([(50, 50)], nib: :bold),
