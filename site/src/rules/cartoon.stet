@@ -5,7 +5,7 @@ import ./doodle { Stroke }
 import ./gestures { Spot, gesture, spots_along }
 import ./leashes { longest_leash }
 import ./mesh { Mesh, Pull }
-import ./pens { Pen, frame_count }
+import ./pens { frame_count }
 import ./point { Point, pixel }
 import ./promises {
   keeps_apart, keeps_to_its_room, keeps_touches, lines_stay_apart, room_is_kept, touches_are_kept,

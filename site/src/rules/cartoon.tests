@@ -18,7 +18,7 @@ fn largest_step(before: [Point], after: [Point]) -> Int {
 }
 
 test "every pen moves a line, a shape and a dot" {
-  pen = each(Pen.all)
+  pen = each(pens.Pen.all)
   stroke = each(
     line([(50, 50), (300, 50)], pen: pen),
     square(50, 50, 40, pen: pen),
@@ -29,7 +29,7 @@ test "every pen moves a line, a shape and a dot" {
 }
 
 test "a small detail moves less than a big shape" {
-  pen = each(Pen.all)
+  pen = each(pens.Pen.all)
   cartoon = Cartoon([square(50, 50, 200, pen: pen), square(400, 400, 14, pen: pen)])
   expect farthest(cartoon, 1) * 3 < farthest(cartoon, 0) * 2
 }
@@ -47,7 +47,9 @@ test "more energy means more motion" {
 }
 
 test "the step from the last frame to the first is like any other" {
-  loop_frames = frames(Cartoon([square(50, 50, 200, pen: each(Pen.ripple, Pen.hiccup, Pen.doze))]))
+  loop_frames = frames(Cartoon([
+    square(50, 50, 200, pen: each(pens.Pen.ripple, pens.Pen.hiccup, pens.Pen.doze)),
+  ]))
   last = loop_frames.size - 1
   usual = List.filled_by(last, i => largest_step(loop_frames[i], loop_frames[i + 1])).max() else 0
   expect largest_step(loop_frames[last], loop_frames[0]) <= usual + 1

@@ -60,16 +60,11 @@ pub fn stretches_of(strokes: [Stroke]) -> List<Stretch> {
   var stretches = List<Stretch>()
   for stroke, drawn in strokes {
     invariant are_grouped(stretches) and every done in stretches { done.stroke < stroke }
-    invariant are_unbroken(stretches) and every done in stretches { is_part_of(done, strokes) }
     invariant every done in 0..stroke { is_traced(stretches, done, strokes[done]) }
 
     segments = drawn.segments()
     more = segments.map(segment => Stretch { segment, stroke })
     proof traced_if_covered(segments, more, stroke, drawn)
-    prove every done in 0..=stroke { is_traced(stretches + more, done, strokes[done]) } by {
-      traced_with_more(stretches, more, done, strokes[done])
-    }
-
     stretches.extend(more)
   }
 

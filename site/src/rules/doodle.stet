@@ -67,7 +67,6 @@ pub fn Stroke.segments(self) -> List<Segment> {
   var segments = List<Segment>(), from = @points[0]
   for i, to in @points {
     invariant from == @points[max(i - 1, 0)] and is_unbroken(segments)
-    invariant every segment in segments { segment.radius == radius and @includes(segment) }
     invariant if segments.last() is some(last) { last.to == from }
     invariant every done in 0..i {
       if segments.is_empty() {
@@ -77,15 +76,10 @@ pub fn Stroke.segments(self) -> List<Segment> {
       }
     }
 
-    spec before = segments
     if to != from {
       parts = cut_up(Segment { from, to, radius })
-      prove every segment in parts { @includes(segment) } by { unfold @includes(segment) }
       segments.extend(parts)
       proof covers_dots(parts, parts[0], Segment { from, to: from, radius })
-      prove every done in 0..=i { covers(segments, @leg(done)) } by {
-        covers_with_more(before, parts, @leg(done))
-      }
     } else {
       proof if not segments.is_empty() {
         covers_dots(segments, segments[segments.size - 1], @leg(i))
@@ -98,7 +92,6 @@ pub fn Stroke.segments(self) -> List<Segment> {
   if segments.is_empty() {
     dot = Segment { from, to: from, radius }
     proof rounds_to_its_ends(dot)
-    prove dot == @leg(0)
     segments.push(dot)
     proof covers_dots(segments, dot, dot)
   }

@@ -22,14 +22,6 @@ fn measured_gap(segment: Segment, neighbor: Segment) -> Int? { segment.gap(neigh
 pub proof fn limit_is_a_third(segment: Segment, neighbor: Segment, reach: Size) {
   require not segment.crosses(neighbor), segment.comes_within(neighbor, reach)
   claim 0 <= limit(segment, neighbor) <= max(reach - segment.radius - neighbor.radius, 0) / 3
-
-  unfold limit(segment, neighbor)
-}
-
-pub proof fn limit_is_not_negative(segment: Segment, neighbor: Segment) {
-  claim limit(segment, neighbor) >= 0
-
-  unfold limit(segment, neighbor)
 }
 
 fn allowance(segment: Segment, neighbor: Segment) -> Int {
@@ -53,10 +45,7 @@ pub fn segment_leashes(segments: [Segment], pieces: [Size]) -> List<Int> {
 
   var leashes = List.filled(segments.size, longest_leash)
   pairs = neighbors(segments, pieces)
-  for i, (a, b) in pairs {
-    invariant every (c, d) in pairs[..i] { leashes[c] <= limit(segments[c], segments[d]) }
-    invariant every c, leash in leashes { is_needed(segments, pieces, c, leash) }
-
+  for (a, b) in pairs {
     leashes[a] = min(leashes[a], allowance(segments[a], segments[b]))
   }
 
@@ -87,6 +76,8 @@ fn neighbors(segments: [Segment], pieces: [Size]) -> List<(Size, Size)> {
   }
 
   boxes = segments.map(surroundings)
+
+  // The pairs that the search leaves out are too far apart to matter.
   prove every a in 0..segments.size {
     every b in 0..segments.size {
       boxes[a].overlaps(boxes[b]) or limit(segments[a], segments[b]) >= longest_leash

@@ -2,7 +2,7 @@
 // is wiggling. This carries a new stroke the rest of the way.
 import ./contacts { bleed }
 import ./doodle { Stroke }
-import ./point { Point, pixel }
+import ./point { pixel }
 import ./segment { Segment }
 import ./vector { Vector }
 

@@ -1,6 +1,6 @@
 import ./sketches { at, line }
 
-fn joined_to_floor(corners: [(Int, Int)]) -> List<Point> {
+fn joined_to_floor(corners: [(Int, Int)]) -> List<point.Point> {
   with_ends_joined(line(corners), line([(0, 200), (600, 200)]).segments()).points
 }
 

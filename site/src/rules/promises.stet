@@ -1,6 +1,5 @@
 // The brief's rules, said of the strokes as they were drawn and the lines as they're painted. They
-// mention no joint, leash or measured gap. `Cartoon.frame` and `Picture` are proved to
-// keep them.
+// rest on nothing that the code measures. `Cartoon.frame` and `Picture` are proved to keep them.
 import ./areas { Patch }
 import ./contacts { bleed }
 import ./doodle { Stroke }

@@ -138,8 +138,6 @@ fn joint_leashes(web: Web, joints: [Size]) -> List<Int> {
     invariant are_needed(web, joints, leashes)
 
     for knot in thread.knots {
-      invariant are_needed(web, joints, leashes)
-
       leashes[joints[knot]] = min(leashes[joints[knot]], limits[i])
     }
   }

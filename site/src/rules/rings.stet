@@ -42,9 +42,6 @@ pub fn find_rings(web: Web) -> (List<Ring>, List<Wall>) {
   next = next_sides(web, sides)
   var rings = List<Ring>(), ring_of: List<Size?> = List.filled(sides.size, none)
   for start in 0..sides.size {
-    invariant every ring in rings { follows_threads(ring.knots, web) }
-    invariant ring_of.size == sides.size and has_whole_rings(next, ring_of)
-
     knots = walk(web, sides, next, start, edit ring_of, rings.size)
     if ring_through(web, knots) is some(ring) { rings.push(ring) }
   }
@@ -77,7 +74,6 @@ fn walk(
   var knots = List<Size>(), side = start
   spec var previous = start
   while ring_of[side] is none {
-    invariant ring_of.size == sides.size and side < sides.size and 0 <= previous < sides.size
     invariant every i in 1..knots.size { are_linked(web, knots[i - 1], knots[i]) }
     invariant if knots.is_empty() {
       side == start and has_whole_rings(next, ring_of)
@@ -114,7 +110,6 @@ fn sides_of(web: Web) -> List<Side> {
       invariant every (a, b), _ in first_strokes { are_linked(web, a, b) and are_linked(web, b, a) }
 
       (a, b) = (thread.knots[i - 1], thread.knots[i])
-      proof step_is_a_link(web, thread, i)
       edit first = first_strokes.get_or_insert((min(a, b), max(a, b)), thread.stroke)
       first = min(first, thread.stroke)
     }
@@ -122,8 +117,6 @@ fn sides_of(web: Web) -> List<Side> {
 
   var sides = List<Side>()
   for (a, b), stroke in first_strokes {
-    invariant are_paired(sides) and every side in sides { are_linked(web, side.from, side.to) }
-
     sides.push(Side { from: a, to: b, stroke })
     sides.push(Side { from: b, to: a, stroke })
   }
@@ -168,7 +161,6 @@ fn turn_at(exits: [Size], edit next: List<Size>) {
   for i, exit in exits {
     invariant is_turned(exits, old next, next, i)
 
-    proof partner_flips_a_bit(exit)
     next[exit ^ 1] = exits[if i == 0 { exits.size - 1 } else { i - 1 }]
   }
 }

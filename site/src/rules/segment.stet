@@ -116,6 +116,7 @@ pub fn Segment.closest_points(self, other: Segment) -> (Point, Point) {
     }
   }
 
+  // It's enough to measure from the four ends.
   prove every reach: Size {
     if not @crosses(other) and @comes_within(other, reach) {
       other.comes_near(exactly(@from), reach)

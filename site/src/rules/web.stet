@@ -105,9 +105,7 @@ fn knots_of(stretches: [Stretch]) -> List<Point> {
   }
 
   var points = find_crossings(stretches)
-  spec crossings = points
   for i, stretch in stretches {
-    invariant every point in crossings { points.has(point) }
     invariant every done in stretches[..i] {
       points.has(done.segment.from) and points.has(done.segment.to)
     }
@@ -144,16 +142,11 @@ fn thread_through(knots: [Point], stretch: Stretch, is_stitch: Bool = false) -> 
   var route = knots_on(knots, segment)
   proof rounds_to_its_ends(segment)
   route.sort_by(knot => knots[knot].dot(segment.step()))
-  prove every knot, point in knots {
-    if segment.rounds_to(point) { route.has(knot) }
-  }
-
   prove any knot in route { knots[knot] == segment.from }
   prove any knot in route { knots[knot] == segment.to }
   proof ends_come_first_and_last(segment, knots[route[0]])
   proof ends_come_first_and_last(segment, knots[route[route.size - 1]])
   prove knots[route[0]] == segment.from
-  prove knots[route[route.size - 1]] == segment.to
   Thread { segment, stroke: stretch.stroke, knots: route, is_stitch }
 }
 
@@ -178,14 +171,6 @@ fn knots_on(knots: [Point], segment: Segment) -> List<Size> {
 
   var found = List<Size>()
   for knot in knots.partition_point(point => point.x < bounds.left)..knots.size {
-    invariant every done in 0..knot {
-      if segment.rounds_to(knots[done]) { found.has(done) }
-    }
-
-    invariant every done in found {
-      done < knots.size and bounds.has(knots[done]) and segment.comes_near(exactly(knots[done]), 1)
-    }
-
     if knots[knot].x > bounds.right { break }
     if bounds.has(knots[knot]) and segment.passes_through(knots[knot]) { found.push(knot) }
   }
@@ -199,11 +184,6 @@ fn lines_of(threads: [Thread], stroke_count: Size) -> List<List<Size>> {
 
   var lines = List.filled(stroke_count, List<Size>())
   for i, thread in threads {
-    invariant lines.size == stroke_count
-    invariant every done in threads[..i] {
-      done.is_stitch or (done.stroke < lines.size and goes_through(lines[done.stroke], done))
-    }
-
     invariant every number, line in lines { steps_along(line, number, threads) }
     invariant if i == 0 or not threads[i - 1].is_stitch {
       every number, line in lines {
@@ -237,7 +217,6 @@ fn pieces_of(threads: [Thread], knot_count: Size) -> List<Size> {
     invariant joins_no_more(pieces, threads, knot_count)
 
     for j, knot in thread.knots {
-      invariant every done in threads[..i] { is_in_one_set(pieces, done, done.knots.size) }
       invariant is_in_one_set(pieces, thread, j) and joins_no_more(pieces, threads, knot_count)
 
       _ = pieces.union(thread.first(), knot)

@@ -85,7 +85,6 @@ proof fn touching_boxes_overlap(a: Segment, b: Segment) {
   claim a.bounds().separation(b.bounds()) <= a.radius + b.radius + bleed
 
   (from, to) = a.closest_points(b)
-  prove measures_within(from, to, a.radius + b.radius + bleed)
   measures_across_and_down(from, to, a.radius + b.radius + bleed)
 }
 
@@ -114,10 +113,7 @@ proof fn closest_is_held(stretches: [Stretch], stitches: [Stretch], a: Int, b: I
     return
   }
 
-  prove a < b
   prove first.crosses(second) or touch(first, second)
-  unfold needs_no_stitch(stretches, a, b)
-  unfold are_held(stretches, stitches, stretches[a].stroke, stretches[b].stroke, reach)
 }
 
 proof fn touches_are_held(stretches: [Stretch], stitches: [Stretch]) {
@@ -133,7 +129,6 @@ proof fn touches_are_held(stretches: [Stretch], stitches: [Stretch]) {
       }
     }
   } by {
-    prove are_within(a.segment, b.segment, reach) by { unfold apart(a.segment, b.segment) }
     closest_is_held(stretches, stitches, i, j, reach)
   }
 }
@@ -148,22 +143,4 @@ proof fn traced_if_covered(
   require every i, segment in segments { stretches[i] == Stretch { segment, stroke: number } }
   require every i in 0..stroke.points.size { covers(segments, stroke.leg(i)) }
   claim is_traced(stretches, number, stroke)
-
-  unfold is_traced(stretches, number, stroke)
-  prove every i in 0..stroke.points.size {
-    every along: Fraction {
-      any segment in segments { segment.comes_near(stroke.leg(i).at(along), 1) }
-    }
-  } by {
-    unfold covers(segments, stroke.leg(i))
-  }
-}
-
-proof fn traced_with_more(first: [Stretch], second: [Stretch], number: Int, stroke: Stroke) {
-  require is_traced(first, number, stroke) or is_traced(second, number, stroke)
-  claim is_traced(first + second, number, stroke)
-
-  unfold is_traced(first, number, stroke)
-  unfold is_traced(second, number, stroke)
-  unfold is_traced(first + second, number, stroke)
 }

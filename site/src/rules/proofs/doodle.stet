@@ -2,8 +2,8 @@
 part of doodle
 
 import ../exact {
-  exactly, mix, product_signs, rounding_is_short, within_all_along, within_both_ways,
-  within_by_way_of, within_if_same,
+  exactly, mix, rounding_is_short, within_all_along, within_both_ways, within_by_way_of,
+  within_if_same,
 }
 
 spec fn is_even_part(leg: Segment, segment: Segment, i: Int, count: Int) -> Bool {
@@ -24,12 +24,9 @@ proof fn part_is_near(leg: Segment, segment: Segment, i: Int, count: Int, along:
   rounding_is_short(start, segment.from)
   rounding_is_short(end, segment.to)
   within_both_ways(start, exactly(segment.from), 1)
-  within_both_ways(end, exactly(segment.to), 1)
   within_all_along(segment.from, segment.to, start, end, inner, 1)
   within_if_same(mix(start, end, inner), leg.at(along))
   within_by_way_of(segment.at(inner), mix(start, end, inner), leg.at(along), 1, 0)
-  within_both_ways(segment.at(inner), leg.at(along), 1)
-  unfold segment.comes_near(leg.at(along), 1)
 }
 
 // Which of `count` even parts a fraction falls in.
@@ -47,7 +44,6 @@ proof fn even_parts_cover(leg: Segment, parts: [Segment]) {
   require parts.size > 0, every i, segment in parts { is_even_part(leg, segment, i, parts.size) }
   claim covers(parts, leg)
 
-  unfold covers(parts, leg)
   prove every along: Fraction {
     parts[part_at(along, parts.size)].comes_near(leg.at(along), 1)
   } by {
@@ -61,20 +57,9 @@ proof fn covers_dots(segments: [Segment], segment: Segment, dot: Segment) {
   require dot.from == segment.from or dot.from == segment.to
   claim covers(segments, dot)
 
-  unfold covers(segments, dot)
   end = segment.at(Fraction { part: if dot.from == segment.from { 0 } else { 1 }, whole: 1 })
   prove every along: Fraction { segment.comes_near(dot.at(along), 1) } by {
     within_if_same(dot.at(along), end)
-    prove end.is_within(end, 1)
     within_by_way_of(dot.at(along), end, end, 0, 1)
-    unfold segment.comes_near(dot.at(along), 1)
   }
-}
-
-proof fn covers_with_more(first: [Segment], second: [Segment], leg: Segment) {
-  claim if covers(first, leg) or covers(second, leg) { covers(first + second, leg) }
-
-  unfold covers(first, leg)
-  unfold covers(second, leg)
-  unfold covers(first + second, leg)
 }

@@ -19,9 +19,6 @@ pub proof fn squares_keep_order(a: Int, b: Int) {
 pub proof fn short_when_scaled(x: Int, y: Int, reach: Int, factor: Int) {
   require factor > 0
   claim is_short(x * factor, y * factor, reach * factor) == is_short(x, y, reach)
-
-  scaling_keeps_order(0, reach, factor)
-  scaling_keeps_order(x * x + y * y, reach * reach, factor * factor)
 }
 
 // The triangle inequality.
@@ -31,35 +28,23 @@ pub proof fn short_when_added(x: Int, y: Int, reach: Int, u: Int, v: Int, more: 
 
   square_sign(x * v - y * u)
   product_signs(reach * reach - x * x - y * y, u * u + v * v)
-  product_signs(reach * reach, more * more - u * u - v * v)
-  product_signs(reach, more)
   squares_keep_order(x * u + y * v, reach * more)
 }
 
 pub proof fn short_when_weighted(x: Int, y: Int, reach: Int, weight: Int) {
   require is_short(x, y, reach), weight >= 0
   claim is_short(x * weight, y * weight, reach * weight)
-
-  if weight > 0 { short_when_scaled(x, y, reach, weight) }
 }
 
 pub proof fn within_both_ways(a: Place, b: Place, reach: Int) {
   require a.is_within(b, reach)
   claim b.is_within(a, reach) and reach >= 0
-
-  unfold a.is_within(b, reach)
-  unfold b.is_within(a, reach)
-  product_signs(a.scale, b.scale)
-  scaling_keeps_order(0, reach, a.scale * b.scale)
 }
 
 pub proof fn within_by_way_of(a: Place, b: Place, c: Place, reach: Int, more: Int) {
   require a.is_within(b, reach), b.is_within(c, more)
   claim a.is_within(c, reach + more)
 
-  unfold a.is_within(b, reach)
-  unfold b.is_within(c, more)
-  unfold a.is_within(c, reach + more)
   (x, y) = (a.x * b.scale - b.x * a.scale, a.y * b.scale - b.y * a.scale)
   (u, v) = (b.x * c.scale - c.x * b.scale, b.y * c.scale - c.y * b.scale)
   scale = a.scale * b.scale * c.scale
@@ -82,11 +67,6 @@ pub proof fn rounding_is_short(place: Place, point: Point) {
   spec y = place.y - point.y * place.scale
   claim is_short(4 * x, 4 * y, 3 * place.scale)
   claim place.is_within(exactly(point), 1)
-
-  squares_keep_order(2 * x, place.scale)
-  squares_keep_order(2 * y, place.scale)
-  square_sign(place.scale)
-  unfold place.is_within(exactly(point), 1)
 }
 
 // So a distance that's measured to a rounded place, and rounded down, is never too long.
@@ -94,26 +74,16 @@ pub proof fn measures_after_rounding(start: Point, place: Place, point: Point, r
   require exactly(start).is_within(place, reach), place.rounds_to(point)
   claim measures_within(start, point, reach)
 
-  unfold exactly(start).is_within(place, reach)
-  within_both_ways(exactly(start), place, reach)
-  rounding_is_short(place, point)
   scale = place.scale
   (x, y) = (start.x * scale - place.x, start.y * scale - place.y)
   (u, v) = (place.x - point.x * scale, place.y - point.y * scale)
-  short_when_scaled(x, y, reach * scale, 4)
   short_when_added(4 * x, 4 * y, 4 * reach * scale, 4 * u, 4 * v, 3 * scale)
   short_when_scaled(4 * (start.x - point.x), 4 * (start.y - point.y), 4 * reach + 3, scale)
-  unfold is_short(4 * (start.x - point.x), 4 * (start.y - point.y), 4 * reach + 3)
 }
 
 pub proof fn measures_across_and_down(a: Point, b: Point, reach: Int) {
   require measures_within(a, b, reach)
   claim (a.x - b.x).abs() <= reach and (a.y - b.y).abs() <= reach
-
-  square_sign(a.x - b.x)
-  square_sign(a.y - b.y)
-  squares_keep_order(reach + 1, (a.x - b.x).abs())
-  squares_keep_order(reach + 1, (a.y - b.y).abs())
 }
 
 // `between`, for ends that needn't be whole.
@@ -137,14 +107,11 @@ pub proof fn within_all_along(
   require exactly(from).is_within(a, reach), exactly(to).is_within(b, reach)
   claim between(from, to, along).is_within(mix(a, b, along), reach)
 
-  unfold exactly(from).is_within(a, reach)
   unfold exactly(to).is_within(b, reach)
   unfold between(from, to, along).is_within(mix(a, b, along), reach)
   (x, y) = (from.x * a.scale - a.x, from.y * a.scale - a.y)
   (u, v) = (to.x * b.scale - b.x, to.y * b.scale - b.y)
   (first, second) = (b.scale * (along.whole - along.part), a.scale * along.part)
-  product_signs(b.scale, along.whole - along.part)
-  product_signs(a.scale, along.part)
   short_when_weighted(x, y, reach * a.scale, first)
   short_when_weighted(u, v, reach * b.scale, second)
   short_when_added(
@@ -166,7 +133,4 @@ pub proof fn within_all_along(
 pub proof fn within_if_same(a: Place, b: Place) {
   require a.x * b.scale == b.x * a.scale, a.y * b.scale == b.y * a.scale
   claim a.is_within(b, 0)
-
-  unfold a.is_within(b, 0)
-  prove is_short(0, 0, 0)
 }

@@ -1,17 +1,14 @@
 // Why a frame that keeps the rig's rules, on the web of some strokes, keeps the promises.
 part of promises
 
-import ../exact {
-  exactly, mix, squared_distance, squares_keep_order, within_all_along, within_both_ways,
-  within_by_way_of,
-}
-import ../leashes { limit, limit_is_a_third, limit_is_not_negative }
+import ../exact { exactly, squared_distance, within_all_along, within_by_way_of }
+import ../leashes { limit, limit_is_a_third }
 import ../rig { keeps_limits, keeps_stitches }
 import ../rings { are_linked, follows_threads }
 import ../segment { Segment, near_all_along }
 import ../weaving {
-  are_knotted, are_lines_of, are_pieces_of, steps_along, follow_strokes, goes_through, hold_touches,
-  is_on_stroke, is_stitched, is_web_of, runs_through, share_a_knot, tie_strokes,
+  are_lines_of, steps_along, follow_strokes, is_on_stroke, is_stitched, is_web_of, runs_through,
+  share_a_knot, tie_strokes,
 }
 import ../web { Thread, ends_are_knots }
 
@@ -23,11 +20,6 @@ proof fn thread_is_sound(web: Web, strokes: [Stroke], thread: Thread) {
       and thread.segment.radius == strokes[thread.stroke].nib.radius
       and every knot in thread.knots { web.lines[thread.stroke].has(knot) }
   }
-
-  unfold is_web_of(web, strokes)
-  unfold are_knotted(web.threads, web.knots)
-  unfold follow_strokes(web.threads, strokes)
-  unfold are_lines_of(web.lines, web.threads)
 }
 
 // The thread that stands for one place on a stroke.
@@ -53,10 +45,6 @@ proof fn within_if_both_are_near(a: Segment, b: Segment, here: Place, there: Pla
   require a.comes_near(here, 1), b.comes_near(there, 1), here.is_within(there, reach)
   claim a.comes_within(b, reach + 2) and b.comes_within(a, reach + 2)
 
-  unfold a.comes_near(here, 1)
-  unfold b.comes_near(there, 1)
-  unfold a.comes_within(b, reach + 2)
-  unfold b.comes_within(a, reach + 2)
   prove every on_a: Fraction {
     every on_b: Fraction {
       if here.is_within(a.at(on_a), 1) and there.is_within(b.at(on_b), 1) {
@@ -64,22 +52,8 @@ proof fn within_if_both_are_near(a: Segment, b: Segment, here: Place, there: Pla
       }
     }
   } by {
-    within_both_ways(here, a.at(on_a), 1)
     within_by_way_of(a.at(on_a), here, there, 1, reach)
-    within_by_way_of(a.at(on_a), there, b.at(on_b), reach + 1, 1)
-    within_both_ways(a.at(on_a), b.at(on_b), reach + 2)
   }
-}
-
-proof fn tied_if_touching(web: Web, strokes: [Stroke], a: Thread, b: Thread, reach: Size) {
-  require is_web_of(web, strokes), web.threads.has(a), web.threads.has(b)
-  require not a.is_stitch, not b.is_stitch, a.stroke < b.stroke
-  require reach <= a.segment.radius + b.segment.radius + bleed,
-    a.segment.comes_within(b.segment, reach)
-  claim tie_strokes(web.threads, a.stroke, b.stroke, reach)
-
-  unfold is_web_of(web, strokes)
-  unfold hold_touches(web.threads)
 }
 
 proof fn close_if_tied(
@@ -94,8 +68,6 @@ proof fn close_if_tied(
   require tie_strokes(web.threads, first, second, reach)
   claim are_close(web, frame, first, second, reach)
 
-  unfold tie_strokes(web.threads, first, second, reach)
-  unfold are_close(web, frame, first, second, reach)
   prove every a in web.threads {
     every b in web.threads {
       every knot in a.knots {
@@ -107,7 +79,6 @@ proof fn close_if_tied(
   } by {
     thread_is_sound(web, strokes, a)
     thread_is_sound(web, strokes, b)
-    prove measures_within(frame[knot], frame[knot], reach)
   }
 
   prove every a in web.threads {
@@ -121,7 +92,6 @@ proof fn close_if_tied(
   } by {
     thread_is_sound(web, strokes, a)
     thread_is_sound(web, strokes, b)
-    thread_is_sound(web, strokes, stitch)
     ends_are_knots(stitch, web.knots)
     prove measures_within(frame[stitch.first()], frame[stitch.last()], reach)
   }
@@ -147,8 +117,6 @@ pub proof fn touches_are_kept(web: Web, strokes: [Stroke], frame: [Point]) {
   } by {
     touch_is_kept(web, strokes, frame, a, i, b, j, reach)
   }
-
-  unfold keeps_touches(strokes, web, frame)
 }
 
 proof fn touch_is_kept(
@@ -168,7 +136,6 @@ proof fn touch_is_kept(
   claim are_close(web, frame, a, b, reach + 2)
 
   (first, second) = (strokes[a].leg(i), strokes[b].leg(j))
-  unfold first.comes_within(second, reach)
   prove every here: Fraction {
     every there: Fraction {
       if first.at(here).is_within(second.at(there), reach) {
@@ -177,10 +144,7 @@ proof fn touch_is_kept(
     }
   } by {
     (on_a, on_b) = (thread_near(web, strokes, a, i, here), thread_near(web, strokes, b, j, there))
-    thread_is_sound(web, strokes, on_a)
-    thread_is_sound(web, strokes, on_b)
     within_if_both_are_near(on_a.segment, on_b.segment, first.at(here), second.at(there), reach)
-    tied_if_touching(web, strokes, on_a, on_b, reach + 2)
     close_if_tied(web, strokes, frame, a, b, reach + 2)
   }
 }
@@ -205,23 +169,12 @@ spec fn thread_under(web: Web, strokes: [Stroke], number: Int, step: Int) -> Thr
   }) else never
 }
 
-proof fn thread_is_one_piece(web: Web, strokes: [Stroke], thread: Thread) {
-  require is_web_of(web, strokes), web.threads.has(thread)
-  claim thread.first() < web.pieces.size and every knot in thread.knots {
-    knot < web.pieces.size and web.pieces[knot] == web.pieces[thread.first()]
-  }
-
-  unfold is_web_of(web, strokes)
-  unfold are_pieces_of(web.pieces, web.threads)
-}
-
 proof fn line_is_one_piece(web: Web, strokes: [Stroke], number: Int, step: Int) {
   require is_web_of(web, strokes), 0 <= number < web.lines.size, 0 <= step < web.lines[number].size
   decreases step
   claim web.lines[number][step] < web.pieces.size
     and piece_of_line(web, number) == web.pieces[web.lines[number][step]]
 
-  thread_is_one_piece(web, strokes, thread_under(web, strokes, number, step))
   if step > 0 { line_is_one_piece(web, strokes, number, step - 1) }
 }
 
@@ -231,7 +184,6 @@ proof fn thread_is_in_its_lines_piece(web: Web, strokes: [Stroke], thread: Threa
     knot < web.pieces.size and piece_of_line(web, thread.stroke) == web.pieces[knot]
   }
 
-  thread_is_sound(web, strokes, thread)
   prove every step, knot in web.lines[thread.stroke] {
     knot < web.pieces.size and piece_of_line(web, thread.stroke) == web.pieces[knot]
   } by {
@@ -249,10 +201,7 @@ proof fn unconnected_threads(web: Web, strokes: [Stroke], a: Thread, b: Thread) 
 
   thread_is_in_its_lines_piece(web, strokes, a)
   thread_is_in_its_lines_piece(web, strokes, b)
-  unfold are_connected(web, a.stroke, b.stroke)
   prove not share_a_knot(a, b)
-  unfold is_web_of(web, strokes)
-  unfold are_knotted(web.threads, web.knots)
 }
 
 proof fn speck_is_near_its_thread(web: Web, strokes: [Stroke], speck: Speck) {
@@ -261,8 +210,6 @@ proof fn speck_is_near_its_thread(web: Web, strokes: [Stroke], speck: Speck) {
     .comes_near(speck.at(web, web.knots), 1)
 
   (thread, line) = (thread_under(web, strokes, speck.line, speck.step), web.lines[speck.line])
-  thread_is_sound(web, strokes, thread)
-  unfold runs_through(thread, web.knots)
   near_all_along(
     thread.segment,
     web.knots[line[max(speck.step - 1, 0)]],
@@ -277,13 +224,6 @@ spec fn strays_within(web: Web, frame: [Point], knot: Size, reach: Int) -> Bool 
   reach >= 0 and squared_distance(frame[knot], web.knots[knot]) <= reach * reach
 }
 
-proof fn knot_is_within(point: Point, home: Point, reach: Int) {
-  require reach >= 0, squared_distance(point, home) <= reach * reach
-  claim exactly(point).is_within(exactly(home), reach)
-
-  unfold exactly(point).is_within(exactly(home), reach)
-}
-
 // The ink between two knots strays no farther than they do.
 proof fn speck_strays_like_its_knots(web: Web, frame: [Point], speck: Speck, reach: Int) {
   require speck.is_on(web), frame.size == web.knots.size
@@ -292,8 +232,6 @@ proof fn speck_strays_like_its_knots(web: Web, frame: [Point], speck: Speck, rea
   claim speck.at(web, frame).is_within(speck.at(web, web.knots), reach)
 
   (from, to) = (web.lines[speck.line][max(speck.step - 1, 0)], web.lines[speck.line][speck.step])
-  knot_is_within(frame[from], web.knots[from], reach)
-  knot_is_within(frame[to], web.knots[to], reach)
   within_all_along(
     frame[from],
     frame[to],
@@ -302,8 +240,6 @@ proof fn speck_strays_like_its_knots(web: Web, frame: [Point], speck: Speck, rea
     speck.along,
     reach,
   )
-  prove mix(exactly(web.knots[from]), exactly(web.knots[to]), speck.along)
-    == speck.at(web, web.knots)
 }
 
 proof fn knot_keeps_its_limit(
@@ -319,10 +255,6 @@ proof fn knot_keeps_its_limit(
   require web.pieces[thread.first()] != web.pieces[neighbor.first()]
   require 0 <= limit(thread.segment, neighbor.segment) <= reach
   claim strays_within(web, frame, knot, reach)
-
-  prove strays_within(web, frame, knot, limit(thread.segment, neighbor.segment))
-
-  squares_keep_order(limit(thread.segment, neighbor.segment), reach)
 }
 
 // A speck keeps to a third of the gap between its thread and any unconnected one.
@@ -393,21 +325,12 @@ proof fn speck_keeps_to_its_room(
     )
     speck_keeps_its_limit(web, strokes, frame, speck, neighbor, reach + 2)
   }
-
-  prove every i in 0..strokes[number].points.size {
-    if strokes[number].leg(i).comes_near(home, reach) {
-      speck.at(web, frame).is_within(home, third)
-    }
-  } by {
-    unfold strokes[number].leg(i).comes_near(home, reach)
-  }
 }
 
 pub proof fn room_is_kept(web: Web, strokes: [Stroke], frame: [Point]) {
   require is_web_of(web, strokes), frame.size == web.knots.size, keeps_limits(web, frame)
   claim keeps_to_its_room(strokes, web, frame)
 
-  prove web.lines.size == strokes.size by { unfold is_web_of(web, strokes) }
   prove every speck: Speck {
     if speck.is_on(web) {
       speck.at(web, frame).is_within(speck.at(web, web.knots), longest_leash)
@@ -432,17 +355,12 @@ pub proof fn room_is_kept(web: Web, strokes: [Stroke], frame: [Point]) {
   } by {
     speck_keeps_to_its_room(web, strokes, frame, speck, number, reach)
   }
-
-  unfold keeps_to_its_room(strokes, web, frame)
 }
 
 proof fn connected_if_tied(web: Web, strokes: [Stroke], first: Size, second: Size, reach: Size) {
   require is_web_of(web, strokes), tie_strokes(web.threads, first, second, reach)
   claim are_connected(web, first, second) and are_connected(web, second, first)
 
-  unfold tie_strokes(web.threads, first, second, reach)
-  unfold are_connected(web, first, second)
-  unfold are_connected(web, second, first)
   prove every thread in web.threads {
     if not thread.is_stitch {
       every knot in thread.knots {
@@ -451,10 +369,6 @@ proof fn connected_if_tied(web: Web, strokes: [Stroke], first: Size, second: Siz
     }
   } by {
     thread_is_in_its_lines_piece(web, strokes, thread)
-  }
-
-  prove every thread in web.threads { web.pieces[thread.last()] == web.pieces[thread.first()] } by {
-    thread_is_one_piece(web, strokes, thread)
   }
 }
 
@@ -479,7 +393,6 @@ proof fn speck_keeps_its_leash(
 
   (thread, line) = (thread_under(web, strokes, speck.line, speck.step), web.lines[speck.line])
   unconnected_threads(web, strokes, thread, neighbor)
-  limit_is_not_negative(thread.segment, neighbor.segment)
   if limit(thread.segment, neighbor.segment) < longest_leash {
     knot_keeps_its_limit(
       web,
@@ -517,30 +430,21 @@ proof fn specks_stay_apart(web: Web, strokes: [Stroke], frame: [Point], a: Speck
     (thread_under(web, strokes, a.line, a.step), thread_under(web, strokes, b.line, b.step))
   (a_home, b_home) = (a.at(web, web.knots), b.at(web, web.knots))
   (a_leash, b_leash) = (leash_between(first, second), leash_between(second, first))
-  prove not are_connected(web, b.line, a.line) and a.line != b.line by {
-    unfold are_connected(web, a.line, b.line)
-    unfold are_connected(web, b.line, a.line)
-  }
+  prove not are_connected(web, b.line, a.line) and a.line != b.line
 
   thread_is_sound(web, strokes, first)
   thread_is_sound(web, strokes, second)
   speck_keeps_its_leash(web, strokes, frame, a, second)
   speck_keeps_its_leash(web, strokes, frame, b, first)
-  within_both_ways(a.at(web, frame), a_home, a_leash)
   within_by_way_of(a_home, a.at(web, frame), b.at(web, frame), a_leash, ink)
-  within_by_way_of(a_home, b.at(web, frame), b_home, a_leash + ink, b_leash)
   speck_is_near_its_thread(web, strokes, a)
-  speck_is_near_its_thread(web, strokes, b)
   within_if_both_are_near(first.segment, second.segment, a_home, b_home, a_leash + ink + b_leash)
 
   reach = a_leash + ink + b_leash + 2
   unconnected_threads(web, strokes, first, second)
-  unconnected_threads(web, strokes, second, first)
   limit_is_a_third(first.segment, second.segment, reach)
   limit_is_a_third(second.segment, first.segment, reach)
-  prove reach <= ink + bleed
   (earlier, later) = if a.line < b.line { (first, second) } else { (second, first) }
-  tied_if_touching(web, strokes, earlier, later, reach)
   connected_if_tied(web, strokes, earlier.stroke, later.stroke, reach)
 }
 
@@ -548,7 +452,6 @@ pub proof fn lines_stay_apart(web: Web, strokes: [Stroke], frame: [Point]) {
   require is_web_of(web, strokes), frame.size == web.knots.size, keeps_limits(web, frame)
   claim keeps_apart(strokes, web, frame)
 
-  prove web.lines.size == strokes.size by { unfold is_web_of(web, strokes) }
   prove every a: Speck {
     every b: Speck {
       if a.is_on(web) and b.is_on(web) and not are_connected(web, a.line, b.line) {
@@ -559,27 +462,11 @@ pub proof fn lines_stay_apart(web: Web, strokes: [Stroke], frame: [Point]) {
   } by {
     specks_stay_apart(web, strokes, frame, a, b)
   }
-
-  unfold keeps_apart(strokes, web, frame)
 }
 
 proof fn inked_if_linked(web: Web, strokes: [Stroke], a: Size, b: Size) {
   require is_web_of(web, strokes), are_linked(web, a, b)
   claim is_inked(web, a, b)
-
-  unfold is_web_of(web, strokes)
-  unfold are_lines_of(web.lines, web.threads)
-  unfold are_linked(web, a, b)
-  unfold is_inked(web, a, b)
-  prove every thread in web.threads {
-    if not thread.is_stitch {
-      (if has_step(thread.knots, a, b) { has_step(web.lines[thread.stroke], a, b) })
-        and if has_step(thread.knots, b, a) { has_step(web.lines[thread.stroke], b, a) }
-    }
-  } by {
-    unfold has_step(thread.knots, a, b)
-    unfold has_step(thread.knots, b, a)
-  }
 }
 
 pub proof fn edges_are_inked(web: Web, strokes: [Stroke], patches: [Patch]) {
@@ -600,6 +487,4 @@ pub proof fn edges_are_inked(web: Web, strokes: [Stroke], patches: [Patch]) {
     unfold follows_threads(ring, web)
     inked_if_linked(web, strokes, ring[if i == 0 { ring.size - 1 } else { i - 1 }], knot)
   }
-
-  unfold end_under_ink(patches, web)
 }

@@ -1,13 +1,9 @@
 // Why each walk ends where it began: no two sides lead on to the same one.
 part of rings
 
-import ../web { Thread }
-
 spec fn partner(side: Int) -> Int {
   if side % 2 == 0 { side + 1 } else { side - 1 }
 }
-
-proof fn partner_flips_a_bit(side: Size) { claim side ^ 1 == partner(side) }
 
 spec fn are_paired(sides: [Side]) -> Bool {
   sides.size % 2 == 0 and every i in 0..sides.size {
@@ -26,14 +22,6 @@ spec fn face_each_other(sides: [Side]) -> Bool {
 proof fn partners_face(sides: [Side]) {
   require are_paired(sides)
   claim face_each_other(sides)
-}
-
-proof fn step_is_a_link(web: Web, thread: Thread, i: Int) {
-  require web.threads.has(thread), 0 < i < thread.knots.size
-  claim are_linked(web, thread.knots[i - 1], thread.knots[i])
-  claim are_linked(web, thread.knots[i], thread.knots[i - 1])
-
-  prove has_step(thread.knots, thread.knots[i - 1], thread.knots[i])
 }
 
 // Each side that ends before `knot` leads on to one that starts there, which no other side does.
@@ -109,25 +97,4 @@ proof fn leads_on_at_one_more(
   require face_each_other(sides), are_exits(sides, exits, knot, sides.size)
   require lead_on_before(sides, before, knot), is_turned(exits, before, after, exits.size)
   claim lead_on_before(sides, after, knot + 1)
-
-  unfold lead_on_before(sides, before, knot)
-  prove every i, side in sides {
-    if side.to < knot { after[i] == before[i] }
-  }
-
-  prove every i, side in sides {
-    if side.to == knot { exits.has(partner(i)) and partner(partner(i)) == i }
-  }
-
-  prove every i, side in sides {
-    if side.to == knot { after[i] < sides.size and sides[after[i]].from == knot }
-  }
-
-  prove every i, side in sides {
-    every j, other in sides {
-      if side.to == knot and other.to == knot and after[i] == after[j] { i == j }
-    }
-  }
-
-  unfold lead_on_before(sides, after, knot + 1)
 }

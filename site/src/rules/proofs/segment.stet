@@ -3,8 +3,8 @@ part of segment
 
 import ../exact {
   is_short, mix, within_all_along, measures_after_rounding, product_signs, short_when_added,
-  short_when_scaled, short_when_weighted, square_sign, squares_keep_order, squared_distance,
-  within_both_ways, within_by_way_of, rounding_is_short,
+  short_when_scaled, square_sign, squares_keep_order, squared_distance, within_both_ways,
+  within_by_way_of, rounding_is_short,
 }
 
 // Where a perpendicular from the point lands, or else the nearer end.
@@ -76,7 +76,6 @@ proof fn foot_measures_least(segment: Segment, point: Point, closest: Point) {
   claim every reach: Size {
     if segment.comes_near(exactly(point), reach) { measures_within(point, closest, reach) }
   } by {
-    unfold segment.comes_near(exactly(point), reach)
     prove every along: Fraction {
       if exactly(point).is_within(segment.at(along), reach) {
         measures_within(point, closest, reach)
@@ -132,11 +131,6 @@ proof fn close_when_mixed(
   require one.is_close(a, b, reach), other.is_close(a, b, reach), weight >= 0, other_weight >= 0
   claim mixed(one, weight, other, other_weight).is_close(a, b, reach)
 
-  unfold one.is_close(a, b, reach)
-  unfold other.is_close(a, b, reach)
-  unfold mixed(one, weight, other, other_weight).is_close(a, b, reach)
-  short_when_weighted(one.x(a, b), one.y(a, b), reach * one.whole, weight)
-  short_when_weighted(other.x(a, b), other.y(a, b), reach * other.whole, other_weight)
   short_when_added(
     one.x(a, b) * weight,
     one.y(a, b) * weight,
@@ -158,18 +152,14 @@ proof fn close_at_an_end(a: Segment, b: Segment, reach: Int, pairing: Pairing) {
   require pairing.is_close(a, b, reach), pairing.is_on_both(), not pairing.is_clear_of_ends()
   claim an_end_is_near(a, b, reach)
 
-  unfold pairing.is_close(a, b, reach)
   on_a = a.at(Fraction { part: pairing.here, whole: pairing.whole })
   on_b = b.at(Fraction { part: pairing.there, whole: pairing.whole })
   if pairing.here == 0 or pairing.here == pairing.whole {
     end = exactly(if pairing.here == 0 { a.from } else { a.to })
-    prove end.is_within(on_b, reach) by { unfold end.is_within(on_b, reach) }
-    unfold b.comes_near(end, reach)
+    prove end.is_within(on_b, reach)
   } else {
     end = exactly(if pairing.there == 0 { b.from } else { b.to })
-    prove on_a.is_within(end, reach) by { unfold on_a.is_within(end, reach) }
     within_both_ways(on_a, end, reach)
-    unfold a.comes_near(end, reach)
   }
 }
 
@@ -214,15 +204,6 @@ proof fn slides_to_an_end(
 
   (past, left) = (-goal.room(end), start.room(end))
   close_when_mixed(a, b, reach, start, past, goal, left)
-  product_signs(start.whole, past)
-  product_signs(goal.whole, left)
-  product_signs(start.room(0), past)
-  product_signs(start.room(1), past)
-  product_signs(start.room(2), past)
-  product_signs(goal.room(0), left)
-  product_signs(goal.room(1), left)
-  product_signs(goal.room(2), left)
-  prove mixed(start, past, goal, left).room(end) == 0 by { cases end }
   slides_to_an_end(a, b, reach, start, mixed(start, past, goal, left), end + 1)
 }
 
@@ -251,8 +232,6 @@ spec fn meeting(a: Segment, b: Segment) -> Pairing {
 proof fn meeting_is_exact(a: Segment, b: Segment) {
   claim meeting(a, b).x(a, b) == 0 and meeting(a, b).y(a, b) == 0
   claim meeting(a, b).is_clear_of_ends() == a.crosses(b)
-
-  unfold a.crosses(b)
 }
 
 proof fn close_if_within(a: Segment, b: Segment, here: Fraction, there: Fraction, reach: Int) {
@@ -265,17 +244,7 @@ proof fn close_if_within(a: Segment, b: Segment, here: Fraction, there: Fraction
     whole: here.whole * there.whole,
   }
 
-  prove start.is_close(a, b, reach) by {
-    unfold start.is_close(a, b, reach)
-    unfold a.at(here).is_within(b.at(there), reach)
-  }
-
   meeting_is_exact(a, b)
-  prove meeting(a, b).is_close(a, b, reach) by {
-    product_signs(reach, meeting(a, b).whole)
-    square_sign(reach * meeting(a, b).whole)
-    prove is_short(0, 0, reach * meeting(a, b).whole)
-  }
 
   slides_to_an_end(a, b, reach, start, meeting(a, b), 0)
 }
@@ -285,7 +254,6 @@ proof fn closest_at_an_end(a: Segment, b: Segment, reach: Size) {
   require not a.crosses(b), a.comes_within(b, reach)
   claim an_end_is_near(a, b, reach)
 
-  unfold a.comes_within(b, reach)
   prove every here: Fraction {
     every there: Fraction {
       if a.at(here).is_within(b.at(there), reach) { an_end_is_near(a, b, reach) }
@@ -306,9 +274,6 @@ proof fn within_if_measured(a: Segment, b: Segment, on_a: Point, on_b: Point, re
   require a.rounds_to(on_a), b.rounds_to(on_b), measures_within(on_a, on_b, reach)
   claim a.comes_within(b, reach + 3)
 
-  unfold a.rounds_to(on_a)
-  unfold b.rounds_to(on_b)
-  unfold a.comes_within(b, reach + 3)
   prove exactly(on_a).is_within(exactly(on_b), reach + 1)
   prove every here: Fraction {
     every there: Fraction {
@@ -319,8 +284,6 @@ proof fn within_if_measured(a: Segment, b: Segment, on_a: Point, on_b: Point, re
   } by {
     rounding_is_short(a.at(here), on_a)
     rounding_is_short(b.at(there), on_b)
-    within_both_ways(b.at(there), exactly(on_b), 1)
-    within_by_way_of(a.at(here), exactly(on_a), exactly(on_b), 1, reach + 1)
     within_by_way_of(a.at(here), exactly(on_b), b.at(there), reach + 2, 1)
   }
 }
@@ -351,13 +314,6 @@ spec fn Segment.meets_square(self, point: Point) -> Bool {
 proof fn rounding_stays_beside(x: Int, y: Int, u: Int, v: Int, whole: Int, offside: Int) {
   require -whole < u <= whole, -whole < v <= whole, offside * whole == x * v - y * u
   claim offside.abs() < x.abs() + y.abs() or offside == x - y
-
-  product_signs(x.abs(), whole - v)
-  product_signs(x.abs(), whole + v)
-  product_signs(y.abs(), whole - u)
-  product_signs(y.abs(), whole + u)
-  scaling_keeps_order(offside, x.abs() + y.abs(), whole)
-  scaling_keeps_order(-offside, x.abs() + y.abs(), whole)
 }
 
 proof fn rounding_stays_between(from: Int, to: Int, along: Fraction, rounded: Int) {
@@ -365,18 +321,12 @@ proof fn rounding_stays_between(from: Int, to: Int, along: Fraction, rounded: In
     < 2 * ((rounded - from) * along.whole - (to - from) * along.part)
     <= along.whole
   claim min(from, to) <= rounded <= max(from, to)
-
-  product_signs((to - from).abs(), along.part)
-  product_signs((to - from).abs(), along.whole - along.part)
-  scaling_keeps_order(rounded, from, along.whole)
-  scaling_keeps_order(rounded, to, along.whole)
 }
 
 pub proof fn rounded_is_in_square(segment: Segment, point: Point) {
   require segment.rounds_to(point)
   claim segment.meets_square(point)
 
-  unfold segment.rounds_to(point)
   prove every along: Fraction {
     if segment.at(along).rounds_to(point) { segment.meets_square(point) }
   } by {
@@ -403,12 +353,9 @@ proof fn beside_is_short(x: Int, y: Int, u: Int, v: Int) {
   claim 0 <= part <= whole
   claim is_short(x * whole - u * part, y * whole - v * part, whole)
 
-  prove 0 <= x * u <= u * u and 0 <= y * v <= v * v
   offside = u * y - v * x
   squares_keep_order(2 * offside, u.abs() + v.abs())
-  square_sign(u.abs() - v.abs())
   prove offside * offside <= whole
-  scaling_keeps_order(offside * offside, whole, whole)
 }
 
 proof fn within_seen_from_start(segment: Segment, point: Point, along: Fraction, reach: Int) {
@@ -418,8 +365,6 @@ proof fn within_seen_from_start(segment: Segment, point: Point, along: Fraction,
     reach * along.whole,
   )
   claim exactly(point).is_within(segment.at(along), reach)
-
-  unfold exactly(point).is_within(segment.at(along), reach)
 }
 
 proof fn square_is_near(segment: Segment, point: Point) {
@@ -428,27 +373,19 @@ proof fn square_is_near(segment: Segment, point: Point) {
 
   (u, v) = (segment.to.x - segment.from.x, segment.to.y - segment.from.y)
   beside_is_short(point.x - segment.from.x, point.y - segment.from.y, u, v)
-  square_sign(u)
-  square_sign(v)
   if u == 0 and v == 0 {
     prove exactly(point).is_within(segment.at(Fraction { part: 0, whole: 1 }), 1)
   } else {
     (x, y) = (point.x - segment.from.x, point.y - segment.from.y)
     along = Fraction { part: x * u + y * v, whole: u * u + v * v }
     within_seen_from_start(segment, point, along, 1)
-    prove exactly(point).is_within(segment.at(along), 1)
   }
-
-  unfold segment.comes_near(exactly(point), 1)
 }
 
 pub proof fn crossing_boxes_overlap(a: Segment, b: Segment) {
   require a.crosses(b)
   claim a != b and b.crosses(a) and a.bounds().overlaps(b.bounds())
 
-  unfold a.crosses(b)
-  unfold b.crosses(a)
-  meeting_is_exact(a, b)
   pairing = meeting(a, b)
   here = Fraction { part: pairing.here, whole: pairing.whole }
   there = Fraction { part: pairing.there, whole: pairing.whole }
@@ -461,13 +398,6 @@ proof fn spans_overlap(from: Int, to: Int, here: Fraction, start: Int, end: Int,
   require from * here.whole + (to - from) * here.part
     == start * here.whole + (end - start) * there.part
   claim min(from, to) <= max(start, end) and min(start, end) <= max(from, to)
-
-  product_signs((to - from).abs(), here.part)
-  product_signs((to - from).abs(), here.whole - here.part)
-  product_signs((end - start).abs(), there.part)
-  product_signs((end - start).abs(), here.whole - there.part)
-  scaling_keeps_order(min(from, to), max(start, end), here.whole)
-  scaling_keeps_order(min(start, end), max(from, to), here.whole)
 }
 
 // The way between two points that are near a segment is near it too.
@@ -475,8 +405,6 @@ pub proof fn near_all_along(segment: Segment, from: Point, to: Point, along: Fra
   require segment.comes_near(exactly(from), 1), segment.comes_near(exactly(to), 1)
   claim segment.comes_near(between(from, to, along), 1)
 
-  unfold segment.comes_near(exactly(from), 1)
-  unfold segment.comes_near(exactly(to), 1)
   prove every start: Fraction {
     every end: Fraction {
       if exactly(from).is_within(segment.at(start), 1)
@@ -487,7 +415,6 @@ pub proof fn near_all_along(segment: Segment, from: Point, to: Point, along: Fra
   } by {
     within_all_along(from, to, segment.at(start), segment.at(end), along, 1)
     prove mix(segment.at(start), segment.at(end), along) == segment.at(part_way(start, end, along))
-    unfold segment.comes_near(between(from, to, along), 1)
   }
 }
 

@@ -1,12 +1,9 @@
 // Why what's known of the stretches and the stitches holds of the threads that are made from them.
 part of web
 
-import ../contacts { are_cut_from, are_held, bleed, is_traced, joins, are_stitches_of }
-import ../exact { Fraction, measures_within }
-import ../weaving {
-  follow_strokes, has_step, hold_touches, is_on_stroke, is_stitched, steps_along,
-  stitch_only_touches, tie_strokes,
-}
+import ../contacts { are_cut_from, are_held, bleed, joins, are_stitches_of }
+import ../exact { measures_within }
+import ../weaving { follow_strokes, hold_touches, steps_along, stitch_only_touches, tie_strokes }
 
 // From left to right and then from top to bottom, with no point twice.
 spec fn is_in_order(points: [Point]) -> Bool {
@@ -30,9 +27,6 @@ proof fn shares_if_on_both(a: Thread, b: Thread, knots: [Point]) {
   require runs_through(a, knots), runs_through(b, knots)
   require any point in knots { a.segment.rounds_to(point) and b.segment.rounds_to(point) }
   claim share_a_knot(a, b)
-
-  unfold runs_through(a, knots)
-  unfold runs_through(b, knots)
 }
 
 spec fn are_made_from(
@@ -67,8 +61,6 @@ pub proof fn ends_are_knots(thread: Thread, knots: [Point]) {
   claim every knot in thread.knots { knot < knots.size }
   claim thread.first() < knots.size and knots[thread.first()] == thread.segment.from
   claim thread.last() < knots.size and knots[thread.last()] == thread.segment.to
-
-  unfold runs_through(thread, knots)
 }
 
 proof fn threads_follow(
@@ -83,55 +75,19 @@ proof fn threads_follow(
   claim every thread in threads {
     every knot in thread.knots { knot < knots.size }
   }
-
-  unfold are_cut_from(stretches, strokes)
-  unfold are_knotted(threads, knots)
-  prove every thread in threads {
-    (every knot in thread.knots { knot < knots.size })
-      and knots[thread.first()] == thread.segment.from
-      and knots[thread.last()] == thread.segment.to
-  } by {
-    ends_are_knots(thread, knots)
-  }
-
-  prove are_in_runs(threads)
-  prove every i, stretch in stretches {
-    is_on_stroke(threads[i], stretch.stroke) and threads[i].segment == stretch.segment
-  }
-
-  prove every number, stroke in strokes {
-    every i in 0..stroke.points.size {
-      every along: Fraction {
-        any thread in threads {
-          is_on_stroke(thread, number) and thread.segment.comes_near(stroke.leg(i).at(along), 1)
-        }
-      }
-    }
-  } by {
-    unfold is_traced(stretches, number, stroke)
-  }
-
-  unfold follow_strokes(threads, strokes)
 }
 
 proof fn has_end_of(thread: Thread, other: Thread, knots: [Point]) {
   require runs_through(thread, knots), runs_through(other, knots)
   claim if thread.segment.rounds_to(other.segment.from) { thread.knots.has(other.first()) }
   claim if thread.segment.rounds_to(other.segment.to) { thread.knots.has(other.last()) }
-
-  ends_are_knots(other, knots)
-  unfold runs_through(thread, knots)
 }
 
 proof fn share_if_they_meet(threads: [Thread], knots: [Point], a: Thread, b: Thread) {
   require are_knotted(threads, knots), threads.has(a), threads.has(b), a.segment.meets(b.segment)
   claim share_a_knot(a, b)
 
-  unfold are_knotted(threads, knots)
   has_end_of(a, b, knots)
-  has_end_of(b, a, knots)
-  prove a.knots.has(a.first()) and a.knots.has(a.last())
-  prove b.knots.has(b.first()) and b.knots.has(b.last())
 }
 
 proof fn tied_if_held(
@@ -146,12 +102,6 @@ proof fn tied_if_held(
   require are_made_from(threads, knots, stretches, stitches)
   require are_held(stretches, stitches, first, second, reach)
   claim tie_strokes(threads, first, second, reach)
-
-  unfold are_held(stretches, stitches, first, second, reach)
-  unfold tie_strokes(threads, first, second, reach)
-  prove every thread in threads { runs_through(thread, knots) } by {
-    unfold are_knotted(threads, knots)
-  }
 
   prove every i, a in stretches {
     every j, b in stretches {
@@ -178,7 +128,6 @@ proof fn tied_if_held(
     thread = threads[stretches.size + k]
     has_end_of(threads[i], thread, knots)
     has_end_of(threads[j], thread, knots)
-    prove is_stitched(thread, threads[i], threads[j], reach)
   }
 }
 
@@ -191,12 +140,6 @@ proof fn threads_hold(
   require are_made_from(threads, knots, stretches, stitches), are_stitches_of(stitches, stretches)
   claim hold_touches(threads) and stitch_only_touches(threads)
 
-  unfold are_stitches_of(stitches, stretches)
-  prove every i, stretch in stretches {
-    not threads[i].is_stitch and threads[i].segment == stretch.segment
-  }
-
-  prove stitch_only_touches(threads) by { unfold stitch_only_touches(threads) }
   prove every i, a in threads {
     every j, b in threads {
       every reach: Size {
@@ -213,8 +156,6 @@ proof fn threads_hold(
     prove are_held(stretches, stitches, stretches[i].stroke, stretches[j].stroke, reach)
     tied_if_held(threads, knots, stretches, stitches, a.stroke, b.stroke, reach)
   }
-
-  unfold hold_touches(threads)
 }
 
 proof fn steps_go_on(line: [Size], thread: Thread, threads: [Thread]) {
@@ -226,31 +167,6 @@ proof fn steps_go_on(line: [Size], thread: Thread, threads: [Thread]) {
   claim goes_through(longer, thread)
   claim every other in threads {
     if goes_through(line, other) { goes_through(longer, other) }
-  }
-
-  prove every i in 1..thread.knots.size {
-    has_step(longer, thread.knots[i - 1], thread.knots[i])
-  } by {
-    at = max(line.size - 1, 0) + i
-    prove longer[at - 1] == thread.knots[i - 1] and longer[at] == thread.knots[i]
-    unfold has_step(longer, thread.knots[i - 1], thread.knots[i])
-  }
-
-  prove every other in threads {
-    every i in 1..other.knots.size {
-      if has_step(line, other.knots[i - 1], other.knots[i]) {
-        has_step(longer, other.knots[i - 1], other.knots[i])
-      }
-    }
-  } by {
-    unfold has_step(line, other.knots[i - 1], other.knots[i])
-    unfold has_step(longer, other.knots[i - 1], other.knots[i])
-  }
-
-  unfold steps_along(line, thread.stroke, threads)
-  unfold steps_along(longer, thread.stroke, threads)
-  prove every i in line.size..longer.size {
-    thread.knots.has(longer[max(i - 1, 0)]) and thread.knots.has(longer[i])
   }
 }
 
