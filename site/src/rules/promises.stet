@@ -73,7 +73,7 @@ spec fn piece_of_line(web: Web, number: Int) -> Size? {
 }
 
 // No point strays farther than the longest leash, or than a third of the bare paper between it and
-// an unconnected stroke. Rounding may add two tenths of a pixel to that paper.
+// an unconnected stroke. That paper is rounded up to a tenth of a pixel, and given two more.
 pub spec fn keeps_to_its_room(strokes: [Stroke], web: Web, frame: [Point]) -> Bool {
   opaque
 
