@@ -72,6 +72,27 @@ test "a thin border's color doesn't flood the middle when its inner edge is eras
   expect opened.color_at(at(200, 200)) is none
 }
 
+test "erasing the lines across a shape of one color leaves it that color" {
+  thirds = [at(150, 200), at(250, 200), at(350, 200)]
+  bars = line([(200, 50), (200, 450), (300, 450), (300, 50)])
+  var picture = Picture(Doodle { strokes: [square(100, 100, 300), bars] })
+  for place in thirds { picture = picture.with_fill(place, :lemon) }
+  opened = picture.without(Set.of([1]))
+  expect thirds.map(place => opened.color_at(place)) == [:lemon, :lemon, :lemon]
+}
+
+test "an outline that was traced again keeps its color when the first is erased" {
+  retraced = colored_face().with_stroke(square(90, 90, 320))
+  expect colors(retraced.without(Set.of([1]))) == [:lemon, :white]
+}
+
+test "erasing a line doesn't let a color jump over one that was drawn after it" {
+  halves = Picture(Doodle { strokes: [square(100, 100, 300), line([(300, 50), (300, 450)])] })
+  moved = halves.with_fill(at(150, 200), :lemon).with_stroke(line([(330, 50), (330, 450)]))
+  opened = moved.without(Set.of([1]))
+  expect [150, 315, 370].map(x => opened.color_at(at(x, 200))) == [:lemon, :lemon, none]
+}
+
 test "a sweep finds the lines that it crosses or brushes" {
   expect face().strokes_along(at(50, 175), at(175, 175)) == Set.of([1, 2])
   expect face().strokes_along(at(40, 32), at(40, 32)) == Set.of([0])
