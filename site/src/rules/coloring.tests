@@ -259,3 +259,30 @@ test "drawing over a picture changes none of its colors" (seed: u32, other_seed:
     }
   }
 }
+
+test "erasing leaves a closed shape as it was, if it was all one color or all bare" (
+  seed: u32,
+  other_seed: u32,
+) {
+  set_time_limit(120s)
+  var before = scene_from(seed).colored(seed), dice = random.new(other_seed)
+  for stroke in scene_from(other_seed).outline { before = before.with_stroke(stroke) }
+  count = before.doodle.strokes.size
+  after = before.without(Set.of(List.filled_by(2, _ => Size(dice.below(count)))))
+
+  var shapes = Map<Int, List<Point>>()
+  for cell, paper in papers(drawn_ink(after.doodle.strokes)) {
+    if paper is some(number) and number != 0 and cell % 3 == 0 {
+      shapes.get_or_insert(number, []).push(place_of(cell))
+    }
+  }
+
+  for _, places in shapes {
+    // A chink may be the lesser part of an area that's mostly under the ink.
+    if places.size < 50 { continue }
+    color = before.color_at(places[0])
+    if places.all(place => before.color_at(place) == color) {
+      expect places.all(place => after.color_at(place) == color)
+    }
+  }
+}

@@ -146,8 +146,12 @@ fn check_edits(edits: [Edit]) {
         picture = picture.without(erased)
         board.erase(erased)
 
-        // Whatever the rule is, erasing brings out no color that wasn't to be seen.
-        expect colors_of(picture).all(color => color is none or before.has(color))
+        // Whatever the rule is, a closed shape ends up as some part of it was. So no color comes
+        // from outside it or from underneath, and one that filled it isn't lost.
+        for tile, color in colors_of(picture) {
+          shape = puddle(board.fences, tile) else continue
+          expect shape.any(part => before[part] == color)
+        }
       }
     }
 
