@@ -3,7 +3,7 @@
 import ./colors { Color }
 import ./doodle { Fill }
 import ./point { Point }
-import ./rings { Ring, find_rings, follows_threads, winding }
+import ./rings { Ring, find_rings, follows_threads, point_within, winding }
 import ./web { Web }
 
 // A way into the next area, or out to the open paper if there's none.
@@ -14,6 +14,9 @@ data Area { rings: List<Size>, borders: List<Border> = [] }
 
 // Everything that has one color. It covers the points that its rings wind around.
 pub data Patch { color: Color, rings: List<List<Size>> }
+
+// The color that an area has, with a point in it and twice its size.
+pub type Swatch { at: Point, color: Color?, size: Int }
 
 // The areas are in order of size, so the first that goes around a point is the one that it's in.
 pub type Areas { rings: List<Ring>, areas: List<Area> }
@@ -92,20 +95,60 @@ fn Areas.flood(self, web: Web, fill: Fill) -> Set<Size> {
 // Twice the area that a fill covers, which is 0 if it isn't enclosed.
 pub fn Areas.spread(self, web: Web, fill: Fill) -> Int {
   var total = 0
-  for area in @flood(web, fill) { total += @areas[area].rings.sum(ring => @rings[ring].size) }
+  for area in @flood(web, fill) { total += @size_of(area) }
   total
 }
 
-// The fills, without any color that later ones have wholly covered or wiped.
-pub fn Areas.unburied(self, web: Web, fills: [Fill]) -> List<Fill> {
-  var covered = Set<Size>(), kept = List<Fill>()
-  for fill in reverse fills {
-    before = covered.size
-    for area in @flood(web, fill) { covered.add(area) }
-    if fill.color is none or covered.size > before { kept.push(fill) }
+fn Areas.size_of(self, area: Size) -> Int { @areas[area].rings.sum(ring => @rings[ring].size) }
+
+fn Areas.point_in(self, web: Web, area: Size) -> Point? {
+  point_within(@areas[area].rings.map(ring => @rings[ring].knots), web.knots)
+}
+
+fn Areas.colors(self, web: Web, fills: [Fill]) -> List<Color?> {
+  var colors: List<Color?> = List.filled(@areas.size, none)
+  for fill in fills {
+    for area in @flood(web, fill) { colors[area] = fill.color }
   }
 
-  kept.reversed()
+  colors
+}
+
+// One for each area, apart from slivers that are too thin to see.
+pub fn Areas.swatches(self, web: Web, fills: [Fill]) -> List<Swatch> {
+  var swatches = List<Swatch>()
+  for area, color in @colors(web, fills) {
+    at = @point_in(web, area) else continue
+    swatches.push(Swatch { at, color, size: @size_of(area) })
+  }
+
+  swatches
+}
+
+// What has to be poured after `fills`, to give each area the color that has the most of it in
+// `swatches`. Bare paper counts as a color, and loses a tie.
+pub fn Areas.touch_ups(self, web: Web, fills: [Fill], swatches: [Swatch]) -> List<Fill> {
+  var shares = Map<Size, Map<Color?, Int>>()
+  for swatch in swatches {
+    area = @area_at(web, swatch.at) else continue
+    shares.get_or_insert(area, Map()).get_or_insert(swatch.color, 0) += swatch.size
+  }
+
+  colors = @colors(web, fills)
+  var pours = List<Fill>()
+  for area, sizes in shares {
+    color = largest(sizes)
+    if color != colors[area] and @point_in(web, area) is some(at) {
+      pours.push(Fill { at, color, stroke_count: web.lines.size })
+    }
+  }
+
+  pours
+}
+
+fn largest(sizes: Map<Color?, Int>) -> Color? {
+  most = sizes.values().max()
+  Color.all.first_where(color => sizes.get(color) == most)
 }
 
 pub fn Areas.patches(self, web: Web, fills: [Fill]) -> List<Patch> {
@@ -114,11 +157,7 @@ pub fn Areas.patches(self, web: Web, fills: [Fill]) -> List<Patch> {
     every ring in patch.rings { follows_threads(ring, web) }
   }
 
-  var colors: List<Color?> = List.filled(@areas.size, none)
-  for fill in fills {
-    for area in @flood(web, fill) { colors[area] = fill.color }
-  }
-
+  colors = @colors(web, fills)
   Color.all.filter_map(color => {
     rings = @edges_of(color, colors)
     if rings.is_empty() { none } else { Patch { color, rings } }

@@ -93,8 +93,8 @@ pub fn Picture.with_pen(self, chosen: Set<Size>, pen: Pen) -> Picture {
   Picture(doodle)
 }
 
-// Where an erased line kept two areas apart, the larger one keeps its color. So erasing an eye
-// doesn't flood the face with the color of the eye.
+// Each area that's still closed takes the color that had the most of it. So erasing an eye doesn't
+// flood the face with the color of the eye.
 pub fn Picture.without(self, erased: Set<Size>) -> Picture {
   var strokes = List<Stroke>()
   for i, stroke in @doodle.strokes {
@@ -103,16 +103,18 @@ pub fn Picture.without(self, erased: Set<Size>) -> Picture {
 
   bare = Picture(Doodle { strokes })
 
-  // A color that can't be seen mustn't come back when what covered it is dropped.
-  fills = @areas.unburied(@cartoon.rig.web, @doodle.fills)
-  bare.with_fills(fills.filter_map(fill => {
+  // The old fills do most of that, and save pouring each cell of a scribble by itself.
+  fills = @doodle.fills.filter_map(fill => {
     moved = Fill {
       ..fill,
       stroke_count: fill.stroke_count - erased.count(i => i < fill.stroke_count),
     }
 
     if 0 < bare.spread(moved) <= 2 * @spread(fill) { moved } else { none }
-  }))
+  })
+
+  swatches = @areas.swatches(@cartoon.rig.web, @doodle.fills)
+  bare.with_fills(fills + bare.areas.touch_ups(bare.cartoon.rig.web, fills, swatches))
 }
 
 fn Picture.spread(self, fill: Fill) -> Int { @areas.spread(@cartoon.rig.web, fill) }

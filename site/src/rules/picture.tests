@@ -63,7 +63,7 @@ test "a wipe that was painted over still hides the color under it" {
   var striped = wiped.with_stroke(line([(180, 100), (180, 280), (230, 280), (230, 100)]))
   for x in [155, 205, 255] { striped = striped.with_fill(at(x, 150), :sky) }
   opened = striped.without(Set.of([2]))
-  expect [opened.color_at(left), opened.color_at(middle)] == [:tomato, none]
+  expect [opened.color_at(left), opened.color_at(middle)] == [:tomato, :sky]
 }
 
 test "a thin border's color doesn't flood the middle when its inner edge is erased" {

@@ -2,6 +2,8 @@
 // goes around the inside of an enclosed area, or around the outside of a piece.
 import ./bounds { Bounds }
 import ./point { Point }
+import ./segment { Segment }
+import ./vector { Vector }
 import ./weaving { has_step }
 import ./web { Web }
 
@@ -191,4 +193,22 @@ pub fn winding(knots: [Size], places: [Point], point: Point) -> Int {
   }
 
   turns
+}
+
+// A point in the area that these rings bound, or none if it's all less than about a pixel wide. The
+// point is far enough from them to stay inside when a new knot bends an edge by a rounding.
+pub fn point_within(rings: [List<Size>], places: [Point]) -> Point? {
+  edges = rings.flat_map(ring => List.filled_by(ring.size, i => {
+    Segment { from: places[ring[i]], to: places[ring[(i + 1) % ring.size]], radius: 0 }
+  }))
+
+  for edge in edges {
+    // The area is on the right of each edge.
+    ahead = Vector.of(edge.step()).direction()
+    point = edge.from.toward(edge.to, 1, 2).plus((Vector { x: -ahead.y, y: ahead.x } / 2.0).rounded())
+    is_inside = rings.sum(ring => winding(ring, places, point)) != 0
+    if is_inside and edges.all(other => other.gap_to(point) >= 3) { return point }
+  }
+
+  none
 }

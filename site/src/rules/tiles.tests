@@ -59,45 +59,32 @@ fn puddle(fences: [Fence], start: Tile) -> List<Int>? {
   wet.map(((x, y)) => y * side + x)
 }
 
-// A coat of paint, and which of the fences were there to hold it.
-data Coat { tile: Tile, color: Color?, held_by: List<Bool>, tiles: List<Int> }
-
-data Board { fences: List<Fence> = [], coats: List<Coat> = [] }
-
-fn Board.colors(self) -> List<Color?> {
-  List.filled_by(side * side, tile => @coats.last_where(coat => coat.tiles.has(tile))?.color)
-}
-
-fn Board.draw(edit self, fence: Fence) {
-  @fences.push(fence)
-  for edit coat in @coats { coat.held_by.push(false) }
-}
+data Board { fences: List<Fence> = [], colors: List<Color?> = List.filled(side * side, none) }
 
 // Returns false if the paint would leak out.
 fn Board.pour(edit self, tile: Tile, color: Color?) -> Bool {
   tiles = puddle(@fences, tile) else return false
-  if @colors()[tile] != color {
-    @coats.push(Coat { tile, color, held_by: @fences.map(_ => true), tiles })
-  }
-
+  for wet in tiles { @colors[wet] = color }
   true
 }
 
 fn Board.erase(edit self, erased: Set<Size>) {
-  kept = List.filled_by(@fences.size, i => i).filter(i => not erased.has(i))
-  var coats = List<Coat>()
-  for layer, coat in @coats {
-    is_buried = coat.tiles.all(tile => @coats[layer + 1..].any(later => later.tiles.has(tile)))
-    if is_buried and coat.color is not none { continue }
-    holding = kept.filter(i => coat.held_by[i]).map(i => @fences[i])
-    tiles = puddle(holding, coat.tile) else continue
-    if tiles.size <= 2 * coat.tiles.size {
-      coats.push(Coat { ..coat, held_by: kept.map(i => coat.held_by[i]), tiles })
-    }
+  for i in reverse 0..@fences.size {
+    if erased.has(i) { _ = @fences.remove(i) }
   }
 
-  @coats = coats
-  @fences = kept.map(i => @fences[i])
+  @colors = List.filled_by(side * side, tile => commonest(puddle(@fences, tile) else [], @colors))
+}
+
+// A tie goes to the color that's first in the palette.
+fn commonest(tiles: [Int], colors: [Color?]) -> Color? {
+  var best: Color? = none, most = max(tiles.count(tile => colors[tile] is none), 1)
+  for color in reverse Color.all {
+    count = tiles.count(tile => colors[tile] == color)
+    if count >= most { (best, most) = (color, count) }
+  }
+
+  best
 }
 
 fn middle_of(tile: Int) -> Point {
@@ -133,7 +120,7 @@ fn check_edits(edits: [Edit]) {
     match step {
       :draw(fence) => {
         picture = picture.with_stroke(fence.stroke())
-        board.draw(fence)
+        board.fences.push(fence)
         expect colors_of(picture) == before
       }
       :pour(tile, color) => if board.pour(tile, color) {
@@ -155,7 +142,7 @@ fn check_edits(edits: [Edit]) {
       }
     }
 
-    expect colors_of(picture) == board.colors()
+    expect colors_of(picture) == board.colors
     for tile, color in colors_of(picture) {
       if color is not none { expect puddle(board.fences, tile) is not none }
     }
