@@ -95,6 +95,23 @@ pub fn overlapping_pairs(boxes: [Bounds], groups: [Size]) -> List<(Size, Size)> 
   pairs
 }
 
+// Whether more than `most` pairs of boxes overlap. It stops counting there, and keeps no list, so
+// it's safe to ask of boxes that would swamp `overlapping_pairs`.
+pub fn overlap_more_than(boxes: [Bounds], most: Int) -> Bool {
+  order = left_to_right(boxes)
+  var count = 0
+  for i, a in order {
+    for b in order[i + 1..] {
+      if boxes[b].left > boxes[a].right { break }
+      if boxes[a].overlaps(boxes[b]) { count += 1 }
+    }
+
+    if count > most { return true }
+  }
+
+  false
+}
+
 spec fn is_covered(
   boxes: [Bounds],
   groups: [Size],

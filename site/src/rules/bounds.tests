@@ -1,4 +1,6 @@
-test "each overlap between groups is listed once" (shapes: List<(u8, u8, u8, Bool)>) {
+test "each overlap between groups is listed once, and each overlap is counted once" (
+  shapes: List<(u8, u8, u8, Bool)>,
+) {
   boxes = shapes.map(((x, y, size, _)) => {
     Bounds { left: x, top: y, right: Int(x) + size, bottom: Int(y) + size }
   })
@@ -14,4 +16,8 @@ test "each overlap between groups is listed once" (shapes: List<(u8, u8, u8, Boo
 
   found = overlapping_pairs(boxes, groups).map(((a, b)) => (min(a, b), max(a, b)))
   expect found.sorted() == expected
+
+  count = overlapping_pairs(boxes, List.filled_by(boxes.size, i => Size(i))).size
+  expect not overlap_more_than(boxes, count)
+  expect count == 0 or overlap_more_than(boxes, count - 1)
 }

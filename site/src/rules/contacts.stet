@@ -178,7 +178,7 @@ fn near_pairs(stretches: [Stretch]) -> List<(Size, Size)> {
     }
   }
 
-  boxes = stretches.map(it => it.segment.bounds().grown(it.segment.radius + bleed / 2))
+  boxes = stretches.map(it => touching_box(it.segment))
   prove every b in 0..stretches.size {
     every a in 0..b {
       if touch(stretches[a].segment, stretches[b].segment) { boxes[a].overlaps(boxes[b]) }
@@ -188,6 +188,11 @@ fn near_pairs(stretches: [Stretch]) -> List<(Size, Size)> {
   }
 
   all_overlaps(boxes).map(((a, b)) => (min(a, b), max(a, b)))
+}
+
+// Two segments can touch only if these boxes overlap.
+pub fn touching_box(segment: Segment) -> Bounds {
+  segment.bounds().grown(segment.radius + bleed / 2)
 }
 
 fn all_overlaps(boxes: [Bounds]) -> List<(Size, Size)> {
@@ -229,15 +234,16 @@ fn comes_closer_nearby(stretches: [Stretch], a: Int, b: Int) -> Bool {
   claim if result { is_outdone(stretches, a, b) }
 
   here = separation(stretches, a, b)
-  var seen: List<(Int, Int)> = [(a, b)], done = 0
-  while done < seen.size {
-    invariant every (c, d) in seen { are_alongside(stretches, a, b, c, d) }
+  var reached: List<(Int, Int)> = [(a, b)], done = 0
+  var seen = Set.of(reached)
+  while done < reached.size {
+    invariant every (c, d) in reached { are_alongside(stretches, a, b, c, d) }
 
-    for (c, d) in steps_from(stretches, seen[done].0, seen[done].1) {
+    for (c, d) in steps_from(stretches, reached[done].0, reached[done].1) {
       there = separation(stretches, c, d)
       if (there, c, d) < (here, a, b) { return true }
-      if there.isqrt() <= here.isqrt() + rounding_bump and not seen.has((c, d)) {
-        seen.push((c, d))
+      if there.isqrt() <= here.isqrt() + rounding_bump and seen.add((c, d)) {
+        reached.push((c, d))
       }
     }
 

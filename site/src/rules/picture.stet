@@ -1,7 +1,9 @@
 // A doodle with all that's been worked out from it, and the changes that can be made to it.
 import ./areas { Areas, Patch, color_at }
+import ./bounds { overlap_more_than }
 import ./cartoon { Cartoon }
 import ./colors { Color }
+import ./contacts { touching_box }
 import ./doodle { Doodle, Fill, Stroke }
 import ./magnet { with_ends_joined }
 import ./pens { Pen }
@@ -12,9 +14,11 @@ import ./segment { Segment }
 // Why a change couldn't be made.
 pub type Refusal = on_a_line | not_enclosed | too_tangled
 
-// Each new line means working out the whole picture again, and at this size that takes a second.
-// The examples have about a thousand knots each.
+// Each new line means working out the whole picture again, and at either limit that takes a few
+// seconds. Going over one place again and again adds few knots, but many pairs of threads that
+// might touch. The cat has about 1,100 knots and 3,000 such pairs.
 const most_knots = 30_000
+const most_near_pairs = 1_000_000
 
 pub type Picture {
   pub readonly doodle: Doodle,
@@ -45,6 +49,8 @@ fn patches_of(cartoon: Cartoon, areas: Areas, fills: [Fill]) -> List<Patch> {
 
 pub fn Picture.with_stroke(self, stroke: Stroke) -> Picture fails Refusal {
   joined = with_ends_joined(stroke, @doodle.strokes.flat_map(other => other.segments()))
+  segments = @cartoon.rig.web.threads.map(thread => thread.segment) + joined.segments()
+  if overlap_more_than(segments.map(touching_box), most_near_pairs) { fail Refusal.too_tangled }
   next = Picture(Doodle { ..@doodle, strokes: @doodle.strokes + [joined] })
   if next.cartoon.rig.web.knots.size > most_knots { fail Refusal.too_tangled }
   next
