@@ -92,6 +92,19 @@ test "the GIF has the same frames, at the speed that was chosen" {
   expect tops.min() == tops[8] and tops[8] < tops[0]
 }
 
+test "a clear GIF keeps a fine line that's thinner than its pixels" {
+  tab = open_blank_sheet()
+  tab.click("Fine")
+  drag(tab, [(20, 320), (620, 320)])
+  for button in ["Save", "Clear", "128 px", "Save GIF"] { tab.click(button) }
+  expect becomes_true(5s, () => tab.downloads().size == 1)
+  for frame in read_gif(tab.downloads()[0].body).frames {
+    for x in 8..120 {
+      expect [62, 63, 64, 65].any(y => frame.pixels[y * 128 + x] != "clear")
+    }
+  }
+}
+
 fn backing_colors(tab: BrowserTab) -> List<TestColor> {
   [(0.0, 0.0), (0.08, 0.5), (0.5, 0.5)].map(((x, y)) => strip_color(tab, 1, x + 0.005, y + 0.005))
 }
