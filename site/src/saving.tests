@@ -1,5 +1,9 @@
-import test_tabs { BrowserTab, TestColor, becomes_true, css, open_tab, wait }
+import json
+import random
+import test_tabs { BrowserTab, TestColor, becomes_true, css, open_blank_tab, open_tab, wait }
+import ./rules/doodle { Doodle, Nib, Stroke }
 import ./rules/gif_reader { read_gif }
+import ./rules/sketches { line }
 import ./doodler { drag, draw_square, open_blank_sheet }
 
 with test_tabs
@@ -103,6 +107,52 @@ test "a clear GIF keeps a fine line that's thinner than its pixels" {
       expect [62, 63, 64, 65].any(y => frame.pixels[y * 128 + x] != "clear")
     }
   }
+}
+
+// Fine dots and crosses that are well apart, in five rows of five. Each cross is two lines.
+fn scattered_marks(seed: Int, spacing: Int) -> Doodle {
+  var dice = random.new(seed), strokes = List<Stroke>()
+  for i in 0..25 {
+    (x, y) = (30 + i % 5 * spacing + dice.below(9), 30 + i / 5 * spacing + dice.below(9))
+    if i % 3 == 0 {
+      tilt = dice.below(20)
+      strokes.push(line([(x - 20, y - tilt), (x + 20, y + tilt)], nib: :fine))
+      strokes.push(line([(x, y - 20), (x, y + 20)], nib: Nib.all[dice.below(3)]))
+    } else {
+      strokes.push(line([(x, y)], nib: :fine))
+    }
+  }
+
+  Doodle { strokes }
+}
+
+// How many separate marks there are. Pixels that meet at a corner are one mark.
+fn count_marks(pixels: [Text], side: Int) -> Int {
+  var is_ink = pixels.map(pixel => pixel != "clear"), count = 0
+  for start in 0..pixels.size {
+    if not is_ink[start] { continue }
+    count += 1
+    var waiting: List<Int> = [start]
+    while waiting.pop() is some(cell) {
+      if not is_ink[cell] { continue }
+      is_ink[cell] = false
+      for row in [cell - side, cell, cell + side] { waiting.extend([row - 1, row, row + 1]) }
+    }
+  }
+
+  count
+}
+
+test "at any size, every frame of a clear GIF has every mark, in one piece" {
+  set_time_limit(120s)
+  (format, spacing) = (each(Format.all), each(70, 140))
+  tab = open_blank_tab()
+  tab.store(:local, "doodle", json.encode(scattered_marks(format.side, spacing)))
+  tab.visit("/")
+  for button in ["Wild", "Save", "Clear", "{format.side} px", "Save GIF"] { tab.click(button) }
+  expect becomes_true(5s, () => tab.downloads().size == 1)
+  frames = read_gif(tab.downloads()[0].body).frames
+  expect frames.map(frame => count_marks(frame.pixels, format.side)) == [25, 25, 25]
 }
 
 fn backing_colors(tab: BrowserTab) -> List<TestColor> {
