@@ -40,9 +40,8 @@ action save_gif() {
   // A large one takes a moment, so let the button say so first.
   canvas = strip_canvas()
   await sleep(50ms)
-  Files.download(
-    Files.from_bytes("doodle.gif", "image/gif", gif_of(canvas, projector.speed.frame_time))
-  )
+  gif = gif_of(canvas, desk.picture, projector.speed.frame_time)
+  Files.download(Files.from_bytes("doodle.gif", "image/gif", gif))
 }
 
 pub view SaveDialog() {

@@ -6,7 +6,7 @@ import ./rules/colors { Color }
 import ./rules/gif { Gif, Rgb }
 import ./rules/picture { Picture }
 import ./rules/point { Point, pixel }
-import ./rules/sticker { Backing, crop, edge_width }
+import ./rules/sticker { Backing, crop, edge_width, least_opacity }
 import ./rules/bounds { Bounds }
 
 const paper_color = "#fffcf5"
@@ -49,16 +49,18 @@ fn paint_halo(brush: Brush, picture: Picture, places: [Point], color: Str, width
   }
 }
 
-// The frames of a strip that has been painted, as a GIF.
-pub fn gif_of(canvas: HTMLCanvasElement, frame_time: Duration) -> List<u8> {
+// The frames of a strip that `picture` has been painted on, as a GIF.
+pub fn gif_of(canvas: HTMLCanvasElement, picture: Picture, frame_time: Duration) -> List<u8> {
   brush = canvas.get_context("2d") else panic("a canvas has a 2D context")
   side = canvas.height
+  faintest = least_opacity(crop(picture.cartoon.rig.web.knots), side)
   var gif = Gif(
     u16(side),
     Color.all.map(color => rgb_of(color.css)) + [rgb_of(paper_color), rgb_of(cut_color)],
   )
   for number in 0..canvas.width / side {
-    gif.add_frame(brush.get_image_data(number * side, 0, side, side).data.list(), frame_time)
+    pixels = brush.get_image_data(number * side, 0, side, side).data.list()
+    gif.add_frame(pixels, frame_time, least_opacity: faintest)
   }
 
   gif.finish()

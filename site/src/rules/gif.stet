@@ -45,8 +45,9 @@ fn header(side: u16, palette: [Rgb]) -> List<u8> {
   bytes
 }
 
-// `pixels` has a red, a green, a blue and an opacity for each pixel, row by row.
-pub fn Gif.add_frame(edit self, pixels: [u8], time: Duration) {
+// `pixels` has a red, a green, a blue and an opacity for each pixel, row by row. A GIF has no faint
+// pixels, so one that's below `least_opacity` is clear, and any other is solid.
+pub fn Gif.add_frame(edit self, pixels: [u8], time: Duration, least_opacity: u8 = 128) {
   require pixels.size == 4 * Int(@side) * @side
 
   // The frame is wiped before the next is drawn, or old lines would show through the clear parts.
@@ -62,7 +63,7 @@ pub fn Gif.add_frame(edit self, pixels: [u8], time: Duration) {
   var indexes = List<u8>()
   for at in 0..pixels.size by 4 {
     indexes.push(
-      if pixels[at + 3] < 128 {
+      if pixels[at + 3] < least_opacity {
         clear
       } else {
         @index_of((pixels[at], pixels[at + 1], pixels[at + 2]))

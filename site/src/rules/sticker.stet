@@ -43,3 +43,12 @@ pub fn crop(knots: [Point]) -> Bounds {
   top = needed.top - (side - needed.height()) / 2
   Bounds { left, top, right: left + side, bottom: top + side }
 }
+
+// How opaque a pixel has to be to show in a GIF, when `square` is shrunk to `side` pixels. It's
+// half, unless that would lose the finest dot, which may be shared among four pixels.
+pub fn least_opacity(square: Bounds, side: Int) -> u8 {
+  radius = F64(Nib.fine.radius * side) / F64(square.width())
+
+  // A quarter of a circle is 0.79 of its radius squared, but a browser paints a tiny one fainter.
+  u8((255.0 * 0.5 * radius * radius).to_int_clamped(1, 128))
+}
