@@ -142,3 +142,16 @@ test "the colors are painted where the frame has them, and not where they were d
 
   expect tried >= 20
 }
+
+// A menu or another window that opens during a drag takes the pointerup for itself.
+fn lose_pointer(tab: BrowserTab) { tab.fire_event(css("#sheet"), "lostpointercapture") }
+
+test "a line is kept if the button is let go where the page can't hear it" {
+  tab = open_blank_sheet()
+  start_drag(tab, [(100, 200), (500, 200)])
+  lose_pointer(tab)
+  move_to(tab, 100, 400)
+  expect not has_ink_near(tab, 300, 300)
+  tab.reload()
+  expect has_ink_near(tab, 300, 200)
+}
