@@ -155,3 +155,19 @@ test "a line is kept if the button is let go where the page can't hear it" {
   tab.reload()
   expect has_ink_near(tab, 300, 200)
 }
+
+test "with any tool, losing the pointer does just what letting go does" {
+  set_time_limit(120s)
+  tool = each(tools.Tool.all)
+  results = [false, true].map(is_lost => {
+    tab = open_tab("/", browser: "{is_lost}")
+    tab.click("Hiccup")
+    tab.click(tool.label)
+    start_drag(tab, [(310, 260), (310, 100)])
+    if is_lost { lose_pointer(tab) } else { tab.pointer_up() }
+    move_to(tab, 310, 600)
+    tab.stored(:local, "doodle")
+  })
+
+  expect results[0] is not none and results[1] == results[0]
+}
