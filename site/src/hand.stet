@@ -59,6 +59,7 @@ pub fn move(event: PointerEvent) {
   }
 }
 
+// Losing the pointer counts as lifting it, since a menu or another window may take the release.
 pub fn lift(event: PointerEvent) {
   held = @gesture else return
   if held.pointer != event.id { return }

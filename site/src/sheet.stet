@@ -37,6 +37,7 @@ pub view Sheet() {
         on.pointermove={hand.move(event)}
         on.pointerup={hand.lift(event)}
         on.pointercancel={hand.interrupt(event)}
+        on.lostpointercapture={hand.lift(event)}
       ></canvas>
       if desk.is_blank and not hand.is_busy { <p class="invitation">"Draw something here"</p> }
     </div>
