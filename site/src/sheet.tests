@@ -1,8 +1,10 @@
+import json
 import test_tabs { BrowserTab, css, open_blank_tab, open_tab, wait }
 import ./doodler {
   color_at, drag, has_ink_near, ink, move_to, on_screen, open_blank_sheet, rows_of, start_drag,
 }
 import ./rules/areas
+import ./rules/doodle { Doodle }
 import ./rules/examples { Example }
 import ./rules/picture { Picture }
 import ./rules/point { Point, pixel }
@@ -91,13 +93,10 @@ test "a second finger doesn't draw, and an interrupted touch leaves nothing" {
   expect not has_ink_near(tab, 60, 20)
 }
 
-test "a very long line is taken in parts, with no break in it" {
-  set_time_limit(120s)
-  tab = open_touch_sheet()
+// It winds back and forth down the sheet, from (50, 50) to (578, 530). Each slide is eight moves,
+// so a part ends in the last row, at about (188, 530).
+fn draw_long_line(tab: BrowserTab) {
   scale = on_screen(tab, 1)
-
-  // It winds back and forth down the sheet. Each slide is eight moves, so a part ends in the last
-  // row.
   tab.finger_down(css("#sheet"), 50.0 * scale, 50.0 * scale)
   for slide in 1..84 {
     (row, column) = (slide / 12, slide % 12)
@@ -106,10 +105,30 @@ test "a very long line is taken in parts, with no break in it" {
   }
 
   tab.finger_up()
+}
+
+test "a very long line is taken in parts, with no break in it" {
+  set_time_limit(120s)
+  tab = open_touch_sheet()
+  draw_long_line(tab)
   for x in 170..=210 by 8 { expect has_ink_near(tab, x, 530) }
   expect has_ink_near(tab, 400, 530)
   tab.click("Undo")
   expect has_ink_near(tab, 120, 530) and not has_ink_near(tab, 400, 530)
+}
+
+fn saved_doodle(tab: BrowserTab) -> Doodle {
+  json.decode<Doodle>(tab.stored(:local, "doodle") else panic("nothing was saved"))
+}
+
+test "a long line grows no spur toward a dot that it passes" {
+  set_time_limit(120s)
+  tab = open_touch_sheet()
+  drag(tab, [(196, 540)])
+  draw_long_line(tab)
+  for part in saved_doodle(tab).strokes[1..] {
+    expect part.points.all(point => point.y < 535 * pixel)
+  }
 }
 
 // Whether there's no ink within a pixel of a place, when the knots are at `frame`.
