@@ -121,14 +121,19 @@ fn saved_doodle(tab: BrowserTab) -> Doodle {
   json.decode<Doodle>(tab.stored(:local, "doodle") else panic("nothing was saved"))
 }
 
-test "a long line grows no spur toward a dot that it passes" {
+test "a long line leaves the hand's path only at its two real ends" {
   set_time_limit(120s)
   tab = open_touch_sheet()
-  drag(tab, [(196, 540)])
+
+  // The line could reach a dot from its start, from where it's split, and from its end.
+  for dot in [(38, 50), (196, 540), (590, 530)] { drag(tab, [dot]) }
   draw_long_line(tab)
-  for part in saved_doodle(tab).strokes[1..] {
-    expect part.points.all(point => point.y < 535 * pixel)
-  }
+  strokes = saved_doodle(tab).strokes
+  path = List.filled_by(14, i => at(if (i + 1) % 4 < 2 { 50 } else { 578 }, 50 + i / 2 * 80))
+  strays = strokes[3..]
+    .flat_map(part => part.points)
+    .filter(point => distance_between([point], path) > F64(3 * pixel))
+  expect strays == [strokes[0].points[0], strokes[2].points[0]]
 }
 
 // Whether there's no ink within a pixel of a place, when the knots are at `frame`.
