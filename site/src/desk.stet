@@ -22,8 +22,10 @@ pub live is_blank = @picture.doodle.strokes.is_empty()
 pub live can_undo = @history.can_undo()
 pub live can_redo = @history.can_redo()
 
-pub fn draw(stroke: Stroke) {
-  change(@picture.with_stroke(stroke)) catch refusal { toasts.show(explanation(refusal)) }
+pub fn draw(stroke: Stroke, goes_on: Bool = false) {
+  change(@picture.with_stroke(stroke, goes_on: goes_on)) catch refusal {
+    toasts.show(explanation(refusal))
+  }
 }
 
 pub fn pour(at: Point, color: Color?) {

@@ -54,7 +54,7 @@ pub fn move(event: PointerEvent) {
   }
 
   if @gesture is some(held) and held.tool == :draw and held.trail.size >= longest_trail {
-    finish(held)
+    if stroke_of(held) is some(stroke) { desk.draw(stroke, goes_on: true) }
     @gesture = Gesture { ..held, trail: [held.trail[held.trail.size - 1]] }
   }
 }

@@ -242,9 +242,7 @@ fn comes_closer_nearby(stretches: [Stretch], a: Int, b: Int) -> Bool {
     for (c, d) in steps_from(stretches, reached[done].0, reached[done].1) {
       there = separation(stretches, c, d)
       if (there, c, d) < (here, a, b) { return true }
-      if there.isqrt() <= here.isqrt() + rounding_bump and seen.add((c, d)) {
-        reached.push((c, d))
-      }
+      if there.isqrt() <= here.isqrt() + rounding_bump and seen.add((c, d)) { reached.push((c, d)) }
     }
 
     done += 1

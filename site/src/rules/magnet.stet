@@ -12,8 +12,10 @@ const reach = 8 * pixel
 // with fewer than this is a detail, such as a pupil or a dash, and is left as it is.
 const tip_segments = 8
 
-pub fn with_ends_joined(stroke: Stroke, others: [Segment]) -> Stroke {
-  reversed(with_tip_joined(reversed(with_tip_joined(stroke, others)), others))
+// If the hand `goes_on`, the stroke is only part of a line, and its last point isn't an end.
+pub fn with_ends_joined(stroke: Stroke, others: [Segment], goes_on: Bool = false) -> Stroke {
+  tipped = if goes_on { stroke } else { with_tip_joined(stroke, others) }
+  reversed(with_tip_joined(reversed(tipped), others))
 }
 
 fn reversed(stroke: Stroke) -> Stroke { Stroke { ..stroke, points: stroke.points.reversed() } }

@@ -47,8 +47,9 @@ fn patches_of(cartoon: Cartoon, areas: Areas, fills: [Fill]) -> List<Patch> {
   patches
 }
 
-pub fn Picture.with_stroke(self, stroke: Stroke) -> Picture fails Refusal {
-  joined = with_ends_joined(stroke, @doodle.strokes.flat_map(other => other.segments()))
+pub fn Picture.with_stroke(self, stroke: Stroke, goes_on: Bool = false) -> Picture fails Refusal {
+  others = @doodle.strokes.flat_map(other => other.segments())
+  joined = with_ends_joined(stroke, others, goes_on: goes_on)
   segments = @cartoon.rig.web.threads.map(thread => thread.segment) + joined.segments()
   if overlap_more_than(segments.map(touching_box), most_near_pairs) { fail Refusal.too_tangled }
   next = Picture(Doodle { ..@doodle, strokes: @doodle.strokes + [joined] })

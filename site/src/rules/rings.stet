@@ -205,7 +205,8 @@ pub fn point_within(rings: [List<Size>], places: [Point]) -> Point? {
   for edge in edges {
     // The area is on the right of each edge.
     ahead = Vector.of(edge.step()).direction()
-    point = edge.from.toward(edge.to, 1, 2).plus((Vector { x: -ahead.y, y: ahead.x } / 2.0).rounded())
+    point =
+      edge.from.toward(edge.to, 1, 2).plus((Vector { x: -ahead.y, y: ahead.x } / 2.0).rounded())
     is_inside = rings.sum(ring => winding(ring, places, point)) != 0
     if is_inside and edges.all(other => other.gap_to(point) >= 3) { return point }
   }
