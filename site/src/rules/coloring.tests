@@ -286,3 +286,37 @@ test "erasing leaves a closed shape as it was, if it was all one color or all ba
     }
   }
 }
+
+// A line that curls around, and often grazes itself or one that was drawn before.
+fn curl_from(edit dice: Rng) -> Stroke {
+  var place = middle + toward(tau * dice.float()) * (30.0 * dice.float())
+  var angle = tau * dice.float(), places = List<Vector>()
+  while places.size < 40 and (place - middle).length() < 80.0 {
+    places.push(place)
+    angle += 1.1 * dice.float() - 0.2
+    place += toward(angle) * 7.0
+  }
+
+  stroke_through(edit dice, places, Nib.all[dice.below(3)])
+}
+
+// The proofs hold two strokes together in one place. A pocket needs every other touch to be held
+// too.
+test "wherever curls close a pocket of paper, it holds a color of its own" (seed: u32) {
+  set_time_limit(120s)
+  var dice = random.new(seed), strokes = List<Stroke>()
+  for _ in 0..3 { strokes.push(curl_from(edit dice)) }
+  (narrow, wide) = (papers(drawn_ink(strokes, extra: 15)), papers(drawn_ink(strokes)))
+  var pockets = List<Int>()
+  for cell, paper in narrow {
+    if paper == cell and wide[cell] != 0 { pockets.push(cell) }
+  }
+
+  blank = Picture(Doodle { strokes })
+  for pocket in pockets {
+    picture = blank.with_fill(place_of(pocket), :sky)
+    for other in pockets {
+      if wide[other] != wide[pocket] { expect picture.color_at(place_of(other)) is none }
+    }
+  }
+}
