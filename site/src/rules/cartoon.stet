@@ -8,7 +8,7 @@ import ./mesh { Mesh, Pull }
 import ./pens { frame_count }
 import ./point { Point, pixel }
 import ./promises {
-  keeps_apart, keeps_to_its_room, keeps_touches, lines_stay_apart, room_is_kept, touches_are_kept,
+  keeps_apart, keeps_seams, keeps_to_its_room, keeps_touches, lines_stay_apart, room_is_kept, touches_are_kept,
 }
 import ./rig { Rig, keeps_limits, keeps_stitches }
 import ./weaving { is_web_of }
@@ -52,6 +52,7 @@ pub fn Cartoon.frame(self, number: Size, energy: Energy) -> List<Point> {
   claim keeps_stitches(@rig.web, result)
   claim keeps_limits(@rig.web, result)
   claim keeps_touches(@strokes, @rig.web, result)
+  claim keeps_seams(@rig.web, result)
   claim keeps_to_its_room(@strokes, @rig.web, result)
   claim keeps_apart(@strokes, @rig.web, result)
 

@@ -9,7 +9,7 @@ import ./point { Point }
 import ./sketches { distance_between, ink_touches }
 import ./vector { Vector }
 
-fn curly_strokes(seed: Int) -> List<Stroke> {
+pub fn curly_strokes(seed: Int) -> List<Stroke> {
   var dice = random.new(seed), strokes = List<Stroke>()
   for _ in 0..6 {
     var place = Vector { x: 250.0 + 110.0 * dice.float(), y: 250.0 + 110.0 * dice.float() }

@@ -3,11 +3,11 @@
 import ./areas { Patch }
 import ./contacts { bleed }
 import ./doodle { Stroke }
-import ./exact { Fraction, Place, between, measures_within }
+import ./exact { Fraction, Place, between, exactly, measures_within }
 import ./leashes { longest_leash }
 import ./point { Point }
-import ./weaving { has_step }
-import ./web { Web }
+import ./weaving { has_step, is_on_stroke }
+import ./web { Thread, Web }
 
 part proofs/promises
 
@@ -39,6 +39,53 @@ spec fn are_close(web: Web, frame: [Point], a: Int, b: Int, reach: Int) -> Bool 
   0 <= a < web.lines.size and 0 <= b < web.lines.size and any here in web.lines[a] {
     any there in web.lines[b] {
       here < frame.size and there < frame.size and measures_within(frame[here], frame[there], reach)
+    }
+  }
+}
+
+// A touch stays shut all along. Wherever an end of a thread touches another thread, the frame has
+// that line within 0.8 pixels more of it. The two may be parts of one stroke.
+pub spec fn keeps_seams(web: Web, frame: [Point]) -> Bool {
+  opaque
+
+  frame.size == web.knots.size and every a, thread in web.threads {
+    every b, other in web.threads {
+      every knot in [thread.first(), thread.last()] {
+        every reach: u16 {
+          if a != b
+              and not thread.is_stitch
+              and not other.is_stitch
+              and reach <= thread.segment.radius + other.segment.radius + bleed
+              and other.segment.comes_near(exactly(web.knots[knot]), reach) {
+            any c, nearby in web.threads {
+              are_one_touch(web.threads, b, c, web.knots[knot], reach + 2)
+                and is_painted_near(nearby, frame, frame[knot], reach + 8)
+            }
+          }
+        }
+      }
+    }
+  }
+}
+
+// Whether a stroke stays near the point all the way from one thread to the other. So a stroke that
+// goes away and comes back touches twice, and one touch can't stand in for the other.
+spec fn are_one_touch(threads: [Thread], b: Int, c: Int, point: Point, reach: Int) -> Bool {
+  require 0 <= b < threads.size, 0 <= c < threads.size
+
+  every i in min(b, c)..=max(b, c) {
+    is_on_stroke(threads[i], threads[b].stroke)
+      and threads[i].segment.comes_near(exactly(point), reach)
+  }
+}
+
+spec fn is_painted_near(thread: Thread, frame: [Point], point: Point, reach: Int) -> Bool {
+  opaque
+
+  any i, to in thread.knots {
+    from = thread.knots[max(i - 1, 0)]
+    from < frame.size and to < frame.size and any along: Fraction {
+      exactly(point).is_within(between(frame[from], frame[to], along), reach)
     }
   }
 }
