@@ -8,9 +8,11 @@ import ./mesh { Mesh, Pull }
 import ./pens { frame_count }
 import ./point { Point, pixel }
 import ./promises {
-  keeps_apart, keeps_seams, keeps_to_its_room, keeps_touches, lines_stay_apart, room_is_kept, touches_are_kept,
+  keeps_apart, keeps_seams, keeps_to_its_room, keeps_touches, lines_stay_apart, room_is_kept,
+  touches_are_kept,
 }
 import ./rig { Rig, keeps_limits, keeps_stitches }
+import ./tension { Tension }
 import ./weaving { is_web_of }
 import ./web { weave }
 
@@ -28,6 +30,7 @@ pub type Cartoon {
   pub readonly frame_count: Size,
   spots: List<List<Spot>>,
   mesh: Mesh,
+  tension: Tension,
 }
   claim is_web_of(@rig.web, @strokes)
   claim @frame_count > 0
@@ -42,6 +45,7 @@ pub fn Cartoon.new(strokes: [Stroke]) -> Cartoon {
     frame_count: frame_count(strokes.map(stroke => stroke.pen)),
     spots: rig.web.lines.map(knots => spots_along(knots.map(knot => rig.web.knots[knot]))),
     mesh: Mesh(rig.web),
+    tension: Tension(rig),
     rig,
   }
 }
@@ -80,7 +84,8 @@ fn Cartoon.frame_on(self, beats: [Int], energy: Energy) -> List<Point> {
   claim result.size == @rig.web.knots.size
   claim keeps_stitches(@rig.web, result) and keeps_limits(@rig.web, result)
 
-  @rig.pose(@mesh.blend(@pulls(beats, energy)).map(motion => motion.rounded()))
+  wishes = @mesh.blend(@pulls(beats, energy)).map(motion => motion.rounded())
+  @rig.pose(@tension.settle(@rig, wishes))
 }
 
 fn Cartoon.pulls(self, beats: [Int], energy: Energy) -> List<Pull> {

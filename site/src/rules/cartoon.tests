@@ -1,3 +1,4 @@
+import ./examples { Example }
 import ./sketches { Sketch, at, ink_touches, line, square }
 
 fn frames(cartoon: Cartoon, energy: Energy = :lively) -> List<List<Point>> {
@@ -70,6 +71,35 @@ test "a line doesn't catch the motion of a neighbor that it isn't joined to" {
   for knot in quiet.rig.web.lines[0] {
     expect noisy.frame(8, :lively)[knot] == quiet.frame(8, :lively)[knot]
   }
+}
+
+// How much of the motion that the pens and the leashes would give it a picture really has.
+fn liveliness(cartoon: Cartoon, energy: Energy) -> F64 {
+  var wished = 0, moved = 0
+  for number, frame in frames(cartoon, energy: energy) {
+    for knot, motion in cartoon.mesh.blend(cartoon.pulls(cartoon.beats(number), energy)) {
+      wished += min(motion.rounded().distance(at(0, 0)), cartoon.rig.leash(knot))
+      moved += frame[knot].distance(cartoon.rig.web.knots[knot])
+    }
+  }
+
+  F64(moved) / F64(wished)
+}
+
+test "lines that only cross or meet lose little of their motion to the pins" {
+  (pen, nib) = (each(pens.Pen.all), each(doodle.Nib.all))
+  other: List<(Int, Int)> = each(
+    [(200, 100), (200, 300)],
+    [(130, 130), (270, 270)],
+    [(200, 60), (200, 197)],
+    [(300, 200), (300, 50)],
+  )
+  cartoon = Cartoon([line([(100, 200), (300, 200)], pen: pen, nib: nib), line(other, nib: nib)])
+  expect liveliness(cartoon, each(Energy.all)) >= 0.9
+}
+
+test "the examples lose almost none of their motion to the pins" {
+  expect liveliness(Cartoon(each(Example.all).doodle().strokes), each(Energy.all)) >= 0.97
 }
 
 fn height_in_leap(cartoon: Cartoon, home: Point) -> Int {

@@ -227,10 +227,10 @@ test "in every frame, a color ends only under ink, and stays in its own shape" (
 ) {
   set_time_limit(120s)
   picture = scene_from(seed).colored(seed)
-  strokes = picture.doodle.strokes
   frame = picture.cartoon.frame(number, energy)
   numbers = papers(painted_ink(picture, frame))
-  out_of_reach = papers(strokes.map(stroke => Ink { points: stroke.points, radius: 85 }))
+  resting_ink = painted_ink(picture, picture.cartoon.rig.web.knots)
+  out_of_reach = papers(resting_ink.map(ink => Ink { ..ink, radius: 85 }))
 
   // The patches are tried one at a time, so that one can't hide another's leak.
   for patch in picture.patches {

@@ -195,7 +195,7 @@ pub fn touching_box(segment: Segment) -> Bounds {
   segment.bounds().grown(segment.radius + bleed / 2)
 }
 
-fn all_overlaps(boxes: [Bounds]) -> List<(Size, Size)> {
+pub fn all_overlaps(boxes: [Bounds]) -> List<(Size, Size)> {
   claim every (a, b) in result { a < boxes.size and b < boxes.size and a != b }
   claim every a in 0..boxes.size {
     every b in 0..boxes.size {

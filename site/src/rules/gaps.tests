@@ -41,8 +41,7 @@ fn touches_of(web: Web, thread: Thread, threads: [Thread]) -> List<Touch> {
   (specks, nearby) = (specks_on(web, thread), thread.segment.bounds().grown(16 * pixel))
   for i, other in threads {
     if not other.segment.bounds().overlaps(nearby) { continue }
-    from = if i > 0 and threads[i - 1].stroke == other.stroke { i - 1 } else { i }
-    to = if threads.get(i + 1)?.stroke == other.stroke { i + 2 } else { i + 1 }
+    (from, to) = (farther_along(threads, i, -1), farther_along(threads, i, 1) + 1)
     ink = F64(thread.segment.radius + other.segment.radius) / F64(pixel)
     for speck in specks {
       home = speck.at(web.knots)
@@ -57,13 +56,27 @@ fn touches_of(web: Web, thread: Thread, threads: [Thread]) -> List<Touch> {
   touches
 }
 
+// The thread that's 3 pixels on, or at the stroke's end. Over less than that, a bump that's only
+// rounding would look like a touch of its own.
+fn farther_along(threads: [Thread], start: Int, way: Int) -> Int {
+  var i = start, length = 0
+  while length < 3 * pixel and threads.get(i + way)?.stroke == threads[start].stroke {
+    i += way
+    length += threads[i].segment.from.distance(threads[i].segment.to)
+  }
+
+  i
+}
+
 // There's one at each knot, and at least one to a pixel.
 fn specks_on(web: Web, thread: Thread) -> List<Speck> {
   var specks = List<Speck>()
   for i, to in thread.knots {
     from = thread.knots[max(i - 1, 0)]
     count = web.knots[from].distance(web.knots[to]) / pixel + 1
-    for part in 1..=count { specks.push(Speck { from, to, along: F64(part) / F64(count) }) }
+    for part in 1..=count {
+      specks.push(Speck { from, to, along: F64(part) / F64(count) })
+    }
   }
 
   specks

@@ -1,14 +1,16 @@
 // Tries lines that touch all along, as they do in a thickened outline or a solid patch.
 import math { tau }
 import random { Rng }
+import ./areas { color_at }
 import ./cartoon { Cartoon, Energy }
-import ./doodle { Nib, Stroke }
+import ./doodle { Doodle, Nib, Stroke }
 import ./doodlings { curly_strokes }
 import ./gaps { widening }
 import ./outlines { outline }
 import ./pens { Pen }
+import ./picture { Picture }
 import ./point { Point, pixel }
-import ./sketches { Sketch, line }
+import ./sketches { Sketch, at, distance_between, line }
 import ./vector { Vector }
 
 fn frames(cartoon: Cartoon, energy: Energy) -> List<List<Point>> {
@@ -45,6 +47,49 @@ test "two rings of one pen stay shut" { expect widening_of(rings(), each(Energy.
 
 test "a stroke that doubles back stays shut" {
   expect widening_of(hairpin(), each(Energy.all)) <= 1.0
+}
+
+// A stroke's points in one frame.
+fn traced(cartoon: Cartoon, stroke: Int, frame: [Point]) -> List<Point> {
+  cartoon.rig.web.lines[stroke].map(knot => frame[knot])
+}
+
+test "the bar wiggles as one bar: it moves, bends and stays as thick" {
+  cartoon = Cartoon(bar())
+  homes = traced(cartoon, 0, cartoon.rig.web.knots)
+  var farthest = 0, most_bent = 0.0
+  for frame in frames(cartoon, :lively) {
+    upper = traced(cartoon, 0, frame)
+    for i, point in upper {
+      farthest = max(farthest, point.distance(homes[i]))
+      most_bent = max(most_bent, distance_between([point], [upper[0], upper[upper.size - 1]]))
+    }
+
+    expect distance_between(upper, traced(cartoon, 1, frame)) >= F64(10 * pixel)
+  }
+
+  expect cartoon.frame_count == 24 and farthest >= 2 * pixel and most_bent >= F64(2 * pixel)
+}
+
+test "the color in two rings shows only inside the inner one" {
+  picture = Picture(Doodle { strokes: rings() }).with_fill(at(320, 320), :tomato)
+  for frame in frames(picture.cartoon, each(Energy.all)) {
+    expect color_at(picture.patches, frame, at(320, 320)) == :tomato
+    for point in traced(picture.cartoon, 1, frame) {
+      beyond = (Vector.of(point.minus(at(320, 320))).direction() * 6.5).rounded()
+      expect color_at(picture.patches, frame, point.plus(beyond)) is none
+    }
+  }
+}
+
+test "lines with 6 pixels of paper between them aren't joined, and never meet" {
+  cartoon = Cartoon(bar(lower: 319))
+  web = cartoon.rig.web
+  expect web.meetings().is_empty() and cartoon.rig.pins.is_empty()
+  for frame in frames(cartoon, :wild) {
+    for knot, home in web.knots { expect frame[knot].distance(home) <= 2 * pixel }
+    expect distance_between(traced(cartoon, 0, frame), traced(cartoon, 1, frame)) >= F64(15 * pixel)
+  }
 }
 
 fn toward(angle: F64) -> Vector { Vector { x: angle.cos(), y: angle.sin() } }
@@ -116,6 +161,39 @@ test "lines that run side by side stay shut, whatever their pens, widths and nei
 ) {
   set_time_limit(120s)
   expect widening_of(busy_bundle(seed), energy) <= 1.0
+}
+
+test "a seam stays shut right up to where its stroke turns back" {
+  expect widening_of(busy_bundle(4_230_152_000), :wild) <= 1.0
+}
+
+// How far a line gets from any shape that it could have by just sliding and turning, in pixels.
+fn flexing(cartoon: Cartoon, stroke: Int) -> F64 {
+  homes = traced(cartoon, stroke, cartoon.rig.web.knots)
+  var most = 0.0
+  for frame in frames(cartoon, :lively) {
+    moved = traced(cartoon, stroke, frame)
+    for i in 0..homes.size {
+      (was, now) = (seen_from_start(homes, i), seen_from_start(moved, i))
+      most = max(most, (now - was).length())
+    }
+  }
+
+  most
+}
+
+// Where a point is, as seen by someone at the line's start who faces its middle.
+fn seen_from_start(points: [Point], i: Int) -> Vector {
+  ahead = Vector.of(points[points.size / 2].minus(points[0])).direction()
+  offset = Vector.of(points[i].minus(points[0]))
+  Vector { x: offset.dot(ahead), y: offset.dot(Vector { x: -ahead.y, y: ahead.x }) }
+}
+
+test "rings, a hairpin and a solid patch still bend, in any pen" {
+  patch = List.filled_by(12, i => line([(100, 100 + 12 * i), (300, 100 + 12 * i)], nib: :bold))
+  pen = each(Pen.all)
+  cartoon = Cartoon(each(rings(), hairpin(), patch).map(stroke => Stroke { ..stroke, pen }))
+  expect flexing(cartoon, 0) >= 2.0
 }
 
 test "wherever curls touch, they stay shut" (seed: u32, energy: Energy) {

@@ -1,13 +1,19 @@
 // The rig has the last word on where each knot goes. The pens only make wishes, so whatever they
-// wish for, joints hold and leashes aren't broken.
+// wish for, joints hold, seams stay shut and leashes aren't broken.
 import graph { UnionFind }
 import ./leashes { limit, longest_leash, rein_in, segment_leashes }
 import ./point { Point }
+import ./seams { Pin, all_hold, find_pins }
 import ./web { Thread, Web }
 
 // The two ends of a stitch are one joint, and move as one. Any other knot is a joint by itself. A
 // joint is known by the number of its first knot.
-pub type Rig { pub readonly web: Web, joints: List<Size>, leashes: List<Int> }
+pub type Rig {
+  pub readonly web: Web,
+  pub readonly pins: List<Pin>,
+  joints: List<Size>,
+  leashes: List<Int>,
+}
   claim @joints.size == @web.knots.size and @leashes.size == @web.knots.size
   claim every joint in @joints { joint < @web.knots.size }
   claim every leash in @leashes { 0 <= leash <= longest_leash }
@@ -58,13 +64,37 @@ pub fn Rig.new(take web: Web) -> Rig {
 
   joints = joints_of(web)
   leashes = joint_leashes(web, joints)
-  Rig { web, joints, leashes }
+  Rig { pins: find_pins(web), web, joints, leashes }
 }
 
+pub fn Rig.joint(self, knot: Size) -> Size { @joints[knot] }
 pub fn Rig.leash(self, knot: Size) -> Int { @leashes[@joints[knot]] }
 
-// Where each knot goes, given the step that each would like to take.
+// Where each knot goes, given the step that each would like to take. A piece whose wishes would
+// open a seam is calmed until they don't, which at worst leaves it as it was drawn.
 pub fn Rig.pose(self, wishes: [Point]) -> List<Point> {
+  claim result.size == @web.knots.size
+  claim keeps_stitches(@web, result)
+  claim keeps_limits(@web, result)
+
+  // Wishes that open no seam are held back only by the leashes.
+  claim if all_hold(@pins, @leashed(wishes)) { result == @leashed(wishes) }
+
+  var steps: List<Point> = wishes
+  loop {
+    pose = @leashed(steps)
+    gaping = @pins.filter(pin => not pin.holds(pose))
+    if gaping.is_empty() { return pose }
+    pieces = Set.of(gaping.map(pin => @web.pieces[pin.knot]))
+    for knot, piece in @web.pieces {
+      if pieces.has(piece) {
+        steps[knot] = Point { x: steps[knot].x * 3 / 4, y: steps[knot].y * 3 / 4 }
+      }
+    }
+  }
+}
+
+fn Rig.leashed(self, wishes: [Point]) -> List<Point> {
   claim result.size == @web.knots.size
   claim keeps_stitches(@web, result)
   claim keeps_limits(@web, result)

@@ -31,17 +31,31 @@ test "a wish is granted in full, or as far as the leash goes" {
   expect rig.pose([at(300, 0)]) == [Point { x: 579, y: 500 }]
 }
 
-// Each knot pulls hard in a direction of its own, which is worse than any pen does.
-fn wild_pose(rig: Rig, seed: u8) -> List<List<Point>> {
+test "wishes that would open a seam calm its piece, and no other" {
+  rig = Rig(weave([line([(10, 50), (40, 50)]), line([(10, 56), (40, 56)]), line([(300, 300)])]))
+  pose = rig.pose(rig.web.knots.map(home => if home.y == 500 { at(0, -4) } else { at(0, 4) }))
+  for knot, home in rig.web.knots {
+    stray = pose[knot].distance(home)
+    expect if home == at(300, 300) { stray == 40 } else { 0 < stray < 4 }
+  }
+}
+
+// Each knot pulls hard in a direction of its own, which is worse than any pen does. The pins calm
+// most of that, so it's tried without them too.
+fn wild_pose(rig: Rig, seed: u8, is_pinned: Bool) -> List<List<Point>> {
   var dice = random.new(seed), wishes = List<Point>()
   for _ in rig.web.knots { wishes.push(at(dice.below(41) - 20, dice.below(41) - 20)) }
-  pose = rig.pose(wishes)
+  pose = if is_pinned { rig.pose(wishes) } else { rig.leashed(wishes) }
   rig.web.lines.map(knots => knots.map(knot => pose[knot]))
 }
 
-test "whatever the pens wish, strokes that touched still touch" (sketch: Sketch, seed: u8) {
+test "whatever the pens wish, strokes that touched still touch" (
+  sketch: Sketch,
+  seed: u8,
+  is_pinned: Bool,
+) {
   strokes = sketch.strokes()
-  moved = wild_pose(Rig(weave(strokes)), seed)
+  moved = wild_pose(Rig(weave(strokes)), seed, is_pinned)
   for a, first in strokes {
     for b, second in strokes[..a] {
       if ink_touches(first.points, first.nib, second.points, second.nib) {
@@ -52,10 +66,14 @@ test "whatever the pens wish, strokes that touched still touch" (sketch: Sketch,
   }
 }
 
-test "whatever the pens wish, unconnected strokes never meet" (sketch: Sketch, seed: u8) {
+test "whatever the pens wish, unconnected strokes never meet" (
+  sketch: Sketch,
+  seed: u8,
+  is_pinned: Bool,
+) {
   strokes = sketch.strokes()
   rig = Rig(weave(strokes))
-  moved = wild_pose(rig, seed)
+  moved = wild_pose(rig, seed, is_pinned)
   pieces = rig.web.lines.map(knots => rig.web.pieces[knots[0]])
   for a, first in strokes {
     for b, second in strokes[..a] {
@@ -64,4 +82,10 @@ test "whatever the pens wish, unconnected strokes never meet" (sketch: Sketch, s
       }
     }
   }
+}
+
+// This is why calming a piece comes to an end.
+test "every pin holds at rest" (sketch: Sketch) {
+  rig = Rig(weave(sketch.strokes()))
+  expect rig.pins.all(pin => pin.holds(rig.web.knots))
 }

@@ -14,6 +14,7 @@ fn tenths(pixels: F64) -> Int {
   (pixels * F64(pixel)).round().to_int() else panic("a position is a finite number")
 }
 
+pub fn Vector.dot(self, other: Vector) -> F64 { @x * other.x + @y * other.y }
 pub fn Vector.length(self) -> F64 { (@x * @x + @y * @y).sqrt() }
 
 // A vector of zero has no direction, and stays zero.

@@ -1,0 +1,128 @@
+// A stitch holds a touch at one point. Pins hold the rest of it, however long it is. They add no
+// knots and no ink, so they don't change what's connected or enclosed.
+import ./contacts { all_overlaps, bleed, touching_box }
+import ./point { Point }
+import ./segment { Segment }
+import ./vector { Vector }
+import ./web { Thread, Web }
+
+// How much longer a pin may get. The rest of a pixel is left for rounding, and for the ink between
+// one pin and the next.
+const give = 7
+
+// Holds a knot to the place on a thread that's `part / whole` of the way from one of its knots to
+// another.
+pub data Pin { knot: Size, from: Size, to: Size, part: Int, whole: Int, length: Int }
+  where 0 <= part <= whole and whole > 0
+
+pub fn Pin.foot(self, places: [Point]) -> Point { places[@from].toward(places[@to], @part, @whole) }
+
+pub fn Pin.holds(self, places: [Point]) -> Bool {
+  places[@knot].distance_squared(@foot(places)) <= (@length + give) * (@length + give)
+}
+
+pub spec fn all_hold(pins: [Pin], places: [Point]) -> Bool {
+  every pin in pins { pin.holds(places) }
+}
+
+pub fn find_pins(web: Web) -> List<Pin> {
+  var pins = List<Pin>()
+  for knot, faced in faced_threads(web) {
+    for i in faced {
+      if not web.threads[i].knots.has(knot) { pins.push(pin_across(web, knot, web.threads[i])) }
+    }
+  }
+
+  // The knots within a thread are held to its ends. A tangle has far too many to pin each one to
+  // every line that it touches.
+  for thread in web.threads {
+    if thread.is_stitch { continue }
+    for i in 1..thread.knots.size - 1 {
+      pins.push(pin_between(web, thread.knots[i], thread.segment, thread.first(), thread.last()))
+    }
+  }
+
+  pins
+}
+
+// For each end of a thread, the nearest thread of each line that its own thread touches. Pins to
+// the others would run aslant, and stop the seam from bending.
+fn faced_threads(web: Web) -> List<Set<Size>> {
+  threads = web.threads
+  var faced = List.filled(web.knots.size, Set<Size>())
+  for (a, b) in all_overlaps(threads.map(thread => touching_box(thread.segment))) {
+    if not are_touching(threads[a], threads[b]) { continue }
+    for knot in [threads[a].first(), threads[a].last()] { face(web, knot, a, b, edit faced[knot]) }
+    for knot in [threads[b].first(), threads[b].last()] { face(web, knot, b, a, edit faced[knot]) }
+  }
+
+  faced
+}
+
+fn face(web: Web, knot: Size, own: Size, other: Size, edit faced: Set<Size>) {
+  nearest = nearest_along(web.threads, other, web.knots[knot])
+  faced.add(nearest)
+
+  // Where a seam ends in a turn, the nearest thread is around the bend, and won't hold it.
+  touched = web.threads[other].segment
+  if is_beside(web.threads[own].segment, touched) and turns(touched, web.threads[nearest].segment) {
+    faced.add(other)
+  }
+}
+
+// Whether some of a segment is straight across from the other, and not off one of its ends.
+fn is_beside(segment: Segment, other: Segment) -> Bool {
+  step = other.step()
+  (from, to) = (segment.from.dot(step), segment.to.dot(step))
+  min(from, to) < other.to.dot(step) and other.from.dot(step) < max(from, to)
+}
+
+// By more than about 20 degrees.
+fn turns(before: Segment, after: Segment) -> Bool {
+  Vector.of(before.step()).direction().dot(Vector.of(after.step()).direction()) < 0.94
+}
+
+fn are_touching(a: Thread, b: Thread) -> Bool {
+  not a.is_stitch
+    and not b.is_stitch
+    and (a.segment.gap(b.segment) <= bleed or a.segment.crossing(b.segment) is not none)
+}
+
+// Follows a stroke from one of its threads, for as long as that leads closer to the point.
+fn nearest_along(threads: [Thread], start: Size, point: Point) -> Size {
+  var nearest = start, least = away_from(threads[start].segment, point)
+  for way in [-1, 1] {
+    while threads.get(nearest + way) is some(next)
+        and not next.is_stitch
+        and next.stroke == threads[start].stroke {
+      distance = away_from(next.segment, point)
+      if distance >= least { break }
+      nearest += way
+      least = distance
+    }
+
+    if nearest != start { break }
+  }
+
+  nearest
+}
+
+// The squared distance to the center line.
+fn away_from(segment: Segment, point: Point) -> Int {
+  point.distance_squared(segment.closest_to(point))
+}
+
+// Pins a knot to the step of the thread that's across from it.
+fn pin_across(web: Web, knot: Size, thread: Thread) -> Pin {
+  step = thread.segment.step()
+  behind = thread.knots.count(other => web.knots[other].dot(step) < web.knots[knot].dot(step))
+  i = min(behind, thread.knots.size - 1)
+  pin_between(web, knot, thread.segment, thread.knots[max(i - 1, 0)], thread.knots[i])
+}
+
+fn pin_between(web: Web, knot: Size, segment: Segment, from: Size, to: Size) -> Pin {
+  (point, start, end) = (web.knots[knot], web.knots[from], web.knots[to])
+  whole = max(start.distance_squared(end), 1)
+  part = point.minus(start).dot(end.minus(start)).clamp(0, whole)
+  Pin { knot, from, to, part, whole, length: point.distance(segment.closest_to(point)) }
+}
