@@ -38,6 +38,9 @@ pub fn Point.toward(self, goal: Point, part: Int, whole: Int) -> Point {
   claim min(@y, goal.y) <= result.y <= max(@y, goal.y)
   claim between(self, goal, Fraction { part, whole }).rounds_to(result)
 
+  // Most places on a segment that are closest to something are its ends, which need no division.
+  if part == 0 { return self }
+  if part == whole { return goal }
   Point { x: @x + share(goal.x - @x, part, whole), y: @y + share(goal.y - @y, part, whole) }
 }
 

@@ -52,21 +52,25 @@ fn faced_threads(web: Web) -> List<Set<Size>> {
   var faced = List.filled(web.knots.size, Set<Size>())
   for (a, b) in all_overlaps(threads.map(thread => touching_box(thread.segment))) {
     if not are_touching(threads[a], threads[b]) { continue }
-    for knot in [threads[a].first(), threads[a].last()] { face(web, knot, a, b, edit faced[knot]) }
-    for knot in [threads[b].first(), threads[b].last()] { face(web, knot, b, a, edit faced[knot]) }
+    face(web, a, b, edit faced)
+    face(web, b, a, edit faced)
   }
 
   faced
 }
 
-fn face(web: Web, knot: Size, own: Size, other: Size, edit faced: Set<Size>) {
-  nearest = nearest_along(web.threads, other, web.knots[knot])
-  faced.add(nearest)
+fn face(web: Web, a: Size, b: Size, edit faced: List<Set<Size>>) {
+  (own, other) = (web.threads[a], web.threads[b].segment)
+  for knot in [own.first(), own.last()] {
+    nearest = nearest_along(web.threads, b, web.knots[knot])
+    faced[knot].add(nearest)
 
-  // Where a seam ends in a turn, the nearest thread is around the bend, and won't hold it.
-  touched = web.threads[other].segment
-  if is_beside(web.threads[own].segment, touched) and turns(touched, web.threads[nearest].segment) {
-    faced.add(other)
+    // Where a seam ends in a turn, the nearest thread is around the bend, and won't hold it.
+    if nearest != b
+        and is_beside(own.segment, other)
+        and turns(other, web.threads[nearest].segment) {
+      faced[knot].add(b)
+    }
   }
 }
 
@@ -88,20 +92,24 @@ fn are_touching(a: Thread, b: Thread) -> Bool {
     and (a.segment.gap(b.segment) <= bleed or a.segment.crossing(b.segment) is not none)
 }
 
-// Follows a stroke from one of its threads, for as long as that leads closer to the point.
+// If the point is off one end of a thread, this follows the stroke that way for as long as that
+// leads closer.
 fn nearest_along(threads: [Thread], start: Size, point: Point) -> Size {
-  var nearest = start, least = away_from(threads[start].segment, point)
-  for way in [-1, 1] {
-    while threads.get(nearest + way) is some(next)
-        and not next.is_stitch
-        and next.stroke == threads[start].stroke {
-      distance = away_from(next.segment, point)
-      if distance >= least { break }
-      nearest += way
-      least = distance
-    }
+  Thread { segment, stroke, .. } = threads[start]
+  way = if point.minus(segment.to).dot(segment.step()) >= 0 {
+    1
+  } else if point.minus(segment.from).dot(segment.step()) <= 0 {
+    -1
+  } else {
+    return start
+  }
 
-    if nearest != start { break }
+  var nearest = start, least = away_from(segment, point)
+  while threads.get(nearest + way) is some(next) and not next.is_stitch and next.stroke == stroke {
+    distance = away_from(next.segment, point)
+    if distance >= least { break }
+    nearest += way
+    least = distance
   }
 
   nearest

@@ -47,8 +47,11 @@ pub fn Tension.settle(self, rig: Rig, wishes: [Point]) -> List<Point> {
   var is_due = List.filled(@springs.size, true)
   for _ in 0..most_rounds {
     var tugged = Set<Size>()
-    for i, spring in @springs {
-      if not replace(edit is_due[i], false) or not spring.is_strained(steps) { continue }
+    for i in 0..@springs.size {
+      if not is_due[i] { continue }
+      is_due[i] = false
+      spring = @springs[i]
+      if not spring.is_strained(steps) { continue }
       spring.tug(rig, edit steps)
       for joint in [spring.joint, spring.from, spring.to] { tugged.add(joint) }
     }
