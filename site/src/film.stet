@@ -68,11 +68,7 @@ view Thumbnail(number: Size) {
       // They take turns, so that a big doodle's frames don't all hold up the pen at once.
       await sleep(20ms * (number + 1))
       (revision, energy) = (desk.revision, projector.energy)
-      paint_picture(
-        fresh_brush(canvas, sheet),
-        desk.picture,
-        desk.picture.cartoon.frame(number, energy),
-      )
+      paint_picture(fresh_brush(canvas, sheet), desk.picture, projector.places_in(number))
       await until desk.revision != revision or projector.energy != energy
     }
   }

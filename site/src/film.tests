@@ -93,3 +93,19 @@ test "nothing moves at first for someone who has asked for less motion" {
   wait(1s)
   expect current_frame(tab) == "Frame 1" and tab.is_visible("Play")
 }
+
+test "a held frame is traced again when the energy or the picture changes" {
+  tab = open_blank_sheet()
+  tab.click("Hiccup")
+  drag(tab, [(100, 200), (500, 200)])
+  tab.click("Frame 9")
+  lively = tracing(tab)
+  tab.click("Calm")
+  expect not tracing(tab).is_empty() and tracing(tab) != lively
+  tab.click("Lively")
+  expect tracing(tab) == lively
+
+  // The new line's knots come first, since they're farther left.
+  drag(tab, [(20, 500), (60, 500)])
+  expect tracing(tab) == lively
+}

@@ -3,6 +3,7 @@ import json { Json }
 import storage
 import ./desk
 import ./rules/cartoon { Energy }
+import ./rules/point { Point }
 
 // A GIF counts time in hundredths of a second, so these are all whole hundredths.
 pub table Speed | label: Str | frame_time: Duration {
@@ -24,7 +25,24 @@ pub var tick: Size = 0
 
 pub live frame_count = desk.picture.cartoon.frame_count
 pub live frame_number = @tick % @frame_count
-pub live places = desk.picture.cartoon.frame(@frame_number, @energy)
+
+// The frames of one picture at one energy. A large solid patch takes as long to trace as a frame
+// is shown for, so each is traced only once.
+data Reel { revision: Int, energy: Energy, frames: Map<Size, List<Point>> = Map() }
+
+var reel = Reel { revision: 0, energy: :lively }
+
+// Where each knot is in one frame.
+pub fn places_in(number: Size) -> List<Point> {
+  if @reel.revision != desk.revision or @reel.energy != @energy {
+    @reel = Reel { revision: desk.revision, energy: @energy }
+  }
+
+  if @reel.frames.get(number) is some(places) { return places }
+  places = desk.picture.cartoon.frame(number, @energy)
+  @reel.frames[number] = places
+  places
+}
 
 pub fn set_energy(choice: Energy) { @motion.change(it => it.energy = choice) }
 pub fn set_speed(choice: Speed) { @motion.change(it => it.speed = choice) }

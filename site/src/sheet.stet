@@ -15,13 +15,14 @@ pub view Sheet() {
 
     await next_draw()
     brush = fresh_brush(document.element("canvas#sheet"), sheet)
+    places = projector.places_in(projector.frame_number)
     if tools.shows_xray {
-      paint_xray(brush, desk.picture, projector.places)
+      paint_xray(brush, desk.picture, places)
     } else {
-      paint_picture(brush, desk.picture, projector.places)
+      paint_picture(brush, desk.picture, places)
     }
 
-    paint_veil(brush, desk.picture, projector.places, hand.swept)
+    paint_veil(brush, desk.picture, places, hand.swept)
     if hand.wet_stroke is some(stroke) { paint_stroke(brush, stroke) }
   }
 
