@@ -9,9 +9,10 @@ import ./pens { frame_count }
 import ./point { Point, pixel }
 import ./promises {
   keeps_apart, keeps_seams, keeps_to_its_room, keeps_touches, lines_stay_apart, room_is_kept,
-  touches_are_kept,
+  seams_are_kept, touches_are_kept,
 }
 import ./rig { Rig, keeps_limits, keeps_stitches }
+import ./seams { all_hold }
 import ./tension { Tension }
 import ./weaving { is_web_of }
 import ./web { weave }
@@ -62,6 +63,7 @@ pub fn Cartoon.frame(self, number: Size, energy: Energy) -> List<Point> {
 
   frame = @frame_on(@beats(number), energy)
   proof touches_are_kept(@rig.web, @strokes, frame)
+  proof seams_are_kept(@rig.web, @strokes, @rig.pins, frame)
   proof room_is_kept(@rig.web, @strokes, frame)
   proof lines_stay_apart(@rig.web, @strokes, frame)
   frame
@@ -83,6 +85,7 @@ fn Cartoon.beats(self, number: Size) -> List<Int> {
 fn Cartoon.frame_on(self, beats: [Int], energy: Energy) -> List<Point> {
   claim result.size == @rig.web.knots.size
   claim keeps_stitches(@rig.web, result) and keeps_limits(@rig.web, result)
+  claim all_hold(@rig.pins, result)
 
   wishes = @mesh.blend(@pulls(beats, energy)).map(motion => motion.rounded())
   @rig.pose(@tension.settle(@rig, wishes))

@@ -3,7 +3,7 @@
 import graph { UnionFind }
 import ./leashes { limit, longest_leash, rein_in, segment_leashes }
 import ./point { Point }
-import ./seams { Pin, all_hold, find_pins }
+import ./seams { Pin, all_hold, are_pins_of, find_pins }
 import ./web { Thread, Web }
 
 // The two ends of a stitch are one joint, and move as one. Any other knot is a joint by itself. A
@@ -20,6 +20,7 @@ pub type Rig {
   claim holds_stitches(@web, @joints)
   claim respects_neighbors(@web, @joints, @leashes)
   claim are_needed(@web, @joints, @leashes)
+  claim are_pins_of(@pins, @web)
 
 spec fn holds_stitches(web: Web, joints: [Size]) -> Bool {
   every thread in web.threads {
@@ -76,22 +77,42 @@ pub fn Rig.pose(self, wishes: [Point]) -> List<Point> {
   claim result.size == @web.knots.size
   claim keeps_stitches(@web, result)
   claim keeps_limits(@web, result)
+  claim all_hold(@pins, result)
 
   // Wishes that open no seam are held back only by the leashes.
   claim if all_hold(@pins, @leashed(wishes)) { result == @leashed(wishes) }
 
-  var steps: List<Point> = wishes
+  var steps: List<Point> = wishes, pose = @leashed(wishes)
+  spec wished = pose
   loop {
-    pose = @leashed(steps)
-    gaping = @pins.filter(pin => not pin.holds(pose))
+    invariant pose.size == @web.knots.size
+      and keeps_stitches(@web, pose)
+      and keeps_limits(@web, pose)
+    invariant pose == wished or not all_hold(@pins, wished)
+
+    gaping = @gaping_pieces(pose)
     if gaping.is_empty() { return pose }
-    pieces = Set.of(gaping.map(pin => @web.pieces[pin.knot]))
     for knot, piece in @web.pieces {
-      if pieces.has(piece) {
+      if gaping.has(piece) {
         steps[knot] = Point { x: steps[knot].x * 3 / 4, y: steps[knot].y * 3 / 4 }
       }
     }
+
+    pose = @leashed(steps)
   }
+}
+
+fn Rig.gaping_pieces(self, pose: [Point]) -> Set<Size> {
+  claim result.is_empty() == all_hold(@pins, pose)
+
+  var pieces = Set<Size>()
+  for i, pin in @pins {
+    invariant pieces.is_empty() == all_hold(@pins[..i], pose)
+
+    if not pin.holds(pose) { pieces.add(@web.pieces[pin.knot]) }
+  }
+
+  pieces
 }
 
 fn Rig.leashed(self, wishes: [Point]) -> List<Point> {

@@ -1,14 +1,18 @@
 // A stitch holds a touch at one point. Pins hold the rest of it, however long it is. They add no
 // knots and no ink, so they don't change what's connected or enclosed.
 import ./contacts { all_overlaps, bleed, touching_box }
+import ./exact { Fraction, between, squared_distance }
 import ./point { Point }
-import ./segment { Segment }
+import ./segment { Segment, crossing_boxes_overlap, is_modest }
 import ./vector { Vector }
+import ./weaving { is_on_stroke }
 import ./web { Thread, Web }
+
+part proofs/seams
 
 // How much longer a pin may get. The rest of a pixel is left for rounding, and for the ink between
 // one pin and the next.
-const give = 7
+pub const give = 7
 
 // Holds a knot to the place on a thread that's `part / whole` of the way from one of its knots to
 // another.
@@ -18,20 +22,44 @@ pub data Pin { knot: Size, from: Size, to: Size, part: Int, whole: Int, length: 
 pub fn Pin.foot(self, places: [Point]) -> Point { places[@from].toward(places[@to], @part, @whole) }
 
 pub fn Pin.holds(self, places: [Point]) -> Bool {
+  claim result == @is_kept_in(places)
+
   places[@knot].distance_squared(@foot(places)) <= (@length + give) * (@length + give)
 }
 
+pub spec fn Pin.is_kept_in(self, places: [Point]) -> Bool {
+  opaque
+
+  @knot < places.size and @from < places.size and @to < places.size and any foot: Point {
+    between(places[@from], places[@to], Fraction { part: @part, whole: @whole }).rounds_to(foot)
+      and squared_distance(places[@knot], foot) <= (@length + give) * (@length + give)
+  }
+}
+
 pub spec fn all_hold(pins: [Pin], places: [Point]) -> Bool {
-  every pin in pins { pin.holds(places) }
+  every pin in pins { pin.is_kept_in(places) }
+}
+
+// Wherever a thread touches another, both of its ends are pinned to that one, or to one that's
+// nearer in the same touch.
+pub spec fn are_pins_of(pins: [Pin], web: Web) -> Bool {
+  opaque
+
+  every a in 0..web.threads.size {
+    every b in 0..web.threads.size {
+      if a != b and touch(web.threads[a], web.threads[b]) {
+        is_pinned_near(pins, web, web.threads[a].first(), b)
+          and is_pinned_near(pins, web, web.threads[a].last(), b)
+      }
+    }
+  }
 }
 
 pub fn find_pins(web: Web) -> List<Pin> {
-  var pins = List<Pin>()
-  for knot, faced in faced_threads(web) {
-    for i in faced {
-      if not web.threads[i].knots.has(knot) { pins.push(pin_across(web, knot, web.threads[i])) }
-    }
-  }
+  claim are_pins_of(result, web)
+
+  faced = faced_threads(web)
+  var pins = pins_across(web, faced)
 
   // The knots within a thread are held to its ends. A tangle has far too many to pin each one to
   // every line that it touches.
@@ -45,12 +73,48 @@ pub fn find_pins(web: Web) -> List<Pin> {
   pins
 }
 
+fn pins_across(web: Web, faced: [Set<Size>]) -> List<Pin> {
+  claim every knot, threads in faced {
+    every i in threads { is_pinned(result, web, knot, i) }
+  }
+
+  var pins = List<Pin>()
+  for knot, threads in faced {
+    for i in threads {
+      if not web.threads[i].knots.has(knot) { pins.push(pin_across(web, knot, web.threads[i])) }
+    }
+  }
+
+  pins
+}
+
 // For each end of a thread, the nearest thread of each line that its own thread touches. Pins to
 // the others would run aslant, and stop the seam from bending.
 fn faced_threads(web: Web) -> List<Set<Size>> {
+  claim result.size == web.knots.size
+  claim every a in 0..web.threads.size {
+    every b in 0..web.threads.size {
+      if a != b and touch(web.threads[a], web.threads[b]) { faces(web, result, a, b) }
+    }
+  }
+
   threads = web.threads
+  boxes = threads.map(thread => touching_box(thread.segment))
+  prove every a in 0..threads.size {
+    every b in 0..threads.size {
+      if touch(threads[a], threads[b]) { boxes[a].overlaps(boxes[b]) }
+    }
+  } by {
+    boxes_overlap_if_touching(threads[a], threads[b])
+  }
+
+  pairs = all_overlaps(boxes)
   var faced = List.filled(web.knots.size, Set<Size>())
-  for (a, b) in all_overlaps(threads.map(thread => touching_box(thread.segment))) {
+  for i, (a, b) in pairs {
+    invariant faced.size == web.knots.size and every (c, d) in pairs[..i] {
+      if touch(threads[c], threads[d]) { faces(web, faced, c, d) and faces(web, faced, d, c) }
+    }
+
     if not are_touching(threads[a], threads[b]) { continue }
     face(web, a, b, edit faced)
     face(web, b, a, edit faced)
@@ -60,6 +124,12 @@ fn faced_threads(web: Web) -> List<Set<Size>> {
 }
 
 fn face(web: Web, a: Size, b: Size, edit faced: List<Set<Size>>) {
+  proved require a < web.threads.size and b < web.threads.size and not web.threads[b].is_stitch
+  claim faced.size == (old faced).size and faces(web, faced, a, b)
+  claim every knot, threads in old faced {
+    every i in threads { faced[knot].has(i) }
+  }
+
   (own, other) = (web.threads[a], web.threads[b].segment)
   for knot in [own.first(), own.last()] {
     nearest = nearest_along(web.threads, b, web.knots[knot])
@@ -87,6 +157,9 @@ fn turns(before: Segment, after: Segment) -> Bool {
 }
 
 fn are_touching(a: Thread, b: Thread) -> Bool {
+  claim if touch(a, b) { result }
+  claim if result { not a.is_stitch and not b.is_stitch }
+
   not a.is_stitch
     and not b.is_stitch
     and (a.segment.gap(b.segment) <= bleed or a.segment.crossing(b.segment) is not none)
@@ -95,6 +168,9 @@ fn are_touching(a: Thread, b: Thread) -> Bool {
 // If the point is off one end of a thread, this follows the stroke that way for as long as that
 // leads closer.
 fn nearest_along(threads: [Thread], start: Size, point: Point) -> Size {
+  proved require start < threads.size and not threads[start].is_stitch
+  claim leads_closer(threads, start, result, point)
+
   Thread { segment, stroke, .. } = threads[start]
   way = if point.minus(segment.to).dot(segment.step()) >= 0 {
     1
@@ -117,11 +193,15 @@ fn nearest_along(threads: [Thread], start: Size, point: Point) -> Size {
 
 // The squared distance to the center line.
 fn away_from(segment: Segment, point: Point) -> Int {
+  claim result == away(segment, point)
+
   point.distance_squared(segment.closest_to(point))
 }
 
 // Pins a knot to the step of the thread that's across from it.
 fn pin_across(web: Web, knot: Size, thread: Thread) -> Pin {
+  claim goes_to(result, web, knot, thread)
+
   step = thread.segment.step()
   behind = thread.knots.count(other => web.knots[other].dot(step) < web.knots[knot].dot(step))
   i = min(behind, thread.knots.size - 1)

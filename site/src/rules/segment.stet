@@ -9,7 +9,7 @@ part proofs/segment
 pub data Segment { from: Point, to: Point, radius: u16 } where is_modest(from) and is_modest(to)
 
 // This is far beyond the sheet, and near enough that the sums below can't overflow.
-fn is_modest(point: Point) -> Bool {
+pub fn is_modest(point: Point) -> Bool {
   -50_000 <= point.x <= 50_000 and -50_000 <= point.y <= 50_000
 }
 

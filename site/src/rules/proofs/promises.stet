@@ -1,11 +1,14 @@
 // Why a frame that keeps the rig's rules, on the web of some strokes, keeps the promises.
 part of promises
 
-import ../exact { exactly, squared_distance, within_all_along, within_by_way_of }
+import ../exact {
+  rounding_is_short, squared_distance, within_all_along, within_both_ways, within_by_way_of,
+}
 import ../leashes { limit, limit_is_a_third }
 import ../rig { keeps_limits, keeps_stitches }
 import ../rings { are_linked, follows_threads }
-import ../segment { Segment, near_all_along }
+import ../seams { Pin, all_hold, are_pins_of, away, give, goes_to, is_pinned, leads_closer, touch }
+import ../segment { Segment, is_modest, near_all_along }
 import ../weaving {
   are_lines_of, steps_along, follow_strokes, is_on_stroke, is_stitched, is_web_of, runs_through,
   share_a_knot, tie_strokes,
@@ -146,6 +149,149 @@ proof fn touch_is_kept(
     (on_a, on_b) = (thread_near(web, strokes, a, i, here), thread_near(web, strokes, b, j, there))
     within_if_both_are_near(on_a.segment, on_b.segment, first.at(here), second.at(there), reach)
     close_if_tied(web, strokes, frame, a, b, reach + 2)
+  }
+}
+
+proof fn within_after_rounding(start: Point, point: Point, place: Place, reach: Int) {
+  require reach >= 0, squared_distance(start, point) <= reach * reach, place.rounds_to(point)
+  claim exactly(start).is_within(place, reach + 1)
+
+  rounding_is_short(place, point)
+  within_both_ways(place, exactly(point), 1)
+  within_by_way_of(exactly(start), exactly(point), place, reach, 1)
+}
+
+proof fn near_if_measured(segment: Segment, point: Point, reach: Size) {
+  require is_modest(point), away(segment, point) < (reach + 1) * (reach + 1)
+  claim segment.comes_near(exactly(point), reach + 2)
+
+  closest = segment.closest_to(point)
+  prove every along: Fraction {
+    if segment.at(along).rounds_to(closest) {
+      exactly(point).is_within(segment.at(along), reach + 2)
+    }
+  } by {
+    within_after_rounding(point, closest, segment.at(along), reach + 1)
+  }
+}
+
+proof fn painted_near_if_pinned(
+  web: Web,
+  pins: [Pin],
+  frame: [Point],
+  knot: Size,
+  c: Int,
+  reach: u16,
+) {
+  require frame.size == web.knots.size, knot < frame.size, all_hold(pins, frame)
+  require is_pinned(pins, web, knot, c)
+  require away(web.threads[c].segment, web.knots[knot]) < (reach + 1) * (reach + 1)
+  claim is_painted_near(web.threads[c], frame, frame[knot], reach + 8)
+
+  thread = web.threads[c]
+  if thread.knots.find(knot) is some(i) {
+    end = between(frame[thread.knots[max(i - 1, 0)]], frame[knot], Fraction { part: 1, whole: 1 })
+    within_after_rounding(frame[knot], frame[knot], end, reach + give)
+    return
+  }
+
+  pin = pins.first_where(pin => goes_to(pin, web, knot, thread)) else never
+  foot = between(frame[pin.from], frame[pin.to], Fraction { part: pin.part, whole: pin.whole })
+  prove pin.length <= reach
+  prove every point: Point {
+    if foot.rounds_to(point)
+        and squared_distance(frame[knot], point) <= (pin.length + give) * (pin.length + give) {
+      exactly(frame[knot]).is_within(foot, reach + 8)
+    }
+  } by {
+    within_after_rounding(frame[knot], point, foot, reach + give)
+  }
+}
+
+proof fn touch_if_an_end_is_near(a: Thread, b: Thread, point: Point, reach: Int) {
+  require not a.is_stitch, not b.is_stitch, point == a.segment.from or point == a.segment.to
+  require b.segment.comes_near(exactly(point), reach),
+    reach <= a.segment.radius + b.segment.radius + bleed
+  claim touch(a, b)
+
+  most = a.segment.radius + b.segment.radius + bleed
+  end = a.segment.at(Fraction { part: if point == a.segment.from { 0 } else { 1 }, whole: 1 })
+  prove every along: Fraction {
+    if exactly(point).is_within(b.segment.at(along), reach) {
+      end.is_within(b.segment.at(along), most) and b.segment.at(along).is_within(end, most)
+    }
+  } by {
+    within_by_way_of(end, exactly(point), b.segment.at(along), most - reach, reach)
+    within_both_ways(end, b.segment.at(along), most)
+  }
+}
+
+proof fn seam_is_kept(
+  web: Web,
+  strokes: [Stroke],
+  pins: [Pin],
+  frame: [Point],
+  a: Int,
+  knot: Size,
+  b: Int,
+  reach: u16,
+) {
+  require is_web_of(web, strokes), are_pins_of(pins, web)
+  require frame.size == web.knots.size, all_hold(pins, frame)
+  require 0 <= a < web.threads.size, 0 <= b < web.threads.size, a != b
+  require not web.threads[a].is_stitch, not web.threads[b].is_stitch
+  require knot == web.threads[a].first() or knot == web.threads[a].last()
+  require reach <= web.threads[a].segment.radius + web.threads[b].segment.radius + bleed
+  require web.threads[b].segment.comes_near(exactly(web.knots[knot]), reach)
+  claim any c, nearby in web.threads {
+    are_one_touch(web.threads, b, c, web.knots[knot], reach + 2)
+      and is_painted_near(nearby, frame, frame[knot], reach + 8)
+  }
+
+  (threads, home) = (web.threads, web.knots[knot])
+  thread_is_sound(web, strokes, threads[a])
+  ends_are_knots(threads[a], web.knots)
+  touch_if_an_end_is_near(threads[a], threads[b], home, reach)
+  prove away(threads[b].segment, home) < (reach + 1) * (reach + 1)
+  prove every c in 0..threads.size {
+    if leads_closer(threads, b, c, home) and is_pinned(pins, web, knot, c) {
+      are_one_touch(threads, b, c, home, reach + 2)
+        and is_painted_near(threads[c], frame, frame[knot], reach + 8)
+    }
+  } by {
+    painted_near_if_pinned(web, pins, frame, knot, c, reach)
+    prove every i in min(b, c)..=max(b, c) {
+      threads[i].segment.comes_near(exactly(home), reach + 2)
+    } by {
+      near_if_measured(threads[i].segment, home, reach)
+    }
+  }
+}
+
+pub proof fn seams_are_kept(web: Web, strokes: [Stroke], pins: [Pin], frame: [Point]) {
+  require is_web_of(web, strokes), are_pins_of(pins, web)
+  require frame.size == web.knots.size, all_hold(pins, frame)
+  claim keeps_seams(web, frame)
+
+  prove every a, thread in web.threads {
+    every b, other in web.threads {
+      every knot in [thread.first(), thread.last()] {
+        every reach: u16 {
+          if a != b
+              and not thread.is_stitch
+              and not other.is_stitch
+              and reach <= thread.segment.radius + other.segment.radius + bleed
+              and other.segment.comes_near(exactly(web.knots[knot]), reach) {
+            any c, nearby in web.threads {
+              are_one_touch(web.threads, b, c, web.knots[knot], reach + 2)
+                and is_painted_near(nearby, frame, frame[knot], reach + 8)
+            }
+          }
+        }
+      }
+    }
+  } by {
+    seam_is_kept(web, strokes, pins, frame, a, knot, b, reach)
   }
 }
 
