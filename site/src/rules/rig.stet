@@ -106,9 +106,7 @@ fn Rig.gaping_pieces(self, pose: [Point]) -> Set<Size> {
   claim result.is_empty() == all_hold(@pins, pose)
 
   var pieces = Set<Size>()
-  for i, pin in @pins {
-    invariant pieces.is_empty() == all_hold(@pins[..i], pose)
-
+  for pin in @pins {
     if not pin.holds(pose) { pieces.add(@web.pieces[pin.knot]) }
   }
 

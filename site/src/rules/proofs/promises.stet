@@ -157,7 +157,6 @@ proof fn within_after_rounding(start: Point, point: Point, place: Place, reach: 
   claim exactly(start).is_within(place, reach + 1)
 
   rounding_is_short(place, point)
-  within_both_ways(place, exactly(point), 1)
   within_by_way_of(exactly(start), exactly(point), place, reach, 1)
 }
 
@@ -221,7 +220,6 @@ proof fn touch_if_an_end_is_near(a: Thread, b: Thread, point: Point, reach: Int)
       end.is_within(b.segment.at(along), most) and b.segment.at(along).is_within(end, most)
     }
   } by {
-    within_by_way_of(end, exactly(point), b.segment.at(along), most - reach, reach)
     within_both_ways(end, b.segment.at(along), most)
   }
 }
@@ -249,7 +247,6 @@ proof fn seam_is_kept(
   }
 
   (threads, home) = (web.threads, web.knots[knot])
-  thread_is_sound(web, strokes, threads[a])
   ends_are_knots(threads[a], web.knots)
   touch_if_an_end_is_near(threads[a], threads[b], home, reach)
   prove away(threads[b].segment, home) < (reach + 1) * (reach + 1)
