@@ -1,3 +1,4 @@
+import widgets/dialog
 import widgets/toasts
 import widgets/tooltips
 import ./commands
@@ -16,6 +17,7 @@ view Page() {
       <Film/>
     </main>
     if saving.is_open { <saving.SaveDialog/> }
+    <dialog.ConfirmDialog/>
     <toasts.ToastList/>
     <tooltips.Tooltips/>
   </div>

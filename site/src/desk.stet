@@ -1,10 +1,11 @@
 // The picture that's being worked on, its earlier versions, and its copy in the browser's storage.
 import storage
 import extra/undo
+import widgets/dialog
 import widgets/toasts
 import ./rules/colors { Color }
 import ./rules/doodle { Doodle, Stroke }
-import ./rules/examples { Example }
+import ./rules/examples { Example, is_own_work }
 import ./rules/pens { Pen }
 import ./rules/picture { Picture, Refusal }
 import ./rules/point { Point }
@@ -34,7 +35,24 @@ pub fn pour(at: Point, color: Color?) {
 
 pub fn erase(strokes: Set<Size>) { change(@picture.without(strokes)) }
 pub fn swap_pen(strokes: Set<Size>, pen: Pen) { change(@picture.with_pen(strokes, pen)) }
-pub fn start_from(doodle: Doodle) { change(Picture(doodle)) }
+
+// Only one doodle is stored, so this asks before it replaces the doodler's own.
+pub action start_from(doodle: Doodle) {
+  skip if running
+
+  if is_own_work(@picture.doodle) {
+    agrees = await dialog.confirm(
+      "Replace your doodle?",
+      detail: "Your doodle will be replaced. Undo can bring it back, until you leave this page.",
+      accept: "Replace it",
+      decline: "Keep it",
+      is_destructive: true,
+    )
+    if not agrees { return }
+  }
+
+  change(Picture(doodle))
+}
 
 pub fn step_back() {
   var doodle = @picture.doodle

@@ -32,6 +32,7 @@ test "a new sheet can be undone" {
   tab = open_blank_sheet()
   drag(tab, [(100, 100), (500, 100)])
   tab.click("New sheet")
+  tab.click("Replace it")
   expect lines_at(tab, [100]) == [false] and tab.is_disabled("New sheet")
   tab.click("Undo")
   expect lines_at(tab, [100]) == [true]

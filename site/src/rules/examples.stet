@@ -18,6 +18,11 @@ pub fn Example.doodle(self) -> Doodle {
   }
 }
 
+// Whether there's anything in a doodle that the page couldn't give back.
+pub fn is_own_work(doodle: Doodle) -> Bool {
+  not doodle.strokes.is_empty() and Example.all.all(example => example.doodle() != doodle)
+}
+
 fn colored(take strokes: List<Stroke>, pours: [(Int, Int, Color)]) -> Doodle {
   fills = pours.map(((x, y, color)) => {
     Fill { at: Point { x: x * pixel, y: y * pixel }, color, stroke_count: strokes.size }
