@@ -19,6 +19,7 @@
 }
 
 .swatch[aria-pressed="true"] { box-shadow: 0 0 0 2px var(--panel), 0 0 0 4px var(--ink); }
+.no-color { grid-column: 1 / -1; grid-auto-flow: column; justify-content: center; gap: 6px; }
 
 .xray label { font-weight: 700; }
 .xray small { font-size: 13px; line-height: 1.35; }

@@ -83,6 +83,16 @@ view Colors() {
         on.click={tools.pick_color(color)}
       ></button>
     }
+    if tools.tool == :fill {
+      <button
+        class="tile no-color"
+        aria-pressed={tools.color is none}
+        on.click={tools.pick_no_color()}
+      >
+        <Icon name={icons.ban}/>
+        "No color"
+      </button>
+    }
   </div>
 }
 

@@ -1,5 +1,8 @@
-import test_tabs { css, wait }
-import ./doodler { count_leaps, drag, ink, open_blank_sheet, rows_of }
+import json
+import test_tabs { BrowserTab, css, open_blank_tab, wait }
+import ./doodler { color_at, count_leaps, drag, has_ink_near, ink, open_blank_sheet, rows_of }
+import ./rules/doodle { Doodle }
+import ./rules/outlines { outline }
 
 with test_tabs
 
@@ -20,4 +23,49 @@ test "a hiccup waits, and then leaps upward" {
   tab.click("Hiccup")
   drag(tab, [(100, 200), (500, 200)])
   expect 1 <= count_leaps(tab, 300, 200) <= 2
+}
+
+// A small circle that's filled with Tomato, with "No color" in hand.
+fn open_to_wipe_an_eye() -> BrowserTab {
+  tab = open_blank_tab()
+  tab.store(:local, "doodle", json.encode(Doodle {
+    strokes: [outline(:shiver, "O 320 300 24 24")],
+  }))
+
+  tab.visit("/")
+  for button in ["Blue", "Fill", "Tomato"] { tab.click(button) }
+  drag(tab, [(320, 300)])
+  tab.click("No color")
+  tab
+}
+
+test "No color wipes a small shape in one step, and is silent where there's nothing to wipe" {
+  tab = open_to_wipe_an_eye()
+  expect tab.texts(css(".colors [aria-pressed=true]")) == ["No color"]
+  drag(tab, [(320, 300)])
+  expect color_at(tab, 320, 300) == "bare" and has_ink_near(tab, 320, 288)
+
+  (stored, screen) = (tab.stored(:local, "doodle"), tab.screen())
+  for place in [(320, 300), (100, 100)] { drag(tab, [place]) }
+  expect tab.stored(:local, "doodle") == stored and tab.screen() == screen
+  tab.click("Undo")
+  expect color_at(tab, 320, 300) == "#f0483e"
+}
+
+test "No color is refused on a line" {
+  tab = open_to_wipe_an_eye()
+  drag(tab, [(320, 288)])
+  expect tab.is_visible("That's a line. Tap inside a shape to color it.")
+  expect color_at(tab, 320, 300) == "#f0483e"
+}
+
+test "No color is only for Fill, and lines keep the color that they had" {
+  tab = open_to_wipe_an_eye()
+  for tool in ["Erase", "Swap", "Draw"] {
+    tab.click(tool)
+    expect not tab.is_visible("No color")
+  }
+
+  drag(tab, [(100, 100), (500, 100)])
+  expect not rows_of(tab, "#3b74e8", 300, 100).is_empty()
 }

@@ -14,10 +14,11 @@ pub var tool = Tool.draw
 pub var pen = Pen.shiver
 pub var nib = Nib.medium
 
-// Each tool remembers its own color, so that filling a shape doesn't change the next outline.
+// Each tool remembers its own color, so that filling a shape doesn't change the next outline. Only
+// Fill can have none, and then it wipes.
 pub var line_color = Color.ink
-pub var fill_color = Color.lemon
-pub live color = if @tool == :fill { @fill_color } else { @line_color }
+pub var fill_color: Color? = Color.lemon
+pub live color: Color? = if @tool == :fill { @fill_color } else { @line_color }
 
 pub var shows_xray = false
 
@@ -33,6 +34,8 @@ pub fn pick_nib(choice: Nib) {
   @nib = choice
   @tool = :draw
 }
+
+pub fn pick_no_color() { @fill_color = none }
 
 pub fn pick_color(choice: Color) {
   if @tool == :fill {

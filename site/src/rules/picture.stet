@@ -63,7 +63,7 @@ pub fn Picture.color_at(self, point: Point) -> Color? {
   color_at(@patches, @cartoon.rig.web.knots, point)
 }
 
-// Colors the area around a point, or with no color wipes it clean.
+// Colors the area around a point, or with no color wipes it clean. Open paper is clean already.
 pub fn Picture.with_fill(self, at: Point, color: Color?) -> Picture fails Refusal {
   claim if succeeds { result.doodle.strokes == @doodle.strokes }
 
@@ -72,8 +72,8 @@ pub fn Picture.with_fill(self, at: Point, color: Color?) -> Picture fails Refusa
     fail Refusal.on_a_line
   }
 
-  if @spread(fill) == 0 { fail Refusal.not_enclosed }
   if @color_at(at) == color { return self }
+  if @spread(fill) == 0 { fail Refusal.not_enclosed }
   @with_fills(@doodle.fills + [fill])
 }
 

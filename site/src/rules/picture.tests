@@ -24,6 +24,11 @@ test "the same fill twice changes nothing, and a wipe clears just one area" {
   expect colors(colored_face().with_fill(cheek, none)) == [none, :white]
 }
 
+test "a wipe is refused on a line, and does nothing where there's no color" {
+  expect colored_face().with_fill(at(102, 300), none) fails Refusal.on_a_line
+  for place in [cheek, at(50, 300)] { expect face().with_fill(place, none).doodle == face().doodle }
+}
+
 test "erasing an eye leaves the color of the face" {
   expect colors(colored_face().without(Set.of([2]))) == [:lemon, :lemon]
   expect colors(face().with_fill(eye, :white).without(Set.of([2]))) == [none, none]

@@ -125,6 +125,8 @@ fn check_edits(edits: [Edit]) {
       }
       :pour(tile, color) => if board.pour(tile, color) {
         picture = picture.with_fill(middle_of(tile), color)
+      } else if color is none {
+        expect picture.with_fill(middle_of(tile), none).doodle == picture.doodle
       } else {
         expect picture.with_fill(middle_of(tile), color) fails Refusal.not_enclosed
       }
