@@ -14,6 +14,7 @@ import ./promises {
 import ./rig { Rig, keeps_limits, keeps_stitches }
 import ./seams { all_hold }
 import ./tension { Tension }
+import ./unison { in_unison }
 import ./weaving { is_web_of }
 import ./web { weave }
 
@@ -41,10 +42,11 @@ pub fn Cartoon.new(strokes: [Stroke]) -> Cartoon {
   claim result.strokes == strokes
 
   rig = Rig(weave(strokes))
+  spots = rig.web.lines.map(knots => spots_along(knots.map(knot => rig.web.knots[knot])))
   Cartoon {
     strokes,
     frame_count: frame_count(strokes.map(stroke => stroke.pen)),
-    spots: rig.web.lines.map(knots => spots_along(knots.map(knot => rig.web.knots[knot]))),
+    spots: in_unison(strokes, rig, spots),
     mesh: Mesh(rig.web),
     tension: Tension(rig),
     rig,

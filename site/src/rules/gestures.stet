@@ -9,7 +9,7 @@ import ./vector { Vector }
 // A stroke that's this big across, or bigger, moves at full strength.
 const big_shape = 150.0
 const dot_strength = 0.35
-const wavelength = 70.0
+pub const wavelength = 70.0
 
 // What a pen knows about one place on its stroke.
 pub data Spot {

@@ -205,3 +205,32 @@ test "wherever angular strokes touch, they stay shut" (sketch: Sketch, number: u
   cartoon = Cartoon(sketch.strokes())
   expect widening(cartoon.rig.web, [cartoon.frame(number, energy)]) <= 1.0
 }
+
+test "ripples side by side never cancel out, wherever each starts and whichever way it goes" (
+  shift: u8,
+  overlap: u8,
+  nib: Nib,
+  is_drawn_back: Bool,
+) {
+  y = 300 + overlap % (2 * nib.radius / pixel + 3)
+  ends: List<(Int, Int)> = [(100 + shift % 70, y), (520 + shift % 70, y)]
+  cartoon = Cartoon([
+    line([(100, 300), (520, 300)], pen: :ripple, nib: nib),
+    line(if is_drawn_back { ends.reversed() } else { ends }, pen: :ripple, nib: nib),
+  ])
+
+  // A ripple by itself is about 8 pixels from crest to trough.
+  for frame in frames(cartoon, :lively) {
+    heights = traced(cartoon, 1, frame).filter(point => 2500 < point.x < 3500).map(point => point.y)
+    expect heights.any(high => heights.any(low => low - high >= 6 * pixel))
+  }
+}
+
+test "a patch that's inked back and forth with a ripple has a wavy edge" {
+  corners = List.filled_by(14, i => (if (i + 1) % 4 < 2 { 200 } else { 380 }, 400 + i / 2 * 11))
+  cartoon = Cartoon([line(corners, pen: :ripple, nib: :bold)])
+  for frame in frames(cartoon, :lively) {
+    edge = traced(cartoon, 0, frame)[5..25].map(point => point.y)
+    expect edge.any(high => edge.any(low => low - high >= 6 * pixel))
+  }
+}
