@@ -90,7 +90,7 @@ fn Cartoon.frame_on(self, beats: [Int], energy: Energy) -> List<Point> {
   claim all_hold(@rig.pins, result)
 
   wishes = @mesh.blend(@pulls(beats, energy)).map(motion => motion.rounded())
-  @rig.pose(@tension.settle(@rig, wishes))
+  @rig.pose(@tension.settle(@rig, @mesh, wishes))
 }
 
 fn Cartoon.pulls(self, beats: [Int], energy: Energy) -> List<Pull> {

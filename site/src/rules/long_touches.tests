@@ -234,3 +234,28 @@ test "a patch that's inked back and forth with a ripple has a wavy edge" {
     expect edge.any(high => edge.any(low => low - high >= 6 * pixel))
   }
 }
+
+// How much color would show where a stroke has crossed the one that was drawn just above it.
+fn overshoot(cartoon: Cartoon, upper: Int, lower: Int, frame: [Point]) -> F64 {
+  above = traced(cartoon, upper, frame)
+  var most = 0.0
+  for point in traced(cartoon, lower, frame) {
+    nearest = above.min_by(other => (other.x - point.x).abs()) else panic("a line has knots")
+    if point.y < nearest.y { most = max(most, distance_between([point], above)) }
+  }
+
+  max(most - F64(2 * Nib.fine.radius), 0.0) / F64(pixel)
+}
+
+test "a band that drags one side of a narrow strip about lets at most a pixel of its color out" {
+  (y, pen, lower_pen) = (each(306, 309, 310), each(Pen.all), each(Pen.all))
+  strip = [
+    line([(200, y), (400, y)], pen: pen, nib: :fine),
+    line([(200, y + 6), (400, y + 6)], pen: lower_pen, nib: :fine),
+    line([(200, y), (200, y + 6)], nib: :fine),
+    line([(400, y), (400, y + 6)], nib: :fine),
+  ]
+  band = [9, 23, 37].map(rise => line([(230, y - rise), (370, y - rise)], pen: :ripple, nib: :bold))
+  cartoon = Cartoon(strip[..] + band)
+  for frame in frames(cartoon, :wild) { expect overshoot(cartoon, 0, 1, frame) <= 1.0 }
+}

@@ -1,6 +1,7 @@
 // Finds a compromise between the wishes of lines that touch, so that a seam bends as one line. The
 // rig would keep it shut anyway, but only by calming the whole piece. Distances here are in pixels.
 import ./leashes { rein_in }
+import ./mesh { Mesh, Pull }
 import ./point { Point, pixel }
 import ./rig { Rig }
 import ./seams { Pin }
@@ -13,6 +14,9 @@ const settled = 0.15
 
 // A large solid patch takes about a hundred.
 const most_rounds = 400
+
+// Lines that only cross are seldom tugged this far.
+const long_tug = 2.0
 
 // A pin, with the joints that it pulls on. At rest, `span` goes from its foot to its knot.
 data Spring { joint: Size, from: Size, to: Size, along: F64, span: Vector, length: F64 }
@@ -40,10 +44,35 @@ fn spring_of(rig: Rig, pin: Pin) -> Spring {
   }
 }
 
-// Wishes that strain no pin, and are close to the ones given. After the first round, a spring is
-// looked at only if one of its joints has been tugged.
-pub fn Tension.settle(self, rig: Rig, wishes: [Point]) -> List<Point> {
-  var steps = List.filled_by(wishes.size, knot => Vector.of(rein_in(wishes[knot], rig.leash(knot))))
+// Wishes that strain no pin, and are close to the ones given.
+pub fn Tension.settle(self, rig: Rig, mesh: Mesh, wishes: [Point]) -> List<Point> {
+  wished = List.filled_by(wishes.size, knot => Vector.of(rein_in(wishes[knot], rig.leash(knot))))
+  var steps = copy wished
+  @relax(rig, edit steps)
+
+  // A line that's tugged far carries along the connected lines that are near it. Otherwise it could
+  // be dragged across them, and let out the color in between.
+  tugs = List
+    .filled_by(steps.size, knot => Pull {
+      knot,
+      motion: steps[rig.joint(knot)] - wished[rig.joint(knot)],
+    })
+    .filter(tug => tug.motion.length() > long_tug)
+  if not tugs.is_empty() {
+    for knot, motion in mesh.blend(tugs) {
+      if steps[knot] == wished[knot] and motion != Vector {} {
+        nudge(rig, knot, motion, edit steps)
+      }
+    }
+
+    @relax(rig, edit steps)
+  }
+
+  steps.map(step => step.rounded())
+}
+
+// After the first round, a spring is looked at only if one of its joints has been tugged.
+fn Tension.relax(self, rig: Rig, edit steps: List<Vector>) {
   var is_due = List.filled(@springs.size, true)
   for _ in 0..most_rounds {
     var tugged = Set<Size>()
@@ -61,8 +90,6 @@ pub fn Tension.settle(self, rig: Rig, wishes: [Point]) -> List<Point> {
       for i in @springs_at[joint] { is_due[i] = true }
     }
   }
-
-  steps.map(step => step.rounded())
 }
 
 // How much more its knot has moved than its foot.
@@ -84,9 +111,12 @@ fn Spring.tug(self, rig: Rig, edit steps: List<Vector>) {
 
   // This is the least motion of the three joints that gets it there.
   push = (goal - @span - slip) / (1.0 + (1.0 - @along) * (1.0 - @along) + @along * @along)
-  for (joint, share) in [(@joint, 1.0), (@from, @along - 1.0), (@to, -@along)] {
-    // It stops a tenth short of the leash, so that it's still within it once it's rounded.
-    room = F64(max(rig.leash(joint) - 1, 0)) / F64(pixel)
-    steps[joint] = (steps[joint] + push * share).at_most(room)
-  }
+  nudge(rig, @joint, push, edit steps)
+  nudge(rig, @from, push * (@along - 1.0), edit steps)
+  nudge(rig, @to, push * -@along, edit steps)
+}
+
+// It stops a tenth short of the leash, so that it's still within it once it's rounded.
+fn nudge(rig: Rig, joint: Size, push: Vector, edit steps: List<Vector>) {
+  steps[joint] = (steps[joint] + push).at_most(F64(max(rig.leash(joint) - 1, 0)) / F64(pixel))
 }
