@@ -4,7 +4,7 @@ import test_tabs { BrowserTab, TestColor, becomes_true, css, open_blank_tab, ope
 import ./rules/doodle { Doodle, Nib, Stroke }
 import ./rules/gif_reader { read_gif }
 import ./rules/sketches { line }
-import ./doodler { drag, draw_square, open_blank_sheet }
+import ./doodler { color_at, drag, draw_square, open_blank_sheet }
 
 with test_tabs
 
@@ -105,6 +105,34 @@ test "a clear GIF keeps a fine line that's thinner than its pixels" {
   for frame in read_gif(tab.downloads()[0].body).frames {
     for x in 8..120 {
       expect [62, 63, 64, 65].any(y => frame.pixels[y * 128 + x] != "clear")
+    }
+  }
+}
+
+test "a bar of two pens has no slit in it, on the sheet or in any frame of a sticker" {
+  set_time_limit(120s)
+  tab = open_blank_sheet()
+  for (pen, y) in [("Hiccup", 300), ("Ripple", 312)] {
+    for button in ["Bold", pen] { tab.click(button) }
+    drag(tab, [(120, y), (520, y)])
+  }
+
+  for button in ["Wild", "Frame 9"] { tab.click(button) }
+  for x in [200, 320, 440] {
+    // The canvas rounds a color where edges overlap, so any solid one will do.
+    rows = List.filled_by(21, i => 292 + i).filter(y => color_at(tab, x, y).starts_with("#"))
+    expect rows.size >= 15 and rows[rows.size - 1] - rows[0] == rows.size - 1
+  }
+
+  for button in ["Save", "Clear", "Save GIF"] { tab.click(button) }
+  expect becomes_true(5s, () => tab.downloads().size == 1)
+  frames = read_gif(tab.downloads()[0].body).frames
+  expect frames.size == 24
+  for frame in frames {
+    // The bar is 25 pixels thick, which is 17 of the sticker's.
+    for x in 30..290 by 4 {
+      rows = List.filled_by(60, i => 130 + i).filter(y => frame.pixels[y * 320 + x] != "clear")
+      expect rows.size >= 15 and rows[rows.size - 1] - rows[0] == rows.size - 1
     }
   }
 }
