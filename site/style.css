@@ -44,15 +44,21 @@ html, body, .studio { background: var(--desk); color: var(--ink); }
   box-shadow: 4px 5px 0 var(--shadow);
 }
 
-.actions > button, dialog footer button {
+.actions > button, dialog footer button, .confirm-buttons button {
   border: var(--outline);
   background: var(--paper);
   box-shadow: 2px 3px 0 var(--shadow);
   font-weight: 700;
 }
 
-.actions > .main, dialog footer .main { background: var(--primary); color: white; }
-.actions > button:hover:enabled, dialog footer button:hover:enabled {
+.actions > .main, dialog footer .main, .confirm-buttons .danger {
+  background: var(--primary);
+  color: white;
+}
+
+.actions > button:hover:enabled,
+dialog footer button:hover:enabled,
+.confirm-buttons button:hover:enabled {
   background: var(--chosen);
   color: var(--ink);
 }

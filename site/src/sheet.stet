@@ -42,6 +42,6 @@ pub view Sheet() {
       ></canvas>
       if desk.is_blank and not hand.is_busy { <p class="invitation">"Draw something here"</p> }
     </div>
-    <p class="hint">{tools.tool.hint}</p>
+    <p class="hint">{tools.hint}</p>
   </section>
 }

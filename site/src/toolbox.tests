@@ -69,3 +69,12 @@ test "No color is only for Fill, and lines keep the color that they had" {
   drag(tab, [(100, 100), (500, 100)])
   expect not rows_of(tab, "#3b74e8", 300, 100).is_empty()
 }
+
+test "the hint speaks of wiping just while No color is in hand" {
+  tab = open_to_wipe_an_eye()
+  expect tab.texts(css(".hint")) == ["Tap inside a shape to wipe its color."]
+  tab.click("Draw")
+  expect tab.texts(css(".hint")) == ["Draw anything. Lines that touch will stay joined."]
+  for button in ["Fill", "Lime"] { tab.click(button) }
+  expect tab.texts(css(".hint")) == ["Tap inside a closed shape to color it."]
+}

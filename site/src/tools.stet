@@ -20,6 +20,8 @@ pub var line_color = Color.ink
 pub var fill_color: Color? = Color.lemon
 pub live color: Color? = if @tool == :fill { @fill_color } else { @line_color }
 
+pub live hint: Str = if @color is none { "Tap inside a shape to wipe its color." } else { @tool.hint }
+
 pub var shows_xray = false
 
 pub fn switch_xray() { @shows_xray = not @shows_xray }
