@@ -169,6 +169,11 @@ pub fn find_stitches(stretches: [Stretch]) -> List<Stretch> {
   stitches
 }
 
+// The two stretches that each stitch goes between.
+pub fn stitched_pairs(stretches: [Stretch]) -> List<(Size, Size)> {
+  near_pairs(stretches).filter(((a, b)) => stitch_between(stretches, a, b) is not none)
+}
+
 // Every two stretches that might touch, with the earlier one first.
 fn near_pairs(stretches: [Stretch]) -> List<(Size, Size)> {
   claim every (a, b) in result { a < b < stretches.size }

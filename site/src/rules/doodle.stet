@@ -99,6 +99,11 @@ pub fn Stroke.segments(self) -> List<Segment> {
   segments
 }
 
+// The segments that `Stroke.segments` makes of one leg.
+pub fn parts_of(leg: Segment) -> List<Segment> {
+  if leg.from == leg.to { [leg] } else { cut_up(leg) }
+}
+
 fn cut_up(leg: Segment) -> List<Segment> {
   proved require leg.from != leg.to
   claim is_unbroken(result) and covers(result, leg)
