@@ -67,6 +67,7 @@ pub fn step_forward() {
 table explanation(refusal: Refusal) -> Str {
   :on_a_line    => "That's a line. Tap inside a shape to color it."
   :not_enclosed => "The color would leak out there. Close the shape first."
+  :off_the_sheet => "That would take the lines off the sheet. Move them in, or make them smaller."
   :too_tangled  => "There's too much ink here to add that line. Erase some to make room."
 }
 

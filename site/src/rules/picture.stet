@@ -3,16 +3,17 @@ import ./areas { Areas, Patch, color_at }
 import ./bounds { overlap_more_than }
 import ./cartoon { Cartoon }
 import ./colors { Color }
-import ./contacts { touching_box }
+import ./contacts { find_stitches, stretches_of, touching_box }
 import ./doodle { Doodle, Fill, Stroke }
 import ./magnet { with_ends_joined }
 import ./pens { Pen }
 import ./point { Point, pixel }
 import ./promises { edges_are_inked, end_under_ink }
 import ./segment { Segment }
+import ./web { knots_of }
 
 // Why a change couldn't be made.
-pub type Refusal = on_a_line | not_enclosed | too_tangled
+pub type Refusal = on_a_line | not_enclosed | too_tangled | off_the_sheet
 
 // Each new line means working out the whole picture again, and at either limit that takes a few
 // seconds. Going over one place again and again adds few knots, but many pairs of threads that
@@ -51,10 +52,29 @@ pub fn Picture.with_stroke(self, stroke: Stroke, goes_on: Bool = false) -> Pictu
   others = @doodle.strokes.flat_map(other => other.segments())
   joined = with_ends_joined(stroke, others, goes_on: goes_on)
   segments = @cartoon.rig.web.threads.map(thread => thread.segment) + joined.segments()
-  if overlap_more_than(segments.map(touching_box), most_near_pairs) { fail Refusal.too_tangled }
+  if are_crowded(segments) { fail Refusal.too_tangled }
   next = Picture(Doodle { ..@doodle, strokes: @doodle.strokes + [joined] })
   if next.cartoon.rig.web.knots.size > most_knots { fail Refusal.too_tangled }
   next
+}
+
+// A picture with no color yet. All its lines may have met at once, so each stage of the work is
+// counted before the next is begun.
+pub fn Picture.within_limits(take strokes: List<Stroke>) -> Picture fails Refusal {
+  claim if succeeds { result.doodle.strokes == old strokes }
+
+  stretches = stretches_of(strokes)
+  if are_crowded(stretches.map(it => it.segment)) { fail Refusal.too_tangled }
+  stitched = stretches + find_stitches(stretches)
+  if are_crowded(stitched.map(it => it.segment)) or knots_of(stitched).size > most_knots {
+    fail Refusal.too_tangled
+  }
+
+  Picture(Doodle { strokes })
+}
+
+fn are_crowded(segments: [Segment]) -> Bool {
+  overlap_more_than(segments.map(touching_box), most_near_pairs)
 }
 
 pub fn Picture.silhouettes(self) -> List<List<Size>> { @areas.silhouettes() }

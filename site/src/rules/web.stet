@@ -90,7 +90,7 @@ fn tie(stretches: [Stretch], stitches: [Stretch]) -> (List<Point>, List<Thread>)
 }
 
 // The ends of the stretches and the crossings, each once, from left to right.
-fn knots_of(stretches: [Stretch]) -> List<Point> {
+pub fn knots_of(stretches: [Stretch]) -> List<Point> {
   claim is_in_order(result)
   claim every stretch in stretches {
     result.has(stretch.segment.from) and result.has(stretch.segment.to)
