@@ -3,7 +3,7 @@
 import ./colors { Color }
 import ./doodle { Fill }
 import ./point { Point }
-import ./rings { Ring, find_rings, follows_threads, point_within, winding }
+import ./rings { Ring, edges_of, find_rings, follows_threads, is_clear_of, point_within, winding }
 import ./web { Web }
 
 // A way into the next area, or out to the open paper if there's none.
@@ -17,6 +17,10 @@ pub data Patch { color: Color, rings: List<List<Size>> }
 
 // The color that an area has, with a point in it and twice its size.
 pub type Swatch { at: Point, color: Color?, size: Int }
+
+// One area, with its color. Its breadth is the side of a square that's as large as all that its
+// outline goes around, so a shape is always broader than the islands in it.
+pub data Shape { rings: List<List<Size>>, color: Color?, breadth: Int }
 
 // The areas are in order of size, so the first that goes around a point is the one that it's in.
 pub type Areas { rings: List<Ring>, areas: List<Area> }
@@ -101,9 +105,11 @@ pub fn Areas.spread(self, web: Web, fill: Fill) -> Int {
 
 fn Areas.size_of(self, area: Size) -> Int { @areas[area].rings.sum(ring => @rings[ring].size) }
 
-fn Areas.point_in(self, web: Web, area: Size) -> Point? {
-  point_within(@areas[area].rings.map(ring => @rings[ring].knots), web.knots)
+fn Areas.rings_of(self, area: Size) -> List<List<Size>> {
+  @areas[area].rings.map(ring => @rings[ring].knots)
 }
+
+fn Areas.point_in(self, web: Web, area: Size) -> Point? { point_within(@rings_of(area), web.knots) }
 
 fn Areas.colors(self, web: Web, fills: [Fill]) -> List<Color?> {
   var colors: List<Color?> = List.filled(@areas.size, none)
@@ -146,7 +152,44 @@ pub fn Areas.touch_ups(self, web: Web, fills: [Fill], swatches: [Swatch]) -> Lis
   pours
 }
 
-fn largest(sizes: Map<Color?, Int>) -> Color? {
+pub fn Areas.shapes(self, web: Web, fills: [Fill]) -> List<Shape> {
+  colors = @colors(web, fills)
+  List.filled_by(@areas.size, area => {
+    breadth = (@rings[@areas[area].rings[0]].size / 2).isqrt()
+    Shape { rings: @rings_of(area), color: colors[area], breadth }
+  })
+}
+
+// Fills that give some of the areas the colors that are `wanted`. Each hint that does more good than
+// harm is poured first, which saves pouring each cell of a scribble by itself.
+pub fn Areas.fills_for(self, web: Web, wanted: Map<Size, Color?>, hints: [Fill]) -> List<Fill> {
+  var fills = List<Fill>(), colors: List<Color?> = List.filled(@areas.size, none)
+  for hint in hints {
+    start = @area_at(web, hint.at) else continue
+    covered = @flood(web, hint)
+    var gain = 0
+    for area in covered {
+      color = wanted.get(area) else continue
+      if color == hint.color { gain += 1 }
+      if color == colors[area] { gain -= 1 }
+    }
+
+    if gain <= 0 or not is_clear_of(edges_of(@rings_of(start), web.knots), hint.at) { continue }
+    fills.push(hint)
+    for area in covered { colors[area] = hint.color }
+  }
+
+  for area, color in wanted {
+    if color != colors[area] and @point_in(web, area) is some(at) {
+      fills.push(Fill { at, color, stroke_count: web.lines.size })
+    }
+  }
+
+  fills
+}
+
+// The color that has the most. Bare paper counts as a color, and loses a tie.
+pub fn largest(sizes: Map<Color?, Int>) -> Color? {
   most = sizes.values().max()
   Color.all.first_where(color => sizes.get(color) == most)
 }

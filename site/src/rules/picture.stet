@@ -1,5 +1,5 @@
 // A doodle with all that's been worked out from it, and the changes that can be made to it.
-import ./areas { Areas, Patch, color_at }
+import ./areas { Areas, Patch, Shape, color_at }
 import ./bounds { overlap_more_than }
 import ./cartoon { Cartoon }
 import ./colors { Color }
@@ -78,6 +78,15 @@ fn are_crowded(segments: [Segment]) -> Bool {
 }
 
 pub fn Picture.silhouettes(self) -> List<List<Size>> { @areas.silhouettes() }
+
+pub fn Picture.shapes(self) -> List<Shape> { @areas.shapes(@cartoon.rig.web, @doodle.fills) }
+
+// Colors the picture afresh. `wanted` goes by the shapes' places in their list.
+pub fn Picture.with_colors(self, wanted: Map<Size, Color?>, hints: [Fill]) -> Picture {
+  claim result.doodle.strokes == @doodle.strokes
+
+  @with_fills(@areas.fills_for(@cartoon.rig.web, wanted, hints))
+}
 
 pub fn Picture.color_at(self, point: Point) -> Color? {
   color_at(@patches, @cartoon.rig.web.knots, point)

@@ -198,18 +198,25 @@ pub fn winding(knots: [Size], places: [Point], point: Point) -> Int {
 // A point in the area that these rings bound, or none if it's all less than about a pixel wide. The
 // point is far enough from them to stay inside when a new knot bends an edge by a rounding.
 pub fn point_within(rings: [List<Size>], places: [Point]) -> Point? {
-  edges = rings.flat_map(ring => List.filled_by(ring.size, i => {
-    Segment { from: places[ring[i]], to: places[ring[(i + 1) % ring.size]], radius: 0 }
-  }))
-
+  edges = edges_of(rings, places)
   for edge in edges {
     // The area is on the right of each edge.
     ahead = Vector.of(edge.step()).direction()
     point =
       edge.from.toward(edge.to, 1, 2).plus((Vector { x: -ahead.y, y: ahead.x } / 2.0).rounded())
     is_inside = rings.sum(ring => winding(ring, places, point)) != 0
-    if is_inside and edges.all(other => other.gap_to(point) >= 3) { return point }
+    if is_inside and is_clear_of(edges, point) { return point }
   }
 
   none
+}
+
+pub fn is_clear_of(edges: [Segment], point: Point) -> Bool {
+  edges.all(edge => edge.gap_to(point) >= 3)
+}
+
+pub fn edges_of(rings: [List<Size>], places: [Point]) -> List<Segment> {
+  rings.flat_map(ring => List.filled_by(ring.size, i => {
+    Segment { from: places[ring[i]], to: places[ring[(i + 1) % ring.size]], radius: 0 }
+  }))
 }

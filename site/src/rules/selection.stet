@@ -1,9 +1,11 @@
 // Some lines that have been picked out of a picture, and what becomes of it when they're
 // rearranged. A selection never changes. Each arrangement is worked out from the picture as it was
 // when the lines were selected, so the ones that were tried on the way leave no mark.
+import ./areas { Shape }
 import ./colors { Color }
-import ./doodle { Doodle, Stroke }
+import ./doodle { Doodle, Fill, Stroke, sheet }
 import ./joins { Touch, find_touches, rejoined }
+import ./layers { Layer, colors_for }
 import ./pens { Pen }
 import ./picture { Picture, Refusal }
 import ./placement { Figure, Placement }
@@ -17,21 +19,26 @@ pub type Selection {
   pub readonly lines: List<Stroke>,
   pub readonly slots: List<Size>,
   pub readonly figure: Figure,
+  // The picture as it would be with only the selected lines, and with only the others.
+  pub readonly own: Picture,
+  pub readonly rest: Picture,
   touches: List<Touch>,
 }
 
 pub fn Selection.new(picture: Picture, chosen: Set<Size>) -> Selection {
   require not chosen.is_empty()
 
-  var slots = List<Size>()
+  var slots = List<Size>(), others = Set<Size>()
   for i in 0..picture.doodle.strokes.size {
-    if chosen.has(i) { slots.push(i) }
+    if chosen.has(i) { slots.push(i) } else { others.add(i) }
   }
 
   lines = slots.map(slot => picture.doodle.strokes[slot])
   Selection {
     before: picture,
     figure: Figure(lines.flat_map(line => line.points)),
+    own: if others.is_empty() { picture } else { picture.without(others) },
+    rest: picture.without(chosen),
     touches: find_touches(lines),
     lines,
     slots,
@@ -46,7 +53,29 @@ pub fn Selection.arranged(self, arrangement: Arrangement) -> Picture fails Refus
     return Picture(Doodle { ..@before.doodle, strokes: @strokes_with(placed, arrangement) })
   }
 
-  Picture.within_limits(@strokes_with(rejoined(placed, @touches), arrangement))
+  bare = Picture.within_limits(@strokes_with(rejoined(placed, @touches), arrangement))
+  wanted = colors_for(Layer.of(bare), @carried(placement), Layer.of(@rest), Layer.of(@before))
+  bare.with_colors(wanted, @before.doodle.fills + @carried_fills(placement))
+}
+
+// The shapes that the selected lines close by themselves, where a placement puts them.
+pub fn Selection.carried(self, placement: Placement) -> Layer {
+  Layer {
+    shapes: @own.shapes()
+      .map(shape => Shape { ..shape, breadth: shape.breadth * placement.percent / 100 }),
+    places: @figure.carry(@own.cartoon.rig.web.knots, placement),
+  }
+}
+
+fn Selection.carried_fills(self, placement: Placement) -> List<Fill> {
+  fills = @own.doodle.fills
+  var carried = List<Fill>()
+  for i, at in @figure.carry(fills.map(fill => fill.at), placement) {
+    if not sheet.has(at) or fills[i].stroke_count == 0 { continue }
+    carried.push(Fill { ..fills[i], at, stroke_count: @slots[fills[i].stroke_count - 1] + 1 })
+  }
+
+  carried
 }
 
 // All the doodle's strokes, with these in place of the selected ones.

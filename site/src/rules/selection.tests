@@ -1,4 +1,5 @@
 import ./cartoon { Energy }
+import ./outlines { outline }
 import ./point { Point }
 import ./sketches { at, distance_between, line, square }
 
@@ -50,6 +51,7 @@ test "a cup that's made larger meets its lid in every frame, and can be put back
     for end in [0, lines[0].size - 1] { expect distance_between([lines[0][end]], lines[1]) == 0.0 }
   }
 
+  expect large.color_at(at(250, 250)) == :sky and large.color_at(at(230, 250)) is none
   expect selection.arranged(sized(100)).doodle == cup_with_lid().doodle
 }
 
@@ -83,4 +85,73 @@ test "dots that would all be stitched to each other are refused before they free
   dots = List.filled_by(400, i => line([(100 + i % 20 * 16, 100 + i / 20 * 16)], nib: :bold))
   selection = Selection(drawn(dots), Set.of(List.filled_by(400, i => Size(i))))
   expect selection.arranged(sized(25)) fails Refusal.too_tangled
+}
+
+fn colors_at(picture: Picture, places: [(Int, Int)]) -> List<Color?> {
+  places.map(((x, y)) => picture.color_at(at(x, y)))
+}
+
+fn face() -> Picture {
+  drawn([square(100, 100, 300)])
+    .with_fill(at(300, 300), :lime)
+    .with_stroke(outline(:shiver, "O 180 200 60 60"))
+    .with_fill(at(180, 185), :white)
+    .with_stroke(line([(180, 200)]))
+}
+
+test "an eye shows on a face, whichever was moved" {
+  eye_moved = Selection(face(), Set.of([1, 2])).arranged(shifted(140, 0))
+  expect colors_at(eye_moved, [(320, 185), (180, 185)]) == [:white, :lime]
+  face_moved = Selection(face(), Set.of([0])).arranged(shifted(30, 0))
+  expect colors_at(face_moved, [(180, 185), (412, 250), (112, 250)]) == [:white, :lime, none]
+}
+
+test "bare paper is carried too, and a shape that has grown is no longer the smaller" {
+  picture = drawn([square(100, 100, 100), square(300, 100, 60)]).with_fill(at(150, 150), :tomato)
+  selection = Selection(picture, Set.of([1]))
+  onto = Placement { shift: at(-130, 20) }
+  expect colors_at(selection.arranged(Arrangement { placement: onto }), [(190, 150), (110, 150)])
+    == [none, :tomato]
+  grown = selection.arranged(Arrangement { placement: Placement { ..onto, percent: 200 } })
+  expect colors_at(grown, [(190, 150), (230, 150)]) == [:tomato, none]
+}
+
+test "a shape covers its twin at any angle" {
+  twins = drawn([outline(:doze, "O 200 300 70 50"), outline(:doze, "O 400 300 70 50")])
+    .with_fill(at(200, 300), :tomato)
+    .with_fill(at(400, 300), :blue)
+  placement = Placement { shift: at(-190, 0) }.turned(each(0..36))
+  expect Selection(twins, Set.of([1])).arranged(Arrangement { placement }).color_at(at(205, 300))
+    == :blue
+}
+
+test "rings keep their colors when two of them move around the one between" {
+  rings = drawn([square(100, 100, 400), square(130, 130, 340), square(160, 160, 280)])
+    .with_fill(at(115, 300), :tomato)
+    .with_fill(at(145, 300), :lemon)
+    .with_fill(at(300, 300), :blue)
+  moved = Selection(rings, Set.of([0, 2])).arranged(shifted(1, 0))
+  expect colors_at(moved, [(115, 300), (145, 300), (300, 300)]) == [:tomato, :lemon, :blue]
+}
+
+test "an area that isn't covered takes the color that had most of it, and an open one has none" {
+  halves = drawn([square(100, 100, 300), line([(200, 80), (200, 420)])])
+    .with_fill(at(150, 250), :tomato)
+    .with_fill(at(300, 250), :blue)
+  selection = Selection(halves, Set.of([1]))
+  lefts = [30, 100, 101, 280].map(x => selection.arranged(shifted(x, 0)).color_at(at(150, 250)))
+  expect lefts == [:tomato, :tomato, :blue, :blue]
+  expect colors_at(selection.arranged(shifted(30, 0)), [(215, 250), (300, 250)]) == [:tomato, :blue]
+  expect Selection(cup_with_lid(), Set.of([1])).arranged(shifted(0, -20)).patches.is_empty()
+}
+
+test "a hatched shape doesn't need a fill for each of its cells, whatever is moved" {
+  bars = List.filled_by(20, i => line([(110 + 14 * i, 90), (110 + 14 * i, 410)]))
+    + List.filled_by(20, i => line([(90, 110 + 14 * i), (410, 110 + 14 * i)]))
+  strokes = [square(100, 100, 300)] + bars + [line([(600, 600)])]
+  hatched =
+    Picture(Doodle { strokes, fills: [Fill { at: at(117, 117), color: :sky, stroke_count: 1 }] })
+  chosen: Set<Size> = each(Set.of([41]), Set.of(List.filled_by(41, i => Size(i))))
+  moved = Selection(hatched, chosen).arranged(shifted(-50, 5))
+  expect moved.doodle.fills.size == 1 and moved.shapes().all(shape => shape.color == :sky)
 }

@@ -1,0 +1,120 @@
+// Lays one picture's shapes over another's, to see which color each area of a rearranged picture
+// gets.
+import ./areas { Shape, largest }
+import ./colors { Color }
+import ./doodle { sheet_size }
+import ./picture { Picture }
+import ./point { Point, pixel }
+
+// Shapes that don't overlap each other, and where their knots are.
+pub data Layer { shapes: List<Shape>, places: List<Point> }
+
+pub fn Layer.of(picture: Picture) -> Layer {
+  Layer { shapes: picture.shapes(), places: picture.cartoon.rig.web.knots }
+}
+
+// Twins may differ by this much, from rounding alone.
+const breadth_slack = 2
+
+// Whether a selected shape's color goes over that of a shape that the other lines close.
+pub fn covers(carried: Shape, other: Shape) -> Bool {
+  other.breadth + breadth_slack >= carried.breadth
+}
+
+// The color for each shape of `after`, apart from slivers that are too thin to see. Its lines are
+// those of `carried` and `rest` together, so each of its shapes is in at most one of each.
+pub fn colors_for(after: Layer, carried: Layer, rest: Layer, before: Layer) -> Map<Size, Color?> {
+  rows = after.rows()
+  in_carried = overlaps(rows, after.shapes.size, carried)
+  in_rest = overlaps(rows, after.shapes.size, rest)
+  var colors = Map<Size, Color?>()
+  for area, shares in overlaps(rows, after.shapes.size, before) {
+    if shares.is_empty() { continue }
+    colors[area] = match (main_shape(in_carried[area], carried), main_shape(in_rest[area], rest)) {
+      (some(shape), none) => shape.color
+      (some(shape), some(other)) if covers(shape, other) => shape.color
+      else => main_color(shares, before)
+    }
+  }
+
+  colors
+}
+
+// How much of an area is in each shape of a layer, or in none of them.
+type Shares = Map<Size?, Int>
+
+fn main_shape(shares: Shares, layer: Layer) -> read Shape? {
+  var main: Size? = none, most = 0
+  for shape, size in shares {
+    if size > most { (main, most) = (shape, size) }
+  }
+
+  layer.shapes[try main]
+}
+
+fn main_color(shares: Shares, layer: Layer) -> Color? {
+  var sizes = Map<Color?, Int>()
+  for shape, size in shares {
+    color = if shape is some(i) { layer.shapes[i].color } else { none }
+    sizes.get_or_insert(color, 0) += size
+  }
+
+  largest(sizes)
+}
+
+// Shapes are measured along level lines that are this far apart.
+const row_height = pixel / 2
+const row_count = sheet_size / row_height
+
+// A part of a row that's inside one shape.
+data Span { shape: Size, left: Int, right: Int }
+
+// The spans of each row, from left to right.
+fn Layer.rows(self) -> List<List<Span>> {
+  var crossings = List.filled(row_count, List<(Size, Int)>())
+  for number, shape in @shapes {
+    for ring in shape.rings {
+      for i, knot in ring {
+        (a, b) = (@places[knot], @places[ring[(i + 1) % ring.size]])
+        (top, bottom) = if a.y < b.y { (a, b) } else { (b, a) }
+        for row in max(row_below(top.y), 0)..min(row_below(bottom.y), row_count) {
+          down = (2 * row + 1) * row_height - 2 * top.y
+          crossings[row].push((number, top.toward(bottom, down, 2 * (bottom.y - top.y)).x))
+        }
+      }
+    }
+  }
+
+  // A row leaves a shape as often as it enters it.
+  crossings.map(row => {
+    ends = row.sorted()
+    List
+      .filled_by(ends.size / 2, i => Span { shape: ends[2 * i].0, left: ends[2 * i].1, right: ends[2 * i + 1].1 })
+      .filter(span => span.left < span.right)
+      .sorted_by(span => span.left)
+  })
+}
+
+// A row runs between two whole positions, so it never meets a knot.
+fn row_below(y: Int) -> Int { (y + row_height / 2).floor_div(row_height) }
+
+fn overlaps(rows: [List<Span>], shape_count: Size, layer: Layer) -> List<Shares> {
+  var shares = List.filled(shape_count, Map<Size?, Int>())
+  for row, others in layer.rows() {
+    var first = 0
+    for span in rows[row] {
+      while first < others.size and others[first].right <= span.left { first += 1 }
+      var outside = span.right - span.left
+      for other in others[first..] {
+        if other.left >= span.right { break }
+        shared = max(min(span.right, other.right) - max(span.left, other.left), 0)
+        shares[span.shape].get_or_insert(other.shape, 0) += shared
+        outside -= shared
+      }
+
+      shares[span.shape].get_or_insert(none, 0) += outside
+    }
+  }
+
+  shares
+}
