@@ -9,12 +9,15 @@ import ./layers { Layer, colors_for }
 import ./pens { Pen }
 import ./picture { Picture, Refusal }
 import ./placement { Figure, Placement }
+import ./point { Point, pixel }
 
 // Without a pen or a color, each line keeps its own.
 pub data Arrangement { placement: Placement = Placement {}, pen: Pen? = none, color: Color? = none }
 
 pub type Selection {
   pub readonly before: Picture,
+  // A copy isn't in `before`. Its lines go at the end of the list.
+  pub readonly is_copy: Bool,
   // The selected lines as they were, and the place of each in the doodle's list.
   pub readonly lines: List<Stroke>,
   pub readonly slots: List<Size>,
@@ -25,31 +28,45 @@ pub type Selection {
   touches: List<Touch>,
 }
 
-pub fn Selection.new(picture: Picture, chosen: Set<Size>) -> Selection {
+pub fn Selection.new(picture: Picture, chosen: Set<Size>, is_copy: Bool = false) -> Selection {
   require not chosen.is_empty()
 
-  var slots = List<Size>(), others = Set<Size>()
-  for i in 0..picture.doodle.strokes.size {
-    if chosen.has(i) { slots.push(i) } else { others.add(i) }
+  strokes = picture.doodle.strokes
+  var lines = List<Stroke>(), slots = List<Size>(), others = Set<Size>()
+  for i, stroke in strokes {
+    if chosen.has(i) {
+      slots.push(if is_copy { strokes.size + lines.size } else { i })
+      lines.push(stroke)
+    } else {
+      others.add(i)
+    }
   }
 
-  lines = slots.map(slot => picture.doodle.strokes[slot])
   Selection {
     before: picture,
     figure: Figure(lines.flat_map(line => line.points)),
     own: if others.is_empty() { picture } else { picture.without(others) },
-    rest: picture.without(chosen),
+    rest: if is_copy { picture } else { picture.without(chosen) },
     touches: find_touches(lines),
+    is_copy,
     lines,
     slots,
   }
+}
+
+const copy_offset = Point { x: 20 * pixel, y: 20 * pixel }
+
+// How the lines lie before anything has been done to them.
+pub fn Selection.first_arrangement(self) -> Arrangement {
+  if not @is_copy { return Arrangement {} }
+  Arrangement { placement: @figure.moved(Placement {}, copy_offset) }
 }
 
 pub fn Selection.arranged(self, arrangement: Arrangement) -> Picture fails Refusal {
   placement = arrangement.placement
   if not @figure.fits(placement) { fail Refusal.off_the_sheet }
   placed = @lines.map(line => Stroke { ..line, points: @figure.carry(line.points, placement) })
-  if placed == @lines {
+  if placed == @lines and not @is_copy {
     return Picture(Doodle { ..@before.doodle, strokes: @strokes_with(placed, arrangement) })
   }
 
@@ -81,6 +98,7 @@ fn Selection.carried_fills(self, placement: Placement) -> List<Fill> {
 // All the doodle's strokes, with these in place of the selected ones.
 fn Selection.strokes_with(self, placed: [Stroke], arrangement: Arrangement) -> List<Stroke> {
   var strokes = @before.doodle.strokes
+  if @is_copy { strokes.extend(@lines) }
   for i, line in placed {
     strokes[@slots[i]] = Stroke {
       ..line,

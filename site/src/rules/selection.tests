@@ -1,6 +1,5 @@
 import ./cartoon { Energy }
 import ./outlines { outline }
-import ./point { Point }
 import ./sketches { at, distance_between, line, square }
 
 fn drawn(strokes: [Stroke]) -> Picture { Picture(Doodle { strokes }) }
@@ -154,4 +153,11 @@ test "a hatched shape doesn't need a fill for each of its cells, whatever is mov
   chosen: Set<Size> = each(Set.of([41]), Set.of(List.filled_by(41, i => Size(i))))
   moved = Selection(hatched, chosen).arranged(shifted(-50, 5))
   expect moved.doodle.fills.size == 1 and moved.shapes().all(shape => shape.color == :sky)
+}
+
+test "a copy lies 20 pixels right and down, or as near that as fits" {
+  (left, copy_left) = each((100, 120), (533, 540), (540, 540))
+  selection = Selection(drawn([square(left, 100, 100)]), Set.of([0]), is_copy: true)
+  expect selection.arranged(selection.first_arrangement()).doodle.strokes
+    == [square(left, 100, 100), square(copy_left, 120, 100)]
 }
