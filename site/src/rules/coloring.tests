@@ -8,7 +8,9 @@ import ./colors { Color }
 import ./doodle { Doodle, Nib, Stroke }
 import ./pens { Pen }
 import ./picture { Picture }
+import ./placement { Placement }
 import ./point { Point, pixel }
+import ./selection { Arrangement, Selection }
 import ./sketches { at, distance_between }
 import ./vector { Vector }
 
@@ -318,5 +320,44 @@ test "wherever curls close a pocket of paper, it holds a color of its own" (seed
     for other in pockets {
       if wide[other] != wide[pocket] { expect picture.color_at(place_of(other)) is none }
     }
+  }
+}
+
+// Three curls, with a color in each pocket that they close.
+fn colored_curls(seed: u32) -> Picture {
+  var dice = random.new(seed), strokes = List<Stroke>()
+  for _ in 0..3 { strokes.push(curl_from(edit dice)) }
+  var picture = Picture(Doodle { strokes })
+  for cell, paper in papers(drawn_ink(strokes, extra: 5)) {
+    if paper != cell { continue }
+    picture = picture.with_fill(place_of(cell), Color.all[dice.below(14)]) catch _ { continue }
+  }
+
+  picture
+}
+
+test "selected shapes stay closed and keep their colors, at any size and angle" (
+  seed: u32,
+  has_curls: Bool,
+  is_flipped: Bool,
+) {
+  set_time_limit(120s)
+  before = if has_curls { colored_curls(seed) } else { scene_from(seed).colored(seed) }
+  strokes = before.doodle.strokes
+  selection = Selection(before, Set.of(List.filled_by(strokes.size, i => Size(i))))
+  var dice = random.new(seed)
+  posed = Placement { is_flipped, percent: 25 + 5 * dice.below(76) }.turned(dice.below(72))
+
+  // It's put as near to where it was as it fits, so that a color that was left behind would show.
+  placement = selection.figure.moved(posed, at(0, 0))
+  if not selection.figure.fits(placement) { return }
+  after = selection.arranged(Arrangement { placement })
+  numbers = papers(drawn_ink(strokes, extra: 5))
+  clear = probes.filter(cell => numbers[cell] is not none and cell % 2 == 0).map(place_of)
+  for i, place in selection.figure.carry(clear, placement) {
+    expect after.color_at(place) == before.color_at(clear[i])
+      or after.doodle.strokes.any(stroke => {
+        distance_between([place], stroke.points) <= F64(stroke.nib.radius)
+      })
   }
 }

@@ -1,16 +1,23 @@
 // Lays one picture's shapes over another's, to see which color each area of a rearranged picture
 // gets.
-import ./areas { Shape, largest }
+import ./areas { Areas, Shape, largest }
 import ./colors { Color }
-import ./doodle { sheet_size }
+import ./doodle { Stroke, sheet_size }
 import ./picture { Picture }
 import ./point { Point, pixel }
+import ./web { weave }
 
 // Shapes that don't overlap each other, and where their knots are.
 pub data Layer { shapes: List<Shape>, places: List<Point> }
 
 pub fn Layer.of(picture: Picture) -> Layer {
   Layer { shapes: picture.shapes(), places: picture.cartoon.rig.web.knots }
+}
+
+// The shapes that some strokes close, with no colors.
+pub fn Layer.closed_by(strokes: [Stroke]) -> Layer {
+  web = weave(strokes)
+  Layer { shapes: Areas(web).shapes(web, []), places: web.knots }
 }
 
 // Twins may differ by this much, from rounding alone.
@@ -21,19 +28,34 @@ pub fn covers(carried: Shape, other: Shape) -> Bool {
   other.breadth + breadth_slack >= carried.breadth
 }
 
-// The color for each shape of `after`, apart from slivers that are too thin to see. Its lines are
-// those of `carried` and `rest` together, so each of its shapes is in at most one of each.
-pub fn colors_for(after: Layer, carried: Layer, rest: Layer, before: Layer) -> Map<Size, Color?> {
-  rows = after.rows()
-  in_carried = overlaps(rows, after.shapes.size, carried)
-  in_rest = overlaps(rows, after.shapes.size, rest)
+// What decides the colors of a rearranged picture.
+pub data Stack {
+  before: Layer,
+  // The shapes that the other lines close by themselves.
+  rest: Layer,
+  // The shapes that the selected lines close by themselves: those that they brought along, and
+  // those that they close now. Lines that are made smaller may close more.
+  carried: Layer,
+  closed: Layer,
+}
+
+// The color for each shape of `after`, apart from slivers that are too thin to see. It has all the
+// lines, so each of its shapes is in at most one of the rest and one that's carried.
+pub fn Stack.colors_for(self, after: Layer) -> Map<Size, Color?> {
+  (rows, count) = (after.rows(), after.shapes.size)
+  (in_carried, in_closed) = (overlaps(rows, count, @carried), overlaps(rows, count, @closed))
+  in_rest = overlaps(rows, count, @rest)
   var colors = Map<Size, Color?>()
-  for area, shares in overlaps(rows, after.shapes.size, before) {
+  for area, shares in overlaps(rows, count, @before) {
     if shares.is_empty() { continue }
-    colors[area] = match (main_shape(in_carried[area], carried), main_shape(in_rest[area], rest)) {
+    beneath = main_shape(in_rest[area], @rest)
+    colors[area] = match (main_shape(in_carried[area], @carried), beneath) {
       (some(shape), none) => shape.color
       (some(shape), some(other)) if covers(shape, other) => shape.color
-      else => main_color(shares, before)
+
+      // A new pocket is clear, or it would show a color that the selection has taken away.
+      (none, _) if main_shape(in_closed[area], @closed) is not none => beneath?.color
+      else => main_color(shares, @before)
     }
   }
 

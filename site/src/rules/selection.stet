@@ -5,7 +5,7 @@ import ./areas { Shape }
 import ./colors { Color }
 import ./doodle { Doodle, Fill, Stroke, sheet }
 import ./joins { Touch, find_touches, rejoined }
-import ./layers { Layer, colors_for }
+import ./layers { Layer, Stack }
 import ./pens { Pen }
 import ./picture { Picture, Refusal }
 import ./placement { Figure, Placement }
@@ -70,9 +70,17 @@ pub fn Selection.arranged(self, arrangement: Arrangement) -> Picture fails Refus
     return Picture(Doodle { ..@before.doodle, strokes: @strokes_with(placed, arrangement) })
   }
 
-  bare = Picture.within_limits(@strokes_with(rejoined(placed, @touches), arrangement))
-  wanted = colors_for(Layer.of(bare), @carried(placement), Layer.of(@rest), Layer.of(@before))
-  bare.with_colors(wanted, @before.doodle.fills + @carried_fills(placement))
+  joined = rejoined(placed, @touches)
+  bare = Picture.within_limits(@strokes_with(joined, arrangement))
+  stack = Stack {
+    before: Layer.of(@before),
+    rest: Layer.of(@rest),
+    carried: @carried(placement),
+    closed: Layer.closed_by(if placement.percent < 100 { joined } else { [] }),
+  }
+
+  hints = @before.doodle.fills + @carried_fills(placement)
+  bare.with_colors(stack.colors_for(Layer.of(bare)), hints)
 }
 
 // The shapes that the selected lines close by themselves, where a placement puts them.

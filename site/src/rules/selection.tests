@@ -161,3 +161,14 @@ test "a copy lies 20 pixels right and down, or as near that as fits" {
   expect selection.arranged(selection.first_arrangement()).doodle.strokes
     == [square(left, 100, 100), square(copy_left, 120, 100)]
 }
+
+test "a pocket that closes as lines shrink shows what's beneath it, and not what they took away" {
+  hook = line([(300, 400), (400, 400), (400, 500), (300, 500), (300, 420)])
+  picture = drawn([square(150, 150, 200), hook, square(20, 20, 600)])
+    .with_fill(at(300, 300), :tomato)
+    .with_fill(at(50, 50), :lime)
+  placement = Placement { percent: 25, shift: at(-50, -100) }
+  shrunk = Selection(picture, Set.of([0, 1])).arranged(Arrangement { placement })
+  expect colors_at(shrunk, [(219, 206), (244, 256), (300, 300)]) == [:tomato, :lime, :lime]
+  expect shrunk.with_fill(at(244, 256), :sky).color_at(at(300, 300)) == :lime
+}
