@@ -10,6 +10,7 @@
   --panel: #fff5e4;
   --paper: #fffcf5;
   --chosen: #ffd83d;
+  --marked: #1f5fe0;
   --shadow: #2b244024;
   --outline: 2px solid var(--ink);
   --radius: 12px;

@@ -3,6 +3,7 @@ import widgets/shortcuts { Command }
 import ./desk
 import ./hand
 import ./projector
+import ./selecting
 import ./rules/doodle { Doodle }
 import ./rules/pens { Pen }
 import ./tools { Tool }
@@ -14,6 +15,7 @@ pub const keyboard: List<Command<Request>> = [
   Command { id: :tool(:fill), label: "Fill", keys: "f" },
   Command { id: :tool(:erase), label: "Erase", keys: "e" },
   Command { id: :tool(:swap), label: "Swap", keys: "s" },
+  Command { id: :tool(:select), label: "Select", keys: "v" },
   Command { id: :pen(:shiver), label: "Shiver", keys: "1" },
   Command { id: :pen(:ripple), label: "Ripple", keys: "2" },
   Command { id: :pen(:hiccup), label: "Hiccup", keys: "3" },
@@ -22,7 +24,7 @@ pub const keyboard: List<Command<Request>> = [
   Command { id: :xray, label: "X-ray", keys: "x" },
   Command { id: :undo, label: "Undo", keys: "mod+z" },
   Command { id: :redo, label: "Redo", keys: "mod+shift+z" },
-  Command { id: :let_go, label: "Drop a line", keys: "escape" },
+  Command { id: :let_go, label: "Let go", keys: "escape" },
 ]
 
 var listener = shortcuts.Listener()
@@ -32,6 +34,7 @@ pub fn press_key(event: KeyEvent) {
 }
 
 pub fn run(request: Request) {
+  if request is :undo | :redo { selecting.end() }
   match request {
     :tool(tool) => tools.pick_tool(tool)
     :pen(pen) => tools.pick_pen(pen)
@@ -40,6 +43,6 @@ pub fn run(request: Request) {
     :play_or_pause => projector.play_or_pause()
     :xray => tools.switch_xray()
     :new_sheet => desk.start_from(Doodle {})
-    :let_go => hand.let_go()
+    :let_go => if hand.is_busy { hand.let_go() } else { selecting.end() }
   }
 }

@@ -1,5 +1,6 @@
 // What the pointer is doing on the sheet. The picture changes when it's lifted.
 import ./desk
+import ./selecting
 import ./tools
 import ./rules/doodle { Course, Stroke, nearest_on_sheet, sheet_size }
 import ./rules/handwriting { extend_trail, smoothed }
@@ -10,8 +11,18 @@ import ./rules/vector { Vector }
 // scribble can't build up more work than the page could do at once.
 const longest_trail = 600
 
+// A tap may slip this many of the screen's pixels.
+const mouse_slip = 3.0
+const finger_slip = 7.0
+
 // It keeps the tool that it began with.
-data Gesture { pointer: Int, tool: tools.Tool, trail: List<Point>, swept: Set<Size> = Set() }
+data Gesture {
+  pointer: Int,
+  tool: tools.Tool,
+  trail: List<Point>,
+  swept: Set<Size> = Set(),
+  is_tap: Bool = true,
+}
 
 var gesture: Gesture? = none
 
@@ -31,6 +42,10 @@ pub live wet_stroke = if @gesture is some(held) { stroke_of(held) } else { none 
 // The strokes that will be erased or get another pen when the pointer is lifted.
 pub live swept: Set<Size> = @gesture?.swept else Set()
 
+// The loop that's being drawn around some lines.
+pub live lasso: List<Point> =
+  if @gesture is some(held) and held.tool == :select and not held.is_tap { held.trail } else { [] }
+
 fn stroke_of(held: Gesture) -> Stroke? {
   if held.tool != :draw { return none }
   points = try Course.of(smoothed(held.trail))
@@ -48,6 +63,8 @@ pub fn move(event: PointerEvent) {
   if edit @gesture is some(held) and held.pointer == event.id {
     (from, to) = (held.trail[held.trail.size - 1], place_of(event))
     extend_trail(edit held.trail, to)
+    slip = if event.touch or event.pen { finger_slip } else { mouse_slip }
+    if Vector.of(to.minus(held.trail[0])).length() > slip * scale_of(event) { held.is_tap = false }
     if held.tool is :erase | :swap {
       for stroke in desk.picture.strokes_along(from, to) { held.swept.add(stroke) }
     }
@@ -74,6 +91,9 @@ fn finish(held: Gesture) {
     :erase if not held.swept.is_empty() => desk.erase(held.swept)
     :erase => if desk.picture.color_at(held.trail[0]) is not none { desk.pour(held.trail[0], none) }
     :swap => if not held.swept.is_empty() { desk.swap_pen(held.swept, tools.pen) }
+    :select if tools.tool != :select => {}
+    :select if held.is_tap => selecting.tap(held.trail[0])
+    :select => selecting.surround(held.trail)
   }
 }
 
@@ -85,6 +105,8 @@ pub fn interrupt(event: PointerEvent) {
 pub fn let_go() { @gesture = none }
 
 fn place_of(event: PointerEvent) -> Point {
-  scale = F64(sheet_size / pixel) / max(event.width, 1.0)
-  nearest_on_sheet((Vector { x: event.x, y: event.y } * scale).rounded())
+  nearest_on_sheet((Vector { x: event.x, y: event.y } * scale_of(event)).rounded())
 }
+
+// How many of the sheet's pixels there are to one of the screen's.
+fn scale_of(event: PointerEvent) -> F64 { F64(sheet_size / pixel) / max(event.width, 1.0) }

@@ -7,6 +7,8 @@ import ./rules/point { Point, pixel }
 
 pub type Brush = CanvasRenderingContext2D
 
+const mark_color = "#1f5fe0"
+
 // Wipes a canvas, and returns a brush for which it shows just the part of the sheet that is
 // `shown`.
 pub fn fresh_brush(canvas: HTMLCanvasElement, shown: Bounds) -> Brush {
@@ -21,7 +23,7 @@ pub fn fresh_brush(canvas: HTMLCanvasElement, shown: Bounds) -> Brush {
 }
 
 // `places` says where each knot is in this frame.
-pub fn paint_picture(brush: Brush, picture: Picture, places: [Point]) {
+pub fn paint_picture(brush: Brush, picture: Picture, places: [Point], marked: [Size] = []) {
   for patch in picture.patches {
     brush.begin_path()
     for ring in patch.rings { trace_knots(brush, ring, places) }
@@ -29,7 +31,29 @@ pub fn paint_picture(brush: Brush, picture: Picture, places: [Point]) {
     brush.fill()
   }
 
+  paint_marks(brush, picture, places, marked)
   paint_lines(brush, picture, places)
+}
+
+// A rim for each selected line, to go under the ink. It has two colors, so as to show on any other.
+pub fn paint_marks(brush: Brush, picture: Picture, places: [Point], marked: [Size]) {
+  for (color, width) in [(mark_color, 7 * pixel / 2), ("#ffffff", 2 * pixel)] {
+    for i in marked {
+      brush.begin_path()
+      trace_knots(brush, picture.cartoon.rig.web.lines[i], places)
+      ink(brush, color, picture.doodle.strokes[i].nib.radius + width)
+    }
+  }
+}
+
+pub fn paint_lasso(brush: Brush, trail: [Point]) {
+  brush.begin_path()
+  for point in trail { brush.line_to(point.x, point.y) }
+  brush.close_path()
+  ink(brush, "#ffffff", 2 * pixel)
+  brush.set_line_dash([F64(6 * pixel)])
+  ink(brush, mark_color, pixel)
+  brush.set_line_dash([])
 }
 
 pub fn paint_lines(brush: Brush, picture: Picture, places: [Point]) {

@@ -2,8 +2,10 @@
 import browser
 import ./desk
 import ./hand
-import ./paint { fresh_brush, paint_picture, paint_stroke, paint_veil }
+import ./paint { fresh_brush, paint_lasso, paint_picture, paint_stroke, paint_veil }
 import ./projector
+import ./selecting
+import ./selection_box { SelectionBox }
 import ./tools
 import ./xray { paint_xray }
 import ./rules/doodle { sheet }
@@ -11,19 +13,20 @@ import ./rules/doodle { sheet }
 pub view Sheet() {
   task repaint {
     restart on desk.revision, projector.frame_number, projector.energy, hand.wet_stroke, hand.swept
-    restart on tools.shows_xray
+    restart on tools.shows_xray, selecting.marked, hand.lasso
 
     await next_draw()
     brush = fresh_brush(document.element("canvas#sheet"), sheet)
     places = projector.places_in(projector.frame_number)
     if tools.shows_xray {
-      paint_xray(brush, desk.picture, places)
+      paint_xray(brush, desk.picture, places, selecting.marked)
     } else {
-      paint_picture(brush, desk.picture, places)
+      paint_picture(brush, desk.picture, places, marked: selecting.marked)
     }
 
     paint_veil(brush, desk.picture, places, hand.swept)
     if hand.wet_stroke is some(stroke) { paint_stroke(brush, stroke) }
+    paint_lasso(brush, hand.lasso)
   }
 
   <section class="easel">
@@ -40,6 +43,7 @@ pub view Sheet() {
         on.pointercancel={hand.interrupt(event)}
         on.lostpointercapture={hand.lift(event)}
       ></canvas>
+      <SelectionBox/>
       if desk.is_blank and not hand.is_busy { <p class="invitation">"Draw something here"</p> }
     </div>
     <p class="hint">{tools.hint}</p>

@@ -188,8 +188,13 @@ test "with any tool, losing the pointer does just what letting go does" {
     tab.click("Hiccup")
     tab.click(tool.label)
     start_drag(tab, [(310, 260), (310, 100)])
+    if tool == :select {
+      for y in [100, 260] { move_to(tab, 630, y) }
+    }
+
     if is_lost { lose_pointer(tab) } else { tab.pointer_up() }
     move_to(tab, 310, 600)
+    if tool == :select { return tab.attribute(css(".selection"), "aria-label") }
     tab.stored(:local, "doodle")
   })
 

@@ -26,6 +26,7 @@ view Tools() {
           :fill => <Icon name={icons.paint_bucket}/>
           :erase => <Icon name={icons.eraser}/>
           :swap => <Icon name={icons.wand_sparkles}/>
+          :select => <Icon name={icons.lasso_select}/>
         }
         {tool.label}
       </button>

@@ -1,4 +1,5 @@
 // What the doodler has picked up.
+import ./selecting
 import ./rules/colors { Color }
 import ./rules/doodle { Nib }
 import ./rules/pens { Pen }
@@ -8,6 +9,7 @@ pub table Tool | label: Str | hint: Str {
   fill         | "Fill"     | "Tap inside a closed shape to color it."
   erase        | "Erase"    | "Sweep over lines to erase them, or tap a color to wipe it."
   swap         | "Swap"     | "Pick a pen, and sweep over lines to make them move its way."
+  select       | "Select"   | "Draw a loop around some lines, or tap one, to select it."
 }
 
 pub var tool = Tool.draw
@@ -25,16 +27,20 @@ pub live hint: Str = if @color is none { "Tap inside a shape to wipe its color."
 pub var shows_xray = false
 
 pub fn switch_xray() { @shows_xray = not @shows_xray }
-pub fn pick_tool(choice: Tool) { @tool = choice }
+
+pub fn pick_tool(choice: Tool) {
+  if choice != :select { selecting.end() }
+  @tool = choice
+}
 
 pub fn pick_pen(choice: Pen) {
   @pen = choice
-  if @tool != :swap { @tool = :draw }
+  if @tool != :swap { pick_tool(:draw) }
 }
 
 pub fn pick_nib(choice: Nib) {
   @nib = choice
-  @tool = :draw
+  pick_tool(:draw)
 }
 
 pub fn pick_no_color() { @fill_color = none }
@@ -44,6 +50,6 @@ pub fn pick_color(choice: Color) {
     @fill_color = choice
   } else {
     @line_color = choice
-    @tool = :draw
+    pick_tool(:draw)
   }
 }

@@ -1,12 +1,13 @@
 // Paints the works behind the picture: the room that each line has to move in, and its joints.
 import browser
 import math { tau }
-import ./paint { Brush, ink, paint_lines }
+import ./paint { Brush, ink, paint_lines, paint_marks }
 import ./rules/picture { Picture }
 import ./rules/point { Point, pixel }
 
-pub fn paint_xray(brush: Brush, picture: Picture, places: [Point]) {
+pub fn paint_xray(brush: Brush, picture: Picture, places: [Point], marked: [Size]) {
   paint_room(brush, picture)
+  paint_marks(brush, picture, places, marked)
   paint_lines(brush, picture, places)
   brush.begin_path()
   for knot in picture.cartoon.rig.web.meetings() { add_circle(brush, places[knot], 4 * pixel) }

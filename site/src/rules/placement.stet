@@ -27,9 +27,9 @@ pub fn Placement.turned(self, steps: Int) -> Placement {
 // The points of the lines, as they were selected. Their middle is that of this box.
 pub type Figure { points: List<Point>, box: Bounds }
 
-pub fn Figure.new(take points: List<Point>) -> Figure { Figure { box: box_around(points), points } }
+pub fn Figure.new(take points: List<Point>) -> Figure { Figure { box: bounds_of(points), points } }
 
-fn box_around(points: [Point]) -> Bounds {
+fn bounds_of(points: [Point]) -> Bounds {
   Bounds.around(points) else panic("a figure has a point")
 }
 
@@ -64,7 +64,7 @@ pub fn Figure.middle(self, placement: Placement) -> Point {
 }
 
 pub fn Figure.bounds(self, placement: Placement) -> Bounds {
-  box_around(@carry(@points, placement))
+  bounds_of(@carry(@points, placement))
 }
 
 pub fn Figure.fits(self, placement: Placement) -> Bool {

@@ -1,0 +1,22 @@
+// The box around a selection.
+import ./bounds { Bounds }
+import ./doodle { sheet_size }
+import ./point { pixel }
+
+// This leaves room for the widest line at the end of its leash.
+const padding = 16 * pixel
+
+// Even a dot in a corner of the sheet gets a box that a finger can land in.
+const least_side = 48 * pixel
+const margin = 12 * pixel
+
+pub fn box_around(lines: Bounds) -> Bounds {
+  (left, right) = widened(lines.left, lines.right)
+  (top, bottom) = widened(lines.top, lines.bottom)
+  Bounds { left, top, right, bottom }
+}
+
+fn widened(low: Int, high: Int) -> (Int, Int) {
+  room = max(padding, (least_side - (high - low)) / 2)
+  (min(low - room, sheet_size - margin - least_side), max(high + room, margin + least_side))
+}

@@ -1,0 +1,39 @@
+// The lines that are selected, and what has been done to them so far.
+import ./desk
+import ./rules/picking { line_at, lines_inside }
+import ./rules/point { Point }
+import ./rules/selection { Arrangement, Selection }
+
+pub var selection: Selection? = none
+pub var arrangement = Arrangement {}
+
+// The desk's revision when it last showed this arrangement.
+var revision = 0
+
+pub live is_active = @selection is not none and @revision == desk.revision
+
+// The places of the selected lines in the doodle's list.
+pub live marked: List<Size> = if @is_active and @selection is some(held) { held.slots } else { [] }
+
+task end_at_other_changes {
+  restart on desk.revision
+
+  if not @is_active { end() }
+}
+
+pub fn end() { @selection = none }
+
+pub fn tap(at: Point) {
+  if line_at(desk.picture, at) is some(line) { select(Set.of([line])) } else { end() }
+}
+
+pub fn surround(trail: [Point]) {
+  chosen = lines_inside(desk.picture, trail)
+  if chosen.is_empty() { end() } else { select(chosen) }
+}
+
+fn select(chosen: Set<Size>) {
+  @selection = Selection(desk.picture, chosen)
+  @arrangement = Arrangement {}
+  @revision = desk.revision
+}
