@@ -6,9 +6,10 @@ import ./projector
 import ./selecting
 import ./rules/doodle { Doodle }
 import ./rules/pens { Pen }
+import ./rules/point { Point, pixel }
 import ./tools { Tool }
 
-pub type Request = tool(Tool) | pen(Pen) | undo | redo | play_or_pause | xray | new_sheet | let_go
+pub type Request = tool(Tool) | pen(Pen) | undo | redo | play_or_pause | xray | new_sheet | let_go | nudge(x: Int, y: Int)
 
 pub const keyboard: List<Command<Request>> = [
   Command { id: :tool(:draw), label: "Draw", keys: "d" },
@@ -27,10 +28,19 @@ pub const keyboard: List<Command<Request>> = [
   Command { id: :let_go, label: "Let go", keys: "escape" },
 ]
 
+// These are left to the browser while nothing is selected, so that the arrows still scroll.
+pub const selection_keys: List<Command<Request>> = [
+  Command { id: :nudge(-1, 0), label: "Move left", keys: "left" },
+  Command { id: :nudge(1, 0), label: "Move right", keys: "right" },
+  Command { id: :nudge(0, -1), label: "Move up", keys: "up" },
+  Command { id: :nudge(0, 1), label: "Move down", keys: "down" },
+]
+
 var listener = shortcuts.Listener()
 
 pub fn press_key(event: KeyEvent) {
-  if @listener.press(event, keyboard) is some(request) { run(request) }
+  keys = if selecting.is_active { keyboard + selection_keys } else { keyboard }
+  if @listener.press(event, keys) is some(request) { run(request) }
 }
 
 pub fn run(request: Request) {
@@ -44,5 +54,6 @@ pub fn run(request: Request) {
     :xray => tools.switch_xray()
     :new_sheet => desk.start_from(Doodle {})
     :let_go => if hand.is_busy { hand.let_go() } else { selecting.end() }
+    :nudge(x, y) => selecting.nudge(Point { x: x * pixel, y: y * pixel })
   }
 }

@@ -9,6 +9,7 @@ import ./rules/examples { Example, is_own_work }
 import ./rules/pens { Pen }
 import ./rules/picture { Picture, Refusal }
 import ./rules/point { Point }
+import ./rules/selection { Arrangement, Selection }
 
 live saved = storage.slot("doodle", Example.cat.doodle(), on.outside_change: follow_other_tab())
 
@@ -35,6 +36,16 @@ pub fn pour(at: Point, color: Color?) {
 
 pub fn erase(strokes: Set<Size>) { change(@picture.without(strokes)) }
 pub fn swap_pen(strokes: Set<Size>, pen: Pen) { change(@picture.with_pen(strokes, pen)) }
+
+// Returns false if it's refused.
+pub fn rearrange(selection: Selection, arrangement: Arrangement) -> Bool {
+  change(selection.arranged(arrangement)) catch refusal {
+    toasts.show(explanation(refusal, attempt: "make that change"))
+    return false
+  }
+
+  true
+}
 
 // Only one doodle is stored, so this asks before it replaces the doodler's own.
 pub action start_from(doodle: Doodle) {
@@ -64,11 +75,13 @@ pub fn step_forward() {
   if @history.redo(edit doodle) { keep(Picture(doodle)) }
 }
 
-table explanation(refusal: Refusal) -> Str {
-  :on_a_line    => "That's a line. Tap inside a shape to color it."
-  :not_enclosed => "The color would leak out there. Close the shape first."
-  :off_the_sheet => "That would take the lines off the sheet. Move them in, or make them smaller."
-  :too_tangled  => "There's too much ink here to add that line. Erase some to make room."
+fn explanation(refusal: Refusal, attempt: Str = "add that line") -> Text {
+  match refusal {
+    :on_a_line => "That's a line. Tap inside a shape to color it."
+    :not_enclosed => "The color would leak out there. Close the shape first."
+    :off_the_sheet => "That won't fit on the sheet. Move the lines in, or make them smaller."
+    :too_tangled => "There's too much ink here to {attempt}. Erase some to make room."
+  }
 }
 
 fn change(take next: Picture) {

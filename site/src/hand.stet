@@ -2,8 +2,10 @@
 import ./desk
 import ./selecting
 import ./tools
-import ./rules/doodle { Course, Stroke, nearest_on_sheet, sheet_size }
+import ./rules/doodle { Course, Stroke, nearest_on_sheet, sheet, sheet_size }
+import ./rules/handles { Grip }
 import ./rules/handwriting { extend_trail, smoothed }
+import ./rules/placement { Placement }
 import ./rules/point { Point, pixel }
 import ./rules/vector { Vector }
 
@@ -22,18 +24,20 @@ data Gesture {
   trail: List<Point>,
   swept: Set<Size> = Set(),
   is_tap: Bool = true,
+  // What it has hold of, if it began on a selection.
+  grip: Grip? = none,
 }
 
 var gesture: Gesture? = none
 
 pub live is_busy = @gesture is not none
 
-// A sweep knows strokes by their places in the list, so it can't outlast a change to the picture.
-// Redo or another tab could make one.
+// A sweep or a grip knows strokes by their places in the list, so it can't outlast a change to the
+// picture. Redo or another tab could make one.
 task drop_stale_sweep {
   restart on desk.revision
 
-  if @gesture?.tool is some(:erase | :swap) { let_go() }
+  if @gesture?.tool is some(:erase | :swap) or @gesture?.grip is not none { let_go() }
 }
 
 // The line under the pen, which holds still until it's finished.
@@ -44,7 +48,15 @@ pub live swept: Set<Size> = @gesture?.swept else Set()
 
 // The loop that's being drawn around some lines.
 pub live lasso: List<Point> =
-  if @gesture is some(held) and held.tool == :select and not held.is_tap { held.trail } else { [] }
+  if @gesture is some(held) and held.tool == :select and held.grip is none and not held.is_tap { held.trail } else { [] }
+
+// Where the selected lines are being dragged to.
+pub live trial: Placement? = if @gesture is some(held) { trial_of(held) } else { none }
+
+fn trial_of(held: Gesture) -> Placement? {
+  if held.is_tap { return none }
+  selecting.after_drag(try held.grip, held.trail[0], held.trail[held.trail.size - 1])
+}
 
 fn stroke_of(held: Gesture) -> Stroke? {
   if held.tool != :draw { return none }
@@ -55,13 +67,15 @@ fn stroke_of(held: Gesture) -> Stroke? {
 pub fn press(event: PointerEvent) {
   // A second finger, or the side of a hand, doesn't take over from the first.
   if event.button != 0 or (@gesture is some(held) and held.pointer != event.id) { return }
-  @gesture = Gesture { pointer: event.id, tool: tools.tool, trail: [place_of(event)] }
+  place = place_of(event, tools.tool)
+  grip = selecting.grip_under(place)
+  @gesture = Gesture { pointer: event.id, tool: tools.tool, trail: [place], grip }
   move(event)
 }
 
 pub fn move(event: PointerEvent) {
   if edit @gesture is some(held) and held.pointer == event.id {
-    (from, to) = (held.trail[held.trail.size - 1], place_of(event))
+    (from, to) = (held.trail[held.trail.size - 1], place_of(event, held.tool))
     extend_trail(edit held.trail, to)
     slip = if event.touch or event.pen { finger_slip } else { mouse_slip }
     if Vector.of(to.minus(held.trail[0])).length() > slip * scale_of(event) { held.is_tap = false }
@@ -93,7 +107,8 @@ fn finish(held: Gesture) {
     :swap => if not held.swept.is_empty() { desk.swap_pen(held.swept, tools.pen) }
     :select if tools.tool != :select => {}
     :select if held.is_tap => selecting.tap(held.trail[0])
-    :select => selecting.surround(held.trail)
+    :select if held.grip is none => selecting.surround(held.trail)
+    :select => if trial_of(held) is some(placement) { selecting.place(placement) }
   }
 }
 
@@ -104,8 +119,10 @@ pub fn interrupt(event: PointerEvent) {
 // Drops whatever was under way.
 pub fn let_go() { @gesture = none }
 
-fn place_of(event: PointerEvent) -> Point {
-  nearest_on_sheet((Vector { x: event.x, y: event.y } * scale_of(event)).rounded())
+// Select follows the pointer past the edge, to loop a line that's on it or to push one up to it.
+fn place_of(event: PointerEvent, tool: tools.Tool) -> Point {
+  place = (Vector { x: event.x, y: event.y } * scale_of(event)).rounded()
+  if tool == :select { sheet.grown(3 * sheet_size).nearest_to(place) } else { nearest_on_sheet(place) }
 }
 
 // How many of the sheet's pixels there are to one of the screen's.

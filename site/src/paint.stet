@@ -1,9 +1,13 @@
 // Paints on a canvas. The brush is scaled first, so that everything here is in the sheet's units.
 import browser
+import ./rules/areas { Shape }
 import ./rules/bounds { Bounds }
+import ./rules/colors { Color }
 import ./rules/doodle { Stroke }
+import ./rules/layers { Layer, painting_order }
 import ./rules/picture { Picture }
 import ./rules/point { Point, pixel }
+import ./rules/selection { Arrangement, Selection }
 
 pub type Brush = CanvasRenderingContext2D
 
@@ -56,19 +60,46 @@ pub fn paint_lasso(brush: Brush, trail: [Point]) {
   brush.set_line_dash([])
 }
 
-pub fn paint_lines(brush: Brush, picture: Picture, places: [Point]) {
+// A selection that's being dragged. It holds still, and the other lines' knots are at `places`.
+pub fn paint_lifted(brush: Brush, selection: Selection, arrangement: Arrangement, places: [Point], has_colors: Bool) {
+  carried = selection.carried(arrangement.placement)
+  rest = Layer { shapes: selection.rest.shapes(), places }
+  if has_colors {
+    for (is_carried, i) in painting_order(carried, rest) {
+      layer = if is_carried { carried } else { rest }
+      paint_shape(brush, layer.shapes[i], layer.places)
+    }
+  }
+
+  paint_marks(brush, selection.own, carried.places, List.filled_by(selection.lines.size, i => i))
+  paint_lines(brush, selection.rest, places)
+  paint_lines(brush, selection.own, carried.places, color: arrangement.color)
+}
+
+// A shape of bare paper wipes what's under it.
+fn paint_shape(brush: Brush, shape: Shape, places: [Point]) {
+  brush.begin_path()
+  for ring in shape.rings { trace_knots(brush, ring, places) }
+  brush.fill_style = (shape.color else Color.white).css
+  if shape.color is none { brush.global_composite_operation = :destination_out }
+  brush.fill()
+  brush.global_composite_operation = :source_over
+}
+
+// With a `color`, they're all painted in that.
+pub fn paint_lines(brush: Brush, picture: Picture, places: [Point], color: Color? = none) {
   (web, strokes) = (picture.cartoon.rig.web, picture.doodle.strokes)
   for thread in web.threads {
     if not thread.is_stitch { continue }
     brush.begin_path()
     trace_knots(brush, thread.knots, places)
-    ink(brush, strokes[thread.stroke].color.css, thread.segment.radius)
+    ink(brush, (color else strokes[thread.stroke].color).css, thread.segment.radius)
   }
 
   for i, stroke in strokes {
     brush.begin_path()
     trace_knots(brush, web.lines[i], places)
-    ink(brush, stroke.color.css, stroke.nib.radius)
+    ink(brush, (color else stroke.color).css, stroke.nib.radius)
   }
 }
 

@@ -1,6 +1,8 @@
 // The lines that are selected, and what has been done to them so far.
 import ./desk
+import ./rules/handles { Grip, dragged, grip_at }
 import ./rules/picking { line_at, lines_inside }
+import ./rules/placement { Placement }
 import ./rules/point { Point }
 import ./rules/selection { Arrangement, Selection }
 
@@ -36,4 +38,31 @@ fn select(chosen: Set<Size>) {
   @selection = Selection(desk.picture, chosen)
   @arrangement = Arrangement {}
   @revision = desk.revision
+}
+
+pub fn grip_under(point: Point) -> Grip? {
+  held = @selection else return none
+  grip_at(held.figure.bounds(@arrangement.placement), point)
+}
+
+// Where the lines would be after a drag.
+pub fn after_drag(grip: Grip, from: Point, to: Point) -> Placement? {
+  held = @selection else return none
+  dragged(held.figure, @arrangement.placement, grip, from, to)
+}
+
+pub fn nudge(step: Point) {
+  if @selection is some(held) { place(held.figure.moved(@arrangement.placement, step)) }
+}
+
+pub fn place(placement: Placement) { arrange(Arrangement { ..@arrangement, placement }) }
+
+fn arrange(next: Arrangement) {
+  if @is_active
+      and next != @arrangement
+      and @selection is some(held)
+      and desk.rearrange(held, next) {
+    @arrangement = next
+    @revision = desk.revision
+  }
 }

@@ -1,8 +1,13 @@
 import json
 import test_tabs { BrowserTab, becomes_true, css, open_blank_tab, open_tab, wait }
-import ./doodler { color_at, drag, has_ink_near, rows_of, start_drag }
+import ./doodler {
+  color_at, drag, draw_square, has_ink_near, ink, move_to, open_blank_sheet, rows_of, start_drag,
+}
+import ./rules/bounds { Bounds }
+import ./rules/colors { Color }
 import ./rules/doodle { Doodle, Stroke }
-import ./rules/sketches { line }
+import ./rules/outlines { outline }
+import ./rules/sketches { at, line, square }
 
 with test_tabs
 
@@ -103,4 +108,139 @@ test "Escape, another tool, Undo or Redo ends the selection" {
   drag(tab, [(300, 200)])
   tab.click("Bold")
   expect selected(tab) == "nothing"
+}
+
+fn strokes(tab: BrowserTab) -> List<Stroke> { json.decode<Doodle>(stored(tab)).strokes }
+
+fn colors(tab: BrowserTab, places: [(Int, Int)]) -> List<Text> {
+  places.map(((x, y)) => {
+    css_color = color_at(tab, x, y)
+    if Color.all.first_where(it => it.css == css_color) is some(color) {
+      "{color.label}"
+    } else {
+      css_color
+    }
+  })
+}
+
+fn fill(tab: BrowserTab, color: Str, x: Int, y: Int) {
+  for button in ["Fill", color] { tab.click(button) }
+  drag(tab, [(x, y)])
+  tab.click("Select")
+}
+
+fn open_with_a_face() -> BrowserTab {
+  tab = open_with([square(100, 100, 300), outline(:shiver, "O 180 200 60 60"), line([(180, 200)])])
+  fill(tab, "Lime", 300, 300)
+  fill(tab, "White", 180, 185)
+  tab
+}
+
+test "an eye is dragged across a face with its color, in one step that's stored" {
+  tab = open_with_a_face()
+  before = stored(tab)
+  loop_around(tab, 130, 150, 230, 250)
+  start_drag(tab, [(180, 200), (250, 230), (320, 200)])
+  expect colors(tab, [(320, 185), (180, 185)]) == ["White", "Lime"] and stored(tab) == before
+  held = rows_of(tab, ink, 320, 170)
+  wait(100ms)
+  expect held.has(170) and rows_of(tab, ink, 320, 170) == held
+
+  tab.pointer_up()
+  expect strokes(tab)[2].points == [at(320, 200)]
+  expect colors(tab, [(320, 185), (180, 185)]) == ["White", "Lime"]
+  if each(false, true) {
+    tab.reload()
+    expect colors(tab, [(320, 185), (180, 185)]) == ["White", "Lime"]
+      and has_ink_near(tab, 320, 200)
+  } else {
+    tab.click("Undo")
+    expect stored(tab) == before and selected(tab) == "nothing"
+  }
+}
+
+test "a face is dragged under an eye" {
+  tab = open_with_a_face()
+  eye = strokes(tab)[1..].list()
+  drag(tab, [(250, 100)])
+  start_drag(tab, [(250, 100), (280, 100)])
+  probes = [(180, 185), (412, 250), (112, 250)]
+  expect colors(tab, probes) == ["White", "Lime", "bare"]
+  tab.pointer_up()
+  expect colors(tab, probes) == ["White", "Lime", "bare"] and strokes(tab)[1..] == eye
+}
+
+test "a color comes back when the line that held it does" {
+  tab = open_with([square(100, 100, 300), line([(200, 80), (200, 420)])])
+  fill(tab, "Tomato", 150, 250)
+  fill(tab, "Blue", 300, 250)
+  before = stored(tab)
+  drag(tab, [(200, 250)])
+  probes = [(150, 250), (215, 250), (300, 250)]
+  drag(tab, [(200, 250), (230, 250)])
+  expect colors(tab, probes) == ["Tomato", "Tomato", "Blue"]
+  drag(tab, [(230, 250), (480, 250)])
+  expect colors(tab, probes) == ["Blue", "Blue", "Blue"]
+  drag(tab, [(480, 250), (230, 250)])
+  expect colors(tab, probes) == ["Tomato", "Tomato", "Blue"]
+  drag(tab, [(230, 250), (200, 250)])
+  expect stored(tab) == before
+}
+
+test "each arrow moves the lines a pixel, as one step" {
+  tab = open_with([line([(100, 100)])])
+  drag(tab, [(100, 100)])
+  for key in ["right", "right", "down", "down", "down", "left", "up"] { tab.press(key) }
+  expect strokes(tab) == [line([(101, 102)])]
+  tab.click("Undo")
+  tab.press("up")
+  expect strokes(tab) == [line([(101, 103)])]
+}
+
+test "a drag stops at the edge, and Escape cancels a drag before it ends the selection" {
+  tab = open_with([square(500, 100, 100)])
+  drag(tab, [(550, 100)])
+  drag(tab, [(510, 150), (610, 150)])
+  expect strokes(tab) == [square(540, 100, 100)]
+  start_drag(tab, [(600, 150), (300, 150)])
+  expect has_ink_near(tab, 290, 100) and not has_ink_near(tab, 590, 100)
+  tab.press("escape")
+  tab.pointer_up()
+  expect has_ink_near(tab, 590, 100) and strokes(tab) == [square(540, 100, 100)]
+  expect selected(tab) == "1 line selected"
+  tab.press("escape")
+  expect selected(tab) == "nothing"
+
+  // A loop may go off the sheet, to get around a line that's on its edge.
+  loop_around(tab, 500, 50, 660, 250)
+  expect selected(tab) == "1 line selected"
+}
+
+test "a drag is dropped if the selection ends under it" {
+  tab = open_with_two_lines()
+  drag(tab, [(300, 400)])
+  start_drag(tab, [(300, 400), (300, 300)])
+  match each("other tab", "d", "ctrl+z") {
+    "other tab" => {
+      other = open_tab("/")
+      other.press("e")
+      drag(other, [(300, 200)])
+      wait(200ms)
+    }
+    key => tab.press(key)
+  }
+
+  move_to(tab, 300, 310)
+  tab.pointer_up()
+  expect strokes(tab).last() == line([(100, 400), (500, 400)]) and selected(tab) == "nothing"
+  expect has_ink_near(tab, 300, 400) and not has_ink_near(tab, 300, 305)
+}
+
+test "the arrows in a menu leave the selection alone" {
+  tab = open_with_two_lines()
+  before = stored(tab)
+  drag(tab, [(300, 400)])
+  tab.click("Examples")
+  for key in ["down", "left", "escape"] { tab.press(key) }
+  expect stored(tab) == before and selected(tab) == "1 line selected"
 }

@@ -2,21 +2,38 @@
 import browser
 import ./desk
 import ./hand
-import ./paint { fresh_brush, paint_lasso, paint_picture, paint_stroke, paint_veil }
+import ./paint { fresh_brush, paint_lasso, paint_lifted, paint_picture, paint_stroke, paint_veil }
 import ./projector
 import ./selecting
 import ./selection_box { SelectionBox }
 import ./tools
 import ./xray { paint_xray }
 import ./rules/doodle { sheet }
+import ./rules/point { Point }
+import ./rules/selection { Arrangement }
 
 pub view Sheet() {
+  live is_lifted = hand.trial is not none
+
+  // The lines that stay behind go on wiggling.
+  live rest_places: List<Point> = if @is_lifted and selecting.selection is some(selection) {
+    selection.rest.cartoon.frame(projector.frame_number, projector.energy)
+  } else {
+    []
+  }
+
   task repaint {
     restart on desk.revision, projector.frame_number, projector.energy, hand.wet_stroke, hand.swept
-    restart on tools.shows_xray, selecting.marked, hand.lasso
+    restart on tools.shows_xray, selecting.marked, hand.lasso, hand.trial
 
     await next_draw()
     brush = fresh_brush(document.element("canvas#sheet"), sheet)
+    if hand.trial is some(placement) and selecting.selection is some(selection) {
+      arrangement = Arrangement { ..selecting.arrangement, placement }
+      paint_lifted(brush, selection, arrangement, @rest_places, not tools.shows_xray)
+      return
+    }
+
     places = projector.places_in(projector.frame_number)
     if tools.shows_xray {
       paint_xray(brush, desk.picture, places, selecting.marked)

@@ -24,8 +24,17 @@ pub fn Layer.closed_by(strokes: [Stroke]) -> Layer {
 const breadth_slack = 2
 
 // Whether a selected shape's color goes over that of a shape that the other lines close.
-pub fn covers(carried: Shape, other: Shape) -> Bool {
+fn covers(carried: Shape, other: Shape) -> Bool {
   other.breadth + breadth_slack >= carried.breadth
+}
+
+// The order in which to paint the shapes of both layers, so that each is under those that cover it.
+// It gives whether each is carried, and its place in its own layer.
+pub fn painting_order(carried: Layer, rest: Layer) -> List<(Bool, Size)> {
+  var order = List<(Int, Bool, Size)>()
+  for i, shape in carried.shapes { order.push((-shape.breadth, true, i)) }
+  for i, shape in rest.shapes { order.push((-shape.breadth - breadth_slack, false, i)) }
+  order.sorted().map(((_, is_carried, i)) => (is_carried, i))
 }
 
 // What decides the colors of a rearranged picture.
