@@ -13,9 +13,13 @@ import ./rules/vector { Vector }
 // scribble can't build up more work than the page could do at once.
 const longest_trail = 600
 
-// A tap may slip this many of the screen's pixels.
-const mouse_slip = 3.0
-const finger_slip = 7.0
+// How far a tap may slip, and how far from a handle a press may land, in the screen's pixels.
+table Aim | slip: F64 | reach: F64 {
+  sharp   | 3.0       | 12.0
+  blunt   | 7.0       | 22.0
+}
+
+fn aim_of(event: PointerEvent) -> Aim { if event.touch or event.pen { :blunt } else { :sharp } }
 
 // It keeps the tool that it began with.
 data Gesture {
@@ -30,7 +34,13 @@ data Gesture {
 
 var gesture: Gesture? = none
 
+var hovered: Grip? = none
+
 pub live is_busy = @gesture is not none
+
+// The part of a selection that's held, or that a press would take hold of.
+pub live grip: Grip? =
+  if not selecting.is_active { none } else if @gesture is some(held) { held.grip } else { @hovered }
 
 // A sweep or a grip knows strokes by their places in the list, so it can't outlast a change to the
 // picture. Redo or another tab could make one.
@@ -67,18 +77,21 @@ fn stroke_of(held: Gesture) -> Stroke? {
 pub fn press(event: PointerEvent) {
   // A second finger, or the side of a hand, doesn't take over from the first.
   if event.button != 0 or (@gesture is some(held) and held.pointer != event.id) { return }
-  place = place_of(event, tools.tool)
-  grip = selecting.grip_under(place)
-  @gesture = Gesture { pointer: event.id, tool: tools.tool, trail: [place], grip }
+  trail: List<Point> = [place_of(event, tools.tool)]
+  @gesture = Gesture { pointer: event.id, tool: tools.tool, trail, grip: grip_under(event) }
   move(event)
 }
 
+fn grip_under(event: PointerEvent) -> Grip? {
+  selecting.grip_under(place_of(event, :select), on_sheet(aim_of(event).reach, event))
+}
+
 pub fn move(event: PointerEvent) {
+  if @gesture is none { @hovered = grip_under(event) }
   if edit @gesture is some(held) and held.pointer == event.id {
     (from, to) = (held.trail[held.trail.size - 1], place_of(event, held.tool))
     extend_trail(edit held.trail, to)
-    slip = if event.touch or event.pen { finger_slip } else { mouse_slip }
-    if Vector.of(to.minus(held.trail[0])).length() > slip * scale_of(event) { held.is_tap = false }
+    if to.distance(held.trail[0]) > on_sheet(aim_of(event).slip, event) { held.is_tap = false }
     if held.tool is :erase | :swap {
       for stroke in desk.picture.strokes_along(from, to) { held.swept.add(stroke) }
     }
@@ -106,7 +119,7 @@ fn finish(held: Gesture) {
     :erase => if desk.picture.color_at(held.trail[0]) is not none { desk.pour(held.trail[0], none) }
     :swap => if not held.swept.is_empty() { desk.swap_pen(held.swept, tools.pen) }
     :select if tools.tool != :select => {}
-    :select if held.is_tap => selecting.tap(held.trail[0])
+    :select if held.is_tap => selecting.tap(held.trail[0], held.grip is some(:corner(..) | :turner))
     :select if held.grip is none => selecting.surround(held.trail)
     :select => if trial_of(held) is some(placement) { selecting.place(placement) }
   }
@@ -127,3 +140,7 @@ fn place_of(event: PointerEvent, tool: tools.Tool) -> Point {
 
 // How many of the sheet's pixels there are to one of the screen's.
 fn scale_of(event: PointerEvent) -> F64 { F64(sheet_size / pixel) / max(event.width, 1.0) }
+
+fn on_sheet(screen_pixels: F64, event: PointerEvent) -> Int {
+  (screen_pixels * scale_of(event) * F64(pixel)).to_int_clamped(0, sheet_size)
+}

@@ -25,8 +25,13 @@ task end_at_other_changes {
 
 pub fn end() { @selection = none }
 
-pub fn tap(at: Point) {
-  if line_at(desk.picture, at) is some(line) { select(Set.of([line])) } else { end() }
+// A handle that's only tapped doesn't lose the selection.
+pub fn tap(at: Point, is_on_handle: Bool) {
+  if line_at(desk.picture, at) is some(line) {
+    if not (is_on_handle and @marked.has(line)) { select(Set.of([line])) }
+  } else if not is_on_handle {
+    end()
+  }
 }
 
 pub fn surround(trail: [Point]) {
@@ -40,9 +45,9 @@ fn select(chosen: Set<Size>) {
   @revision = desk.revision
 }
 
-pub fn grip_under(point: Point) -> Grip? {
+pub fn grip_under(point: Point, reach: Int) -> Grip? {
   held = @selection else return none
-  grip_at(held.figure.bounds(@arrangement.placement), point)
+  grip_at(held.figure.bounds(@arrangement.placement), point, reach)
 }
 
 // Where the lines would be after a drag.

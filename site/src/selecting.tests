@@ -1,7 +1,8 @@
 import json
 import test_tabs { BrowserTab, becomes_true, css, open_blank_tab, open_tab, wait }
 import ./doodler {
-  color_at, drag, draw_square, has_ink_near, ink, move_to, open_blank_sheet, rows_of, start_drag,
+  color_at, drag, draw_square, has_ink_near, ink, move_to, on_screen, open_blank_sheet, rows_of,
+  start_drag,
 }
 import ./rules/bounds { Bounds }
 import ./rules/colors { Color }
@@ -243,4 +244,91 @@ test "the arrows in a menu leave the selection alone" {
   tab.click("Examples")
   for key in ["down", "left", "escape"] { tab.press(key) }
   expect stored(tab) == before and selected(tab) == "1 line selected"
+}
+
+// Where one of the handles is shown, in the sheet's pixels.
+fn handle(tab: BrowserTab, selector: Str) -> (Int, Int) {
+  (paper, knob) = (tab.bounding_box(css("#sheet")), tab.bounding_box(css(selector)))
+  (
+    ((knob.x + knob.width / 2.0 - paper.x) * 640.0 / paper.width).round().to_int_clamped(0, 640),
+    ((knob.y + knob.height / 2.0 - paper.y) * 640.0 / paper.width).round().to_int_clamped(0, 640),
+  )
+}
+
+const low_right = ".handle:nth-child(5)"
+
+// Pulls the low right corner, and returns the size that was shown.
+fn pull(tab: BrowserTab, x: Int, y: Int) -> List<Text> {
+  (from_x, from_y) = handle(tab, low_right)
+  start_drag(tab, [(from_x, from_y), (from_x + x, from_y + y)])
+  shown = tab.texts(css(".measure"))
+  tab.pointer_up()
+  shown
+}
+
+// Drags the turner to a place, and returns the angle that was shown.
+fn turn_to(tab: BrowserTab, x: Int, y: Int) -> List<Text> {
+  start_drag(tab, [handle(tab, ".turner"), (x, y)])
+  shown = tab.texts(css(".measure"))
+  tab.pointer_up()
+  shown
+}
+
+test "a cup is resized with its lid on, and put back exactly" {
+  tab = open_blank_sheet()
+  drag(tab, [(280, 280), (280, 360), (360, 360), (360, 280)])
+  drag(tab, [(260, 273), (380, 273)])
+  fill(tab, "Sky", 320, 320)
+  before = stored(tab)
+  loop_around(tab, 200, 200, 440, 440)
+  expect pull(tab, 60, 44) == ["200%"] and tab.count(css(".measure")) == 0
+  [cup, lid] = strokes(tab) else panic("there are just two lines")
+  expect Bounds.around(cup.points)?.width() == 1600 and cup.nib == :medium
+  expect cup.points.first()?.y == lid.points[0].y and cup.points.last()?.y == lid.points[0].y
+  expect colors(tab, [(255, 260), (220, 260)]) == ["Sky", "bare"]
+  expect pull(tab, -200, -200) == ["25%"]
+  expect pull(tab, 45, 33) == ["100%"] and stored(tab) == before
+}
+
+test "a turn that won't fit is refused with a message, and adds no step" {
+  tab = open_with([square(540, 100, 100)])
+  drag(tab, [(590, 100)])
+  (x, y) = handle(tab, ".turner")
+  drag(tab, [(x, y)])
+  expect x == 590 and turn_to(tab, 630, 110) == ["45°"]
+  expect tab.is_visible("That won't fit on the sheet. Move the lines in, or make them smaller.")
+  expect strokes(tab) == [square(540, 100, 100)] and tab.is_disabled("Undo")
+  expect turn_to(tab, 500, 150) == ["-90°"] and strokes(tab)[0].points[0] == at(540, 200)
+}
+
+fn slide(tab: BrowserTab, places: [(Int, Int)]) {
+  for i, (x, y) in places {
+    (across, down) = (on_screen(tab, x), on_screen(tab, y))
+    if i == 0 {
+      tab.finger_down(css("#sheet"), across, down)
+    } else {
+      tab.finger_move(css("#sheet"), across, down)
+    }
+  }
+
+  tab.finger_up()
+}
+
+test "a finger on a phone selects, moves, resizes and turns" {
+  tab = open_blank_tab()
+  tab.add_touch_screen()
+  tab.resize(360, 740)
+  tab.store(:local, "doodle", json.encode(Doodle { strokes: [square(200, 200, 200)] }))
+  tab.visit("/")
+  tab.tap("Select")
+  slide(tab, [(300, 202), (306, 206)])
+  expect selected(tab) == "1 line selected"
+  slide(tab, [(300, 300), (320, 320)])
+  expect strokes(tab) == [square(220, 220, 200)]
+
+  // A finger seldom lands right on a handle.
+  slide(tab, [(456, 456), (406, 406)])
+  expect strokes(tab) == [square(270, 270, 100)]
+  slide(tab, [(320, 200), (500, 320)])
+  expect strokes(tab)[0].points[0] == at(370, 270)
 }

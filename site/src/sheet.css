@@ -11,10 +11,15 @@ canvas {
   display: block;
   width: 100%;
   aspect-ratio: 1;
-  cursor: crosshair;
   touch-action: none;
   user-select: none;
 }
+
+.aiming { cursor: crosshair; }
+.moving { cursor: move; }
+.falling { cursor: nwse-resize; }
+.rising { cursor: nesw-resize; }
+.turning { cursor: grab; }
 
 .hint { margin: 14px 0 0; font-size: 14px; text-align: center; }
 

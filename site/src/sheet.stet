@@ -9,8 +9,18 @@ import ./selection_box { SelectionBox }
 import ./tools
 import ./xray { paint_xray }
 import ./rules/doodle { sheet }
+import ./rules/handles { Grip }
 import ./rules/point { Point }
 import ./rules/selection { Arrangement }
+
+fn cursor_for(grip: Grip?) -> Literal {
+  match grip {
+    none => "aiming"
+    some(:inside) => "moving"
+    some(:corner(is_right, is_low)) => if is_right == is_low { "falling" } else { "rising" }
+    some(:turner) => "turning"
+  }
+}
 
 pub view Sheet() {
   live is_lifted = hand.trial is not none
@@ -50,6 +60,7 @@ pub view Sheet() {
     <div class="paper">
       <canvas
         id="sheet"
+        class={cursor_for(hand.grip)}
         width="1280"
         height="1280"
         role="img"

@@ -22,7 +22,9 @@ pub var line_color = Color.ink
 pub var fill_color: Color? = Color.lemon
 pub live color: Color? = if @tool == :fill { @fill_color } else { @line_color }
 
-pub live hint: Str = if @color is none { "Tap inside a shape to wipe its color." } else { @tool.hint }
+const selection_hint = "Drag the box to move it, a corner to resize, or the knob to turn."
+
+pub live hint: Str = if selecting.is_active { selection_hint } else if @color is none { "Tap inside a shape to wipe its color." } else { @tool.hint }
 
 pub var shows_xray = false
 

@@ -4,10 +4,12 @@ import ./bounds { Bounds }
 import ./doodle { sheet }
 import ./point { Point, pixel }
 
+pub const least_size = 25
+pub const most_size = 400
 pub const size_step = 5
 pub const turn_step = 5
 
-pub type Percent = Int where 25 <= it <= 400 and it % size_step == 0
+pub type Percent = Int where least_size <= it <= most_size and it % size_step == 0
 
 // Clockwise, as seen on the screen.
 pub type Degrees = Int where -180 < it <= 180 and it % turn_step == 0
