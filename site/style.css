@@ -82,7 +82,7 @@ dialog { border: var(--outline); border-radius: 18px; background: var(--panel); 
   font-weight: 700;
 }
 
-.tile:hover { border-color: var(--ink); }
+.tile:hover:enabled { border-color: var(--ink); }
 .tile[aria-pressed="true"] { border-color: var(--ink); background: var(--chosen); }
 
 /* On a tablet the loop's panel goes below the others, and on a phone the sheet comes first. */

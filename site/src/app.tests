@@ -16,13 +16,15 @@ test "the keys that the help lists pick the tools and the pens" {
   tab = open_tab("/")
   tab.click("Help")
   expect tab.has_text(css("dialog"), "Hiccup. Sits quietly, and then jumps, every 12 frames.")
+  expect tab.has_text(css("dialog"), "Select takes the lines inside a loop")
   tab.click("Close")
 
   chosen = css(".toolbox .tile[aria-pressed=true]")
   for (key, tool, pen) in [
     ("f", "Fill", "Shiver"), ("2", "Draw", "Ripple"), ("e", "Erase", "Ripple"),
     ("d", "Draw", "Ripple"), ("s", "Swap", "Ripple"), ("3", "Swap", "Hiccup"),
-    ("4", "Swap", "Doze"), ("1", "Swap", "Shiver"),
+    ("4", "Swap", "Doze"), ("1", "Swap", "Shiver"), ("v", "Select", "Shiver"),
+    ("2", "Draw", "Ripple"),
   ] {
     tab.press(key)
     expect tab.texts(chosen) == [tool, pen, "Medium"]

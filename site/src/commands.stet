@@ -9,9 +9,9 @@ import ./rules/pens { Pen }
 import ./rules/point { Point, pixel }
 import ./tools { Tool }
 
-pub type Request = tool(Tool) | pen(Pen) | undo | redo | play_or_pause | xray | new_sheet | let_go | nudge(x: Int, y: Int)
+pub type Request = tool(Tool) | pen(Pen) | undo | redo | play_or_pause | xray | new_sheet | let_go | nudge(x: Int, y: Int) | delete
 
-pub const keyboard: List<Command<Request>> = [
+const keyboard: List<Command<Request>> = [
   Command { id: :tool(:draw), label: "Draw", keys: "d" },
   Command { id: :tool(:fill), label: "Fill", keys: "f" },
   Command { id: :tool(:erase), label: "Erase", keys: "e" },
@@ -29,17 +29,21 @@ pub const keyboard: List<Command<Request>> = [
 ]
 
 // These are left to the browser while nothing is selected, so that the arrows still scroll.
-pub const selection_keys: List<Command<Request>> = [
+const selection_keys: List<Command<Request>> = [
   Command { id: :nudge(-1, 0), label: "Move left", keys: "left" },
   Command { id: :nudge(1, 0), label: "Move right", keys: "right" },
   Command { id: :nudge(0, -1), label: "Move up", keys: "up" },
   Command { id: :nudge(0, 1), label: "Move down", keys: "down" },
+  Command { id: :delete, label: "Delete", keys: "delete" },
+  Command { id: :delete, label: "Delete", keys: "backspace" },
 ]
+
+pub const all_keys = keyboard + selection_keys
 
 var listener = shortcuts.Listener()
 
 pub fn press_key(event: KeyEvent) {
-  keys = if selecting.is_active { keyboard + selection_keys } else { keyboard }
+  keys = if selecting.is_active { all_keys } else { keyboard }
   if @listener.press(event, keys) is some(request) { run(request) }
 }
 
@@ -55,5 +59,6 @@ pub fn run(request: Request) {
     :new_sheet => desk.start_from(Doodle {})
     :let_go => if hand.is_busy { hand.let_go() } else { selecting.end() }
     :nudge(x, y) => selecting.nudge(Point { x: x * pixel, y: y * pixel })
+    :delete => selecting.delete()
   }
 }

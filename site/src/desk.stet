@@ -37,6 +37,8 @@ pub fn pour(at: Point, color: Color?) {
 pub fn erase(strokes: Set<Size>) { change(@picture.without(strokes)) }
 pub fn swap_pen(strokes: Set<Size>, pen: Pen) { change(@picture.with_pen(strokes, pen)) }
 
+pub fn delete(selection: Selection) { change(selection.rest) }
+
 // Returns false if it's refused.
 pub fn rearrange(selection: Selection, arrangement: Arrangement) -> Bool {
   change(selection.arranged(arrangement)) catch refusal {

@@ -16,8 +16,14 @@ pub view HelpDialog(on.close) {
         <li><b>"{pen.label}. "</b> "{pen.manner}, every {pen.period} frames."</li>
       }
     </ul>
+    <p>
+      <b>"Select "</b>
+      "takes the lines inside a loop, or the one that you tap. Drag the box to move them, a corner "
+      "to resize them, or the knob to turn them. You can also flip, copy or delete them, or choose "
+      "a color or a pen for them. They stay joined, and closed shapes bring their colors along."
+    </p>
     <p>"Your doodle is kept in this browser. Save it as a strip of frames, or as a GIF."</p>
-    <shortcuts.Sheet class="keys wide-only" commands={commands.keyboard}/>
+    <shortcuts.Sheet class="keys wide-only" commands={commands.all_keys}/>
     <footer><button type="button" on.click={on.close()}>"Close"</button></footer>
   </dialog.Dialog>
 }

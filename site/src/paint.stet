@@ -41,7 +41,7 @@ pub fn paint_picture(brush: Brush, picture: Picture, places: [Point], marked: [S
 
 // A rim for each selected line, to go under the ink. It has two colors, so as to show on any other.
 pub fn paint_marks(brush: Brush, picture: Picture, places: [Point], marked: [Size]) {
-  for (color, width) in [(mark_color, 7 * pixel / 2), ("#ffffff", 2 * pixel)] {
+  for (color, width) in [(mark_color, 3 * pixel), ("#ffffff", 3 * pixel / 2)] {
     for i in marked {
       brush.begin_path()
       trace_knots(brush, picture.cartoon.rig.web.lines[i], places)

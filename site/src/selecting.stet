@@ -1,6 +1,8 @@
 // The lines that are selected, and what has been done to them so far.
 import ./desk
+import ./rules/colors { Color }
 import ./rules/handles { Grip, dragged, grip_at }
+import ./rules/pens { Pen }
 import ./rules/picking { line_at, lines_inside }
 import ./rules/placement { Placement }
 import ./rules/point { Point }
@@ -39,9 +41,11 @@ pub fn surround(trail: [Point]) {
   if chosen.is_empty() { end() } else { select(chosen) }
 }
 
-fn select(chosen: Set<Size>) {
-  @selection = Selection(desk.picture, chosen)
-  @arrangement = Arrangement {}
+fn select(chosen: Set<Size>) { hold(Selection(desk.picture, chosen)) }
+
+fn hold(take chosen: Selection) {
+  @arrangement = chosen.first_arrangement()
+  @selection = chosen
   @revision = desk.revision
 }
 
@@ -60,7 +64,24 @@ pub fn nudge(step: Point) {
   if @selection is some(held) { place(held.figure.moved(@arrangement.placement, step)) }
 }
 
+pub fn flip() {
+  if @selection is some(held) { place(held.figure.flipped(@arrangement.placement)) }
+}
+
 pub fn place(placement: Placement) { arrange(Arrangement { ..@arrangement, placement }) }
+pub fn give_pen(pen: Pen) { arrange(Arrangement { ..@arrangement, pen }) }
+pub fn give_color(color: Color) { arrange(Arrangement { ..@arrangement, color }) }
+
+pub fn duplicate() {
+  if not @is_active { return }
+  twin = Selection(desk.picture, Set.of(@marked), is_copy: true)
+  if desk.rearrange(twin, twin.first_arrangement()) { hold(twin) }
+}
+
+pub fn delete() {
+  if @is_active and @selection is some(held) { desk.delete(held) }
+  end()
+}
 
 fn arrange(next: Arrangement) {
   if @is_active

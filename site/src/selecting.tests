@@ -160,7 +160,7 @@ test "an eye is dragged across a face with its color, in one step that's stored"
   }
 }
 
-test "a face is dragged under an eye" {
+test "a face is dragged under an eye, given a color and a pen, and deleted" {
   tab = open_with_a_face()
   eye = strokes(tab)[1..].list()
   drag(tab, [(250, 100)])
@@ -169,6 +169,18 @@ test "a face is dragged under an eye" {
   expect colors(tab, probes) == ["White", "Lime", "bare"]
   tab.pointer_up()
   expect colors(tab, probes) == ["White", "Lime", "bare"] and strokes(tab)[1..] == eye
+
+  for button in ["Blue", "Doze"] { tab.click(button) }
+  expect strokes(tab) == [Stroke { ..square(130, 100, 300), pen: :doze, color: :blue }] + eye
+  expect colors(tab, probes) == ["White", "Lime", "bare"] and selected(tab) == "1 line selected"
+  expect not rows_of(tab, "#3b74e8", 250, 100).is_empty()
+
+  way = each("Delete", "delete", "backspace")
+  if way == "Delete" { tab.click(way) } else { tab.press(way) }
+  expect strokes(tab) == eye and colors(tab, probes) == ["White", "bare", "bare"]
+  expect selected(tab) == "nothing" and ["Flip", "Copy", "Delete"].all(it => tab.is_disabled(it))
+  for _ in 0..2 { tab.click("Undo") }
+  expect strokes(tab)[0] == Stroke { ..square(130, 100, 300), color: :blue }
 }
 
 test "a color comes back when the line that held it does" {
@@ -331,4 +343,46 @@ test "a finger on a phone selects, moves, resizes and turns" {
   expect strokes(tab) == [square(270, 270, 100)]
   slide(tab, [(320, 200), (500, 320)])
   expect strokes(tab)[0].points[0] == at(370, 270)
+}
+
+test "a copy is moved, flipped and turned, and leaves the first as it was" {
+  triangle = line([(100, 100), (200, 100), (100, 200), (100, 100)])
+  tab = open_with([triangle])
+  fill(tab, "Orange", 130, 130)
+  before = stored(tab)
+  drag(tab, [(150, 100)])
+  tab.click("Copy")
+  drag(tab, [(150, 150), (430, 130)])
+  expect strokes(tab)[1].points[0] == at(400, 100)
+  tab.click("Flip")
+  expect strokes(tab)[1].points[0] == at(500, 100)
+  expect colors(tab, [(480, 130), (415, 160)]) == ["Orange", "bare"]
+  expect turn_to(tab, 600, 150) == ["90°"]
+  expect strokes(tab) == [triangle, line([(500, 200), (500, 100), (400, 200), (500, 200)])]
+  expect colors(tab, [(115, 115), (135, 135), (160, 115)]) == ["Orange", "Orange", "Orange"]
+  for _ in 0..4 { tab.click("Undo") }
+  expect stored(tab) == before
+}
+
+test "a shape that's deleted leaves no mark on what it was put over" {
+  tab = open_with([square(100, 100, 200), square(400, 100, 180)])
+  fill(tab, "Tomato", 200, 200)
+  fill(tab, "Blue", 500, 200)
+  drag(tab, [(500, 100)])
+  if each(false, true) { tab.click("Copy") }
+  drag(tab, [(500, 200), (200, 200)])
+  expect colors(tab, [(200, 200)]) == ["Blue"]
+  tab.click("Delete")
+  expect colors(tab, [(200, 200)]) == ["Tomato"]
+}
+
+test "a copy that's past the limit on ink is refused, and the lines stay selected" {
+  set_time_limit(120s)
+  dots = List.filled_by(50, i => line([(100 + 7 * i % 19, 100 + 11 * i % 17)], nib: :bold))
+  tab = open_with(dots)
+  before = stored(tab)
+  loop_around(tab, 50, 50, 200, 200)
+  tab.click("Copy")
+  expect tab.is_visible("There's too much ink here to make that change. Erase some to make room.")
+  expect stored(tab) == before and tab.is_disabled("Undo") and selected(tab) == "50 lines selected"
 }

@@ -1,9 +1,11 @@
 .toolbox > div { display: grid; gap: 6px; }
 .tools { grid-template-columns: repeat(4, 1fr); }
+.tools > div { display: contents; }
 .pens { grid-template-columns: repeat(2, 1fr); }
 .nibs { grid-template-columns: repeat(3, 1fr); }
 .colors { grid-template-columns: repeat(7, 1fr); }
 
+.tools .tile { padding-inline: 0; font-size: 12px; }
 .tools :global(svg) { width: 22px; height: 22px; }
 .nibs .tile { grid-template-rows: 16px auto; }
 .nib { width: 34px; border-radius: 99px; background: currentColor; }

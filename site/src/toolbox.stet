@@ -5,11 +5,15 @@ import ./rules/colors { Color }
 import ./rules/doodle { Nib, Stroke }
 import ./rules/outlines { outline }
 import ./rules/pens { Pen }
+import ./selecting
 import ./tools { Tool }
 
 pub view Toolbox() {
   <section class="panel toolbox" aria-label="Toolbox">
-    <Tools/>
+    <div class="tools">
+      <Tools/>
+      <SelectionButtons/>
+    </div>
     <Pens/>
     <Nibs/>
     <Colors/>
@@ -18,7 +22,7 @@ pub view Toolbox() {
 }
 
 view Tools() {
-  <div class="tools" role="group" aria-label="Tool">
+  <div role="group" aria-label="Tool">
     for tool in Tool.all {
       <button class="tile" aria-pressed={tools.tool == tool} on.click={tools.pick_tool(tool)}>
         match tool {
@@ -31,6 +35,23 @@ view Tools() {
         {tool.label}
       </button>
     }
+  </div>
+}
+
+view SelectionButtons() {
+  <div role="group" aria-label="Selection">
+    <button class="tile" disabled={not selecting.is_active} on.click={selecting.flip()}>
+      <Icon name={icons.flip_vertical_2}/>
+      "Flip"
+    </button>
+    <button class="tile" disabled={not selecting.is_active} on.click={selecting.duplicate()}>
+      <Icon name={icons.copy_plus}/>
+      "Copy"
+    </button>
+    <button class="tile" disabled={not selecting.is_active} on.click={selecting.delete()}>
+      <Icon name={icons.trash_2}/>
+      "Delete"
+    </button>
   </div>
 }
 

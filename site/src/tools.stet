@@ -9,7 +9,7 @@ pub table Tool | label: Str | hint: Str {
   fill         | "Fill"     | "Tap inside a closed shape to color it."
   erase        | "Erase"    | "Sweep over lines to erase them, or tap a color to wipe it."
   swap         | "Swap"     | "Pick a pen, and sweep over lines to make them move its way."
-  select       | "Select"   | "Draw a loop around some lines, or tap one, to select it."
+  select       | "Select"   | "Draw a loop around lines, or tap one, to select."
 }
 
 pub var tool = Tool.draw
@@ -22,7 +22,7 @@ pub var line_color = Color.ink
 pub var fill_color: Color? = Color.lemon
 pub live color: Color? = if @tool == :fill { @fill_color } else { @line_color }
 
-const selection_hint = "Drag the box to move it, a corner to resize, or the knob to turn."
+const selection_hint = "Drag the box, a corner to resize, or the knob to turn."
 
 pub live hint: Str = if selecting.is_active { selection_hint } else if @color is none { "Tap inside a shape to wipe its color." } else { @tool.hint }
 
@@ -37,7 +37,7 @@ pub fn pick_tool(choice: Tool) {
 
 pub fn pick_pen(choice: Pen) {
   @pen = choice
-  if @tool != :swap { pick_tool(:draw) }
+  if selecting.is_active { selecting.give_pen(choice) } else if @tool != :swap { pick_tool(:draw) }
 }
 
 pub fn pick_nib(choice: Nib) {
@@ -52,6 +52,6 @@ pub fn pick_color(choice: Color) {
     @fill_color = choice
   } else {
     @line_color = choice
-    pick_tool(:draw)
+    if selecting.is_active { selecting.give_color(choice) } else { pick_tool(:draw) }
   }
 }
