@@ -9,7 +9,17 @@ import ./rules/pens { Pen }
 import ./rules/point { Point, pixel }
 import ./tools { Tool }
 
-pub type Request = tool(Tool) | pen(Pen) | undo | redo | play_or_pause | xray | new_sheet | let_go | nudge(x: Int, y: Int) | delete
+pub type Request =
+  | tool(Tool)
+  | pen(Pen)
+  | undo
+  | redo
+  | play_or_pause
+  | xray
+  | new_sheet
+  | let_go
+  | nudge(x: Int, y: Int)
+  | delete
 
 const keyboard: List<Command<Request>> = [
   Command { id: :tool(:draw), label: "Draw", keys: "d" },

@@ -19,7 +19,9 @@ table Aim | slip: F64 | reach: F64 {
   blunt   | 7.0       | 22.0
 }
 
-fn aim_of(event: PointerEvent) -> Aim { if event.touch or event.pen { :blunt } else { :sharp } }
+fn aim_of(event: PointerEvent) -> Aim {
+  if event.touch or event.pen { :blunt } else { :sharp }
+}
 
 // It keeps the tool that it began with.
 data Gesture {
@@ -39,8 +41,13 @@ var hovered: Grip? = none
 pub live is_busy = @gesture is not none
 
 // The part of a selection that's held, or that a press would take hold of.
-pub live grip: Grip? =
-  if not selecting.is_active { none } else if @gesture is some(held) { held.grip } else { @hovered }
+pub live grip: Grip? = if not selecting.is_active {
+  none
+} else if @gesture is some(held) {
+  held.grip
+} else {
+  @hovered
+}
 
 // A sweep or a grip knows strokes by their places in the list, so it can't outlast a change to the
 // picture. Redo or another tab could make one.
@@ -57,8 +64,14 @@ pub live wet_stroke = if @gesture is some(held) { stroke_of(held) } else { none 
 pub live swept: Set<Size> = @gesture?.swept else Set()
 
 // The loop that's being drawn around some lines.
-pub live lasso: List<Point> =
-  if @gesture is some(held) and held.tool == :select and held.grip is none and not held.is_tap { held.trail } else { [] }
+pub live lasso: List<Point> = if @gesture is some(held)
+    and held.tool == :select
+    and held.grip is none
+    and not held.is_tap {
+  held.trail
+} else {
+  []
+}
 
 // Where the selected lines are being dragged to.
 pub live trial: Placement? = if @gesture is some(held) { trial_of(held) } else { none }
@@ -135,7 +148,11 @@ pub fn let_go() { @gesture = none }
 // Select follows the pointer past the edge, to loop a line that's on it or to push one up to it.
 fn place_of(event: PointerEvent, tool: tools.Tool) -> Point {
   place = (Vector { x: event.x, y: event.y } * scale_of(event)).rounded()
-  if tool == :select { sheet.grown(3 * sheet_size).nearest_to(place) } else { nearest_on_sheet(place) }
+  if tool == :select {
+    sheet.grown(3 * sheet_size).nearest_to(place)
+  } else {
+    nearest_on_sheet(place)
+  }
 }
 
 // How many of the sheet's pixels there are to one of the screen's.

@@ -61,7 +61,13 @@ pub fn paint_lasso(brush: Brush, trail: [Point]) {
 }
 
 // A selection that's being dragged. It holds still, and the other lines' knots are at `places`.
-pub fn paint_lifted(brush: Brush, selection: Selection, arrangement: Arrangement, places: [Point], has_colors: Bool) {
+pub fn paint_lifted(
+  brush: Brush,
+  selection: Selection,
+  arrangement: Arrangement,
+  places: [Point],
+  has_colors: Bool,
+) {
   carried = selection.carried(arrangement.placement)
   rest = Layer { shapes: selection.rest.shapes(), places }
   if has_colors {

@@ -1,5 +1,5 @@
-// The box around the selected lines, and its handles. They lie over the sheet, which goes on hearing
-// the pointer.
+// The box around the selected lines, and its handles. They lie over the sheet, which goes on
+// hearing the pointer.
 import icons { Icon }
 import ./hand
 import ./selecting
@@ -17,6 +17,7 @@ pub view SelectionBox() {
   is_turning = hand.grip is some(:turner)
   box = box_around(selection.figure.bounds(if is_turning { start } else { shown }))
   middle = selection.figure.middle(start)
+
   <div
     class="selection"
     role="img"

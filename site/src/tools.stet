@@ -24,7 +24,13 @@ pub live color: Color? = if @tool == :fill { @fill_color } else { @line_color }
 
 const selection_hint = "Drag the box, a corner to resize, or the knob to turn."
 
-pub live hint: Str = if selecting.is_active { selection_hint } else if @color is none { "Tap inside a shape to wipe its color." } else { @tool.hint }
+pub live hint: Str = if selecting.is_active {
+  selection_hint
+} else if @color is none {
+  "Tap inside a shape to wipe its color."
+} else {
+  @tool.hint
+}
 
 pub var shows_xray = false
 

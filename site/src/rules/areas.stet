@@ -160,8 +160,8 @@ pub fn Areas.shapes(self, web: Web, fills: [Fill]) -> List<Shape> {
   })
 }
 
-// Fills that give some of the areas the colors that are `wanted`. Each hint that does more good than
-// harm is poured first, which saves pouring each cell of a scribble by itself.
+// Fills that give some of the areas the colors that are `wanted`. Each hint that does more good
+// than harm is poured first, which saves pouring each cell of a scribble by itself.
 pub fn Areas.fills_for(self, web: Web, wanted: Map<Size, Color?>, hints: [Fill]) -> List<Fill> {
   var fills = List<Fill>(), colors: List<Color?> = List.filled(@areas.size, none)
   for hint in hints {

@@ -24,9 +24,7 @@ pub fn Layer.closed_by(strokes: [Stroke]) -> Layer {
 const breadth_slack = 2
 
 // Whether a selected shape's color goes over that of a shape that the other lines close.
-fn covers(carried: Shape, other: Shape) -> Bool {
-  other.breadth + breadth_slack >= carried.breadth
-}
+fn covers(carried: Shape, other: Shape) -> Bool { other.breadth + breadth_slack >= carried.breadth }
 
 // The order in which to paint the shapes of both layers, so that each is under those that cover it.
 // It gives whether each is carried, and its place in its own layer.
@@ -120,7 +118,11 @@ fn Layer.rows(self) -> List<List<Span>> {
   crossings.map(row => {
     ends = row.sorted()
     List
-      .filled_by(ends.size / 2, i => Span { shape: ends[2 * i].0, left: ends[2 * i].1, right: ends[2 * i + 1].1 })
+      .filled_by(ends.size / 2, i => Span {
+        shape: ends[2 * i].0,
+        left: ends[2 * i].1,
+        right: ends[2 * i + 1].1,
+      })
       .filter(span => span.left < span.right)
       .sorted_by(span => span.left)
   })

@@ -31,9 +31,7 @@ pub type Figure { points: List<Point>, box: Bounds }
 
 pub fn Figure.new(take points: List<Point>) -> Figure { Figure { box: bounds_of(points), points } }
 
-fn bounds_of(points: [Point]) -> Bounds {
-  Bounds.around(points) else panic("a figure has a point")
-}
+fn bounds_of(points: [Point]) -> Bounds { Bounds.around(points) else panic("a figure has a point") }
 
 // Sines and cosines are counted in millionths. They're then exact for a right angle, so that flips
 // and quarter turns bend nothing.
@@ -65,9 +63,7 @@ pub fn Figure.middle(self, placement: Placement) -> Point {
   placement.shift.plus(Point { x: (@box.left + @box.right) / 2, y: (@box.top + @box.bottom) / 2 })
 }
 
-pub fn Figure.bounds(self, placement: Placement) -> Bounds {
-  bounds_of(@carry(@points, placement))
-}
+pub fn Figure.bounds(self, placement: Placement) -> Bounds { bounds_of(@carry(@points, placement)) }
 
 pub fn Figure.fits(self, placement: Placement) -> Bool {
   @carry(@points, placement).all(point => sheet.has(point))
