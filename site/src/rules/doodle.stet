@@ -101,6 +101,11 @@ pub fn Stroke.segments(self) -> List<Segment> {
 
 // The segments that `Stroke.segments` makes of one leg.
 pub fn parts_of(leg: Segment) -> List<Segment> {
+  claim every part in result {
+    part.radius == leg.radius and leg.rounds_to(part.from) and leg.rounds_to(part.to)
+  }
+
+  proof rounds_to_its_ends(leg)
   if leg.from == leg.to { [leg] } else { cut_up(leg) }
 }
 

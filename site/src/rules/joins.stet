@@ -1,17 +1,31 @@
-// Keeps lines joined when they're resized or turned. Lines that cross go on crossing by themselves.
-// But ink keeps its width, so where only the ink touched, a gap may open.
+// Keeps lines joined when they're resized or turned. Ink keeps its width, so where only the ink
+// touched, a gap may open.
+import ./bounds { Bounds, overlapping_pairs }
 import ./contacts { Stretch, bleed, stitched_pairs, touching_box }
 import ./doodle { Stroke, parts_of }
 import ./point { Point }
+import ./promises { come_within }
 import ./segment { Segment }
+
+part proofs/joins
+
+// Lines with this much paper between them are surely joined, however they're rounded.
+pub const sure_bleed = bleed - 5
+
+// And this is the most paper that rounding could hide in a touch.
+pub const widest_gap = bleed + 5
 
 // The straight part of a line that ends at its point number `end`.
 pub data Leg { line: Size, end: Size }
 
-// Two legs that a stitch holds together. They may be parts of one line.
+// Two legs whose ink touches. They may be parts of one line.
 pub data Touch { first: Leg, second: Leg }
 
 fn Leg.in_strokes(self, strokes: [Stroke]) -> Segment {
+  require @line < strokes.size, @end < strokes[@line].points.size
+  claim never panics
+  claim result == strokes[@line].leg(@end)
+
   stroke = strokes[@line]
   Segment {
     from: stroke.points[max(@end - 1, 0)],
@@ -20,7 +34,137 @@ fn Leg.in_strokes(self, strokes: [Stroke]) -> Segment {
   }
 }
 
+pub spec fn are_touches_of(touches: [Touch], strokes: [Stroke]) -> Bool {
+  every b, second in strokes {
+    every a, first in strokes[..b] {
+      if come_within(first, second, first.nib.radius + second.nib.radius + sure_bleed) {
+        has_touch(touches, a, b)
+      }
+    }
+  }
+}
+
+// There's one at each stitch, since any of them may close a shape. Lines that have no stitch cross
+// or meet, and get one where they do.
 pub fn find_touches(strokes: [Stroke]) -> List<Touch> {
+  claim are_touches_of(result, strokes)
+
+  var touches = stitched_touches(strokes)
+  stitched = Set.of(touches.map(touch => (touch.first.line, touch.second.line)))
+  touches + closest_touches(strokes)
+    .filter(touch => not stitched.has((touch.first.line, touch.second.line)))
+}
+
+fn legs_of(strokes: [Stroke]) -> List<Leg> {
+  claim every leg in result {
+    leg.line < strokes.size and leg.end < strokes[leg.line].points.size
+  }
+
+  claim every line, stroke in strokes {
+    every end in 0..stroke.points.size { result.has(Leg { line, end }) }
+  }
+
+  var legs = List<Leg>()
+  for line, stroke in strokes {
+    for end in 0..stroke.points.size { legs.push(Leg { line, end }) }
+  }
+
+  legs
+}
+
+// For each two lines that touch, the legs that come closest.
+fn closest_touches(strokes: [Stroke]) -> List<Touch> {
+  claim are_touches_of(result, strokes)
+
+  legs = legs_of(strokes)
+  segments = legs.map(leg => leg.in_strokes(strokes))
+  pairs = touching_pairs(segments, legs.map(leg => leg.line))
+  var closest = Map<(Size, Size), (Int, Touch)>()
+  for at, (a, b) in pairs {
+    invariant every lines, (_, touch) in closest { lines == (touch.first.line, touch.second.line) }
+    invariant every (c, d) in pairs[..at] { closest.has((legs[c].line, legs[d].line)) }
+
+    found = (paper_between(segments[a], segments[b]), Touch { first: legs[a], second: legs[b] })
+    edit best = closest.get_or_insert((legs[a].line, legs[b].line), found)
+    if found.0 < best.0 { best = found }
+  }
+
+  touches = closest.values().map(it => it.1)
+  prove every (a, b) in pairs { has_touch(touches, legs[a].line, legs[b].line) }
+  prove every a, first in legs {
+    every b, second in legs {
+      if first.line < second.line
+          and surely_touch(
+            strokes[first.line].leg(first.end),
+            strokes[second.line].leg(second.end),
+          ) {
+        has_touch(touches, first.line, second.line)
+      }
+    }
+  } by {
+    prove pairs.has((a, b))
+  }
+
+  proof touches_of_all_legs(touches, strokes, legs)
+  touches
+}
+
+// The segments of different lines that surely touch, with the earlier line's first.
+fn touching_pairs(segments: [Segment], lines: [Size]) -> List<(Size, Size)> {
+  require lines.size == segments.size
+  claim every (a, b) in result { a < segments.size and b < segments.size }
+  claim every a, first in segments {
+    every b, second in segments {
+      if lines[a] < lines[b] and surely_touch(first, second) { result.has((a, b)) }
+    }
+  }
+
+  near = near_pairs(segments.map(touching_box), lines)
+  prove every a, first in segments {
+    every b, second in segments {
+      if lines[a] < lines[b] and surely_touch(first, second) { near.has((a, b)) }
+    }
+  } by {
+    boxes_overlap_if_touching(first, second)
+  }
+
+  var pairs = List<(Size, Size)>()
+  for i, (a, b) in near {
+    invariant every (c, d) in near[..i] {
+      if surely_touch(segments[c], segments[d]) { pairs.has((c, d)) }
+    }
+
+    if paper_between(segments[a], segments[b]) <= sure_bleed { pairs.push((a, b)) }
+  }
+
+  pairs
+}
+
+fn near_pairs(boxes: [Bounds], lines: [Size]) -> List<(Size, Size)> {
+  require lines.size == boxes.size
+  claim every (a, b) in result { a < boxes.size and b < boxes.size }
+  claim every a in 0..boxes.size {
+    every b in 0..boxes.size {
+      if lines[a] < lines[b] and boxes[a].overlaps(boxes[b]) { result.has((a, b)) }
+    }
+  }
+
+  overlapping_pairs(boxes, lines).map(((a, b)) => if lines[a] < lines[b] { (a, b) } else { (b, a) })
+}
+
+// It's negative where ink overlaps.
+fn paper_between(a: Segment, b: Segment) -> Int {
+  claim a.comes_within(b, result + a.radius + b.radius + 3)
+  claim every reach: Size {
+    if a.comes_within(b, reach) { result <= reach - a.radius - b.radius }
+  }
+
+  crossing = a.crossing(b) else return a.gap(b)
+  proof within_if_both_round_to(a, b, crossing, 3)
+  -Int(a.radius) - b.radius
+}
+
+fn stitched_touches(strokes: [Stroke]) -> List<Touch> {
   var stretches = List<Stretch>(), legs = List<Leg>()
   for line, stroke in strokes {
     is_dot = stroke.points.all(point => point == stroke.points[0])
@@ -46,32 +190,79 @@ pub fn find_touches(strokes: [Stroke]) -> List<Touch> {
 
 // The strokes, with one carried on to meet the other wherever one of their touches has opened.
 pub fn rejoined(strokes: [Stroke], touches: [Touch]) -> List<Stroke> {
-  var mended: List<Stroke> = strokes
-  for touch in touches {
-    (first, second) = (touch.first.in_strokes(strokes), touch.second.in_strokes(strokes))
-    if still_touch(first, second) { continue }
-    (here, there) = first.closest_points(second)
+  claim all_go_along(result, strokes)
+  claim every touch in touches { are_joined(result, touch.first.line, touch.second.line) }
 
-    // At least one of those is a point of its stroke. The end of a line is the best to carry on.
-    if is_tip(strokes[touch.first.line], here)
-        or ((here == first.from or here == first.to)
-          and not is_tip(strokes[touch.second.line], there)) {
-      mended[touch.first.line] = carried_on(mended[touch.first.line], here, there)
-    } else {
-      mended[touch.second.line] = carried_on(mended[touch.second.line], there, here)
+  var mended: List<Stroke> = strokes
+  for i, touch in touches {
+    invariant all_go_along(mended, strokes)
+    invariant every done in touches[..i] { are_joined(mended, done.first.line, done.second.line) }
+
+    spec before = mended
+    rejoin(edit mended, strokes, touch)
+    prove every done in touches[..i] { are_joined(mended, done.first.line, done.second.line) } by {
+      stay_joined(mended, before, done.first.line, done.second.line)
     }
   }
 
   mended
 }
 
+fn rejoin(edit mended: List<Stroke>, strokes: [Stroke], touch: Touch) {
+  proved require all_go_along(mended, strokes)
+  claim all_go_along(mended, strokes) and all_go_along(mended, old mended)
+  claim are_joined(mended, touch.first.line, touch.second.line)
+
+  (first, second) = (touch.first.in_strokes(strokes), touch.second.in_strokes(strokes))
+  if still_touch(first, second) {
+    proof stay_joined(mended, strokes, touch.first.line, touch.second.line)
+    return
+  }
+
+  // At least one of these is a point of its stroke. The end of a line is the best to carry on.
+  (here, there) = first.closest_points(second)
+  is_first = is_tip(strokes[touch.first.line], here)
+    or ((here == first.from or here == first.to) and not is_tip(strokes[touch.second.line], there))
+  (line, from, to) = if is_first {
+    (touch.first.line, here, there)
+  } else {
+    (touch.second.line, there, here)
+  }
+
+  mended[line] = carried_on(mended[line], from, to)
+  proof joined_if_carried_on(
+    mended,
+    strokes,
+    line,
+    to,
+    if is_first { touch.second } else { touch.first },
+  )
+}
+
 // This measures the very segments that will be stitched, since rounding decides a touch that's
 // just as wide as the bleed.
 fn still_touch(first: Segment, second: Segment) -> Bool {
+  claim if result {
+    first.comes_within(second, first.radius + second.radius + widest_gap)
+  }
+
   others = parts_of(second).filter(part => touching_box(part).overlaps(touching_box(first)))
-  parts_of(first).any(part => {
-    others.any(other => part.crossing(other) is not none or part.gap(other) <= bleed)
-  })
+  for part in parts_of(first) {
+    for other in others {
+      gap = paper_between(part, other)
+      if gap > bleed { continue }
+      proof within_if_farther(
+        part,
+        other,
+        gap + part.radius + other.radius + 3,
+        bleed + part.radius + other.radius + 3,
+      )
+      proof within_if_parts_touch(first, second, part, other)
+      return true
+    }
+  }
+
+  false
 }
 
 fn is_tip(stroke: Stroke, point: Point) -> Bool {
@@ -80,6 +271,8 @@ fn is_tip(stroke: Stroke, point: Point) -> Bool {
 
 // From anywhere but an end, the line goes there and back. So it keeps every leg that it had.
 fn carried_on(stroke: Stroke, from: Point, to: Point) -> Stroke {
+  claim result.points.has(to) and goes_along(result, stroke)
+
   points = stroke.points
   if points.last() == from { return Stroke { ..stroke, points: points + [to] } }
   at = points.find(from) else panic("a line is carried on from one of its points")

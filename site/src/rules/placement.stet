@@ -37,14 +37,23 @@ fn bounds_of(points: [Point]) -> Bounds { Bounds.around(points) else panic("a fi
 // and quarter turns bend nothing.
 const million = 1_000_000
 
-fn millionths(ratio: F64) -> Int {
-  (ratio * F64(million)).round().to_int() else panic("a sine is a finite number")
-}
+const cosines: List<Int> = List.filled_by(360 / turn_step, steps => {
+  cosine = (tau * F64(steps * turn_step) / 360.0).cos()
+  (cosine * F64(million)).round().to_int_clamped(-million, million)
+})
+
+fn cosine(degrees: Int) -> Int { cosines[degrees.floor_mod(360) / turn_step] }
 
 // Where a placement takes each of some points that go along with the figure.
 pub fn Figure.carry(self, points: [Point], placement: Placement) -> List<Point> {
-  angle = tau * F64(placement.degrees) / 360.0
-  (cos, sin) = (millionths(angle.cos()), millionths(angle.sin()))
+  claim result.size == points.size
+
+  // A move squashes nothing.
+  claim if placement == Placement { shift: placement.shift } {
+    every i, point in points { result[i] == point.plus(placement.shift) }
+  }
+
+  (cos, sin) = (cosine(placement.degrees), cosine(90 - placement.degrees))
 
   // The middle may be between two whole positions, so this works in halves.
   middle = Point { x: @box.left + @box.right, y: @box.top + @box.bottom }

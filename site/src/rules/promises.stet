@@ -27,7 +27,7 @@ pub spec fn keeps_touches(strokes: [Stroke], web: Web, frame: [Point]) -> Bool {
   }
 }
 
-spec fn come_within(first: Stroke, second: Stroke, reach: Int) -> Bool {
+pub spec fn come_within(first: Stroke, second: Stroke, reach: Int) -> Bool {
   any i in 0..first.points.size {
     any j in 0..second.points.size { first.leg(i).comes_within(second.leg(j), reach) }
   }

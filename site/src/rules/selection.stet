@@ -3,13 +3,15 @@
 // when the lines were selected, so the ones that were tried on the way leave no mark.
 import ./areas { Shape }
 import ./colors { Color }
-import ./doodle { Doodle, Fill, Stroke, sheet }
-import ./joins { Touch, find_touches, rejoined }
+import ./doodle { Course, Doodle, Fill, Stroke, sheet }
+import ./joins { Touch, are_touches_of, find_touches, rejoined }
 import ./layers { Layer, Stack }
 import ./pens { Pen }
 import ./picture { Picture, Refusal }
 import ./placement { Figure, Placement }
 import ./point { Point, pixel }
+
+part proofs/selection
 
 // Without a pen or a color, each line keeps its own.
 pub data Arrangement { placement: Placement = Placement {}, pen: Pen? = none, color: Color? = none }
@@ -27,13 +29,22 @@ pub type Selection {
   pub readonly rest: Picture,
   touches: List<Touch>,
 }
+  claim are_picked_from(@before.doodle.strokes, @lines, @slots, @is_copy)
+  claim are_touches_of(@touches, @lines)
 
 pub fn Selection.new(picture: Picture, chosen: Set<Size>, is_copy: Bool = false) -> Selection {
   require not chosen.is_empty()
+  claim result.before.doodle == picture.doodle and result.is_copy == is_copy
+  claim is_copy or every i: Size {
+    if i < picture.doodle.strokes.size { result.slots.has(i) == chosen.has(i) }
+  }
 
   strokes = picture.doodle.strokes
   var lines = List<Stroke>(), slots = List<Size>(), others = Set<Size>()
   for i, stroke in strokes {
+    invariant are_picked_from(strokes, lines, slots, is_copy)
+    invariant is_copy or every slot: Size { slots.has(slot) == (slot < i and chosen.has(slot)) }
+
     if chosen.has(i) {
       slots.push(if is_copy { strokes.size + lines.size } else { i })
       lines.push(stroke)
@@ -63,15 +74,26 @@ pub fn Selection.first_arrangement(self) -> Arrangement {
 }
 
 pub fn Selection.arranged(self, arrangement: Arrangement) -> Picture fails Refusal {
+  claim if succeeds { @leaves_the_rest(result.doodle.strokes) }
+  claim if succeeds { @keeps_its_lines(result.doodle.strokes, arrangement) }
+  claim if succeeds { @keeps_its_joins(result.doodle.strokes) }
+  claim if arrangement == Arrangement {} and not @is_copy {
+    succeeds and result.doodle == @before.doodle
+  }
+
   placement = arrangement.placement
-  if not @figure.fits(placement) { fail Refusal.off_the_sheet }
-  placed = @lines.map(line => Stroke { ..line, points: @figure.carry(line.points, placement) })
-  if placed == @lines and not @is_copy {
-    return Picture(Doodle { ..@before.doodle, strokes: @strokes_with(placed, arrangement) })
+  placed = @placed(arrangement)
+  if not @is_copy and placed.map(line => line.points) == @lines.map(line => line.points) {
+    strokes = @strokes_with(placed)
+    proof joins_kept_in_place(self, placed, strokes)
+    return Picture(Doodle { ..@before.doodle, strokes })
   }
 
   joined = rejoined(placed, @touches)
-  bare = Picture.within_limits(@strokes_with(joined, arrangement))
+  strokes = @strokes_with(joined)
+  proof joins_kept_by_touches(self, joined, strokes)
+  proof lines_kept(self, arrangement, placed, joined, strokes)
+  bare = Picture.within_limits(strokes)
   stack = Stack {
     before: Layer.of(@before),
     rest: Layer.of(@rest),
@@ -103,16 +125,44 @@ fn Selection.carried_fills(self, placement: Placement) -> List<Fill> {
   carried
 }
 
-// All the doodle's strokes, with these in place of the selected ones.
-fn Selection.strokes_with(self, placed: [Stroke], arrangement: Arrangement) -> List<Stroke> {
-  var strokes = @before.doodle.strokes
-  if @is_copy { strokes.extend(@lines) }
-  for i, line in placed {
-    strokes[@slots[i]] = Stroke {
-      ..line,
+fn Selection.placed(self, arrangement: Arrangement) -> List<Stroke> fails Refusal {
+  claim if succeeds {
+    @are_placed(result, arrangement) and result.size == @lines.size
+  }
+
+  claim if arrangement == Arrangement {} { succeeds and result == @lines }
+
+  var placed = List<Stroke>()
+  for i, line in @lines {
+    invariant placed.size == i and @are_placed(placed, arrangement)
+    invariant if arrangement == Arrangement {} { placed == @lines[..i] }
+
+    moved = @figure.carry(line.points, arrangement.placement)
+    prove if arrangement == Arrangement {} { moved == line.points }
+    placed.push(Stroke {
       pen: arrangement.pen else line.pen,
       color: arrangement.color else line.color,
-    }
+      nib: line.nib,
+      points: Course.of(moved) else fail Refusal.off_the_sheet,
+    })
+  }
+
+  placed
+}
+
+// All the doodle's strokes, with these in place of the selected ones.
+fn Selection.strokes_with(self, lines: [Stroke]) -> List<Stroke> {
+  proved require lines.size == @lines.size
+  claim @leaves_the_rest(result) and @are_in_slots(lines, result)
+  claim if lines == @lines and not @is_copy { result == @before.doodle.strokes }
+
+  if @is_copy { return @before.doodle.strokes + lines }
+  var strokes = @before.doodle.strokes
+  for i, line in lines {
+    invariant @leaves_the_rest(strokes) and @are_in_slots(lines[..i], strokes)
+    invariant if lines == @lines { strokes == @before.doodle.strokes }
+
+    strokes[@slots[i]] = line
   }
 
   strokes

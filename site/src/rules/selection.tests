@@ -10,7 +10,7 @@ fn shifted(x: Int, y: Int) -> Arrangement {
 
 fn sized(percent: Int) -> Arrangement { Arrangement { placement: Placement { percent } } }
 
-fn are_joined(picture: Picture, a: Size, b: Size) -> Bool {
+fn are_connected(picture: Picture, a: Size, b: Size) -> Bool {
   web = picture.cartoon.rig.web
   web.pieces[web.lines[a][0]] == web.pieces[web.lines[b][0]]
 }
@@ -31,7 +31,7 @@ test "a line joins what it lands on and parts from what it left, and its end isn
 
   parted = selection.arranged(shifted(0, 8))
   expect parted.doodle.strokes == [level, line([(320, 208), (320, 288)], pen: :hiccup)]
-  expect not are_joined(parted, 0, 1)
+  expect not are_connected(parted, 0, 1)
   for lines in tracings(parted) {
     expect distance_between([lines[1][lines[1].size - 1]], [at(320, 288)]) <= 21.0
   }

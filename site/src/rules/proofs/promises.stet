@@ -44,7 +44,13 @@ spec fn thread_near(web: Web, strokes: [Stroke], number: Int, leg: Int, along: F
   ) else never
 }
 
-proof fn within_if_both_are_near(a: Segment, b: Segment, here: Place, there: Place, reach: Int) {
+pub proof fn within_if_both_are_near(
+  a: Segment,
+  b: Segment,
+  here: Place,
+  there: Place,
+  reach: Int,
+) {
   require a.comes_near(here, 1), b.comes_near(there, 1), here.is_within(there, reach)
   claim a.comes_within(b, reach + 2) and b.comes_within(a, reach + 2)
 
