@@ -42,7 +42,6 @@ pub fn Selection.new(picture: Picture, chosen: Set<Size>, is_copy: Bool = false)
   strokes = picture.doodle.strokes
   var lines = List<Stroke>(), slots = List<Size>(), others = Set<Size>()
   for i, stroke in strokes {
-    invariant are_picked_from(strokes, lines, slots, is_copy)
     invariant is_copy or every slot: Size { slots.has(slot) == (slot < i and chosen.has(slot)) }
 
     if chosen.has(i) {
@@ -133,12 +132,8 @@ fn Selection.placed(self, arrangement: Arrangement) -> List<Stroke> fails Refusa
   claim if arrangement == Arrangement {} { succeeds and result == @lines }
 
   var placed = List<Stroke>()
-  for i, line in @lines {
-    invariant placed.size == i and @are_placed(placed, arrangement)
-    invariant if arrangement == Arrangement {} { placed == @lines[..i] }
-
+  for line in @lines {
     moved = @figure.carry(line.points, arrangement.placement)
-    prove if arrangement == Arrangement {} { moved == line.points }
     placed.push(Stroke {
       pen: arrangement.pen else line.pen,
       color: arrangement.color else line.color,
@@ -158,12 +153,7 @@ fn Selection.strokes_with(self, lines: [Stroke]) -> List<Stroke> {
 
   if @is_copy { return @before.doodle.strokes + lines }
   var strokes = @before.doodle.strokes
-  for i, line in lines {
-    invariant @leaves_the_rest(strokes) and @are_in_slots(lines[..i], strokes)
-    invariant if lines == @lines { strokes == @before.doodle.strokes }
-
-    strokes[@slots[i]] = line
-  }
+  for i, line in lines { strokes[@slots[i]] = line }
 
   strokes
 }

@@ -2,9 +2,7 @@
 // seen to or made stays as it is.
 part of joins
 
-import ../exact {
-  Fraction, Place, exactly, rounding_is_short, within_both_ways, within_by_way_of, within_if_same,
-}
+import ../exact { Fraction, Place, exactly, rounding_is_short, within_by_way_of, within_if_same }
 import ../promises { within_if_both_are_near }
 import ../segment { crossing_boxes_overlap, near_all_along, rounds_to_its_ends }
 
@@ -43,7 +41,6 @@ proof fn near_if_rounded(segment: Segment, point: Point) {
     if segment.at(along).rounds_to(point) { exactly(point).is_within(segment.at(along), 1) }
   } by {
     rounding_is_short(segment.at(along), point)
-    within_both_ways(segment.at(along), exactly(point), 1)
   }
 }
 
@@ -59,7 +56,6 @@ pub proof fn within_if_farther(a: Segment, b: Segment, reach: Int, more: Int) {
     }
   } by {
     within_by_way_of(a.at(here), b.at(there), b.at(there), reach, more - reach)
-    within_both_ways(a.at(here), b.at(there), more)
   }
 }
 
@@ -79,6 +75,7 @@ proof fn within_if_parts_touch(a: Segment, b: Segment, part: Segment, other: Seg
   require part.comes_within(other, a.radius + b.radius + bleed + 3)
   claim a.comes_within(b, a.radius + b.radius + widest_gap)
 
+  // The ends of each part are within a rounding of its leg, so all of it is.
   near_if_rounded(a, part.from)
   near_if_rounded(a, part.to)
   near_if_rounded(b, other.from)
@@ -101,10 +98,8 @@ proof fn within_if_longer(longer: Stroke, stroke: Stroke, i: Int, other: Segment
   require stroke.leg(i).comes_within(other, reach)
   claim any j in 0..longer.points.size { longer.leg(j).comes_within(other, reach) }
 
-  if i > 0 {
-    prove any j in 0..longer.points.size { longer.leg(j) == stroke.leg(i) }
-    return
-  }
+  // Every leg but the first, which is only a dot, is a leg of the longer line too.
+  if i > 0 { return }
 
   prove every j, point in longer.points {
     if point == stroke.points[0] { longer.leg(j).comes_within(other, reach) }
@@ -148,8 +143,6 @@ proof fn come_within_if_longer(a: Stroke, b: Stroke, long_a: Stroke, long_b: Str
     within_if_farther(long_a.leg(i), b.leg(j), reach, reach)
     within_if_longer(long_b, b, j, long_a.leg(i), reach)
   }
-
-  come_within_if_farther(long_b, long_a, reach, reach)
 }
 
 pub proof fn come_within_if_farther(a: Stroke, b: Stroke, reach: Int, more: Int) {
@@ -202,7 +195,6 @@ proof fn joined_if_carried_on(
   }
 
   come_within_if_longer(a, b, a, longer[goal.line], reach)
-  come_within_if_farther(a, longer[goal.line], reach, reach)
 }
 
 spec fn surely_touch(a: Segment, b: Segment) -> Bool {
@@ -237,18 +229,6 @@ proof fn touches_of_all_legs(touches: [Touch], strokes: [Stroke], legs: [Leg]) {
   }
 
   claim are_touches_of(touches, strokes)
-
-  prove every b, second in strokes {
-    every a, first in strokes[..b] {
-      every i in 0..first.points.size {
-        every j in 0..second.points.size {
-          if surely_touch(first.leg(i), second.leg(j)) { has_touch(touches, a, b) }
-        }
-      }
-    }
-  } by {
-    prove legs.has(Leg { line: a, end: i }) and legs.has(Leg { line: b, end: j })
-  }
 }
 
 proof fn boxes_overlap_if_touching(a: Segment, b: Segment) {

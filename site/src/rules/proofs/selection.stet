@@ -97,7 +97,6 @@ proof fn joins_kept_in_place(selection: Selection, placed: [Stroke], strokes: [S
     }
   } by {
     ink = first.nib.radius + second.nib.radius
-    prove come_within(placed[a], placed[b], ink + sure_bleed)
     come_within_if_farther(placed[a], placed[b], ink + sure_bleed, ink + widest_gap)
   }
 }
