@@ -1,4 +1,5 @@
 // What the buttons and the keyboard can ask for.
+import browser
 import widgets/shortcuts { Command }
 import ./desk
 import ./hand
@@ -54,7 +55,14 @@ var listener = shortcuts.Listener()
 
 pub fn press_key(event: KeyEvent) {
   keys = if selecting.is_active { all_keys } else { keyboard }
-  if @listener.press(event, keys) is some(request) { run(request) }
+  request = @listener.press(event, keys) else return
+  if not (request is :nudge(..) and is_backlog(event)) { run(request) }
+}
+
+// A held key repeats faster than a dense picture can change. If every repeat counted, the lines
+// would go on moving long after it was let go.
+fn is_backlog(event: KeyEvent) -> Bool {
+  event.repeat and window.performance.now() - event.time_stamp > 100.0
 }
 
 pub fn run(request: Request) {

@@ -208,6 +208,11 @@ test "each arrow moves the lines a pixel, as one step" {
   tab.click("Undo")
   tab.press("up")
   expect strokes(tab) == [line([(101, 103)])]
+
+  drag(tab, [(101, 103)])
+  tab.key_down("right")
+  for _ in 0..3 { tab.key_repeat("right") }
+  expect strokes(tab) == [line([(105, 103)])]
 }
 
 test "a drag stops at the edge, and Escape cancels a drag before it ends the selection" {
@@ -385,4 +390,20 @@ test "a copy that's past the limit on ink is refused, and the lines stay selecte
   tab.click("Copy")
   expect tab.is_visible("There's too much ink here to make that change. Erase some to make room.")
   expect stored(tab) == before and tab.is_disabled("Undo") and selected(tab) == "50 lines selected"
+}
+
+test "sizes, angles and flips on the way leave no mark" {
+  tab = open_with_a_face()
+  before = stored(tab)
+  loop_around(tab, 130, 150, 230, 250)
+  drag(tab, [(180, 200), (390, 300)])
+  expect turn_to(tab, 490, 200) == ["45°"]
+  tab.click("Flip")
+  expect pull(tab, 60, 60) == ["300%"]
+  expect turn_to(tab, 490, 200) == ["0°"]
+  tab.click("Flip")
+  expect pull(tab, -60, -60) == ["100%"]
+  drag(tab, [(390, 300), (181, 200)])
+  tab.press("left")
+  expect stored(tab) == before
 }
