@@ -336,10 +336,11 @@ fn colored_curls(seed: u32) -> Picture {
   picture
 }
 
-test "selected shapes stay closed and keep their colors, at any size and angle" (
+test "selected shapes stay closed and keep their colors, at any size, angle and width" (
   seed: u32,
   has_curls: Bool,
   is_flipped: Bool,
+  nib: Nib?,
 ) {
   set_time_limit(120s)
   before = if has_curls { colored_curls(seed) } else { scene_from(seed).colored(seed) }
@@ -351,7 +352,7 @@ test "selected shapes stay closed and keep their colors, at any size and angle" 
   // It's put as near to where it was as it fits, so that a color that was left behind would show.
   placement = selection.figure.moved(posed, at(0, 0))
   if not selection.figure.fits(placement) { return }
-  after = selection.arranged(Arrangement { placement })
+  after = selection.arranged(Arrangement { placement, nib })
   numbers = papers(drawn_ink(strokes, extra: 5))
   clear = probes.filter(cell => numbers[cell] is not none and cell % 2 == 0).map(place_of)
   for i, place in selection.figure.carry(clear, placement) {
@@ -359,5 +360,32 @@ test "selected shapes stay closed and keep their colors, at any size and angle" 
       or after.doodle.strokes.any(stroke => {
         distance_between([place], stroke.points) <= F64(stroke.nib.radius)
       })
+  }
+}
+
+test "no color changes when some lines get bolder, or all of them get any width" (
+  seed: u32,
+  has_curls: Bool,
+  nib: Nib,
+) {
+  set_time_limit(120s)
+  before = if has_curls { colored_curls(seed) } else { scene_from(seed).colored(seed) }
+  strokes = before.doodle.strokes
+  var dice = random.new(seed), chosen = Set.of([Size(0)])
+  for i in 1..strokes.size {
+    if nib != :bold or dice.below(2) == 0 { chosen.add(i) }
+  }
+
+  after = Selection(before, chosen).arranged(Arrangement { nib })
+  numbers = papers(drawn_ink(strokes, extra: 5))
+  for place in probes.filter(cell => numbers[cell] is not none).map(place_of) {
+    expect after.color_at(place) == before.color_at(place) or after.doodle.strokes.any(stroke => {
+      distance_between([place], stroke.points) <= F64(stroke.nib.radius)
+    })
+  }
+
+  // A bolder line opens no gap, so nothing is carried on.
+  if nib == :bold {
+    expect after.doodle.strokes.map(it => it.points) == strokes.map(it => it.points)
   }
 }

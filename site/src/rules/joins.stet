@@ -1,5 +1,5 @@
-// Keeps lines joined when they're resized or turned. Ink keeps its width, so where only the ink
-// touched, a gap may open.
+// Keeps lines joined when they're resized, turned or made finer. Where only their ink touched, a
+// gap may open.
 import ./bounds { Bounds, overlapping_pairs }
 import ./contacts { Stretch, bleed, stitched_pairs, touching_box }
 import ./doodle { Stroke, parts_of }

@@ -1,3 +1,4 @@
+import ./doodle { Nib }
 import ./doodlings { curly_strokes }
 import ./placement { Figure, Placement }
 import ./sketches { Sketch, at, ink_touches, line }
@@ -50,14 +51,15 @@ fn are_tied(a: Stroke, b: Stroke) -> Bool {
   web.pieces[web.lines[0][0]] == web.pieces[web.lines[1][0]]
 }
 
-fn check_joins(strokes: [Stroke], placement: Placement) {
+fn check_joins(strokes: [Stroke], placement: Placement, nib: Nib? = none) {
   if strokes.is_empty() { return }
-  moved = rejoined(placed(strokes, placement) else return, find_touches(strokes))
+  restyled = strokes.map(stroke => Stroke { ..stroke, nib: nib else stroke.nib })
+  moved = rejoined(placed(restyled, placement) else return, find_touches(strokes))
   for a, first in strokes {
     for b, second in strokes[..a] {
       if not are_tied(second, first) { continue }
       expect are_tied(moved[b], moved[a])
-      expect ink_touches(moved[a].points, first.nib, moved[b].points, second.nib, slack: 23.0)
+      expect ink_touches(moved[a].points, moved[a].nib, moved[b].points, moved[b].nib, slack: 23.0)
     }
   }
 }
@@ -83,4 +85,18 @@ test "a touch that's just as wide as the bleed holds at every angle" {
   strokes = [line([(260, 300), (380, 300)]), line([(317, 308), (317, 360)])]
   expect are_tied(strokes[0], strokes[1])
   check_joins(strokes, Placement { is_flipped: each(false, true) }.turned(each(0..72)))
+}
+
+test "lines that touched still touch at any width" (
+  sketch: Sketch,
+  seed: u32,
+  size: u8,
+  turn: u8,
+  nib: Nib,
+) {
+  for strokes in [sketch.strokes(), curly_strokes(seed)] {
+    for placement in [Placement {}, placement_of(size, turn, false)] {
+      check_joins(strokes, placement, nib: nib)
+    }
+  }
 }

@@ -8,7 +8,7 @@ import ./point { Point, pixel }
 import ./web { weave }
 
 // Shapes that don't overlap each other, and where their knots are.
-pub data Layer { shapes: List<Shape>, places: List<Point> }
+pub data Layer { shapes: List<Shape> = [], places: List<Point> = [] }
 
 pub fn Layer.of(picture: Picture) -> Layer {
   Layer { shapes: picture.shapes(), places: picture.cartoon.rig.web.knots }
@@ -39,11 +39,11 @@ pub fn painting_order(carried: Layer, rest: Layer) -> List<(Bool, Size)> {
 pub data Stack {
   before: Layer,
   // The shapes that the other lines close by themselves.
-  rest: Layer,
+  rest: Layer = Layer {},
   // The shapes that the selected lines close by themselves: those that they brought along, and
-  // those that they close now. Lines that are made smaller may close more.
-  carried: Layer,
-  closed: Layer,
+  // those that they close now. Lines that are made smaller or bolder may close more.
+  carried: Layer = Layer {},
+  closed: Layer = Layer {},
 }
 
 // The color for each shape of `after`, apart from slivers that are too thin to see. It has all the

@@ -2,7 +2,7 @@
 // words and only knows which tiles have a wall between them.
 import random { Rng }
 import ./colors { Color }
-import ./doodle { Doodle, Stroke }
+import ./doodle { Doodle, Nib, Stroke }
 import ./picture { Picture }
 import ./placement { Placement }
 import ./point { Point }
@@ -85,19 +85,20 @@ fn Change.apply(self, spot: Spot) -> Spot {
   (x * @scale + @shift.0, y * @scale + @shift.1)
 }
 
-data Board { fences: List<Fence>, colors: Map<Spot, Color> }
+data Board { fences: List<Fence>, nibs: List<Nib>, colors: Map<Spot, Color> }
 
-fn Board.rearranged(self, chosen: Set<Size>, change: Change, is_copy: Bool) -> Board {
-  var fences = @fences, own = List<Fence>(), rest = List<Fence>()
+fn Board.rearranged(self, chosen: Set<Size>, change: Change, nib: Nib?, is_copy: Bool) -> Board {
+  var fences = @fences, nibs = @nibs, own = List<Fence>(), rest = List<Fence>()
   for i, fence in @fences {
     if is_copy or not chosen.has(i) { rest.push(fence) }
     if not chosen.has(i) { continue }
     own.push(fence)
     moved = fence.map(corner => change.apply(corner))
     if is_copy { fences.push(moved) } else { fences[i] = moved }
+    if is_copy { nibs.push(nib else @nibs[i]) } else { nibs[i] = nib else @nibs[i] }
   }
 
-  if fences == @fences { return self }
+  if fences == @fences { return Board { ..self, nibs } }
   (walls, own_walls, rest_walls) = (walls_of(fences), walls_of(own), walls_of(rest))
   var colors = Map<Spot, Color>()
   for tile in tiles {
@@ -117,7 +118,7 @@ fn Board.rearranged(self, chosen: Set<Size>, change: Change, is_copy: Bool) -> B
     if color is some(paint) { colors[tile] = paint }
   }
 
-  Board { fences, colors }
+  Board { fences, nibs, colors }
 }
 
 // Mostly a box, and otherwise just two of its sides.
@@ -170,33 +171,48 @@ fn change_from(edit dice: Rng, corners: [Spot]) -> (Change, Spot) {
   }
 }
 
-test "moving, resizing, turning, flipping and copying color the tiles that the model does" (
+test "moves, sizes, turns, flips, copies and widths color the tiles that the model does" (
   seed: u32,
 ) {
   set_time_limit(120s)
   var dice = random.new(seed), fences = List<Fence>()
   for _ in 0..4 { fences.push(fence_from(edit dice)) }
   var picture = colored_picture(edit dice, fences)
-  var board = Board { fences, colors: colors_of(picture) }
+  var board = Board { fences, nibs: fences.map(_ => Nib.medium), colors: colors_of(picture) }
   for _ in 0..3 {
     var chosen = Set<Size>(), corners = List<Spot>()
     for _ in 0..1 + dice.below(3) { chosen.add(Size(dice.below(board.fences.size))) }
     for i in chosen { corners.extend(board.fences[i]) }
     (change, top_left) = change_from(edit dice, corners)
     is_copy = dice.below(4) == 0
-    board = board.rearranged(chosen, change, is_copy)
-
+    nib: Nib? = if dice.below(2) == 0 { none } else { Nib.all[dice.below(3)] }
     selection = Selection(picture, chosen, is_copy: is_copy)
+
+    // The width is tried by itself first, with the lines where they are.
+    stay = Change { is_flipped: false, scale: 1, quarters: 0 }
+    expect_alike(
+      selection.arranged(Arrangement { nib }),
+      board.rearranged(chosen, stay, nib, is_copy),
+    )
+
+    board = board.rearranged(chosen, change, nib, is_copy)
     posed = Placement { is_flipped: change.is_flipped, percent: 100 * change.scale }.turned(
       18 * change.quarters
     )
     box = selection.figure.bounds(posed)
     shift = point_of(top_left).minus(Point { x: box.left, y: box.top })
-    picture = selection.arranged(Arrangement { placement: Placement { ..posed, shift } })
-    expect picture.doodle.strokes == board.fences.map(stroke_of)
-    expect colors_of(picture) == board.colors
-
-    // A reload and an undo both start from the doodle alone.
-    expect Picture(picture.doodle).patches == picture.patches
+    picture = selection.arranged(Arrangement { placement: Placement { ..posed, shift }, nib })
+    expect_alike(picture, board)
   }
+}
+
+fn expect_alike(picture: Picture, board: Board) {
+  expect picture.doodle.strokes == List.filled_by(board.fences.size, i => {
+    Stroke { ..stroke_of(board.fences[i]), nib: board.nibs[i] }
+  })
+
+  expect colors_of(picture) == board.colors
+
+  // A reload and an undo both start from the doodle alone.
+  expect Picture(picture.doodle).patches == picture.patches
 }

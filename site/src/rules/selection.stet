@@ -3,7 +3,7 @@
 // when the lines were selected, so the ones that were tried on the way leave no mark.
 import ./areas { Shape }
 import ./colors { Color }
-import ./doodle { Course, Doodle, Fill, Stroke, sheet }
+import ./doodle { Course, Doodle, Fill, Nib, Stroke, sheet }
 import ./joins { Touch, are_touches_of, find_touches, rejoined }
 import ./layers { Layer, Stack }
 import ./pens { Pen }
@@ -13,8 +13,13 @@ import ./point { Point, pixel }
 
 part proofs/selection
 
-// Without a pen or a color, each line keeps its own.
-pub data Arrangement { placement: Placement = Placement {}, pen: Pen? = none, color: Color? = none }
+// Without a pen, a color or a width, each line keeps its own.
+pub data Arrangement {
+  placement: Placement = Placement {},
+  pen: Pen? = none,
+  color: Color? = none,
+  nib: Nib? = none,
+}
 
 pub type Selection {
   pub readonly before: Picture,
@@ -80,9 +85,8 @@ pub fn Selection.arranged(self, arrangement: Arrangement) -> Picture fails Refus
     succeeds and result.doodle == @before.doodle
   }
 
-  placement = arrangement.placement
   placed = @placed(arrangement)
-  if not @is_copy and placed.map(line => line.points) == @lines.map(line => line.points) {
+  if @are_at_home(placed) and placed.map(line => line.nib) == @lines.map(line => line.nib) {
     strokes = @strokes_with(placed)
     proof joins_kept_in_place(self, placed, strokes)
     return Picture(Doodle { ..@before.doodle, strokes })
@@ -93,11 +97,36 @@ pub fn Selection.arranged(self, arrangement: Arrangement) -> Picture fails Refus
   proof joins_kept_by_touches(self, joined, strokes)
   proof lines_kept(self, arrangement, placed, joined, strokes)
   bare = Picture.within_limits(strokes)
+  if @are_at_home(placed) {
+    @colored_as_before(bare)
+  } else {
+    @colored_as_carried(bare, joined, arrangement.placement)
+  }
+}
+
+fn Selection.are_at_home(self, placed: [Stroke]) -> Bool {
+  not @is_copy and placed.map(line => line.points) == @lines.map(line => line.points)
+}
+
+// Lines that haven't moved carry nothing. If they did, a shape that other lines divide would become
+// all one color.
+fn Selection.colored_as_before(self, bare: Picture) -> Picture {
+  stack = Stack { before: Layer.of(@before) }
+  bare.with_colors(stack.colors_for(Layer.of(bare)), @before.doodle.fills)
+}
+
+fn Selection.colored_as_carried(
+  self,
+  bare: Picture,
+  joined: [Stroke],
+  placement: Placement,
+) -> Picture {
+  is_bolder = any i, line in joined { line.nib.radius > @lines[i].nib.radius }
   stack = Stack {
     before: Layer.of(@before),
     rest: Layer.of(@rest),
     carried: @carried(placement),
-    closed: Layer.closed_by(if placement.percent < 100 { joined } else { [] }),
+    closed: Layer.closed_by(if placement.percent < 100 or is_bolder { joined } else { [] }),
   }
 
   hints = @before.doodle.fills + @carried_fills(placement)
@@ -137,7 +166,7 @@ fn Selection.placed(self, arrangement: Arrangement) -> List<Stroke> fails Refusa
     placed.push(Stroke {
       pen: arrangement.pen else line.pen,
       color: arrangement.color else line.color,
-      nib: line.nib,
+      nib: arrangement.nib else line.nib,
       points: Course.of(moved) else fail Refusal.off_the_sheet,
     })
   }

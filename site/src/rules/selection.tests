@@ -172,3 +172,76 @@ test "a pocket that closes as lines shrink shows what's beneath it, and not what
   expect colors_at(shrunk, [(219, 206), (244, 256), (300, 300)]) == [:tomato, :lime, :lime]
   expect shrunk.with_fill(at(244, 256), :sky).color_at(at(300, 300)) == :lime
 }
+
+fn with_width(nib: Nib) -> Arrangement { Arrangement { nib } }
+
+test "a bolder line joins the one beside it all along, and leaves no mark when it's put back" {
+  lower = line([(120, 310), (520, 310)], pen: :hiccup)
+  before = drawn([line([(120, 300), (520, 300)], pen: :ripple), lower])
+  selection = Selection(before, Set.of([0]))
+  bold = selection.arranged(with_width(:bold))
+  expect bold.doodle.strokes == [line([(120, 300), (520, 300)], pen: :ripple, nib: :bold), lower]
+  expect are_connected(bold, 0, 1) and not are_connected(before, 0, 1)
+
+  // Their centers were drawn 10 pixels apart, and a seam may widen by one.
+  frames = tracings(bold)
+  expect frames.size == 24
+  for lines in frames {
+    expect lines[0].all(point => distance_between([point], lines[1]) <= 110.0)
+  }
+
+  expect selection.arranged(with_width(:medium)).doodle == before.doodle
+}
+
+test "a cup that's made finer along with its lid is carried on to it, and keeps its color" {
+  selection = Selection(cup_with_lid(), Set.of([0, 1]))
+  fine = selection.arranged(with_width(:fine))
+  expect fine.doodle.strokes == [
+    line([(280, 273), (280, 280), (280, 360), (360, 360), (360, 280), (360, 273)], nib: :fine),
+    line([(260, 273), (380, 273)], nib: :fine),
+  ]
+  expect colors_at(fine, [(320, 320), (270, 320)]) == [:sky, none]
+  expect selection.arranged(with_width(:medium)).doodle == cup_with_lid().doodle
+}
+
+test "a lid that's made finer by itself parts from its cup, until it gets its width back" {
+  selection = Selection(cup_with_lid(), Set.of([1]))
+  fine = selection.arranged(with_width(:fine))
+  expect fine.doodle.strokes
+    == [cup_with_lid().doodle.strokes[0], line([(260, 273), (380, 273)], nib: :fine)]
+  expect not are_connected(fine, 0, 1) and fine.patches.is_empty()
+  expect selection.arranged(with_width(:medium)).doodle == cup_with_lid().doodle
+}
+
+test "a shape that another line divides keeps both its colors at any width" {
+  halves = drawn([square(100, 100, 300), line([(200, 80), (200, 420)])])
+    .with_fill(at(150, 250), :tomato)
+    .with_fill(at(300, 250), :blue)
+  restyled = Selection(halves, Set.of([each(0, 1)])).arranged(with_width(each(Nib.all)))
+  expect colors_at(restyled, [(150, 250), (300, 250), (50, 250)]) == [:tomato, :blue, none]
+}
+
+test "both sides keep their color where a bolder line comes to divide a shape" {
+  picture =
+    drawn([square(100, 100, 300), line([(200, 110), (200, 390)])]).with_fill(at(300, 250), :blue)
+  bold = Selection(picture, Set.of([1])).arranged(with_width(:bold))
+  expect colors_at(bold, [(150, 250), (300, 250)]) == [:blue, :blue]
+  expect colors_at(bold.with_fill(at(150, 250), :sky), [(150, 250), (300, 250)]) == [:sky, :blue]
+}
+
+test "a pocket that closes as moved lines get bolder doesn't show what they took away" {
+  hook = line([(300, 400), (400, 400), (400, 500), (300, 500), (300, 412)])
+  picture = drawn([square(150, 150, 200), hook, square(10, 10, 620)])
+    .with_fill(at(300, 300), :tomato)
+    .with_fill(at(50, 50), :lime)
+  arrangement = Arrangement { ..shifted(-100, -120), nib: :bold }
+  bold = Selection(picture, Set.of([0, 1])).arranged(arrangement)
+  expect colors_at(bold, [(100, 100), (250, 320), (330, 200)]) == [:tomato, :lime, :lime]
+  expect bold.with_fill(at(250, 320), :sky).color_at(at(330, 200)) == :lime
+}
+
+test "a width that would stitch too many dots to each other is refused" {
+  dots = List.filled_by(400, i => line([(100 + i % 20 * 4, 100 + i / 20 * 4)], nib: :fine))
+  selection = Selection(drawn(dots), Set.of(List.filled_by(400, i => Size(i))))
+  expect selection.arranged(with_width(:bold)) fails Refusal.too_tangled
+}

@@ -13,11 +13,12 @@ spec fn Selection.leaves_the_rest(self, strokes: [Stroke]) -> Bool {
     }
 }
 
-// Each line keeps its width, and goes through all its points where the placement puts them.
+// Each line has the width, pen and color that it's given, or else its own, and goes through all its
+// points where the placement puts them.
 spec fn Selection.keeps_its_lines(self, strokes: [Stroke], arrangement: Arrangement) -> Bool {
   every i, line in @lines {
     now = strokes[@slots[i]]
-    now.nib == line.nib
+    now.nib == (arrangement.nib else line.nib)
       and now.pen == (arrangement.pen else line.pen)
       and now.color == (arrangement.color else line.color)
       and every point in @figure.carry(line.points, arrangement.placement) { now.points.has(point) }
@@ -48,7 +49,7 @@ spec fn are_picked_from(strokes: [Stroke], lines: [Stroke], slots: [Size], is_co
 
 spec fn Selection.are_placed(self, placed: [Stroke], arrangement: Arrangement) -> Bool {
   placed.size <= @lines.size and every i, now in placed {
-    now.nib == @lines[i].nib
+    now.nib == (arrangement.nib else @lines[i].nib)
       and now.pen == (arrangement.pen else @lines[i].pen)
       and now.color == (arrangement.color else @lines[i].color)
       and now.points == @figure.carry(@lines[i].points, arrangement.placement)
