@@ -17,6 +17,7 @@ test "the keys that the help lists pick the tools and the pens" {
   tab.click("Help")
   expect tab.has_text(css("dialog"), "Hiccup. Sits quietly, and then jumps, every 12 frames.")
   expect tab.has_text(css("dialog"), "Select takes the lines inside a loop")
+  expect tab.has_text(css("dialog"), "Fine, Medium or Bold gives them all that width")
   tab.click("Close")
 
   chosen = css(".toolbox .tile[aria-pressed=true]")

@@ -20,7 +20,9 @@ pub view HelpDialog(on.close) {
       <b>"Select "</b>
       "takes the lines inside a loop, or the one that you tap. Drag the box to move them, a corner "
       "to resize them, or the knob to turn them. You can also flip, copy or delete them, or choose "
-      "a color or a pen for them. They stay joined, and closed shapes bring their colors along."
+      "a color or a pen for them. They stay joined, and closed shapes bring their colors along. "
+      "Fine, Medium or Bold gives them all that width, and a bolder line joins any ink that it "
+      "touches."
     </p>
     <p>"Your doodle is kept in this browser. Save it as a strip of frames, or as a GIF."</p>
     <shortcuts.Sheet class="keys wide-only" commands={commands.all_keys}/>

@@ -3,7 +3,7 @@ import browser
 import ./rules/areas { Shape }
 import ./rules/bounds { Bounds }
 import ./rules/colors { Color }
-import ./rules/doodle { Stroke }
+import ./rules/doodle { Nib, Stroke }
 import ./rules/layers { Layer, painting_order }
 import ./rules/picture { Picture }
 import ./rules/point { Point, pixel }
@@ -40,12 +40,18 @@ pub fn paint_picture(brush: Brush, picture: Picture, places: [Point], marked: [S
 }
 
 // A rim for each selected line, to go under the ink. It has two colors, so as to show on any other.
-pub fn paint_marks(brush: Brush, picture: Picture, places: [Point], marked: [Size]) {
+pub fn paint_marks(
+  brush: Brush,
+  picture: Picture,
+  places: [Point],
+  marked: [Size],
+  nib: Nib? = none,
+) {
   for (color, width) in [(mark_color, 3 * pixel), ("#ffffff", 3 * pixel / 2)] {
     for i in marked {
       brush.begin_path()
       trace_knots(brush, picture.cartoon.rig.web.lines[i], places)
-      ink(brush, color, picture.doodle.strokes[i].nib.radius + width)
+      ink(brush, color, (nib else picture.doodle.strokes[i].nib).radius + width)
     }
   }
 }
@@ -77,9 +83,10 @@ pub fn paint_lifted(
     }
   }
 
-  paint_marks(brush, selection.own, carried.places, List.filled_by(selection.lines.size, i => i))
+  marked: List<Size> = List.filled_by(selection.lines.size, i => i)
+  paint_marks(brush, selection.own, carried.places, marked, nib: arrangement.nib)
   paint_lines(brush, selection.rest, places)
-  paint_lines(brush, selection.own, carried.places, color: arrangement.color)
+  paint_lines(brush, selection.own, carried.places, color: arrangement.color, nib: arrangement.nib)
 }
 
 // A shape of bare paper wipes what's under it.
@@ -92,8 +99,14 @@ fn paint_shape(brush: Brush, shape: Shape, places: [Point]) {
   brush.global_composite_operation = :source_over
 }
 
-// With a `color`, they're all painted in that.
-pub fn paint_lines(brush: Brush, picture: Picture, places: [Point], color: Color? = none) {
+// With a `color` or a `nib`, they're all painted in that.
+pub fn paint_lines(
+  brush: Brush,
+  picture: Picture,
+  places: [Point],
+  color: Color? = none,
+  nib: Nib? = none,
+) {
   (web, strokes) = (picture.cartoon.rig.web, picture.doodle.strokes)
   for thread in web.threads {
     if not thread.is_stitch { continue }
@@ -105,7 +118,7 @@ pub fn paint_lines(brush: Brush, picture: Picture, places: [Point], color: Color
   for i, stroke in strokes {
     brush.begin_path()
     trace_knots(brush, web.lines[i], places)
-    ink(brush, (color else stroke.color).css, stroke.nib.radius)
+    ink(brush, (color else stroke.color).css, (nib else stroke.nib).radius)
   }
 }
 

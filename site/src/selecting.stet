@@ -1,6 +1,7 @@
 // The lines that are selected, and what has been done to them so far.
 import ./desk
 import ./rules/colors { Color }
+import ./rules/doodle { Nib }
 import ./rules/handles { Grip, dragged, grip_at }
 import ./rules/pens { Pen }
 import ./rules/picking { line_at, lines_inside }
@@ -71,6 +72,7 @@ pub fn flip() {
 pub fn place(placement: Placement) { arrange(Arrangement { ..@arrangement, placement }) }
 pub fn give_pen(pen: Pen) { arrange(Arrangement { ..@arrangement, pen }) }
 pub fn give_color(color: Color) { arrange(Arrangement { ..@arrangement, color }) }
+pub fn give_nib(nib: Nib) { arrange(Arrangement { ..@arrangement, nib }) }
 
 pub fn duplicate() {
   if not @is_active { return }

@@ -48,7 +48,7 @@ pub fn pick_pen(choice: Pen) {
 
 pub fn pick_nib(choice: Nib) {
   @nib = choice
-  pick_tool(:draw)
+  if selecting.is_active { selecting.give_nib(choice) } else { pick_tool(:draw) }
 }
 
 pub fn pick_no_color() { @fill_color = none }
