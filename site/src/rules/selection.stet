@@ -81,11 +81,23 @@ pub fn Selection.arranged(self, arrangement: Arrangement) -> Picture fails Refus
   claim if succeeds { @leaves_the_rest(result.doodle.strokes) }
   claim if succeeds { @keeps_its_lines(result.doodle.strokes, arrangement) }
   claim if succeeds { @keeps_its_joins(result.doodle.strokes) }
-  claim if arrangement == Arrangement {} and not @is_copy {
+  claim if @changes_nothing(arrangement) and not @is_copy {
     succeeds and result.doodle == @before.doodle
   }
 
   placed = @placed(arrangement)
+  picture = @picture_with(placed, arrangement.placement)
+  proof lines_kept(self, arrangement, placed, picture.doodle.strokes)
+  picture
+}
+
+fn Selection.picture_with(self, placed: [Stroke], placement: Placement) -> Picture fails Refusal {
+  proved require placed.size == @lines.size
+  claim if succeeds { @leaves_the_rest(result.doodle.strokes) }
+  claim if succeeds { @go_along_in_slots(placed, result.doodle.strokes) }
+  claim if succeeds { @keeps_its_joins(result.doodle.strokes) }
+  claim if placed == @lines and not @is_copy { succeeds and result.doodle == @before.doodle }
+
   if @are_at_home(placed) and placed.map(line => line.nib) == @lines.map(line => line.nib) {
     strokes = @strokes_with(placed)
     proof joins_kept_in_place(self, placed, strokes)
@@ -95,12 +107,11 @@ pub fn Selection.arranged(self, arrangement: Arrangement) -> Picture fails Refus
   joined = rejoined(placed, @touches)
   strokes = @strokes_with(joined)
   proof joins_kept_by_touches(self, joined, strokes)
-  proof lines_kept(self, arrangement, placed, joined, strokes)
   bare = Picture.within_limits(strokes)
   if @are_at_home(placed) {
     @colored_as_before(bare)
   } else {
-    @colored_as_carried(bare, joined, arrangement.placement)
+    @colored_as_carried(bare, joined, placement)
   }
 }
 
@@ -158,7 +169,10 @@ fn Selection.placed(self, arrangement: Arrangement) -> List<Stroke> fails Refusa
     @are_placed(result, arrangement) and result.size == @lines.size
   }
 
-  claim if arrangement == Arrangement {} { succeeds and result == @lines }
+  claim if @changes_nothing(arrangement) { succeeds and result == @lines }
+  claim succeeds == every line in @lines {
+    every point in @figure.carry(line.points, arrangement.placement) { sheet.has(point) }
+  }
 
   var placed = List<Stroke>()
   for line in @lines {

@@ -1,7 +1,7 @@
 // What a rearranged doodle keeps, and why.
 part of selection
 
-import ../joins { all_go_along, are_joined, come_within_if_farther, sure_bleed, widest_gap }
+import ../joins { are_joined, come_within_if_farther, goes_along, sure_bleed, widest_gap }
 import ../promises { come_within }
 
 // No other line changes, and none is added but a copy.
@@ -35,6 +35,12 @@ spec fn Selection.keeps_its_joins(self, strokes: [Stroke]) -> Bool {
   }
 }
 
+// The lines are back where they were, with no pen or color, and any width is the one they all had.
+spec fn Selection.changes_nothing(self, arrangement: Arrangement) -> Bool {
+  arrangement == Arrangement { nib: arrangement.nib }
+    and (arrangement.nib is none or every line in @lines { arrangement.nib == line.nib })
+}
+
 // Whether each line has a slot of its own, which is where it was, or for a copy is at the end.
 spec fn are_picked_from(strokes: [Stroke], lines: [Stroke], slots: [Size], is_copy: Bool) -> Bool {
   slots.size == lines.size and every i, slot in slots {
@@ -61,15 +67,20 @@ spec fn Selection.are_in_slots(self, lines: [Stroke], strokes: [Stroke]) -> Bool
     and every i, line in lines { @slots[i] < strokes.size and strokes[@slots[i]] == line }
 }
 
+spec fn Selection.go_along_in_slots(self, placed: [Stroke], strokes: [Stroke]) -> Bool {
+  placed.size <= @slots.size and every i, line in placed {
+    @slots[i] < strokes.size and goes_along(strokes[@slots[i]], line)
+  }
+}
+
 proof fn lines_kept(
   selection: Selection,
   arrangement: Arrangement,
   placed: [Stroke],
-  joined: [Stroke],
   strokes: [Stroke],
 ) {
   require placed.size == selection.lines.size, selection.are_placed(placed, arrangement)
-  require all_go_along(joined, placed), selection.are_in_slots(joined, strokes)
+  require selection.go_along_in_slots(placed, strokes)
   claim selection.keeps_its_lines(strokes, arrangement)
 }
 
@@ -99,5 +110,23 @@ proof fn joins_kept_in_place(selection: Selection, placed: [Stroke], strokes: [S
   } by {
     ink = first.nib.radius + second.nib.radius
     come_within_if_farther(placed[a], placed[b], ink + sure_bleed, ink + widest_gap)
+  }
+}
+
+// Wherever the lines have been put, the width that they all had is as good as none.
+pub proof fn own_width_leaves_no_mark(selection: Selection, arrangement: Arrangement, nib: Nib) {
+  require arrangement.nib is none, every line in selection.lines { line.nib == nib }
+
+  spec given = Arrangement { ..arrangement, nib }
+  claim if selection.arranged(arrangement) returns plain
+      and selection.arranged(given) returns picture {
+    picture.doodle == plain.doodle
+  }
+
+  // Nor is it refused, if the change would have been taken without it.
+  claim if selection.arranged(given) fails _ { not (selection.arranged(arrangement) returns _) }
+
+  prove if selection.placed(arrangement) returns plain and selection.placed(given) returns lines {
+    lines == plain
   }
 }
