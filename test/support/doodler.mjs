@@ -115,7 +115,9 @@ class Window {
 
   sent = []
 
-  mouse(type, x, y) {
+  mouse(type, place) {
+    const scale = this.sheet.width / 640
+    const [x, y] = [this.sheet.x + place[0] * scale, this.sheet.y + place[1] * scale]
     const buttons = type == "mouseReleased" ? 0 : 1
     const event = { type, x, y, button: "left", buttons, clickCount: 1 }
     this.sent.push(this.send("Input.dispatchMouseEvent", event))
@@ -123,14 +125,13 @@ class Window {
 
   // The mouse reports 125 places a second, and doesn't wait for the page.
   async drag(path) {
-    const [start, scale] = [performance.now(), this.sheet.width / 640]
-    const places = path.map(([x, y]) => [this.sheet.x + x * scale, this.sheet.y + y * scale])
-    for (const [i, place] of places.entries()) {
+    const start = performance.now()
+    for (const [i, place] of path.entries()) {
       await sleep(Math.max(start + 8 * i - performance.now(), 0))
-      this.mouse(i == 0 ? "mousePressed" : "mouseMoved", ...place)
+      this.mouse(i == 0 ? "mousePressed" : "mouseMoved", place)
     }
 
-    this.mouse("mouseReleased", ...places.at(-1))
+    this.mouse("mouseReleased", path.at(-1))
   }
 
   press(key) {
@@ -186,7 +187,7 @@ function zigzag(corner) {
 }
 
 // How far a place is from a path.
-function reach([x, y], path) {
+export function reach([x, y], path) {
   return Math.min(...path.map(([toX, toY], i) => {
     const [fromX, fromY] = path[Math.max(i - 1, 0)]
     const [dx, dy] = [toX - fromX, toY - fromY]
