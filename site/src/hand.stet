@@ -1,4 +1,5 @@
 // What the pointer is doing on the sheet. The picture changes when it's lifted.
+import browser
 import ./desk
 import ./selecting
 import ./tools
@@ -11,7 +12,7 @@ import ./rules/vector { Vector }
 
 // That's about ten seconds of drawing. A longer line goes on as a new stroke, so that an endless
 // scribble can't build up more work than the page could do at once.
-const longest_trail = 600
+const most_moves = 600
 
 // How far a tap may slip, and how far from a handle a press may land, in the screen's pixels.
 table Aim | slip: F64 | reach: F64 {
@@ -28,6 +29,8 @@ data Gesture {
   pointer: Int,
   tool: tools.Tool,
   trail: List<Point>,
+  // How many events have made the trail longer. One comes in each frame, whatever the mouse's rate.
+  moves: Int = 0,
   swept: Set<Size> = Set(),
   is_tap: Bool = true,
   // What it has hold of, if it began on a selection.
@@ -102,18 +105,43 @@ fn grip_under(event: PointerEvent) -> Grip? {
 pub fn move(event: PointerEvent) {
   if @gesture is none { @hovered = grip_under(event) }
   if edit @gesture is some(held) and held.pointer == event.id {
-    (from, to) = (held.trail[held.trail.size - 1], place_of(event, held.tool))
-    extend_trail(edit held.trail, to)
-    if to.distance(held.trail[0]) > on_sheet(aim_of(event).slip, event) { held.is_tap = false }
-    if held.tool is :erase | :swap {
-      for stroke in desk.picture.strokes_along(from, to) { held.swept.add(stroke) }
-    }
+    size = held.trail.size
+    for report in reports_in(event) { held.follow(report) }
+    if held.trail.size > size { held.moves += 1 }
   }
 
-  if @gesture is some(held) and held.tool == :draw and held.trail.size >= longest_trail {
+  if @gesture is some(held) and held.tool == :draw and held.moves >= most_moves {
     if stroke_of(held) is some(stroke) { desk.draw(stroke, goes_on: true) }
-    @gesture = Gesture { ..held, trail: [held.trail[held.trail.size - 1]] }
+    @gesture = Gesture { ..held, trail: [held.trail[held.trail.size - 1]], moves: 0 }
   }
+}
+
+// The browser puts all the moves that the page hasn't had time for into one event, which has the
+// place of the last. Some browsers don't tell the others.
+fn reports_in(event: PointerEvent) -> List<PointerEvent> {
+  whole = browser.event_of(event.handle)?.as<browser.PointerEvent>() else return [event]
+  parts = if whole.supports("getCoalescedEvents") { whole.get_coalesced_events() } else { [] }
+  if parts.is_empty() { return [event] }
+  parts.map(part => PointerEvent {
+    ..event,
+    x: event.x + part.client_x - event.client_x,
+    y: event.y + part.client_y - event.client_y,
+  })
+}
+
+fn Gesture.follow(edit self, report: PointerEvent) {
+  (from, to) = (@trail[@trail.size - 1], place_of(report, @tool))
+  extend_trail(edit @trail, to)
+  if to.distance(@trail[0]) > on_sheet(aim_of(report).slip, report) { @is_tap = false }
+  if @tool is :erase | :swap {
+    for stroke in desk.picture.strokes_along(from, to) { @swept.add(stroke) }
+  }
+}
+
+// No move need have come for the place where it's let go.
+pub fn release(event: PointerEvent) {
+  move(event)
+  lift(event)
 }
 
 // Losing the pointer counts as lifting it, since a menu or another window may take the release.

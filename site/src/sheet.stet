@@ -67,7 +67,7 @@ pub view Sheet() {
         aria-label="Drawing sheet"
         on.pointerdown={hand.press(event)}
         on.pointermove={hand.move(event)}
-        on.pointerup={hand.lift(event)}
+        on.pointerup={hand.release(event)}
         on.pointercancel={hand.interrupt(event)}
         on.lostpointercapture={hand.lift(event)}
       ></canvas>
