@@ -94,3 +94,34 @@ test "what another tab draws is asked about too, and outlasts a question that's 
   first.click("Keep it")
   expect lines(first) == [true, true] and lines(second) == [true, true]
 }
+
+test "the question names all that ends Undo" {
+  tab = open_blank_sheet()
+  drag(tab, [(100, 100), (500, 100)])
+  choose(tab, "Rocket")
+  for end in ["100 more steps", "change it in another tab", "leave this page"] {
+    expect tab.has_text(css("dialog"), end)
+  }
+}
+
+test "a doodle that was replaced comes back after an arrow has been held" {
+  set_time_limit(120s)
+  tab = open_blank_sheet()
+  for y in [100, 200] { drag(tab, [(100, y), (500, y)]) }
+  own = tab.stored(:local, "doodle")
+  choose(tab, "Rocket")
+  tab.click("Replace it")
+  rocket = tab.stored(:local, "doodle")
+  drag(tab, [(30, 30)])
+  dotted = tab.stored(:local, "doodle")
+  tab.press("v")
+  drag(tab, [(30, 30)])
+  tab.key_down("right")
+  for _ in 0..110 { tab.key_repeat("right") }
+  tab.key_up("right")
+  expect has_ink_near(tab, 141, 30)
+  for before in [dotted, rocket, own] {
+    tab.click("Undo")
+    expect tab.stored(:local, "doodle") == before
+  }
+}
