@@ -125,3 +125,18 @@ test "a doodle that was replaced comes back after an arrow has been held" {
     expect tab.stored(:local, "doodle") == before
   }
 }
+
+test "Undo brings a replaced doodle back until the 100 more steps that the question names" {
+  set_time_limit(120s)
+  tab = open_blank_sheet()
+  drag(tab, [(100, 100), (500, 100)])
+  tab.click("New sheet")
+  tab.click("Replace it")
+  drag(tab, [(30, 30)])
+  tab.press("v")
+  drag(tab, [(30, 30)])
+  count = each(99, 100)
+  for _ in 1..count { tab.press("right") }
+  for _ in 0..=count { tab.press("ctrl+z") }
+  expect lines(tab) == [count < 100, false]
+}

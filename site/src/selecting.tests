@@ -1,4 +1,5 @@
 import json
+import random
 import test_tabs { BrowserTab, becomes_true, css, open_blank_tab, open_tab, wait }
 import ./doodler {
   color_at, drag, draw_square, has_ink_near, ink, move_to, on_screen, open_blank_sheet, rows_of,
@@ -209,6 +210,44 @@ test "each arrow moves the lines a pixel, as one step" {
   tab.key_down("right")
   for _ in 0..3 { tab.key_repeat("right") }
   expect strokes(tab) == [line([(105, 103)])]
+}
+
+// The line is two pixels from a corner, so some presses change nothing, or only do so at first.
+test "each press of an arrow that changes anything is one step, whatever happens while it's held" {
+  set_time_limit(120s)
+  tab = open_with([line([(2, 2), (60, 2), (60, 60)])])
+  var dice = random.new(each(0..3)), steps = List<Text>()
+  for _ in 0..8 {
+    key = ["left", "right", "up", "down"][dice.below(4)]
+    var has_step = false
+    for i in 0..1 + dice.below(6) {
+      match dice.below(8) {
+        0 => drag(tab, [(300, 300)])
+        1 if selected(tab) != "nothing" => {
+          steps.push(stored(tab))
+          tab.click("Flip")
+          has_step = false
+        }
+        else => if selected(tab) == "nothing" { loop_around(tab, 200, 200, -20, -20) }
+      }
+
+      before = stored(tab)
+      if i == 0 { tab.key_down(key) } else { tab.key_repeat(key) }
+      if stored(tab) == before or has_step { continue }
+      steps.push(before)
+      has_step = true
+    }
+
+    tab.key_up(key)
+  }
+
+  expect steps.size >= 4
+  for _, before in reverse steps {
+    tab.click("Undo")
+    expect stored(tab) == before
+  }
+
+  expect tab.is_disabled("Undo")
 }
 
 test "a drag stops at the edge, and Escape cancels a drag before it ends the selection" {
