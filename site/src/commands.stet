@@ -53,7 +53,11 @@ pub const all_keys = keyboard + selection_keys
 
 var listener = shortcuts.Listener()
 
+// This counts fresh presses of the arrows, so that a repeat can be told which it belongs to.
+var arrow_press = 0
+
 pub fn press_key(event: KeyEvent) {
+  if event.key.starts_with("Arrow") and not event.repeat { @arrow_press += 1 }
   keys = if selecting.is_active { all_keys } else { keyboard }
   request = @listener.press(event, keys) else return
   if not (request is :nudge(..) and is_backlog(event)) { run(request) }
@@ -76,7 +80,7 @@ pub fn run(request: Request) {
     :xray => tools.switch_xray()
     :new_sheet => desk.start_from(Doodle {})
     :let_go => if hand.is_busy { hand.let_go() } else { selecting.end() }
-    :nudge(x, y) => selecting.nudge(Point { x: x * pixel, y: y * pixel })
+    :nudge(x, y) => selecting.nudge(Point { x: x * pixel, y: y * pixel }, @arrow_press)
     :delete => selecting.delete()
   }
 }

@@ -18,7 +18,12 @@ pub var picture = Picture(@saved.value)
 // This counts the changes, so that nothing has to compare pictures to see that it's out of date.
 pub var revision = 0
 
-var history = undo.History<Doodle>.new(max_steps: 100)
+const most_steps = 100
+
+var history = undo.History<Doodle>.new(max_steps: most_steps)
+
+// The press of a key that made the latest change, if one did. Its repeats add to the same step.
+var last_press: Int? = none
 
 pub live is_blank = @picture.doodle.strokes.is_empty()
 pub live can_undo = @history.can_undo()
@@ -40,8 +45,8 @@ pub fn swap_pen(strokes: Set<Size>, pen: Pen) { change(@picture.with_pen(strokes
 pub fn delete(selection: Selection) { change(selection.rest) }
 
 // Returns false if it's refused.
-pub fn rearrange(selection: Selection, arrangement: Arrangement) -> Bool {
-  change(selection.arranged(arrangement)) catch refusal {
+pub fn rearrange(selection: Selection, arrangement: Arrangement, press: Int? = none) -> Bool {
+  change(selection.arranged(arrangement), press: press) catch refusal {
     toasts.show(explanation(refusal, attempt: "make that change"))
     return false
   }
@@ -56,7 +61,8 @@ pub action start_from(doodle: Doodle) {
   if is_own_work(@picture.doodle) {
     agrees = await dialog.confirm(
       "Replace your doodle?",
-      detail: "Your doodle will be replaced. Undo can bring it back, until you leave this page.",
+      detail: "Your doodle will be replaced. Undo can bring it back, until you take {most_steps} "
+        + "more steps, make a change in another tab, or leave this page.",
       accept: "Replace it",
       decline: "Keep it",
       is_destructive: true,
@@ -86,10 +92,11 @@ fn explanation(refusal: Refusal, attempt: Str = "add that line") -> Text {
   }
 }
 
-fn change(take next: Picture) {
+fn change(take next: Picture, press: Int? = none) {
   if next.doodle == @picture.doodle { return }
-  @history.record(@picture.doodle)
+  if press is none or press != @last_press { @history.record(@picture.doodle) }
   keep(next)
+  @last_press = press
 }
 
 fn keep(take next: Picture) {
@@ -100,6 +107,7 @@ fn keep(take next: Picture) {
 fn show(take next: Picture) {
   @picture = next
   @revision += 1
+  @last_press = none
 }
 
 // The history goes, or Undo here would take back what was drawn there.

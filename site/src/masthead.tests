@@ -99,7 +99,7 @@ test "the question names all that ends Undo" {
   tab = open_blank_sheet()
   drag(tab, [(100, 100), (500, 100)])
   choose(tab, "Rocket")
-  for end in ["100 more steps", "change it in another tab", "leave this page"] {
+  for end in ["100 more steps", "a change in another tab", "leave this page"] {
     expect tab.has_text(css("dialog"), end)
   }
 }

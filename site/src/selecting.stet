@@ -61,8 +61,10 @@ pub fn after_drag(grip: Grip, from: Point, to: Point) -> Placement? {
   dragged(held.figure, @arrangement.placement, grip, from, to)
 }
 
-pub fn nudge(step: Point) {
-  if @selection is some(held) { place(held.figure.moved(@arrangement.placement, step)) }
+pub fn nudge(step: Point, press: Int) {
+  held = @selection else return
+  placement = held.figure.moved(@arrangement.placement, step)
+  arrange(Arrangement { ..@arrangement, placement }, press: press)
 }
 
 pub fn flip() {
@@ -85,11 +87,11 @@ pub fn delete() {
   end()
 }
 
-fn arrange(next: Arrangement) {
+fn arrange(next: Arrangement, press: Int? = none) {
   if @is_active
       and next != @arrangement
       and @selection is some(held)
-      and desk.rearrange(held, next) {
+      and desk.rearrange(held, next, press: press) {
     @arrangement = next
     @revision = desk.revision
   }
