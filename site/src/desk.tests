@@ -1,5 +1,7 @@
+import json
 import test_tabs { BrowserTab, open_blank_tab, open_tab, wait }
 import ./doodler { color_at, drag, draw_square, has_ink_near, open_blank_sheet, start_drag }
+import ./rules/sketches { line }
 
 with test_tabs
 
@@ -68,6 +70,15 @@ test "two tabs share one doodle, and neither undoes the other's work" {
   wait(200ms)
   expect lines_at(first, [100, 200, 300]) == [true, true, true]
   expect lines_at(second, [100, 200, 300]) == [true, true, true]
+}
+
+test "a dot doesn't overwrite a line that this tab hasn't heard of" {
+  tab = open_blank_sheet()
+  other = json.encode(Doodle { strokes: [line([(100, 100), (500, 100)])] })
+  tab.store(:local, "doodle", other, is_heard: false)
+  drag(tab, [(300, 200)])
+  tab.reload()
+  expect lines_at(tab, [100, 200]) == [true, true]
 }
 
 test "an eraser's sweep is dropped if another tab changes the doodle under it" {

@@ -147,6 +147,11 @@ class Window {
     return this.run(`localStorage.setItem("doodle", ${JSON.stringify(text)})`)
   }
 
+  hasInkNear([x, y]) {
+    const pixels = `getContext("2d").getImageData(${2 * x}, ${2 * y - 20}, 1, 40).data`
+    return this.run(`document.querySelector("#sheet").${pixels}.some(part => part > 0)`)
+  }
+
   async storedStrokes() {
     const { strokes } = JSON.parse(await this.run(`localStorage.getItem("doodle")`))
     return strokes.map(({ points, ...it }) => {
