@@ -2,7 +2,7 @@
 // Uses two windows at once. A busy window doesn't hear what the other stores, and until it does, its
 // own view of the storage is out of date too.
 import assert from "node:assert/strict"
-import { check, shadedSheet, sleep, through } from "./support/doodler.mjs"
+import { check, line, shadedSheet, sleep, through } from "./support/doodler.mjs"
 
 // Each may have to wait for the other, and then catch up with it.
 async function settle(windows) {
@@ -20,4 +20,35 @@ await check("a line and a dot that are a second apart are both kept", shadedShee
     assert.equal(`${drawn.map(stroke => stroke.path.at(-1)).sort()}`, "250,50,50,100")
     assert(await window.hasInkNear([150, 50]) && await window.hasInkNear([50, 100]))
   }
+})
+
+await check("no line is lost, however closely three windows draw", [], async open => {
+  const windows = [await open(), await open(), await open()]
+  for (let round = 0; round < 12; round++) {
+    await Promise.all(windows.map(async (window, i) => {
+      // They begin together or a few milliseconds apart, and some are held up across the others.
+      if ((round >> i) % 2) await window.holdUp(50 + 20 * round)
+      else await sleep(50 + i * (round % 3))
+      await window.drag([[50 + 40 * round, 100 + 40 * i]])
+    }))
+
+    await settle(windows)
+    for (const window of windows) {
+      assert.equal((await window.storedStrokes()).length, 3 * (round + 1), `in round ${round}`)
+    }
+  }
+})
+
+const post = line([[500, 100], [500, 200]])
+await check("a sweep doesn't take a line that its window had yet to show", [post], async open => {
+  const windows = [await open(), await open()]
+
+  // The second window hears of this at once, and then takes seconds to show it.
+  await windows[0].store([post, ...shadedSheet])
+  await sleep(200)
+  windows[1].press("e")
+  await windows[1].drag(through([[550, 150], [400, 300]], 30))
+  await settle(windows)
+  assert.equal((await windows[1].storedStrokes()).length, 1 + shadedSheet.length)
+  assert(await windows[1].says("your change wasn't taken"), "it gave no message")
 })

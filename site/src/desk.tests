@@ -81,6 +81,56 @@ test "a dot doesn't overwrite a line that this tab hasn't heard of" {
   expect lines_at(tab, [100, 200]) == [true, true]
 }
 
+const overtaken = "Another tab had just changed the doodle, so your change wasn't taken."
+
+fn stored(tab: BrowserTab) -> Doodle {
+  json.decode<Doodle>(tab.stored(:local, "doodle") else panic("nothing was saved"))
+}
+
+// Every way to change the doodle, when a square is selected.
+table Attempt | buttons: List<Text>                  | key: Str | path: List<(Int, Int)> {
+  draw        | ["Draw"]                             | ""       | [(100, 550), (500, 550)]
+  fill        | ["Fill"]                             | ""       | [(200, 200)]
+  erase       | ["Erase"]                            | ""       | [(200, 100)]
+  swap        | ["Swap", "Doze"]                     | ""       | [(200, 100)]
+  move        | []                                   | ""       | [(200, 200), (250, 250)]
+  nudge       | []                                   | "right"  | []
+  flip        | ["Flip"]                             | ""       | []
+  duplicate   | ["Copy"]                             | ""       | []
+  delete      | ["Delete"]                           | ""       | []
+  restyle     | ["Bold"]                             | ""       | []
+  undo        | ["Undo"]                             | ""       | []
+  redo        | ["Redo"]                             | ""       | []
+  new_sheet   | ["New sheet", "Replace it"]          | ""       | []
+  example     | ["Examples", "Rocket", "Replace it"] | ""       | []
+}
+
+test "no change overwrites what this tab hasn't shown: a line is added, and the rest are refused" {
+  set_time_limit(120s)
+  attempt = each(Attempt.all)
+  tab = open_blank_sheet()
+  draw_square(tab, 100, 100, 200)
+  drag(tab, [(30, 30)])
+  tab.click("Undo")
+  tab.press("v")
+  drag(tab, [(200, 100)])
+  wait(200ms)
+
+  other = Doodle { strokes: stored(tab).strokes + [line([(100, 450), (500, 450)])] }
+  tab.store(:local, "doodle", json.encode(other), is_heard: false)
+  for button in attempt.buttons { tab.click(button) }
+  if not attempt.key.is_empty() { tab.press(attempt.key) }
+  if not attempt.path.is_empty() { drag(tab, attempt.path) }
+  wait(200ms)
+  is_line = attempt == :draw
+  expect lines_at(tab, [450, 550]) == [true, is_line] and has_ink_near(tab, 200, 100)
+  expect tab.is_visible(overtaken) == not is_line
+
+  // Undo takes back only this tab's line.
+  tab.press("ctrl+z")
+  expect stored(tab) == other and tab.is_disabled("Undo")
+}
+
 test "an eraser's sweep is dropped if another tab changes the doodle under it" {
   first = open_blank_sheet()
   for y in [100, 200] { drag(first, [(100, y), (500, y)]) }
@@ -91,7 +141,7 @@ test "an eraser's sweep is dropped if another tab changes the doodle under it" {
   drag(second, [(300, 100)])
   wait(200ms)
   first.pointer_up()
-  expect lines_at(first, [100, 200]) == [false, true]
+  expect lines_at(first, [100, 200]) == [false, true] and first.is_visible(overtaken)
 }
 
 test "a saved doodle that's damaged doesn't stop the page" {

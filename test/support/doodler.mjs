@@ -107,6 +107,8 @@ class Window {
     for (let i = 0; i < 10; i++) await this.run("new Promise(requestAnimationFrame)")
   }
 
+  says(words) { return this.run(`document.body.innerText.includes(${JSON.stringify(words)})`) }
+
   // Keeps the page from hearing anything for a while, as a change to a dense picture would.
   async holdUp(ms) {
     this.sent.push(this.run(`for (const end = Date.now() + ${ms}; Date.now() < end;);`))
