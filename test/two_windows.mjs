@@ -52,3 +52,16 @@ await check("a sweep doesn't take a line that its window had yet to show", [post
   assert.equal((await windows[1].storedStrokes()).length, 1 + shadedSheet.length)
   assert(await windows[1].says("your change wasn't taken"), "it gave no message")
 })
+
+await check("lines are stored in a browser that has no locks or merged moves", [], async open => {
+  const windows = [await open(), await open()]
+  for (const [i, window] of windows.entries()) {
+    await window.run("delete Navigator.prototype.locks")
+    await window.run("delete PointerEvent.prototype.getCoalescedEvents")
+    await window.drag(through([[50, 50 + 100 * i], [250, 50 + 100 * i]], 8))
+    await settle(windows)
+  }
+
+  const ends = (await windows[0].storedStrokes()).map(stroke => stroke.path.at(-1))
+  assert.equal(`${ends}`, "250,50,250,150")
+})

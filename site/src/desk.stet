@@ -3,6 +3,7 @@ import storage
 import extra/undo
 import widgets/dialog
 import widgets/toasts
+import ./turns
 import ./rules/colors { Color }
 import ./rules/doodle { Doodle, Stroke }
 import ./rules/examples { Example, is_own_work }
@@ -25,14 +26,24 @@ var history = undo.History<Doodle>.new(max_steps: most_steps)
 // The press of a key that made the latest change, if one did. Its repeats add to the same step.
 var last_press: Int? = none
 
+// Only a line can be added to whatever another tab has done. Any other change might spoil that.
+type Change = line(Stroke, goes_on: Bool) | other
+
+// The changes that are on the sheet, and wait for this tab's turn to be stored.
+var unstored = List<Change>()
+
 pub live is_blank = @picture.doodle.strokes.is_empty()
 pub live can_undo = @history.can_undo()
 pub live can_redo = @history.can_redo()
 
 pub fn draw(stroke: Stroke, goes_on: Bool = false) {
-  change(@picture.with_stroke(stroke, goes_on: goes_on)) catch refusal {
+  next = @picture.with_stroke(stroke, goes_on: goes_on) catch refusal {
     toasts.show(explanation(refusal))
+    return
   }
+
+  @history.record(@picture.doodle)
+  keep(next, change: :line(stroke, goes_on: goes_on))
 }
 
 pub fn pour(at: Point, color: Color?) {
@@ -48,10 +59,8 @@ pub fn delete(selection: Selection) { change(selection.rest) }
 pub fn rearrange(selection: Selection, arrangement: Arrangement, press: Int? = none) -> Bool {
   change(selection.arranged(arrangement), press: press) catch refusal {
     toasts.show(explanation(refusal, attempt: "make that change"))
-    return false
+    false
   }
-
-  true
 }
 
 // Only one doodle is stored, so this asks before it replaces the doodler's own.
@@ -92,16 +101,28 @@ fn explanation(refusal: Refusal, attempt: Str = "add that line") -> Text {
   }
 }
 
-fn change(take next: Picture, press: Int? = none) {
-  if next.doodle == @picture.doodle { return }
+// Returns false if it's refused.
+fn change(take next: Picture, press: Int? = none) -> ignorable Bool {
+  if next.doodle == @picture.doodle { return true }
+  if catch_up.running {
+    say_overtaken()
+    return false
+  }
+
   if press is none or press != @last_press { @history.record(@picture.doodle) }
   keep(next)
   @last_press = press
+  true
 }
 
-fn keep(take next: Picture) {
+pub fn say_overtaken() {
+  toasts.show("Another tab had just changed the doodle, so your change wasn't taken.")
+}
+
+fn keep(take next: Picture, take change: Change = :other) {
   show(next)
-  @saved.set(@picture.doodle)
+  @unstored.push(change)
+  if turns.linger.running { store() } else { store_in_turn() }
 }
 
 fn show(take next: Picture) {
@@ -110,8 +131,46 @@ fn show(take next: Picture) {
   @last_press = none
 }
 
+action store_in_turn() {
+  queue if running
+
+  if not @unstored.is_empty() { await turns.take_one(() => store()) }
+}
+
+// A page that's going can't wait for its turn.
+task store_on_leaving {
+  loop {
+    await Window.wait_for(["pagehide"])
+    if not @unstored.is_empty() { store() }
+  }
+}
+
+fn store() {
+  // This follows any change that the tab hasn't heard of.
+  @saved.read_again()
+  if @unstored.is_empty() { return }
+  @unstored.clear()
+  @saved.set(@picture.doodle)
+  turns.linger()
+}
+
 // The history goes, or Undo here would take back what was drawn there.
 fn follow_other_tab() {
+  overtaken = replace(edit @unstored, [])
   @history.clear()
   show(Picture(@saved.value))
+  for change in overtaken {
+    if change is :line(stroke, goes_on) { draw(stroke, goes_on: goes_on) }
+  }
+
+  if overtaken.has(:other) { say_overtaken() }
+  catch_up()
+}
+
+// The presses that came while another tab's change was being worked out are handled before this
+// ends. They were aimed at the doodle as it was.
+pub action catch_up() {
+  restart if running
+
+  await sleep(50ms)
 }

@@ -81,6 +81,15 @@ test "a dot doesn't overwrite a line that this tab hasn't heard of" {
   expect lines_at(tab, [100, 200]) == [true, true]
 }
 
+test "a line that's waiting for its turn is stored if the page is left" {
+  (first, second) = (open_blank_sheet(), open_tab("/"))
+  drag(first, [(100, 100), (500, 100)])
+  drag(second, [(100, 200), (500, 200)])
+  expect stored(second).strokes.size == 1
+  second.reload()
+  expect lines_at(second, [100, 200]) == [true, true]
+}
+
 const overtaken = "Another tab had just changed the doodle, so your change wasn't taken."
 
 fn stored(tab: BrowserTab) -> Doodle {

@@ -57,7 +57,10 @@ pub live grip: Grip? = if not selecting.is_active {
 task drop_stale_sweep {
   restart on desk.revision
 
-  if @gesture?.tool is some(:erase | :swap) or @gesture?.grip is not none { let_go() }
+  if @gesture?.tool is some(:erase | :swap) or @gesture?.grip is not none {
+    let_go()
+    if desk.catch_up.running { desk.say_overtaken() }
+  }
 }
 
 // The line under the pen, which holds still until it's finished.
