@@ -3,7 +3,10 @@
 // machine.
 import ./doodle { Doodle, Nib, Stroke }
 import ./handwriting { smoothed }
-import ./picture { Picture }
+import ./picture { Picture, Refusal }
+import ./placement { Placement }
+import ./selection { Arrangement, Selection }
+import ./sketches { at, line }
 import ./vector { Vector }
 
 // The hand swings `across` and `down` from the middle, and each swing is `drift` below the last.
@@ -46,4 +49,17 @@ test "there's room to shade a large shape in by hand" {
   }
 
   expect picture.doodle.strokes.size == 2
+}
+
+test "a pupil of 57 dots leaves room for lines on the bare sheet, and to move one" {
+  set_time_limit(120s)
+  dots = List.filled_by(60, i => line([(300 + i % 10 * 2, 300 + i / 10 * 2)], nib: :bold))
+  var picture = Picture(Doodle { strokes: dots[..56] }).with_stroke(dots[56])
+  for dot in dots[57..] { expect picture.with_stroke(dot) fails Refusal.too_tangled }
+
+  levels = List.filled_by(14, i => line([(100, 40 + 15 * i), (500, 40 + 15 * i)]))
+  for level in levels { picture = picture.with_stroke(level) }
+  up = Arrangement { placement: Placement { shift: at(0, -1) } }
+  expect Selection(picture, Set.of([57])).arranged(up).doodle.strokes[57..]
+    == [line([(100, 39), (500, 39)])] + levels[1..]
 }
