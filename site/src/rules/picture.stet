@@ -1,25 +1,19 @@
 // A doodle with all that's been worked out from it, and the changes that can be made to it.
 import ./areas { Areas, Patch, Shape, color_at }
-import ./bounds { overlap_more_than }
 import ./cartoon { Cartoon }
 import ./colors { Color }
-import ./contacts { find_stitches, stretches_of, touching_box }
+import ./contacts { find_stitches, stretches_of }
 import ./doodle { Doodle, Fill, Stroke }
 import ./magnet { with_ends_joined }
 import ./pens { Pen }
 import ./point { Point, pixel }
 import ./promises { edges_are_inked, end_under_ink }
+import ./room { has_too_many_knots, has_too_many_pairs }
 import ./segment { Segment }
 import ./web { knots_of }
 
 // Why a change couldn't be made.
 pub type Refusal = on_a_line | not_enclosed | too_tangled | off_the_sheet
-
-// Each new line means working out the whole picture again, and at either limit that takes a few
-// seconds. Going over one place again and again adds few knots, but many pairs of threads that
-// might touch. The cat has about 1,100 knots and 3,000 such pairs.
-const most_knots = 30_000
-const most_near_pairs = 1_000_000
 
 pub type Picture {
   pub readonly doodle: Doodle,
@@ -51,30 +45,33 @@ fn patches_of(cartoon: Cartoon, areas: Areas, fills: [Fill]) -> List<Patch> {
 pub fn Picture.with_stroke(self, stroke: Stroke, goes_on: Bool = false) -> Picture fails Refusal {
   others = @doodle.strokes.flat_map(other => other.segments())
   joined = with_ends_joined(stroke, others, goes_on: goes_on)
-  segments = @cartoon.rig.web.threads.map(thread => thread.segment) + joined.segments()
-  if are_crowded(segments) { fail Refusal.too_tangled }
+  (web, segments) = (@cartoon.rig.web, @segments_with([joined]))
+  if has_too_many_pairs(web, segments) { fail Refusal.too_tangled }
   next = Picture(Doodle { ..@doodle, strokes: @doodle.strokes + [joined] })
-  if next.cartoon.rig.web.knots.size > most_knots { fail Refusal.too_tangled }
+  if has_too_many_knots(web, segments, next.cartoon.rig.web.knots) { fail Refusal.too_tangled }
   next
 }
 
-// A picture with no color yet. All its lines may have met at once, so each stage of the work is
-// counted before the next is begun.
-pub fn Picture.within_limits(take strokes: List<Stroke>) -> Picture fails Refusal {
+// A picture with no color yet, whose `strokes` are this one's with some `added` among them. Those
+// may all have met at once, so each stage of the work is counted before the next is begun.
+pub fn Picture.within_limits(self, added: [Stroke], take strokes: List<Stroke>) -> Picture
+    fails Refusal {
   claim if succeeds { result.doodle.strokes == old strokes }
 
+  web = @cartoon.rig.web
+  if has_too_many_pairs(web, @segments_with(added)) { fail Refusal.too_tangled }
   stretches = stretches_of(strokes)
-  if are_crowded(stretches.map(it => it.segment)) { fail Refusal.too_tangled }
   stitched = stretches + find_stitches(stretches)
-  if are_crowded(stitched.map(it => it.segment)) or knots_of(stitched).size > most_knots {
+  segments = stitched.map(it => it.segment)
+  if has_too_many_pairs(web, segments) or has_too_many_knots(web, segments, knots_of(stitched)) {
     fail Refusal.too_tangled
   }
 
   Picture(Doodle { strokes })
 }
 
-fn are_crowded(segments: [Segment]) -> Bool {
-  overlap_more_than(segments.map(touching_box), most_near_pairs)
+fn Picture.segments_with(self, added: [Stroke]) -> List<Segment> {
+  @cartoon.rig.web.threads.map(thread => thread.segment) + added.flat_map(it => it.segments())
 }
 
 pub fn Picture.silhouettes(self) -> List<List<Size>> { @areas.silhouettes() }

@@ -107,7 +107,7 @@ fn Selection.picture_with(self, placed: [Stroke], placement: Placement) -> Pictu
   joined = rejoined(placed, @touches)
   strokes = @strokes_with(joined)
   proof joins_kept_by_touches(self, joined, strokes)
-  bare = Picture.within_limits(strokes)
+  bare = @rest.within_limits(joined, strokes)
   if @are_at_home(placed) {
     @colored_as_before(bare)
   } else {

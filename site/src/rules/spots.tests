@@ -4,10 +4,11 @@ import random { Rng }
 import ./doodle { Doodle, Nib, Stroke }
 import ./examples { Example }
 import ./handwriting { smoothed }
+import ./outlines { outline }
 import ./picture { Picture, Refusal }
 import ./placement { Placement }
 import ./selection { Arrangement, Selection }
-import ./sketches { at }
+import ./sketches { at, line }
 import ./vector { Vector }
 
 // Dabs and rubbing run out of pairs that might touch, and crisscrossing runs out of knots.
@@ -69,4 +70,32 @@ test "however full one spot is, there's room to draw, color and rearrange the ca
   chosen = Set.of(List.filled_by(cat.size, i => Size(spot.size + i)))
   smaller = Arrangement { placement: Placement { percent: 50, shift: at(100, 0) }, nib: :bold }
   expect Selection(colored, chosen).arranged(smaller).patches.map(it => it.color) == [:white]
+}
+
+fn pupil(left: Int, count: Int) -> List<Stroke> {
+  List.filled_by(count, i => line([(left + i % 10 * 2, 300 + i / 10 * 2)], nib: :bold))
+}
+
+test "a full pupil can have an eye drawn close around it, but not a line through it" {
+  set_time_limit(120s)
+  picture = Picture(Doodle { strokes: pupil(300, 57) })
+  expect picture.with_stroke(outline(:doze, "O 309 305 56 48")).doodle.strokes.size == 58
+  expect picture.with_stroke(line([(100, 305), (500, 305)])) fails Refusal.too_tangled
+}
+
+test "the rest of the sheet still has a limit" {
+  set_time_limit(120s)
+  picture = Picture(Doodle { strokes: pupil(300, 57) + pupil(100, 52) })
+  expect picture.with_stroke(line([(100, 40), (500, 40)])) fails Refusal.too_tangled
+}
+
+test "sparse ink can't pile up without end beside a full spot" {
+  set_time_limit(120s)
+
+  // Dots that are all in one place are the quickest to work out.
+  full = List.filled(1415, line([(300, 300)], nib: :fine))
+  dot = line([(290, 290)], nib: :fine)
+  expect Picture(Doodle { strokes: full + List.filled(50, dot) }).with_stroke(dot).patches == []
+  expect Picture(Doodle { strokes: full + List.filled(51, dot) })
+    .with_stroke(dot) fails Refusal.too_tangled
 }
