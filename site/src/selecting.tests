@@ -197,6 +197,20 @@ test "a color comes back when the line that held it does" {
   expect stored(tab) == before
 }
 
+test "a nudge keeps the stripe on the cat's cup, and the rocket's red nose" {
+  (example, outline_at, places, wanted) = each(
+    ("Cat nap", (172, 350), [(310, 403), (220, 470)], "White Sky"),
+    ("Rocket", (320, 45), [(320, 115), (280, 340)], "Tomato White"),
+  )
+
+  tab = open_with([])
+  for button in ["Examples", example] { tab.click(button) }
+  before = stored(tab)
+  drag(tab, [outline_at])
+  tab.press("right")
+  expect stored(tab) != before and colors(tab, places).join(" ") == wanted
+}
+
 test "each arrow moves the lines a pixel, as one step" {
   tab = open_with([line([(100, 100)])])
   drag(tab, [(100, 100)])

@@ -144,6 +144,29 @@ test "an area that isn't covered takes the color that had most of it, and an ope
   expect Selection(cup_with_lid(), Set.of([1])).arranged(shifted(0, -20)).patches.is_empty()
 }
 
+test "a nudged square keeps its color around an island that's most of it" {
+  picture = drawn([square(100, 100, 300), outline(:shiver, "O 250 250 250 250")])
+    .with_fill(at(250, 250), :white)
+    .with_fill(at(125, 125), :lime)
+  nudged = Selection(picture, Set.of([0])).arranged(shifted(1, 0))
+  expect colors_at(nudged, [(125, 125), (250, 250)]) == [:lime, :white]
+}
+
+test "a divided square keeps both its colors when it's nudged, and carries one when it's moved clear" {
+  halves = drawn([square(100, 100, 300), line([(200, 80), (200, 420)])])
+    .with_fill(at(150, 250), :tomato)
+    .with_fill(at(300, 250), :blue)
+  selection = Selection(halves, Set.of([0]))
+  expect colors_at(selection.arranged(shifted(1, 0)), [(150, 250), (300, 250)]) == [:tomato, :blue]
+  expect colors_at(selection.arranged(shifted(221, 0)), [
+    (150, 250), (280, 250), (330, 250), (610, 250),
+  ]) == [none, none, :blue, :blue]
+
+  circled = halves.with_stroke(outline(:shiver, "O 520 520 80 80")).with_fill(at(520, 520), :white)
+  dropped = Selection(circled, Set.of([2])).arranged(shifted(-320, -270))
+  expect colors_at(dropped, [(180, 250), (220, 250)]) == [:white, :white]
+}
+
 test "a hatched shape doesn't need a fill for each of its cells, whatever is moved" {
   bars = List.filled_by(20, i => line([(110 + 14 * i, 90), (110 + 14 * i, 410)]))
     + List.filled_by(20, i => line([(90, 110 + 14 * i), (410, 110 + 14 * i)]))
