@@ -389,3 +389,33 @@ test "no color changes when some lines get bolder, or all of them get any width"
     expect after.doodle.strokes.map(it => it.points) == strokes.map(it => it.points)
   }
 }
+
+test "a nudge leaves a closed shape as it was, if it was all one color or all bare" (
+  seed: u32,
+  other_seed: u32,
+) {
+  set_time_limit(120s)
+  scene = scene_from(seed)
+  (before, strokes) = (scene.colored(seed), scene.strokes)
+  var dice = random.new(other_seed), chosen = Set<Size>()
+  for i in 0..strokes.size {
+    if i < scene.outline.size or dice.below(4) == 0 { chosen.add(i) }
+  }
+
+  shift = [at(1, 0), at(-1, 0), at(0, 1), at(0, -1)][dice.below(4)]
+  after = Selection(before, chosen).arranged(Arrangement { placement: Placement { shift } })
+  (narrow, wide) = (papers(drawn_ink(strokes, extra: 25)), papers(drawn_ink(after.doodle.strokes)))
+  var patches = Map<Int, List<Point>>()
+  for cell, paper in wide {
+    if paper is some(number) and number != 0 and narrow[cell] is not none {
+      patches.get_or_insert(number, []).push(place_of(cell))
+    }
+  }
+
+  for _, places in patches {
+    color = before.color_at(places[0])
+    if places.size >= 50 and places.all(place => before.color_at(place) == color) {
+      expect places.all(place => after.color_at(place) == color)
+    }
+  }
+}

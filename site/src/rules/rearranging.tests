@@ -102,17 +102,19 @@ fn Board.rearranged(self, chosen: Set<Size>, change: Change, nib: Nib?, is_copy:
   (walls, own_walls, rest_walls) = (walls_of(fences), walls_of(own), walls_of(rest))
   var colors = Map<Spot, Color>()
   for tile in tiles {
-    var color = commonest(shape_at(tile, walls) else continue, @colors)
+    part = shape_at(tile, walls) else continue
+    var color = commonest(part, @colors)
     source = tiles.first_where(it => {
       (x, y) = change.apply(it)
       (x - tile.0).abs() < change.scale and (y - tile.1).abs() < change.scale
     })
 
     if source is some(from) and shape_at(from, own_walls) is some(carried) {
+      is_divided = part.size < carried.size * change.scale * change.scale
+      stays = is_divided and 2 * part.count(it => carried.has(it)) > part.size
       size = size_of(carried, own_walls) * change.scale * change.scale
-      if not (shape_at(tile, rest_walls) is some(other) and size_of(other, rest_walls) < size) {
-        color = commonest(carried, @colors)
-      }
+      is_under = shape_at(tile, rest_walls) is some(other) and size_of(other, rest_walls) < size
+      if not stays and not is_under { color = commonest(carried, @colors) }
     }
 
     if color is some(paint) { colors[tile] = paint }
