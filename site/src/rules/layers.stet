@@ -44,6 +44,8 @@ pub data Stack {
   // those that they close now. Lines that are made smaller or bolder may close more.
   carried: Layer = Layer {},
   closed: Layer = Layer {},
+  // The carried shapes in the same order, where they were when they were selected.
+  home: Layer = Layer {},
 }
 
 // The color for each shape of `after`, apart from slivers that are too thin to see. It has all the
@@ -51,12 +53,17 @@ pub data Stack {
 pub fn Stack.colors_for(self, after: Layer) -> Map<Size, Color?> {
   (rows, count) = (after.rows(), after.shapes.size)
   (in_carried, in_closed) = (overlaps(rows, count, @carried), overlaps(rows, count, @closed))
-  in_rest = overlaps(rows, count, @rest)
+  (in_rest, in_home) = (overlaps(rows, count, @rest), overlaps(rows, count, @home))
+  divided = divided_shapes(in_carried, in_closed)
   var colors = Map<Size, Color?>()
   for area, shares in overlaps(rows, count, @before) {
     if shares.is_empty() { continue }
+    stays = main_number(in_carried[area]) is some(number)
+      and divided.has(number)
+      and 2 * (in_home[area].get(number) else 0) > shares.values().sum()
     beneath = main_shape(in_rest[area], @rest)
     colors[area] = match (main_shape(in_carried[area], @carried), beneath) {
+      (some(_), _) if stays => main_color(shares, @before)
       (some(shape), none) => shape.color
       (some(shape), some(other)) if covers(shape, other) => shape.color
 
@@ -72,13 +79,27 @@ pub fn Stack.colors_for(self, after: Layer) -> Map<Size, Color?> {
 // How much of an area is in each shape of a layer, or in none of them.
 type Shares = Map<Size?, Int>
 
-fn main_shape(shares: Shares, layer: Layer) -> read Shape? {
+// The carried shapes that other lines divide, or make an island in. A pocket that the selected lines
+// have closed by themselves doesn't count.
+fn divided_shapes(in_carried: [Shares], in_closed: [Shares]) -> Set<Size> {
+  var seen = Set<(Size, Size?)>(), divided = Set<Size>()
+  for area, shares in in_carried {
+    shape = main_number(shares) else continue
+    if not seen.add((shape, main_number(in_closed[area]))) { divided.add(shape) }
+  }
+
+  divided
+}
+
+fn main_shape(shares: Shares, layer: Layer) -> read Shape? { layer.shapes[try main_number(shares)] }
+
+fn main_number(shares: Shares) -> Size? {
   var main: Size? = none, most = 0
   for shape, size in shares {
     if size > most { (main, most) = (shape, size) }
   }
 
-  layer.shapes[try main]
+  main
 }
 
 fn main_color(shares: Shares, layer: Layer) -> Color? {

@@ -138,6 +138,7 @@ fn Selection.colored_as_carried(
     rest: Layer.of(@rest),
     carried: @carried(placement),
     closed: Layer.closed_by(if placement.percent < 100 or is_bolder { joined } else { [] }),
+    home: Layer.of(@own),
   }
 
   hints = @before.doodle.fills + @carried_fills(placement)

@@ -167,6 +167,18 @@ test "a divided square keeps both its colors when it's nudged, and carries one w
   expect colors_at(dropped, [(180, 250), (220, 250)]) == [:white, :white]
 }
 
+test "a shape that's no longer divided carries one color, though it's still where it was" {
+  hook = line([(300, 200), (360, 200), (360, 260), (300, 260), (300, 220)])
+  picture = drawn([square(100, 100, 300), line([(240, 80), (240, 420)]), hook])
+    .with_fill(at(150, 250), :tomato)
+    .with_fill(at(380, 380), :blue)
+
+  // The hook closes at this size, but it's no other line.
+  placement = Placement { percent: 25, shift: at(-90, 0) }
+  shrunk = Selection(picture, Set.of([0, 2])).arranged(Arrangement { placement })
+  expect shrunk.shapes().size == 2 and shrunk.color_at(at(140, 270)) == :blue
+}
+
 test "a hatched shape doesn't need a fill for each of its cells, whatever is moved" {
   bars = List.filled_by(20, i => line([(110 + 14 * i, 90), (110 + 14 * i, 410)]))
     + List.filled_by(20, i => line([(90, 110 + 14 * i), (410, 110 + 14 * i)]))
