@@ -5,7 +5,7 @@ import ./selecting
 import ./tools
 import ./rules/doodle { Course, Stroke, nearest_on_sheet, sheet, sheet_size }
 import ./rules/handles { Grip }
-import ./rules/handwriting { extend_trail, smoothed }
+import ./rules/handwriting { extend_trail, smoothed, thinned }
 import ./rules/placement { Placement }
 import ./rules/point { Point, pixel }
 import ./rules/vector { Vector }
@@ -107,11 +107,7 @@ fn grip_under(event: PointerEvent) -> Grip? {
 
 pub fn move(event: PointerEvent) {
   if @gesture is none { @hovered = grip_under(event) }
-  if edit @gesture is some(held) and held.pointer == event.id {
-    size = held.trail.size
-    for report in reports_in(event) { held.follow(report) }
-    if held.trail.size > size { held.moves += 1 }
-  }
+  if edit @gesture is some(held) and held.pointer == event.id { held.follow(event) }
 
   if @gesture is some(held) and held.tool == :draw and held.moves >= most_moves {
     if stroke_of(held) is some(stroke) { desk.draw(stroke, goes_on: true) }
@@ -132,13 +128,20 @@ fn reports_in(event: PointerEvent) -> List<PointerEvent> {
   })
 }
 
-fn Gesture.follow(edit self, report: PointerEvent) {
-  (from, to) = (@trail[@trail.size - 1], place_of(report, @tool))
-  extend_trail(edit @trail, to)
-  if to.distance(@trail[0]) > on_sheet(aim_of(report).slip, report) { @is_tap = false }
-  if @tool is :erase | :swap {
-    for stroke in desk.picture.strokes_along(from, to) { @swept.add(stroke) }
+fn Gesture.follow(edit self, event: PointerEvent) {
+  size = @trail.size
+  var places = reports_in(event).map(report => place_of(report, @tool))
+  if @tool == :draw { places = thinned(@trail[size - 1], places) }
+  for to in places {
+    from = @trail[@trail.size - 1]
+    extend_trail(edit @trail, to)
+    if to.distance(@trail[0]) > on_sheet(aim_of(event).slip, event) { @is_tap = false }
+    if @tool is :erase | :swap {
+      for stroke in desk.picture.strokes_along(from, to) { @swept.add(stroke) }
+    }
   }
+
+  if @trail.size > size { @moves += 1 }
 }
 
 // No move need have come for the place where it's let go.

@@ -1,6 +1,7 @@
 // Turns the places that a pointer reported into the line that the hand meant.
 import ./doodle { nearest_on_sheet }
 import ./point { Point, pixel }
+import ./segment { Segment }
 import ./vector { Vector }
 
 // Reports that are closer together than this are mostly the jitter of a mouse.
@@ -17,6 +18,24 @@ pub fn extend_trail(edit trail: List<Point>, point: Point) {
   }
 
   trail.push(point)
+}
+
+// A longer step would bulge where it's smoothed.
+const longest_shortcut = 20 * pixel
+
+// Of some places that were reported at once, those that are needed to pass within a pixel of all.
+// Otherwise a mouse that reports more often would make a line of more segments, and use up the
+// room.
+pub fn thinned(start: Point, places: [Point]) -> List<Point> {
+  if places.size <= 1 { return places }
+  end = places[places.size - 1]
+  shortcut = Segment { from: start, to: end, radius: 0 }
+  if start.distance(end) <= longest_shortcut and places.all(it => shortcut.gap_to(it) < pixel) {
+    return [end]
+  }
+
+  half = places.size / 2
+  thinned(start, places[..half]) + thinned(places[half - 1], places[half..])
 }
 
 // A curve through the trail's points. A quick hand leaves few of them, and would otherwise draw a

@@ -1,9 +1,30 @@
-import ./sketches { at }
+import ./sketches { at, distance_between }
 
 test "a trail ends at the pointer, and skips its jitter" {
   var trail = [at(10, 10)] + List<Point>()
   for x in 11..=20 { extend_trail(edit trail, at(x, 10)) }
   expect trail == [at(10, 10), at(14, 10), at(18, 10), at(20, 10)]
+}
+
+test "places that come at once are thinned where the way is straight, and not at a corner" {
+  expect thinned(at(0, 0), List.filled_by(16, i => at(i + 1, 0))) == [at(16, 0)]
+  expect thinned(at(0, 0), List.filled_by(40, i => at(i + 1, 0))) == [at(20, 0), at(40, 0)]
+  expect thinned(at(0, 0), [at(4, 0), at(8, 0), at(4, 0), at(0, 0)]) == [at(8, 0), at(0, 0)]
+}
+
+type Step = Int where -60 <= it <= 60
+
+test "a thinned path goes within a pixel of every place, and ends at the last" (
+  steps: List<(Step, Step)>,
+) {
+  var path: List<Point> = [at(320, 320)]
+  for (x, y) in steps {
+    path.push(nearest_on_sheet(path[path.size - 1].plus(Point { x, y })))
+  }
+
+  kept = [path[0]] + thinned(path[0], path[1..])
+  expect kept.last() == path.last() and kept.all(place => path.has(place))
+  expect path.all(place => distance_between([place], kept) <= F64(pixel))
 }
 
 test "a quick circle comes out round" {

@@ -79,8 +79,8 @@ pub fn Stack.colors_for(self, after: Layer) -> Map<Size, Color?> {
 // How much of an area is in each shape of a layer, or in none of them.
 type Shares = Map<Size?, Int>
 
-// The carried shapes that other lines divide, or make an island in. A pocket that the selected lines
-// have closed by themselves doesn't count.
+// The carried shapes that other lines divide, or make an island in. A pocket that the selected
+// lines have closed by themselves doesn't count.
 fn divided_shapes(in_carried: [Shares], in_closed: [Shares]) -> Set<Size> {
   var seen = Set<(Size, Size?)>(), divided = Set<Size>()
   for area, shares in in_carried {

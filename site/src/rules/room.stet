@@ -28,7 +28,8 @@ pub fn has_too_many_pairs(web: Web, segments: [Segment]) -> Bool {
 pub fn has_too_many_knots(web: Web, segments: [Segment], knots: [Point]) -> Bool {
   if knots.size <= most_knots { return false }
   spot = busiest_spot(web)
-  knots.count(knot => not spot.has(knot)) > most_knots / 2 or is_crowded_further(spot, web, segments)
+  knots.count(knot => not spot.has(knot)) > most_knots / 2
+    or is_crowded_further(spot, web, segments)
 }
 
 fn is_crowded_further(spot: Bounds, web: Web, segments: [Segment]) -> Bool {
