@@ -6,6 +6,28 @@ test "a trail ends at the pointer, and skips its jitter" {
   expect trail == [at(10, 10), at(14, 10), at(18, 10), at(20, 10)]
 }
 
+test "a zigzag keeps its tips to within 2 pixels, at any speed" {
+  (step, width) = (each(1..=8), each(40..48))
+  var path: List<Point> = [at(100, 100)], x = 0
+  for pass in 0..4 {
+    goal = if pass % 2 == 0 { width } else { 0 }
+    while x != goal {
+      x += (goal - x).clamp(-step, step)
+      path.push(at(100 + x, 100 + 8 * pass + 8 * (if goal == 0 { width - x } else { x }) / width))
+    }
+  }
+
+  var trail = List<Point>()
+  for place in path { extend_trail(edit trail, place) }
+  expect path.all(place => distance_between([place], smoothed(trail)) <= F64(2 * pixel))
+}
+
+test "a slow slant isn't made a staircase" {
+  var trail = List<Point>()
+  for i in 0..60 { extend_trail(edit trail, at(100 + i - i / 4, 100 + i / 4)) }
+  expect every i in 1..trail.size - 1 { trail[i - 1].distance(trail[i]) >= shortest_step }
+}
+
 test "places that come at once are thinned where the way is straight, and not at a corner" {
   expect thinned(at(0, 0), List.filled_by(16, i => at(i + 1, 0))) == [at(16, 0)]
   expect thinned(at(0, 0), List.filled_by(40, i => at(i + 1, 0))) == [at(20, 0), at(40, 0)]
