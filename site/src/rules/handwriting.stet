@@ -9,15 +9,17 @@ const shortest_step = 4 * pixel
 const curve_step = 5.0
 
 // Adds a place to a line that's being drawn. The last point follows the pointer until it has moved
-// far enough to be worth keeping.
+// far enough to be worth keeping, or turns back.
 pub fn extend_trail(edit trail: List<Point>, point: Point) {
   claim trail.last() == point
 
-  if trail.size >= 2 and trail[trail.size - 2].distance(trail[trail.size - 1]) < shortest_step {
-    _ = trail.pop()
-  }
-
+  if trail is [.., kept, last] and is_jitter(kept, last, point) { _ = trail.pop() }
   trail.push(point)
+}
+
+fn is_jitter(from: Point, at: Point, to: Point) -> Bool {
+  turns_back = at.minus(from).dot(to.minus(at)) < 0
+  from.distance(at) < if turns_back { shortest_step / 2 } else { shortest_step }
 }
 
 // A longer step would bulge where it's smoothed.
