@@ -1,12 +1,15 @@
 #!/usr/bin/env node
-// Uses two windows at once. A busy window doesn't hear what the other stores, and until it does, its
-// own view of the storage is out of date too.
+// Uses two windows at once. A busy window doesn't hear what the other stores, and until it does,
+// its own view of the storage is out of date too.
 import assert from "node:assert/strict"
 import { check, line, shadedSheet, sleep, through } from "./support/doodler.mjs"
 
-// Each may have to wait for the other, and then catch up with it.
+// Each may have to wait for its turn, and then catch up with the others.
 async function settle(windows) {
-  for (let i = 0; i < 3; i++) await Promise.all(windows.map(window => window.settle()))
+  const settleEach = () => Promise.all(windows.map(window => window.settle()))
+  do await settleEach()
+  while (await windows[0].run("navigator.locks?.query().then(locks => locks.held.length)"))
+  await settleEach()
 }
 
 await check("a line and a dot that are a second apart are both kept", shadedSheet, async open => {

@@ -137,7 +137,7 @@ action store_in_turn() {
   if not @unstored.is_empty() { await turns.take_one(() => store()) }
 }
 
-// A page that's going can't wait for its turn.
+// A page that's being left can't wait for its turn.
 task store_on_leaving {
   loop {
     await Window.wait_for(["pagehide"])

@@ -21,7 +21,7 @@ async function serveSite() {
     response.end(body)
   })
 
-  await once(server.listen(0, "127.0.0.1"), "listening")
+  await once(server.listen(0, "127.0.0.1").unref(), "listening")
   return server
 }
 
