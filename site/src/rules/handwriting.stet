@@ -25,6 +25,9 @@ fn is_jitter(from: Point, at: Point, to: Point) -> Bool {
 // A longer step would bulge where it's smoothed.
 const longest_shortcut = 20 * pixel
 
+// The rest of a pixel is left for rounding.
+const widest_miss = pixel - 2
+
 // Of some places that were reported at once, those that are needed to pass within a pixel of all.
 // Otherwise a mouse that reports more often would make a line of more segments, and use up the
 // room.
@@ -32,7 +35,8 @@ pub fn thinned(start: Point, places: [Point]) -> List<Point> {
   if places.size <= 1 { return places }
   end = places[places.size - 1]
   shortcut = Segment { from: start, to: end, radius: 0 }
-  if start.distance(end) <= longest_shortcut and places.all(it => shortcut.gap_to(it) < pixel) {
+  if start.distance(end) <= longest_shortcut
+      and places.all(it => shortcut.gap_to(it) <= widest_miss) {
     return [end]
   }
 

@@ -34,6 +34,11 @@ test "places that come at once are thinned where the way is straight, and not at
   expect thinned(at(0, 0), [at(4, 0), at(8, 0), at(4, 0), at(0, 0)]) == [at(8, 0), at(0, 0)]
 }
 
+test "rounding doesn't hide a miss of just over a pixel" {
+  places = [(0, 23), (18, 23), (18, 27), (18, 37)].map(((x, y)) => Point { x, y })
+  expect thinned(at(0, 0), places).has(places[0])
+}
+
 type Step = Int where -60 <= it <= 60
 
 test "a thinned path goes within a pixel of every place, and ends at the last" (
