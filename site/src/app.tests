@@ -1,4 +1,5 @@
 import test_tabs { css, open_tab }
+import ./doodler { lit }
 
 with test_tabs
 
@@ -20,7 +21,6 @@ test "the keys that the help lists pick the tools and the pens" {
   expect tab.has_text(css("dialog"), "Fine, Medium or Bold gives them all that width")
   tab.click("Close")
 
-  chosen = css(".toolbox .tile[aria-pressed=true]")
   for (key, tool, pen) in [
     ("f", "Fill", "Shiver"), ("2", "Draw", "Ripple"), ("e", "Erase", "Ripple"),
     ("d", "Draw", "Ripple"), ("s", "Swap", "Ripple"), ("3", "Swap", "Hiccup"),
@@ -28,7 +28,7 @@ test "the keys that the help lists pick the tools and the pens" {
     ("2", "Draw", "Ripple"),
   ] {
     tab.press(key)
-    expect tab.texts(chosen) == [tool, pen, "Medium"]
+    expect lit(tab) == [tool, pen, "Medium"]
   }
 }
 

@@ -1,11 +1,11 @@
-import json
 import test_tabs { BrowserTab, open_blank_tab, open_tab, wait }
-import ./doodler { color_at, drag, draw_square, has_ink_near, open_blank_sheet, start_drag }
+import ./doodler {
+  color_at, drag, draw_square, has_ink_near, lines_at, open_blank_sheet, start_drag, store_doodle,
+  stored,
+}
 import ./rules/sketches { line }
 
 with test_tabs
-
-fn lines_at(tab: BrowserTab, rows: [Int]) -> List<Bool> { rows.map(y => has_ink_near(tab, 300, y)) }
 
 test "undo and redo go a step at a time, and a new line ends the redoing" {
   tab = open_blank_sheet()
@@ -74,8 +74,7 @@ test "two tabs share one doodle, and neither undoes the other's work" {
 
 test "a dot doesn't overwrite a line that this tab hasn't heard of" {
   tab = open_blank_sheet()
-  other = json.encode(Doodle { strokes: [line([(100, 100), (500, 100)])] })
-  tab.store(:local, "doodle", other, is_heard: false)
+  store_doodle(tab, Doodle { strokes: [line([(100, 100), (500, 100)])] }, is_heard: false)
   drag(tab, [(300, 200)])
   tab.reload()
   expect lines_at(tab, [100, 200]) == [true, true]
@@ -91,10 +90,6 @@ test "a line that's waiting for its turn is stored if the page is left" {
 }
 
 const overtaken = "Another tab had just changed the doodle, so your change wasn't taken."
-
-fn stored(tab: BrowserTab) -> Doodle {
-  json.decode<Doodle>(tab.stored(:local, "doodle") else panic("nothing was saved"))
-}
 
 // Every way to change the doodle, when a square is selected.
 table Attempt | buttons: List<Text>                  | key: Str | path: List<(Int, Int)> {
@@ -126,7 +121,7 @@ test "no change overwrites what this tab hasn't shown: a line is added, and the 
   wait(200ms)
 
   other = Doodle { strokes: stored(tab).strokes + [line([(100, 450), (500, 450)])] }
-  tab.store(:local, "doodle", json.encode(other), is_heard: false)
+  store_doodle(tab, other, is_heard: false)
   for button in attempt.buttons { tab.click(button) }
   if not attempt.key.is_empty() { tab.press(attempt.key) }
   if not attempt.path.is_empty() { drag(tab, attempt.path) }

@@ -1,10 +1,28 @@
 // What a doodler does and sees, for page tests. Positions are the sheet's pixels, from 0 to 640.
-import test_tabs { BrowserTab, css, open_tab, wait }
+import json
+import test_tabs { BrowserTab, css, open_blank_tab, open_tab, wait }
+import ./rules/doodle { Doodle, Stroke }
 
 pub fn open_blank_sheet() -> BrowserTab {
   tab = open_tab("/")
   tab.click("New sheet")
   tab
+}
+
+pub fn open_with(strokes: [Stroke]) -> BrowserTab {
+  tab = open_blank_tab()
+  store_doodle(tab, Doodle { strokes })
+  tab.visit("/")
+  tab
+}
+
+// Stores a doodle as another tab would.
+pub fn store_doodle(tab: BrowserTab, doodle: Doodle, is_heard: Bool = true) {
+  tab.store(:local, "doodle", json.encode(doodle), is_heard: is_heard)
+}
+
+pub fn stored(tab: BrowserTab) -> Doodle {
+  json.decode<Doodle>(tab.stored(:local, "doodle") else panic("nothing was stored"))
 }
 
 // A position on the sheet, in the pixels of the screen.
@@ -74,3 +92,11 @@ pub fn count_leaps(tab: BrowserTab, x: Int, y: Int) -> Int {
 
   leaps
 }
+
+// For each of some rows, whether a line crosses the middle of the sheet there.
+pub fn lines_at(tab: BrowserTab, rows: [Int]) -> List<Bool> {
+  rows.map(y => has_ink_near(tab, 300, y))
+}
+
+// The tool, the pen and the width that are in hand.
+pub fn lit(tab: BrowserTab) -> List<Text> { tab.texts(css(".toolbox .tile[aria-pressed=true]")) }

@@ -1,5 +1,5 @@
 import test_tabs { BrowserTab, css, open_tab, wait }
-import ./doodler { color_at, drag, has_ink_near, open_blank_sheet }
+import ./doodler { color_at, drag, has_ink_near, lines_at, open_blank_sheet, stored }
 
 with test_tabs
 
@@ -28,7 +28,7 @@ fn choose(tab: BrowserTab, example: Str) {
 }
 
 fn is_asking(tab: BrowserTab) -> Bool { tab.is_visible("Keep it") }
-fn lines(tab: BrowserTab) -> List<Bool> { [100, 200].map(y => has_ink_near(tab, 300, y)) }
+fn lines(tab: BrowserTab) -> List<Bool> { lines_at(tab, [100, 200]) }
 
 test "New sheet and Examples replace a doodle only when they're told to" {
   tab = open_blank_sheet()
@@ -56,13 +56,13 @@ test "New sheet and Examples replace a doodle only when they're told to" {
 test "the question starts on keeping, and nothing changes while it's asked" {
   tab = open_blank_sheet()
   drag(tab, [(100, 100), (500, 100)])
-  stored = tab.stored(:local, "doodle")
+  doodle = stored(tab)
   if each(false, true) { tab.click("New sheet") } else { choose(tab, "Cat nap") }
   expect tab.has_text(css("dialog"), "Your doodle will be replaced.") and tab.is_focused("Keep it")
   tab.press("ctrl+z")
-  expect tab.stored(:local, "doodle") == stored
+  expect stored(tab) == doodle
   tab.press("enter")
-  expect not is_asking(tab) and tab.stored(:local, "doodle") == stored
+  expect not is_asking(tab) and stored(tab) == doodle
   expect tab.is_disabled("Redo") and lines(tab) == [true, false]
 }
 
@@ -108,12 +108,12 @@ test "a doodle that was replaced comes back after an arrow has been held" {
   set_time_limit(120s)
   tab = open_blank_sheet()
   for y in [100, 200] { drag(tab, [(100, y), (500, y)]) }
-  own = tab.stored(:local, "doodle")
+  own = stored(tab)
   choose(tab, "Rocket")
   tab.click("Replace it")
-  rocket = tab.stored(:local, "doodle")
+  rocket = stored(tab)
   drag(tab, [(30, 30)])
-  dotted = tab.stored(:local, "doodle")
+  dotted = stored(tab)
   tab.press("v")
   drag(tab, [(30, 30)])
   tab.key_down("right")
@@ -122,7 +122,7 @@ test "a doodle that was replaced comes back after an arrow has been held" {
   expect has_ink_near(tab, 141, 30)
   for before in [dotted, rocket, own] {
     tab.click("Undo")
-    expect tab.stored(:local, "doodle") == before
+    expect stored(tab) == before
   }
 }
 

@@ -1,10 +1,9 @@
-import json
 import random
-import test_tabs { BrowserTab, TestColor, becomes_true, css, open_blank_tab, open_tab, wait }
-import ./rules/doodle { Doodle, Nib, Stroke }
+import test_tabs { BrowserTab, TestColor, becomes_true, css, open_tab, wait }
+import ./rules/doodle { Nib, Stroke }
 import ./rules/gif_reader { read_gif }
 import ./rules/sketches { line }
-import ./doodler { color_at, drag, draw_square, open_blank_sheet }
+import ./doodler { color_at, drag, draw_square, open_blank_sheet, open_with }
 
 with test_tabs
 
@@ -138,7 +137,7 @@ test "a bar of two pens has no slit in it, on the sheet or in any frame of a sti
 }
 
 // Fine dots and crosses that are well apart, in five rows of five. Each cross is two lines.
-fn scattered_marks(seed: Int, spacing: Int) -> Doodle {
+fn scattered_marks(seed: Int, spacing: Int) -> List<Stroke> {
   var dice = random.new(seed), strokes = List<Stroke>()
   for i in 0..25 {
     (x, y) = (30 + i % 5 * spacing + dice.below(9), 30 + i / 5 * spacing + dice.below(9))
@@ -151,7 +150,7 @@ fn scattered_marks(seed: Int, spacing: Int) -> Doodle {
     }
   }
 
-  Doodle { strokes }
+  strokes
 }
 
 // How many separate marks there are. Pixels that meet at a corner are one mark.
@@ -174,9 +173,7 @@ fn count_marks(pixels: [Text], side: Int) -> Int {
 test "at any size, every frame of a clear GIF has every mark, in one piece" {
   set_time_limit(120s)
   (format, spacing) = (each(Format.all), each(70, 140))
-  tab = open_blank_tab()
-  tab.store(:local, "doodle", json.encode(scattered_marks(format.side, spacing)))
-  tab.visit("/")
+  tab = open_with(scattered_marks(format.side, spacing))
   for button in ["Wild", "Save", "Clear", "{format.side} px", "Save GIF"] { tab.click(button) }
   expect becomes_true(5s, () => tab.downloads().size == 1)
   frames = read_gif(tab.downloads()[0].body).frames

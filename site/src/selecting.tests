@@ -1,9 +1,8 @@
-import json
 import random
 import test_tabs { BrowserTab, becomes_true, css, open_blank_tab, open_tab, wait }
 import ./doodler {
-  color_at, drag, draw_square, has_ink_near, ink, move_to, on_screen, open_blank_sheet, rows_of,
-  start_drag,
+  color_at, drag, draw_square, has_ink_near, ink, lit, move_to, on_screen, open_blank_sheet,
+  open_with, rows_of, start_drag, store_doodle, stored,
 }
 import ./rules/bounds { Bounds }
 import ./rules/colors { Color }
@@ -16,10 +15,8 @@ with test_tabs
 const mark = "#1f5fe0"
 
 // The page with Select in hand.
-fn open_with(strokes: [Stroke]) -> BrowserTab {
-  tab = open_blank_tab()
-  tab.store(:local, "doodle", json.encode(Doodle { strokes }))
-  tab.visit("/")
+fn open_to_select(strokes: [Stroke]) -> BrowserTab {
+  tab = open_with(strokes)
   tab.press("v")
   tab
 }
@@ -31,8 +28,6 @@ fn loop_around(tab: BrowserTab, left: Int, top: Int, right: Int, bottom: Int) {
 fn selected(tab: BrowserTab) -> Text {
   if tab.count(css(".selection")) == 0 { "nothing" } else { tab.name_of(css(".selection")) }
 }
-
-fn stored(tab: BrowserTab) -> Text { tab.stored(:local, "doodle") else panic("nothing was saved") }
 
 fn saved_strip(tab: BrowserTab) -> List<u8> {
   count = tab.downloads().size
@@ -55,7 +50,7 @@ fn thumbnail(tab: BrowserTab) -> List<Text> {
 
 test "selecting marks a line on the sheet alone, and changes nothing" {
   set_time_limit(120s)
-  tab = open_with([line([(100, 300), (500, 300)])])
+  tab = open_to_select([line([(100, 300), (500, 300)])])
   (doodle, strip, frame) = (stored(tab), saved_strip(tab), thumbnail(tab))
   loop_around(tab, 80, 250, 300, 350)
   expect selected(tab) == "nothing" and rows_of(tab, mark, 400, 300).is_empty()
@@ -74,7 +69,7 @@ test "selecting marks a line on the sheet alone, and changes nothing" {
 }
 
 fn open_with_two_lines() -> BrowserTab {
-  open_with([line([(100, 200), (500, 200)]), line([(100, 400), (500, 400)])])
+  open_to_select([line([(100, 200), (500, 200)]), line([(100, 400), (500, 400)])])
 }
 
 test "a loop shows as it's drawn, and Escape drops it and keeps the selection" {
@@ -108,8 +103,6 @@ test "Escape, another tool, Undo or Redo ends the selection" {
   }
 }
 
-fn strokes(tab: BrowserTab) -> List<Stroke> { json.decode<Doodle>(stored(tab)).strokes }
-
 fn colors(tab: BrowserTab, places: [(Int, Int)]) -> List<Text> {
   places.map(((x, y)) => {
     css_color = color_at(tab, x, y)
@@ -128,7 +121,11 @@ fn fill(tab: BrowserTab, color: Str, x: Int, y: Int) {
 }
 
 fn open_with_a_face() -> BrowserTab {
-  tab = open_with([square(100, 100, 300), outline(:shiver, "O 180 200 60 60"), line([(180, 200)])])
+  tab = open_to_select([
+    square(100, 100, 300),
+    outline(:shiver, "O 180 200 60 60"),
+    line([(180, 200)]),
+  ])
   fill(tab, "Lime", 300, 300)
   fill(tab, "White", 180, 185)
   tab
@@ -145,7 +142,7 @@ test "an eye is dragged across a face with its color, in one step that's stored"
   expect held.has(170) and rows_of(tab, ink, 320, 170) == held
 
   tab.pointer_up()
-  expect strokes(tab)[2].points == [at(320, 200)]
+  expect stored(tab).strokes[2].points == [at(320, 200)]
   expect colors(tab, [(320, 185), (180, 185)]) == ["White", "Lime"]
   if each(false, true) {
     tab.reload()
@@ -159,29 +156,29 @@ test "an eye is dragged across a face with its color, in one step that's stored"
 
 test "a face is dragged under an eye, given a color and a pen, and deleted" {
   tab = open_with_a_face()
-  eye = strokes(tab)[1..].list()
+  eye = stored(tab).strokes[1..].list()
   drag(tab, [(250, 100)])
   start_drag(tab, [(250, 100), (280, 100)])
   probes = [(180, 185), (412, 250), (112, 250)]
   expect colors(tab, probes) == ["White", "Lime", "bare"]
   tab.pointer_up()
-  expect colors(tab, probes) == ["White", "Lime", "bare"] and strokes(tab)[1..] == eye
+  expect colors(tab, probes) == ["White", "Lime", "bare"] and stored(tab).strokes[1..] == eye
 
   for button in ["Blue", "Doze"] { tab.click(button) }
-  expect strokes(tab) == [Stroke { ..square(130, 100, 300), pen: :doze, color: :blue }] + eye
+  expect stored(tab).strokes == [Stroke { ..square(130, 100, 300), pen: :doze, color: :blue }] + eye
   expect colors(tab, probes) == ["White", "Lime", "bare"] and selected(tab) == "1 line selected"
   expect not rows_of(tab, "#3b74e8", 250, 100).is_empty()
 
   way = each("Delete", "delete", "backspace")
   if way == "Delete" { tab.click(way) } else { tab.press(way) }
-  expect strokes(tab) == eye and colors(tab, probes) == ["White", "bare", "bare"]
+  expect stored(tab).strokes == eye and colors(tab, probes) == ["White", "bare", "bare"]
   expect selected(tab) == "nothing" and ["Flip", "Copy", "Delete"].all(it => tab.is_disabled(it))
   for _ in 0..2 { tab.click("Undo") }
-  expect strokes(tab)[0] == Stroke { ..square(130, 100, 300), color: :blue }
+  expect stored(tab).strokes[0] == Stroke { ..square(130, 100, 300), color: :blue }
 }
 
 test "a color comes back when the line that held it does" {
-  tab = open_with([square(100, 100, 300), line([(200, 80), (200, 420)])])
+  tab = open_to_select([square(100, 100, 300), line([(200, 80), (200, 420)])])
   fill(tab, "Tomato", 150, 250)
   fill(tab, "Blue", 300, 250)
   before = stored(tab)
@@ -203,7 +200,7 @@ test "a nudge keeps the stripe on the cat's cup, and the rocket's red nose" {
     ("Rocket", (320, 45), [(320, 115), (280, 340)], "Tomato White"),
   )
 
-  tab = open_with([])
+  tab = open_to_select([])
   for button in ["Examples", example] { tab.click(button) }
   before = stored(tab)
   drag(tab, [outline_at])
@@ -212,25 +209,25 @@ test "a nudge keeps the stripe on the cat's cup, and the rocket's red nose" {
 }
 
 test "each arrow moves the lines a pixel, as one step" {
-  tab = open_with([line([(100, 100)])])
+  tab = open_to_select([line([(100, 100)])])
   drag(tab, [(100, 100)])
   for key in ["right", "right", "down", "down", "down", "left", "up"] { tab.press(key) }
-  expect strokes(tab) == [line([(101, 102)])]
+  expect stored(tab).strokes == [line([(101, 102)])]
   tab.click("Undo")
   tab.press("up")
-  expect strokes(tab) == [line([(101, 103)])]
+  expect stored(tab).strokes == [line([(101, 103)])]
 
   drag(tab, [(101, 103)])
   tab.key_down("right")
   for _ in 0..3 { tab.key_repeat("right") }
-  expect strokes(tab) == [line([(105, 103)])]
+  expect stored(tab).strokes == [line([(105, 103)])]
 }
 
 // The line is two pixels from a corner, so some presses change nothing, or only do so at first.
 test "each press of an arrow that changes anything is one step, whatever happens while it's held" {
   set_time_limit(120s)
-  tab = open_with([line([(2, 2), (60, 2), (60, 60)])])
-  var dice = random.new(each(0..3)), steps = List<Text>()
+  tab = open_to_select([line([(2, 2), (60, 2), (60, 60)])])
+  var dice = random.new(each(0..3)), steps = List<Doodle>()
   for _ in 0..8 {
     key = ["left", "right", "up", "down"][dice.below(4)]
     var has_step = false
@@ -265,15 +262,15 @@ test "each press of an arrow that changes anything is one step, whatever happens
 }
 
 test "a drag stops at the edge, and Escape cancels a drag before it ends the selection" {
-  tab = open_with([square(500, 100, 100)])
+  tab = open_to_select([square(500, 100, 100)])
   drag(tab, [(550, 100)])
   drag(tab, [(510, 150), (610, 150)])
-  expect strokes(tab) == [square(540, 100, 100)]
+  expect stored(tab).strokes == [square(540, 100, 100)]
   start_drag(tab, [(600, 150), (300, 150)])
   expect has_ink_near(tab, 290, 100) and not has_ink_near(tab, 590, 100)
   tab.press("escape")
   tab.pointer_up()
-  expect has_ink_near(tab, 590, 100) and strokes(tab) == [square(540, 100, 100)]
+  expect has_ink_near(tab, 590, 100) and stored(tab).strokes == [square(540, 100, 100)]
   expect selected(tab) == "1 line selected"
   tab.press("escape")
   expect selected(tab) == "nothing"
@@ -299,7 +296,7 @@ test "a drag is dropped if the selection ends under it" {
 
   move_to(tab, 300, 310)
   tab.pointer_up()
-  expect strokes(tab).last() == line([(100, 400), (500, 400)]) and selected(tab) == "nothing"
+  expect stored(tab).strokes.last() == line([(100, 400), (500, 400)]) and selected(tab) == "nothing"
   expect has_ink_near(tab, 300, 400) and not has_ink_near(tab, 300, 305)
 }
 
@@ -348,7 +345,7 @@ test "a cup is resized with its lid on, and put back exactly" {
   before = stored(tab)
   loop_around(tab, 200, 200, 440, 440)
   expect pull(tab, 60, 44) == ["200%"] and tab.count(css(".measure")) == 0
-  [cup, lid] = strokes(tab) else panic("there are just two lines")
+  [cup, lid] = stored(tab).strokes else panic("there are just two lines")
   expect Bounds.around(cup.points)?.width() == 1600 and cup.nib == :medium
   expect cup.points.first()?.y == lid.points[0].y and cup.points.last()?.y == lid.points[0].y
   expect colors(tab, [(255, 260), (220, 260)]) == ["Sky", "bare"]
@@ -357,14 +354,14 @@ test "a cup is resized with its lid on, and put back exactly" {
 }
 
 test "a turn that won't fit is refused with a message, and adds no step" {
-  tab = open_with([square(540, 100, 100)])
+  tab = open_to_select([square(540, 100, 100)])
   drag(tab, [(590, 100)])
   (x, y) = handle(tab, ".turner")
   drag(tab, [(x, y)])
   expect x == 590 and turn_to(tab, 630, 110) == ["45°"]
   expect tab.is_visible("That won't fit on the sheet. Move the lines in, or make them smaller.")
-  expect strokes(tab) == [square(540, 100, 100)] and tab.is_disabled("Undo")
-  expect turn_to(tab, 500, 150) == ["-90°"] and strokes(tab)[0].points[0] == at(540, 200)
+  expect stored(tab).strokes == [square(540, 100, 100)] and tab.is_disabled("Undo")
+  expect turn_to(tab, 500, 150) == ["-90°"] and stored(tab).strokes[0].points[0] == at(540, 200)
 }
 
 fn slide(tab: BrowserTab, places: [(Int, Int)]) {
@@ -384,42 +381,42 @@ test "a finger on a phone selects, moves, resizes and turns" {
   tab = open_blank_tab()
   tab.add_touch_screen()
   tab.resize(360, 740)
-  tab.store(:local, "doodle", json.encode(Doodle { strokes: [square(200, 200, 200)] }))
+  store_doodle(tab, Doodle { strokes: [square(200, 200, 200)] })
   tab.visit("/")
   tab.tap("Select")
   slide(tab, [(300, 202), (306, 206)])
   expect selected(tab) == "1 line selected"
   slide(tab, [(300, 300), (320, 320)])
-  expect strokes(tab) == [square(220, 220, 200)]
+  expect stored(tab).strokes == [square(220, 220, 200)]
 
   // A finger seldom lands right on a handle.
   slide(tab, [(456, 456), (406, 406)])
-  expect strokes(tab) == [square(270, 270, 100)]
+  expect stored(tab).strokes == [square(270, 270, 100)]
   slide(tab, [(320, 200), (500, 320)])
-  expect strokes(tab)[0].points[0] == at(370, 270)
+  expect stored(tab).strokes[0].points[0] == at(370, 270)
 }
 
 test "a copy is moved, flipped and turned, and leaves the first as it was" {
   triangle = line([(100, 100), (200, 100), (100, 200), (100, 100)])
-  tab = open_with([triangle])
+  tab = open_to_select([triangle])
   fill(tab, "Orange", 130, 130)
   before = stored(tab)
   drag(tab, [(150, 100)])
   tab.click("Copy")
   drag(tab, [(150, 150), (430, 130)])
-  expect strokes(tab)[1].points[0] == at(400, 100)
+  expect stored(tab).strokes[1].points[0] == at(400, 100)
   tab.click("Flip")
-  expect strokes(tab)[1].points[0] == at(500, 100)
+  expect stored(tab).strokes[1].points[0] == at(500, 100)
   expect colors(tab, [(480, 130), (415, 160)]) == ["Orange", "bare"]
   expect turn_to(tab, 600, 150) == ["90°"]
-  expect strokes(tab) == [triangle, line([(500, 200), (500, 100), (400, 200), (500, 200)])]
+  expect stored(tab).strokes == [triangle, line([(500, 200), (500, 100), (400, 200), (500, 200)])]
   expect colors(tab, [(115, 115), (135, 135), (160, 115)]) == ["Orange", "Orange", "Orange"]
   for _ in 0..4 { tab.click("Undo") }
   expect stored(tab) == before
 }
 
 test "a shape that's deleted leaves no mark on what it was put over" {
-  tab = open_with([square(100, 100, 200), square(400, 100, 180)])
+  tab = open_to_select([square(100, 100, 200), square(400, 100, 180)])
   fill(tab, "Tomato", 200, 200)
   fill(tab, "Blue", 500, 200)
   drag(tab, [(500, 100)])
@@ -433,7 +430,7 @@ test "a shape that's deleted leaves no mark on what it was put over" {
 test "a copy that's past the limit on ink is refused, and the lines stay selected" {
   set_time_limit(120s)
   dots = List.filled_by(50, i => line([(100 + 7 * i % 19, 100 + 11 * i % 17)], nib: :bold))
-  tab = open_with(dots)
+  tab = open_to_select(dots)
   before = stored(tab)
   loop_around(tab, 50, 50, 200, 200)
   tab.click("Copy")
@@ -457,18 +454,16 @@ test "sizes, angles and flips on the way leave no mark" {
   expect stored(tab) == before
 }
 
-fn lit(tab: BrowserTab) -> List<Text> { tab.texts(css(".toolbox .tile[aria-pressed=true]")) }
-
 // How many whole pixels of ink a level line has across it. Its two edges may be faint.
 fn thickness(tab: BrowserTab, x: Int, y: Int) -> Int { rows_of(tab, ink, x, y).size }
 
 test "Bold goes to just the selected line, in one step that's stored" {
   other = line([(100, 400), (500, 400)])
-  tab = open_with([line([(100, 300), (500, 300)]), other])
+  tab = open_to_select([line([(100, 300), (500, 300)]), other])
   before = stored(tab)
   drag(tab, [(300, 300)])
   tab.click("Bold")
-  expect strokes(tab) == [line([(100, 300), (500, 300)], nib: :bold), other]
+  expect stored(tab).strokes == [line([(100, 300), (500, 300)], nib: :bold), other]
   expect selected(tab) == "1 line selected" and lit(tab) == ["Select", "Shiver", "Bold"]
   expect 11 <= thickness(tab, 300, 300) <= 13 and 4 <= thickness(tab, 300, 400) <= 6
   if each(false, true) {
@@ -482,7 +477,7 @@ test "Bold goes to just the selected line, in one step that's stored" {
 
 test "a width shows in the frames and the sticker, as if the line had been drawn with it" {
   set_time_limit(120s)
-  tab = open_with([line([(100, 300), (500, 300)], nib: :bold)])
+  tab = open_to_select([line([(100, 300), (500, 300)], nib: :bold)])
   (frame, strip) = (thumbnail(tab), saved_strip(tab))
   drag(tab, [(300, 300)])
   tab.click("Fine")
@@ -497,16 +492,16 @@ test "a width shows in the frames and the sticker, as if the line had been drawn
 
 test "a width that's already lit goes to lines and dots, and pressing it again adds no step" {
   before = [line([(100, 200), (500, 200)], nib: :fine), line([(300, 300)], nib: :bold)]
-  tab = open_with(before)
+  tab = open_to_select(before)
   loop_around(tab, 50, 150, 550, 350)
   expect lit(tab).has("Medium")
   for _ in 0..2 {
     tab.click("Medium")
-    expect strokes(tab) == [line([(100, 200), (500, 200)]), line([(300, 300)])]
+    expect stored(tab).strokes == [line([(100, 200), (500, 200)]), line([(300, 300)])]
   }
 
   tab.click("Undo")
-  expect strokes(tab) == before and tab.is_disabled("Undo")
+  expect stored(tab).strokes == before and tab.is_disabled("Undo")
 }
 
 test "the width that the lines all have adds no step, wherever they've been put" {
@@ -524,16 +519,16 @@ test "the width that the lines all have adds no step, wherever they've been put"
 
 test "a face is given a width, a color and a pen, and keeps its colors and its eye" {
   tab = open_with_a_face()
-  eye = strokes(tab)[1..].list()
+  eye = stored(tab).strokes[1..].list()
   drag(tab, [(250, 100)])
   for button in ["Bold", "Blue", "Doze"] { tab.click(button) }
-  expect strokes(tab)
+  expect stored(tab).strokes
     == [Stroke { ..square(100, 100, 300), pen: :doze, color: :blue, nib: :bold }] + eye
   expect colors(tab, [(300, 300), (180, 185)]) == ["Lime", "White"]
 }
 
 test "a width lasts through resizing and copying, whichever comes first" {
-  tab = open_with([line([(200, 300), (400, 300)])])
+  tab = open_to_select([line([(200, 300), (400, 300)])])
   drag(tab, [(300, 300)])
   is_width_first = each(true, false)
   if is_width_first { tab.click("Fine") }
@@ -541,7 +536,7 @@ test "a width lasts through resizing and copying, whichever comes first" {
   if not is_width_first { tab.click("Fine") }
   tab.click("Copy")
   copies = [line([(250, 300), (350, 300)], nib: :fine), line([(270, 320), (370, 320)], nib: :fine)]
-  expect stored(tab) == json.encode(Doodle { strokes: copies })
+  expect stored(tab) == Doodle { strokes: copies }
 }
 
 test "a width shows during a drag, and lasts through moving, flipping and turning" {
@@ -554,12 +549,12 @@ test "a width shows during a drag, and lasts through moving, flipping and turnin
   tab.pointer_up()
   tab.click("Flip")
   expect turn_to(tab, 500, 300) == ["90°"]
-  expect strokes(tab)
+  expect stored(tab).strokes
     == [line([(300, 500), (300, 100)], nib: :bold), line([(100, 400), (500, 400)])]
 }
 
 test "giving a line back its width leaves no mark, though it had joined another" {
-  tab = open_with([
+  tab = open_to_select([
     line([(120, 300), (520, 300)], pen: :ripple),
     line([(120, 310), (520, 310)], pen: :hiccup),
   ])
@@ -567,7 +562,7 @@ test "giving a line back its width leaves no mark, though it had joined another"
   before = stored(tab)
   drag(tab, [(300, 298)])
   tab.click("Bold")
-  expect strokes(tab).map(it => it.nib) == [:bold, :medium]
+  expect stored(tab).strokes.map(it => it.nib) == [:bold, :medium]
   tab.click("Medium")
   expect stored(tab) == before
 }
@@ -583,12 +578,12 @@ test "the next line has the width that was chosen, and with nothing selected it 
   tab.press("v")
   tab.click("Fine")
   expect lit(tab) == ["Draw", "Shiver", "Fine"]
-  expect strokes(tab).map(it => it.nib) == [:bold, :bold]
+  expect stored(tab).strokes.map(it => it.nib) == [:bold, :bold]
 }
 
 test "a width that's past the limit on ink is refused, and isn't kept for the next change" {
   set_time_limit(120s)
-  tab = open_with(
+  tab = open_to_select(
     List.filled_by(100, i => line([(100 + i % 10 * 2, 100 + i / 10 * 3)], nib: :fine))
   )
   before = stored(tab)
@@ -597,5 +592,5 @@ test "a width that's past the limit on ink is refused, and isn't kept for the ne
   expect tab.is_visible("There's too much ink here to make that change. Erase some to make room.")
   expect stored(tab) == before and tab.is_disabled("Undo") and selected(tab) == "100 lines selected"
   tab.press("right")
-  expect strokes(tab)[0] == line([(101, 100)], nib: :fine)
+  expect stored(tab).strokes[0] == line([(101, 100)], nib: :fine)
 }

@@ -1,10 +1,9 @@
-import json
 import test_tabs { BrowserTab, css, open_blank_tab, open_tab, wait }
 import ./doodler {
   color_at, drag, has_ink_near, ink, move_to, on_screen, open_blank_sheet, rows_of, start_drag,
+  stored,
 }
 import ./rules/areas
-import ./rules/doodle { Doodle }
 import ./rules/examples { Example }
 import ./rules/picture { Picture }
 import ./rules/point { Point, pixel }
@@ -117,10 +116,6 @@ test "a very long line is taken in parts, with no break in it" {
   expect has_ink_near(tab, 120, 530) and not has_ink_near(tab, 400, 530)
 }
 
-fn saved_doodle(tab: BrowserTab) -> Doodle {
-  json.decode<Doodle>(tab.stored(:local, "doodle") else panic("nothing was saved"))
-}
-
 test "a long line leaves the hand's path only at its two real ends" {
   set_time_limit(120s)
   tab = open_touch_sheet()
@@ -128,7 +123,7 @@ test "a long line leaves the hand's path only at its two real ends" {
   // The line could reach a dot from its start, from where it's split, and from its end.
   for dot in [(38, 50), (196, 540), (590, 530)] { drag(tab, [dot]) }
   draw_long_line(tab)
-  strokes = saved_doodle(tab).strokes
+  strokes = stored(tab).strokes
   path = List.filled_by(14, i => at(if (i + 1) % 4 < 2 { 50 } else { 578 }, 50 + i / 2 * 80))
   strays = strokes[3..]
     .flat_map(part => part.points)

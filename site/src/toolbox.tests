@@ -1,7 +1,7 @@
-import json
-import test_tabs { BrowserTab, css, open_blank_tab, wait }
-import ./doodler { color_at, count_leaps, drag, has_ink_near, ink, open_blank_sheet, rows_of }
-import ./rules/doodle { Doodle }
+import test_tabs { BrowserTab, css, wait }
+import ./doodler {
+  color_at, count_leaps, drag, has_ink_near, ink, lit, open_blank_sheet, open_with, rows_of, stored,
+}
 import ./rules/outlines { outline }
 
 with test_tabs
@@ -15,7 +15,7 @@ test "a line has the color and the width that were picked" {
   drag(tab, [(100, 200), (500, 200)])
   expect 1 <= rows_of(tab, ink, 300, 100).size <= 3
   expect 11 <= rows_of(tab, "#3b74e8", 300, 200).size <= 13
-  expect tab.texts(css(".toolbox .tile[aria-pressed=true]")) == ["Draw", "Shiver", "Bold"]
+  expect lit(tab) == ["Draw", "Shiver", "Bold"]
 }
 
 test "a hiccup waits, and then leaps upward" {
@@ -27,12 +27,7 @@ test "a hiccup waits, and then leaps upward" {
 
 // A small circle that's filled with Tomato, with "No color" in hand.
 fn open_to_wipe_an_eye() -> BrowserTab {
-  tab = open_blank_tab()
-  tab.store(:local, "doodle", json.encode(Doodle {
-    strokes: [outline(:shiver, "O 320 300 24 24")],
-  }))
-
-  tab.visit("/")
+  tab = open_with([outline(:shiver, "O 320 300 24 24")])
   for button in ["Blue", "Fill", "Tomato"] { tab.click(button) }
   drag(tab, [(320, 300)])
   tab.click("No color")
@@ -45,9 +40,9 @@ test "No color wipes a small shape in one step, and is silent where there's noth
   drag(tab, [(320, 300)])
   expect color_at(tab, 320, 300) == "bare" and has_ink_near(tab, 320, 288)
 
-  (stored, screen) = (tab.stored(:local, "doodle"), tab.screen())
+  (doodle, screen) = (stored(tab), tab.screen())
   for place in [(320, 300), (100, 100)] { drag(tab, [place]) }
-  expect tab.stored(:local, "doodle") == stored and tab.screen() == screen
+  expect stored(tab) == doodle and tab.screen() == screen
   tab.click("Undo")
   expect color_at(tab, 320, 300) == "#f0483e"
 }
