@@ -83,3 +83,21 @@ test "the arrows in a menu leave the selection alone" {
   for key in ["down", "left", "escape"] { tab.press(key) }
   expect stored(tab) == before and selected(tab) == "1 line selected"
 }
+
+test "an arrow that's pressed while another is held is a step of its own" {
+  tab = open_to_select([line([(100, 100)])])
+  drag(tab, [(100, 100)])
+  for (key, repeats) in [("right", 9), ("down", 4)] {
+    tab.key_down(key)
+    for _ in 0..repeats { tab.key_repeat(key) }
+  }
+
+  for key in ["right", "down"] { tab.key_up(key) }
+  expect stored(tab).strokes == [line([(110, 105)])]
+  for (button, place) in [
+    ("Undo", (110, 100)), ("Undo", (100, 100)), ("Redo", (110, 100)), ("Redo", (110, 105)),
+  ] {
+    tab.click(button)
+    expect stored(tab).strokes == [line([place])]
+  }
+}

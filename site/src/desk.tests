@@ -1,8 +1,9 @@
-import test_tabs { BrowserTab, open_blank_tab, open_tab, wait }
+import test_tabs { becomes_true, open_blank_tab, open_tab, wait }
 import ./doodler {
-  color_at, drag, draw_square, has_ink_near, lines_at, open_blank_sheet, start_drag, store_doodle,
-  stored,
+  color_at, drag, draw_square, has_ink_near, lines_at, messages, move_to, open_blank_sheet,
+  start_drag, store_doodle, stored,
 }
+import ./selector { fill, selected }
 import ./rules/sketches { line }
 
 with test_tabs
@@ -154,4 +155,31 @@ test "a saved doodle that's damaged doesn't stop the page" {
   tab.visit("/")
   drag(tab, [(100, 20), (500, 20)])
   expect lines_at(tab, [20]) == [true]
+}
+
+test "a sweep of Swap is dropped if another tab changes the doodle under it" {
+  first = open_blank_sheet()
+  drag(first, [(100, 200), (500, 200)])
+  second = open_tab("/")
+  for button in ["Swap", "Doze"] { first.click(button) }
+  start_drag(first, [(300, 150), (300, 250)])
+  drag(second, [(300, 300)])
+  expect becomes_true(1s, () => has_ink_near(first, 300, 300))
+  first.pointer_up()
+  wait(200ms)
+  expect stored(first).strokes.map(stroke => stroke.pen) == [:shiver, :shiver]
+  expect stored(first).strokes[1] == line([(300, 300)]) and messages(first) == [overtaken]
+}
+
+test "a loop outlasts another tab's change, and takes what that tab drew" {
+  first = open_blank_sheet()
+  drag(first, [(100, 200), (500, 200)])
+  second = open_tab("/")
+  first.click("Select")
+  start_drag(first, [(50, 150), (550, 150), (550, 350)])
+  drag(second, [(300, 300)])
+  expect becomes_true(1s, () => has_ink_near(first, 300, 300))
+  move_to(first, 50, 350)
+  first.pointer_up()
+  expect selected(first) == "2 lines selected" and messages(first).is_empty()
 }

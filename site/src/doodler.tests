@@ -100,3 +100,8 @@ pub fn lines_at(tab: BrowserTab, rows: [Int]) -> List<Bool> {
 
 // The tool, the pen and the width that are in hand.
 pub fn lit(tab: BrowserTab) -> List<Text> { tab.texts(css(".toolbox .tile[aria-pressed=true]")) }
+
+// The notices that the page is showing, without their buttons.
+pub fn messages(tab: BrowserTab) -> List<Text> {
+  tab.texts(css(".toast")).map(text => text.replace(" ×", ""))
+}

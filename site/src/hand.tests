@@ -1,8 +1,10 @@
 import test_tabs { wait }
 import ./doodler {
-  color_at, count_leaps, drag, draw_square, has_ink_near, ink, open_blank_sheet, rows_of,
-  start_drag,
+  color_at, count_leaps, drag, draw_square, has_ink_near, ink, lit, messages, move_to,
+  open_blank_sheet, rows_of, start_drag, stored,
 }
+import ./selector { colors, selected }
+import ./rules/sketches { at }
 
 with test_tabs
 
@@ -90,4 +92,31 @@ test "a line that's swapped to the hiccup starts to leap" {
   tab.click("Hiccup")
   drag(tab, [(300, 200)])
   expect 1 <= count_leaps(tab, 300, 200) <= 2
+}
+
+test "a line outlasts a change of tool, and a loop doesn't" {
+  tab = open_blank_sheet()
+  start_drag(tab, [(100, 100), (300, 100)])
+  tab.press("e")
+  move_to(tab, 500, 100)
+  tab.pointer_up()
+  drawn = stored(tab)
+  [stroke] = drawn.strokes else panic("there's just one line")
+  expect stroke.points.first() == at(100, 100) and stroke.points.last() == at(500, 100)
+  expect lit(tab) == ["Erase", "Shiver", "Medium"]
+
+  tab.click("Select")
+  start_drag(tab, [(50, 50), (550, 50), (550, 150)])
+  tab.press("d")
+  move_to(tab, 50, 150)
+  tab.pointer_up()
+  expect selected(tab) == "nothing" and stored(tab) == drawn
+}
+
+test "a fill goes where the press began" {
+  tab = open_blank_sheet()
+  for left in [100, 300] { draw_square(tab, left, 100, 100) }
+  for button in ["Fill", "Lime"] { tab.click(button) }
+  drag(tab, [(150, 150), (350, 150)])
+  expect colors(tab, [(150, 150), (350, 150)]) == ["Lime", "bare"] and messages(tab).is_empty()
 }

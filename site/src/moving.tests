@@ -1,6 +1,8 @@
 // Drags, copies and deletes selected lines on the page, and watches their colors.
 import test_tabs { open_tab, wait }
-import ./doodler { drag, has_ink_near, ink, move_to, rows_of, start_drag, stored }
+import ./doodler {
+  drag, draw_square, has_ink_near, ink, move_to, open_blank_sheet, rows_of, start_drag, stored,
+}
 import ./selector {
   colors, fill, loop_around, open_to_select, open_with_a_face, open_with_two_lines, selected,
   turn_to,
@@ -152,4 +154,38 @@ test "a copy that's past the limit on ink is refused, and the lines stay selecte
   tab.click("Copy")
   expect tab.is_visible("There's too much ink here to make that change. Erase some to make room.")
   expect stored(tab) == before and tab.is_disabled("Undo") and selected(tab) == "50 lines selected"
+}
+
+test "a copy of a divided square keeps both colors where its original is" {
+  tab = open_blank_sheet()
+  draw_square(tab, 100, 100, 300)
+  drag(tab, [(200, 80), (200, 440)])
+  fill(tab, "Tomato", 150, 250)
+  fill(tab, "Blue", 300, 250)
+  drag(tab, [(300, 100)])
+  tab.click("Copy")
+
+  // The selection's rim would hide the paper between the two outlines.
+  tab.press("escape")
+  expect colors(tab, [(110, 250), (160, 250)]) == ["Tomato", "Tomato"]
+  expect colors(tab, [(300, 250), (410, 250), (160, 410)]) == ["Blue", "Blue", "Blue"]
+}
+
+type Removal = erase | delete | drag_away
+
+test "a tie between two halves goes the same way, however the line between them is removed" {
+  set_time_limit(120s)
+  (left, right, winner) =
+    each(("Blue", "Tomato", "Tomato"), ("Tomato", "Blue", "Tomato"), ("Blue", "No color", "Blue"))
+  tab = open_blank_sheet()
+  draw_square(tab, 100, 100, 300)
+  drag(tab, [(250, 80), (250, 420)])
+  fill(tab, left, 175, 250)
+  fill(tab, right, 325, 250)
+  removal = each(Removal.all)
+  if removal == :erase { tab.click("Erase") }
+  drag(tab, [(250, 250)])
+  if removal == :delete { tab.click("Delete") }
+  if removal == :drag_away { drag(tab, [(250, 250), (500, 250)]) }
+  expect colors(tab, [(175, 250), (250, 250), (325, 250)]) == [winner, winner, winner]
 }

@@ -1,6 +1,6 @@
 // Gives selected lines another width on the page.
 import test_tabs { BrowserTab }
-import ./doodler { drag, ink, lit, open_blank_sheet, rows_of, start_drag, stored }
+import ./doodler { drag, ink, lit, messages, open_blank_sheet, rows_of, start_drag, stored }
 import ./selector {
   colors, loop_around, mark, open_to_select, open_with_a_face, open_with_two_lines, pull,
   saved_strip, selected, thumbnail, turn_to,
@@ -137,11 +137,14 @@ test "the next line has the width that was chosen, and with nothing selected it 
   expect stored(tab).strokes.map(it => it.nib) == [:bold, :bold]
 }
 
+// There's no room for these to be Bold.
+fn fine_dots() -> List<Stroke> {
+  List.filled_by(100, i => line([(100 + i % 10 * 2, 100 + i / 10 * 3)], nib: :fine))
+}
+
 test "a width that's past the limit on ink is refused, and isn't kept for the next change" {
   set_time_limit(120s)
-  tab = open_to_select(
-    List.filled_by(100, i => line([(100 + i % 10 * 2, 100 + i / 10 * 3)], nib: :fine))
-  )
+  tab = open_to_select(fine_dots())
   before = stored(tab)
   loop_around(tab, 50, 50, 200, 200)
   tab.click("Bold")
@@ -149,4 +152,16 @@ test "a width that's past the limit on ink is refused, and isn't kept for the ne
   expect stored(tab) == before and tab.is_disabled("Undo") and selected(tab) == "100 lines selected"
   tab.press("right")
   expect stored(tab).strokes[0] == line([(101, 100)], nib: :fine)
+}
+
+test "a width that's refused is still that of the next line" {
+  set_time_limit(120s)
+  tab = open_to_select(fine_dots())
+  loop_around(tab, 50, 50, 200, 200)
+  tab.click("Bold")
+  expect messages(tab)
+    == ["There's too much ink here to make that change. Erase some to make room."]
+  tab.click("Draw")
+  drag(tab, [(400, 400)])
+  expect stored(tab).strokes == fine_dots() + [line([(400, 400)], nib: :bold)]
 }
