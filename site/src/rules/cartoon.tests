@@ -1,14 +1,11 @@
 import ./examples { Example }
 import ./sketches { Sketch, at, ink_touches, line, square }
-
-fn frames(cartoon: Cartoon, energy: Energy = :lively) -> List<List<Point>> {
-  List.filled_by(cartoon.frame_count, number => cartoon.frame(number, energy))
-}
+import ./tracings { are_connected, frames, tracing }
 
 // The farthest that any knot of a stroke gets from where it was drawn.
 fn farthest(cartoon: Cartoon, stroke: Int, energy: Energy = :lively) -> Int {
   web = cartoon.rig.web
-  frames(cartoon, energy: energy)
+  frames(cartoon, energy)
       .flat_map(frame => web.lines[stroke].map(knot => frame[knot].distance(web.knots[knot])))
       .max()
     else 0
@@ -25,7 +22,7 @@ test "every pen moves a line, a shape and a dot" {
     square(50, 50, 40, pen: pen),
     line([(50, 50)], pen: pen),
   )
-  loop_frames = frames(Cartoon([stroke]))
+  loop_frames = frames(Cartoon([stroke]), :lively)
   expect loop_frames.any(frame => largest_step(loop_frames[0], frame) >= 5)
 }
 
@@ -48,9 +45,8 @@ test "more energy means more motion" {
 }
 
 test "the step from the last frame to the first is like any other" {
-  loop_frames = frames(Cartoon([
-    square(50, 50, 200, pen: each(pens.Pen.ripple, pens.Pen.hiccup, pens.Pen.doze)),
-  ]))
+  pen = each(pens.Pen.ripple, pens.Pen.hiccup, pens.Pen.doze)
+  loop_frames = frames(Cartoon([square(50, 50, 200, pen: pen)]), :lively)
   last = loop_frames.size - 1
   usual = List.filled_by(last, i => largest_step(loop_frames[i], loop_frames[i + 1])).max() else 0
   expect largest_step(loop_frames[last], loop_frames[0]) <= usual + 1
@@ -76,7 +72,7 @@ test "a line doesn't catch the motion of a neighbor that it isn't joined to" {
 // How much of the motion that the pens and the leashes would give it a picture really has.
 fn liveliness(cartoon: Cartoon, energy: Energy) -> F64 {
   var wished = 0, moved = 0
-  for number, frame in frames(cartoon, energy: energy) {
+  for number, frame in frames(cartoon, energy) {
     for knot, motion in cartoon.mesh.blend(cartoon.pulls(cartoon.beats(number), energy)) {
       wished += min(motion.rounded().distance(at(0, 0)), cartoon.rig.leash(knot))
       moved += frame[knot].distance(cartoon.rig.web.knots[knot])
@@ -115,12 +111,12 @@ test "in every frame, just the connected strokes touch" (
   strokes = sketch.strokes()
   cartoon = Cartoon(strokes)
   (web, frame) = (cartoon.rig.web, cartoon.frame(number, energy))
-  moved = web.lines.map(knots => knots.map(knot => frame[knot]))
+  moved = tracing(web, frame)
   for a, first in strokes {
     for b, second in strokes[..a] {
       if ink_touches(first.points, first.nib, second.points, second.nib) {
         expect ink_touches(moved[a], first.nib, moved[b], second.nib, slack: 2.2)
-      } else if web.pieces[web.lines[a][0]] != web.pieces[web.lines[b][0]] {
+      } else if not are_connected(web, a, b) {
         expect not ink_touches(moved[a], first.nib, moved[b], second.nib)
       }
     }

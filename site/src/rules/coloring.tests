@@ -5,13 +5,12 @@ import random { Rng }
 import ./areas { color_at }
 import ./cartoon { Energy }
 import ./colors { Color }
-import ./doodle { Doodle, Nib, Stroke }
-import ./pens { Pen }
+import ./doodle { Nib, Stroke }
 import ./picture { Picture }
 import ./placement { Placement }
 import ./point { Point, pixel }
 import ./selection { Arrangement, Selection }
-import ./sketches { at, distance_between }
+import ./sketches { at, distance_between, drawn, stroke_through, toward }
 import ./vector { Vector }
 
 // Every scene is within this many pixels of the sheet's corner.
@@ -92,16 +91,10 @@ fn painted_ink(picture: Picture, frame: [Point]) -> List<Ink> {
   inks
 }
 
-fn toward(angle: F64) -> Vector { Vector { x: angle.cos(), y: angle.sin() } }
-
-fn stroke_through(edit dice: Rng, places: [Vector], nib: Nib) -> Stroke {
-  points = places.map(place => place.rounded())
-  Stroke {
-    pen: Pen.all[dice.below(4)],
-    color: :ink,
-    nib,
-    points: if dice.below(2) == 0 { points } else { points.reversed() },
-  }
+// It may be drawn from either end.
+fn curve_through(edit dice: Rng, places: [Vector], nib: Nib) -> Stroke {
+  stroke = stroke_through(edit dice, places.map(place => place.rounded()), nib)
+  if dice.below(2) == 0 { stroke } else { Stroke { ..stroke, points: stroke.points.reversed() } }
 }
 
 // A lumpy oval.
@@ -135,7 +128,7 @@ fn outline_of(edit dice: Rng, blob: Blob) -> List<Stroke> {
   for i in 0..count {
     gap = [0.0, width - 1.0, width + 1.5][dice.below(3)]
     (from, to) = (tau * F64(i) / F64(count), tau * F64(i + 1) / F64(count))
-    strokes.push(stroke_through(edit dice, blob.arc(blob.angle_after(from, gap), to), nib))
+    strokes.push(curve_through(edit dice, blob.arc(blob.angle_after(from, gap), to), nib))
   }
 
   strokes
@@ -161,7 +154,7 @@ fn scene_from(seed: u32) -> Scene {
       21,
       i => start + (to - start) * (F64(i) / 20.0) + sway * (tau * F64(i) / 20.0).sin(),
     )
-    strokes.push(stroke_through(edit dice, wave, Nib.all[dice.below(2)]))
+    strokes.push(curve_through(edit dice, wave, Nib.all[dice.below(2)]))
   }
 
   for _ in 0..dice.below(3) {
@@ -181,7 +174,7 @@ fn Scene.inside(self) -> List<Bool> {
 // Pours a color into most of the patches of paper inside. Neighbors sometimes get the same one.
 fn Scene.colored(self, seed: u32) -> Picture {
   inside = @inside()
-  var dice = random.new(seed), picture = Picture(Doodle { strokes: @strokes })
+  var dice = random.new(seed), picture = drawn(@strokes)
   for cell, paper in papers(drawn_ink(@strokes, extra: 15)) {
     if paper != cell or not inside[cell] or dice.below(5) == 0 { continue }
     picture = picture.with_fill(place_of(cell), [Color.sky, :lemon, :pink, :lime][dice.below(4)])
@@ -193,8 +186,7 @@ fn Scene.colored(self, seed: u32) -> Picture {
 test "a curved outline holds color, even where it's closed only by a stitch" (seed: u32) {
   var dice = random.new(seed)
   shape = blob_at(edit dice, middle, 16.0 + 55.0 * dice.float())
-  picture =
-    Picture(Doodle { strokes: outline_of(edit dice, shape) }).with_fill(middle.rounded(), :sky)
+  picture = drawn(outline_of(edit dice, shape)).with_fill(middle.rounded(), :sky)
   for step in 0..24 {
     edge = shape.edge(tau * F64(step) / 24.0)
     outward = (edge - middle).direction() * 7.0
@@ -212,7 +204,7 @@ test "a fill covers its own patch of paper, and no other" (seed: u32, choice: u1
   (narrow, wide) = (papers(drawn_ink(strokes, extra: 15)), papers(drawn_ink(strokes)))
   clear = probes.filter(cell => narrow[cell] is not none and inside[cell])
   tap = clear[choice % clear.size]
-  picture = Picture(Doodle { strokes }).with_fill(place_of(tap), :sky)
+  picture = drawn(strokes).with_fill(place_of(tap), :sky)
   for cell in probes {
     if narrow[cell] == narrow[tap] {
       expect picture.color_at(place_of(cell)) == :sky
@@ -299,7 +291,7 @@ fn curl_from(edit dice: Rng) -> Stroke {
     place += toward(angle) * 7.0
   }
 
-  stroke_through(edit dice, places, Nib.all[dice.below(3)])
+  curve_through(edit dice, places, Nib.all[dice.below(3)])
 }
 
 // The proofs hold two strokes together in one place. A pocket needs every other touch to be held
@@ -314,7 +306,7 @@ test "wherever curls close a pocket of paper, it holds a color of its own" (seed
     if paper == cell and wide[cell] != 0 { pockets.push(cell) }
   }
 
-  blank = Picture(Doodle { strokes })
+  blank = drawn(strokes)
   for pocket in pockets {
     picture = blank.with_fill(place_of(pocket), :sky)
     for other in pockets {
@@ -327,7 +319,7 @@ test "wherever curls close a pocket of paper, it holds a color of its own" (seed
 fn colored_curls(seed: u32) -> Picture {
   var dice = random.new(seed), strokes = List<Stroke>()
   for _ in 0..3 { strokes.push(curl_from(edit dice)) }
-  var picture = Picture(Doodle { strokes })
+  var picture = drawn(strokes)
   for cell, paper in papers(drawn_ink(strokes, extra: 5)) {
     if paper != cell { continue }
     picture = picture.with_fill(place_of(cell), Color.all[dice.below(14)]) catch _ { continue }

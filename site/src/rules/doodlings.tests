@@ -6,7 +6,8 @@ import ./doodle { Nib, Stroke }
 import ./handwriting { smoothed }
 import ./pens { Pen }
 import ./point { Point }
-import ./sketches { distance_between, ink_touches }
+import ./sketches { distance_between, ink_touches, toward }
+import ./tracings { are_connected, tracings }
 import ./vector { Vector }
 
 pub fn curly_strokes(seed: Int) -> List<Stroke> {
@@ -17,7 +18,7 @@ pub fn curly_strokes(seed: Int) -> List<Stroke> {
     for _ in 0..1 + dice.below(10) {
       trail.push(place.rounded())
       angle += 1.6 * dice.float() - 0.6
-      place += Vector { x: angle.cos(), y: angle.sin() } * 11.0
+      place += toward(angle) * 11.0
     }
 
     (pen, nib) = (Pen.all[dice.below(4)], Nib.all[dice.below(3)])
@@ -25,14 +26,6 @@ pub fn curly_strokes(seed: Int) -> List<Stroke> {
   }
 
   strokes
-}
-
-// Each stroke's points, in each frame of the loop.
-fn tracings(cartoon: Cartoon) -> List<List<List<Point>>> {
-  List.filled_by(cartoon.frame_count, number => {
-    frame = cartoon.frame(number, :wild)
-    cartoon.rig.web.lines.map(knots => knots.map(knot => frame[knot]))
-  })
 }
 
 test "strokes that touch in the original touch in every frame" {
@@ -54,7 +47,7 @@ test "no point strays more than a third of the way to an unconnected stroke" {
   (web, frames) = (cartoon.rig.web, tracings(cartoon))
   for a, knots in web.lines {
     for b, neighbor in strokes {
-      if web.pieces[knots[0]] == web.pieces[web.lines[b][0]] { continue }
+      if are_connected(web, a, b) { continue }
       for i, knot in knots {
         home = web.knots[knot]
         gap = distance_between([home], neighbor.points)

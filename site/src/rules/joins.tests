@@ -2,6 +2,7 @@ import ./doodle { Nib }
 import ./doodlings { curly_strokes }
 import ./placement { Figure, Placement }
 import ./sketches { Sketch, at, ink_touches, line }
+import ./tracings { are_connected }
 import ./web { weave }
 
 // The strokes as a placement leaves them, or none if that's off the sheet.
@@ -45,20 +46,15 @@ test "lines that are only moved are never carried on" (sketch: Sketch) {
   expect resized(strokes, 100) == placed(strokes, Placement {})
 }
 
-// Whether two strokes share a knot, or have a stitch between them.
-fn are_tied(a: Stroke, b: Stroke) -> Bool {
-  web = weave([a, b])
-  web.pieces[web.lines[0][0]] == web.pieces[web.lines[1][0]]
-}
-
 fn check_joins(strokes: [Stroke], placement: Placement, nib: Nib? = none) {
   if strokes.is_empty() { return }
   restyled = strokes.map(stroke => Stroke { ..stroke, nib: nib else stroke.nib })
   moved = rejoined(placed(restyled, placement) else return, find_touches(strokes))
   for a, first in strokes {
     for b, second in strokes[..a] {
-      if not are_tied(second, first) { continue }
-      expect are_tied(moved[b], moved[a])
+      // The two are woven by themselves, so that no other line can link them.
+      if not are_connected(weave([second, first]), 0, 1) { continue }
+      expect are_connected(weave([moved[b], moved[a]]), 0, 1)
       expect ink_touches(moved[a].points, moved[a].nib, moved[b].points, moved[b].nib, slack: 23.0)
     }
   }
@@ -83,7 +79,7 @@ test "curly lines that touched still touch" (seed: u32, size: u8, turn: u8, is_f
 
 test "a touch that's just as wide as the bleed holds at every angle" {
   strokes = [line([(260, 300), (380, 300)]), line([(317, 308), (317, 360)])]
-  expect are_tied(strokes[0], strokes[1])
+  expect are_connected(weave(strokes), 0, 1)
   check_joins(strokes, Placement { is_flipped: each(false, true) }.turned(each(0..72)))
 }
 

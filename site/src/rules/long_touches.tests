@@ -10,12 +10,9 @@ import ./outlines { outline }
 import ./pens { Pen }
 import ./picture { Picture }
 import ./point { Point, pixel }
-import ./sketches { Sketch, at, distance_between, line }
+import ./sketches { Sketch, at, distance_between, line, stroke_through, toward }
+import ./tracings { frames }
 import ./vector { Vector }
-
-fn frames(cartoon: Cartoon, energy: Energy) -> List<List<Point>> {
-  List.filled_by(cartoon.frame_count, number => cartoon.frame(number, energy))
-}
 
 fn widening_of(strokes: [Stroke], energy: Energy) -> F64 {
   cartoon = Cartoon(strokes)
@@ -92,18 +89,12 @@ test "lines with 6 pixels of paper between them aren't joined, and never meet" {
   }
 }
 
-fn toward(angle: F64) -> Vector { Vector { x: angle.cos(), y: angle.sin() } }
-
 // A bending path, about 160 pixels long, for lines to run beside.
 data Track { start: Vector, angle: F64, bend: F64 }
 
 fn Track.place(self, along: F64, aside: F64) -> Point {
   (ahead, sideways) = (toward(@angle), toward(@angle + tau / 4.0))
   (@start + ahead * (160.0 * along) + sideways * (aside + @bend * (5.0 * along).sin())).rounded()
-}
-
-fn stroke_through(edit dice: Rng, points: [Point], nib: Nib) -> Stroke {
-  Stroke { pen: Pen.all[dice.below(4)], color: :ink, nib, points }
 }
 
 // Lines side by side, from well overlapped to just apart. They aren't quite parallel, and some are

@@ -1,7 +1,4 @@
-import ./doodle { Doodle, Stroke }
-import ./sketches { Sketch, at, line, square }
-
-fn drawn(strokes: [Stroke]) -> Picture { Picture(Doodle { strokes }) }
+import ./sketches { Sketch, at, drawn, line, square }
 
 fn looped(picture: Picture, corners: [(Int, Int)]) -> Set<Size> {
   lines_inside(picture, line(corners).points)

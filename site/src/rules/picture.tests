@@ -1,10 +1,8 @@
-import ./sketches { at, line, square }
+import ./sketches { at, drawn, line, square }
 
 // A face with an eye in it, and a stray line that was drawn before both.
 fn face() -> Picture {
-  Picture(Doodle {
-    strokes: [line([(20, 20), (60, 20)]), square(100, 100, 300), square(150, 150, 50)],
-  })
+  drawn([line([(20, 20), (60, 20)]), square(100, 100, 300), square(150, 150, 50)])
 }
 
 const cheek = at(300, 300)
@@ -50,7 +48,7 @@ test "erasing a line doesn't bring back a color that was wiped or covered" {
     line([(200, 100), (200, 200)]),
     line([(100, 100), (300, 100), (300, 200), (100, 200), (100, 100)]),
   ]
-  covered = Picture(Doodle { strokes: boxes })
+  covered = drawn(boxes)
     .with_fill(left, :tomato)
     .with_stroke(line([(150, 100), (150, 200)]))
     .with_fill(left, cover)
@@ -61,7 +59,7 @@ test "erasing a line doesn't bring back a color that was wiped or covered" {
 
 test "a wipe that was painted over still hides the color under it" {
   (left, middle) = (at(115, 150), at(205, 150))
-  wiped = Picture(Doodle { strokes: [square(100, 100, 180)] })
+  wiped = drawn([square(100, 100, 180)])
     .with_fill(left, :tomato)
     .with_stroke(line([(130, 100), (130, 280)]))
     .with_fill(middle, none)
@@ -72,7 +70,7 @@ test "a wipe that was painted over still hides the color under it" {
 }
 
 test "a thin border's color doesn't flood the middle when its inner edge is erased" {
-  framed = Picture(Doodle { strokes: [square(100, 100, 200), square(120, 120, 160)] })
+  framed = drawn([square(100, 100, 200), square(120, 120, 160)])
   opened = framed.with_fill(at(110, 200), :cocoa).without(Set.of([1]))
   expect opened.color_at(at(200, 200)) is none
 }
@@ -80,7 +78,7 @@ test "a thin border's color doesn't flood the middle when its inner edge is eras
 test "erasing the lines across a shape of one color leaves it that color" {
   thirds = [at(150, 200), at(250, 200), at(350, 200)]
   bars = line([(200, 50), (200, 450), (300, 450), (300, 50)])
-  var picture = Picture(Doodle { strokes: [square(100, 100, 300), bars] })
+  var picture = drawn([square(100, 100, 300), bars])
   for place in thirds { picture = picture.with_fill(place, :lemon) }
   opened = picture.without(Set.of([1]))
   expect thirds.map(place => opened.color_at(place)) == [:lemon, :lemon, :lemon]
@@ -92,7 +90,7 @@ test "an outline that was traced again keeps its color when the first is erased"
 }
 
 test "erasing a line doesn't let a color jump over one that was drawn after it" {
-  halves = Picture(Doodle { strokes: [square(100, 100, 300), line([(300, 50), (300, 450)])] })
+  halves = drawn([square(100, 100, 300), line([(300, 50), (300, 450)])])
   moved = halves.with_fill(at(150, 200), :lemon).with_stroke(line([(330, 50), (330, 450)]))
   opened = moved.without(Set.of([1]))
   expect [150, 315, 370].map(x => opened.color_at(at(x, 200))) == [:lemon, :lemon, none]
@@ -135,10 +133,10 @@ test "a line is refused if it goes over one place so often that the page would f
 test "a dot is refused if so many touch that their stitches would freeze the page" {
   set_time_limit(60s)
   dots = List.filled_by(70, i => line([(100 + 7 * i % 19, 100 + 11 * i % 17)], nib: :bold))
-  expect Picture(Doodle { strokes: dots[1..] }).with_stroke(dots[0]) fails Refusal.too_tangled
+  expect drawn(dots[1..]).with_stroke(dots[0]) fails Refusal.too_tangled
 }
 
 test "two rubbed lines that touch all along don't hang the page" {
-  picture = Picture(Doodle { strokes: [rubbing(40, 300), rubbing(40, 305)] })
+  picture = drawn([rubbing(40, 300), rubbing(40, 305)])
   expect picture.cartoon.rig.web.threads.count(thread => thread.is_stitch) == 1
 }

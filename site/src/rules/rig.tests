@@ -1,5 +1,6 @@
 import random
 import ./sketches { Sketch, at, distance_between, ink_touches, line }
+import ./tracings { are_connected, tracing }
 import ./web { weave }
 
 fn leashes_along(rig: Rig, stroke: Int) -> List<Int> {
@@ -46,7 +47,7 @@ fn wild_pose(rig: Rig, seed: u8, is_pinned: Bool) -> List<List<Point>> {
   var dice = random.new(seed), wishes = List<Point>()
   for _ in rig.web.knots { wishes.push(at(dice.below(41) - 20, dice.below(41) - 20)) }
   pose = if is_pinned { rig.pose(wishes) } else { rig.leashed(wishes) }
-  rig.web.lines.map(knots => knots.map(knot => pose[knot]))
+  tracing(rig.web, pose)
 }
 
 test "whatever the pens wish, strokes that touched still touch" (
@@ -74,10 +75,9 @@ test "whatever the pens wish, unconnected strokes never meet" (
   strokes = sketch.strokes()
   rig = Rig(weave(strokes))
   moved = wild_pose(rig, seed, is_pinned)
-  pieces = rig.web.lines.map(knots => rig.web.pieces[knots[0]])
   for a, first in strokes {
     for b, second in strokes[..a] {
-      if pieces[a] != pieces[b] {
+      if not are_connected(rig.web, a, b) {
         expect not ink_touches(moved[a], first.nib, moved[b], second.nib)
       }
     }

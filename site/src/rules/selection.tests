@@ -1,8 +1,6 @@
-import ./cartoon { Energy }
 import ./outlines { outline }
-import ./sketches { at, distance_between, line, square }
-
-fn drawn(strokes: [Stroke]) -> Picture { Picture(Doodle { strokes }) }
+import ./sketches { at, distance_between, drawn, line, square }
+import ./tracings { are_connected, tracings }
 
 fn shifted(x: Int, y: Int) -> Arrangement {
   Arrangement { placement: Placement { shift: at(x, y) } }
@@ -10,29 +8,16 @@ fn shifted(x: Int, y: Int) -> Arrangement {
 
 fn sized(percent: Int) -> Arrangement { Arrangement { placement: Placement { percent } } }
 
-fn are_connected(picture: Picture, a: Size, b: Size) -> Bool {
-  web = picture.cartoon.rig.web
-  web.pieces[web.lines[a][0]] == web.pieces[web.lines[b][0]]
-}
-
-// Each line's points in each frame, at Wild.
-fn tracings(picture: Picture) -> List<List<List<Point>>> {
-  List.filled_by(picture.cartoon.frame_count, number => {
-    frame = picture.cartoon.frame(number, Energy.wild)
-    picture.cartoon.rig.web.lines.map(knots => knots.map(knot => frame[knot]))
-  })
-}
-
 test "a line joins what it lands on and parts from what it left, and its end isn't carried on" {
   level = line([(120, 300), (520, 300)], pen: :ripple)
   selection = Selection(drawn([level, line([(320, 200), (320, 280)], pen: :hiccup)]), Set.of([1]))
-  crossed = tracings(selection.arranged(shifted(0, 40)))
+  crossed = tracings(selection.arranged(shifted(0, 40)).cartoon)
   expect crossed.size == 24 and crossed.all(lines => distance_between(lines[0], lines[1]) == 0.0)
 
   parted = selection.arranged(shifted(0, 8))
   expect parted.doodle.strokes == [level, line([(320, 208), (320, 288)], pen: :hiccup)]
-  expect not are_connected(parted, 0, 1)
-  for lines in tracings(parted) {
+  expect not are_connected(parted.cartoon.rig.web, 0, 1)
+  for lines in tracings(parted.cartoon) {
     expect distance_between([lines[1][lines[1].size - 1]], [at(320, 288)]) <= 21.0
   }
 }
@@ -46,7 +31,7 @@ test "a cup that's made larger meets its lid in every frame, and can be put back
   selection = Selection(cup_with_lid(), Set.of([0, 1]))
   large = selection.arranged(sized(200))
   expect large.doodle.strokes.map(stroke => stroke.nib) == [:medium, :medium]
-  for lines in tracings(large) {
+  for lines in tracings(large.cartoon) {
     for end in [0, lines[0].size - 1] { expect distance_between([lines[0][end]], lines[1]) == 0.0 }
   }
 
@@ -216,10 +201,11 @@ test "a bolder line joins the one beside it all along, and leaves no mark when i
   selection = Selection(before, Set.of([0]))
   bold = selection.arranged(with_width(:bold))
   expect bold.doodle.strokes == [line([(120, 300), (520, 300)], pen: :ripple, nib: :bold), lower]
-  expect are_connected(bold, 0, 1) and not are_connected(before, 0, 1)
+  expect are_connected(bold.cartoon.rig.web, 0, 1)
+    and not are_connected(before.cartoon.rig.web, 0, 1)
 
   // Their centers were drawn 10 pixels apart, and a seam may widen by one.
-  frames = tracings(bold)
+  frames = tracings(bold.cartoon)
   expect frames.size == 24
   for lines in frames {
     expect lines[0].all(point => distance_between([point], lines[1]) <= 110.0)
@@ -244,7 +230,7 @@ test "a lid that's made finer by itself parts from its cup, until it gets its wi
   fine = selection.arranged(with_width(:fine))
   expect fine.doodle.strokes
     == [cup_with_lid().doodle.strokes[0], line([(260, 273), (380, 273)], nib: :fine)]
-  expect not are_connected(fine, 0, 1) and fine.patches.is_empty()
+  expect not are_connected(fine.cartoon.rig.web, 0, 1) and fine.patches.is_empty()
   expect selection.arranged(with_width(:medium)).doodle == cup_with_lid().doodle
 }
 

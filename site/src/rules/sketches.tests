@@ -1,7 +1,10 @@
 // Strokes for tests, both written out and generated.
-import ./doodle { Nib, Stroke }
+import random { Rng }
+import ./doodle { Doodle, Nib, Stroke }
 import ./pens { Pen }
+import ./picture { Picture }
 import ./point { Point, pixel }
+import ./vector { Vector }
 
 pub fn at(x: Int, y: Int) -> Point { Point { x: x * pixel, y: y * pixel } }
 
@@ -13,6 +16,17 @@ pub fn line(corners: [(Int, Int)], pen: Pen = :shiver, nib: Nib = :medium) -> St
 pub fn square(left: Int, top: Int, size: Int, pen: Pen = :shiver) -> Stroke {
   (right, bottom) = (left + size, top + size)
   line([(left, top), (right, top), (right, bottom), (left, bottom), (left, top)], pen: pen)
+}
+
+// A picture with no colors.
+pub fn drawn(strokes: [Stroke]) -> Picture { Picture(Doodle { strokes }) }
+
+// A step of one pixel.
+pub fn toward(angle: F64) -> Vector { Vector { x: angle.cos(), y: angle.sin() } }
+
+// A stroke in any pen.
+pub fn stroke_through(edit dice: Rng, points: [Point], nib: Nib) -> Stroke {
+  Stroke { pen: Pen.all[dice.below(4)], color: :ink, nib, points }
 }
 
 pub type Place = Int where 0 <= it <= 12

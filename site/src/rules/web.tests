@@ -1,4 +1,5 @@
 import ./sketches { Sketch, at, ink_touches, line }
+import ./tracings { are_connected }
 
 fn shared_knots(web: Web, a: Int, b: Int) -> List<Point> {
   web.lines[a].filter(knot => web.lines[b].has(knot)).map(knot => web.knots[knot])
@@ -6,10 +7,6 @@ fn shared_knots(web: Web, a: Int, b: Int) -> List<Point> {
 
 fn stitches(web: Web) -> List<(Point, Point)> {
   web.threads.filter(it => it.is_stitch).map(it => (web.knots[it.first()], web.knots[it.last()]))
-}
-
-fn are_one_piece(web: Web, a: Int, b: Int) -> Bool {
-  web.pieces[web.lines[a][0]] == web.pieces[web.lines[b][0]]
 }
 
 test "lines that cross share a knot, and need no stitch" {
@@ -21,7 +18,7 @@ test "lines that cross share a knot, and need no stitch" {
 test "a line that stops on another's ink is stitched to its center" {
   web = weave([line([(10, 50), (90, 50)]), line([(33, 10), (33, 45)])])
   expect stitches(web) == [(at(33, 50), at(33, 45))]
-  expect are_one_piece(web, 0, 1)
+  expect are_connected(web, 0, 1)
 }
 
 test "lines meet where they cross or touch, and nowhere else" {
@@ -32,8 +29,8 @@ test "lines meet where they cross or touch, and nowhere else" {
 
 test "ink bleeds across two pixels, and not across three" {
   ground = line([(10, 50), (90, 50)])
-  expect are_one_piece(weave([ground, line([(33, 42)])]), 0, 1)
-  expect not are_one_piece(weave([ground, line([(33, 41)])]), 0, 1)
+  expect are_connected(weave([ground, line([(33, 42)])]), 0, 1)
+  expect not are_connected(weave([ground, line([(33, 41)])]), 0, 1)
 }
 
 test "parallel lines get one stitch, and a plain line gets none" {
@@ -112,7 +109,7 @@ test "strokes are one piece only if a chain of near touches links them" (sketch:
 
   for a in 0..strokes.size {
     for b in 0..a {
-      if are_one_piece(web, a, b) { expect chains.find(a) == chains.find(b) }
+      if are_connected(web, a, b) { expect chains.find(a) == chains.find(b) }
     }
   }
 }
