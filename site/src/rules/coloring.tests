@@ -104,6 +104,11 @@ fn Blob.edge(self, angle: F64) -> Vector {
   @center + toward(angle + @turned) * (@size * (1.0 + 0.12 * (@lumps * angle).sin()))
 }
 
+fn Blob.has(self, place: Vector) -> Bool {
+  offset = place - @center
+  offset.length() < (@edge(offset.y.atan2(offset.x) - @turned) - @center).length()
+}
+
 fn Blob.arc(self, from: F64, to: F64) -> List<Vector> {
   List.filled_by(41, i => @edge(from + (to - from) * F64(i) / 40.0))
 }
@@ -136,7 +141,7 @@ fn outline_of(edit dice: Rng, blob: Blob) -> List<Stroke> {
 
 // A shape that's closed, with a wavy line across it and some islands, which may be in each other or
 // touch something.
-data Scene { outline: List<Stroke>, strokes: List<Stroke> }
+data Scene { shape: Blob, outline: List<Stroke>, strokes: List<Stroke> }
 
 fn scene_from(seed: u32) -> Scene {
   var dice = random.new(seed)
@@ -163,12 +168,15 @@ fn scene_from(seed: u32) -> Scene {
     strokes.append(outline_of(edit dice, island))
   }
 
-  Scene { outline, strokes }
+  Scene { shape, outline, strokes }
 }
 
-// For each pixel, whether it's on the paper inside the outline.
+// For each pixel, whether it's on the paper inside the outline. At a break, the fattened ink can
+// cut off a speck of the paper outside, which the flood alone would take for inside.
 fn Scene.inside(self) -> List<Bool> {
-  papers(drawn_ink(@outline, extra: 15)).map(paper => paper is not none and paper != 0)
+  papers(drawn_ink(@outline, extra: 15)).map(paper => {
+    paper is some(first) and first != 0 and @shape.has(Vector.of(place_of(first)))
+  })
 }
 
 // Pours a color into most of the patches of paper inside. Neighbors sometimes get the same one.
@@ -181,6 +189,14 @@ fn Scene.colored(self, seed: u32) -> Picture {
   }
 
   picture
+}
+
+test "a scene isn't colored in a speck outside its outline, though it may be in one inside" {
+  (seed, x, y, is_inside) = each((243, 143, 43, false), (479, 40, 140, false), (105, 45, 126, true))
+  (scene, speck) = (scene_from(u32(seed)), y * side + x)
+  expect papers(drawn_ink(scene.outline, extra: 15))[speck] == speck
+  expect scene.inside()[speck] == is_inside
+  expect is_inside or scene.colored(u32(seed)).color_at(at(x, y)) is none
 }
 
 test "a curved outline holds color, even where it's closed only by a stitch" (seed: u32) {
