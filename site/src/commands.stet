@@ -1,8 +1,9 @@
 // What the buttons and the keyboard can ask for.
 import browser
 import widgets/shortcuts { Command }
-import ./desk
+import ./edits
 import ./hand
+import ./history
 import ./projector
 import ./selecting
 import ./rules/doodle { Doodle }
@@ -53,11 +54,11 @@ pub const all_keys = keyboard + selection_keys
 
 var listener = shortcuts.Listener()
 
-// This counts fresh presses of the arrows, so that a repeat can be told which it belongs to.
-var arrow_press = 0
+// Each time that an arrow goes down, a hold begins. Its repeats share its number.
+var arrow_hold = 0
 
 pub fn press_key(event: KeyEvent) {
-  if event.key.starts_with("Arrow") and not event.repeat { @arrow_press += 1 }
+  if event.key.starts_with("Arrow") and not event.repeat { @arrow_hold += 1 }
   keys = if selecting.is_active { all_keys } else { keyboard }
   request = @listener.press(event, keys) else return
   if not (request is :nudge(..) and is_backlog(event)) { run(request) }
@@ -74,13 +75,13 @@ pub fn run(request: Request) {
   match request {
     :tool(tool) => tools.pick_tool(tool)
     :pen(pen) => tools.pick_pen(pen)
-    :undo => if hand.is_busy { hand.let_go() } else { desk.step_back() }
-    :redo => desk.step_forward()
+    :undo => if hand.is_busy { hand.let_go() } else { history.step_back() }
+    :redo => history.step_forward()
     :play_or_pause => projector.play_or_pause()
     :xray => tools.switch_xray()
-    :new_sheet => desk.start_from(Doodle {})
+    :new_sheet => edits.start_from(Doodle {})
     :let_go => if hand.is_busy { hand.let_go() } else { selecting.end() }
-    :nudge(x, y) => selecting.nudge(Point { x: x * pixel, y: y * pixel }, @arrow_press)
+    :nudge(x, y) => selecting.nudge(Point { x: x * pixel, y: y * pixel }, @arrow_hold)
     :delete => selecting.delete()
   }
 }

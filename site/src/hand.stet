@@ -1,7 +1,9 @@
 // What the pointer is doing on the sheet. The picture changes when it's lifted.
 import browser
 import ./desk
+import ./edits
 import ./selecting
+import ./sharing
 import ./tools
 import ./rules/doodle { Course, Stroke, nearest_on_sheet, sheet, sheet_size }
 import ./rules/handles { Grip }
@@ -59,7 +61,7 @@ task drop_stale_sweep {
 
   if @gesture?.tool is some(:erase | :swap) or @gesture?.grip is not none {
     let_go()
-    if desk.catch_up.running { desk.say_overtaken() }
+    sharing.turn_away_if_stale(:other)
   }
 }
 
@@ -110,7 +112,7 @@ pub fn move(event: PointerEvent) {
   if edit @gesture is some(held) and held.pointer == event.id { held.follow(event) }
 
   if @gesture is some(held) and held.tool == :draw and held.moves >= most_moves {
-    if stroke_of(held) is some(stroke) { desk.draw(stroke, goes_on: true) }
+    if stroke_of(held) is some(stroke) { edits.draw(stroke, goes_on: true) }
     @gesture = Gesture { ..held, trail: [held.trail[held.trail.size - 1]], moves: 0 }
   }
 }
@@ -160,11 +162,13 @@ pub fn lift(event: PointerEvent) {
 
 fn finish(held: Gesture) {
   match held.tool {
-    :draw => if stroke_of(held) is some(stroke) { desk.draw(stroke) }
-    :fill => desk.pour(held.trail[0], tools.fill_color)
-    :erase if not held.swept.is_empty() => desk.erase(held.swept)
-    :erase => if desk.picture.color_at(held.trail[0]) is not none { desk.pour(held.trail[0], none) }
-    :swap => if not held.swept.is_empty() { desk.swap_pen(held.swept, tools.pen) }
+    :draw => if stroke_of(held) is some(stroke) { edits.draw(stroke) }
+    :fill => edits.pour(held.trail[0], tools.fill_color)
+    :erase if not held.swept.is_empty() => edits.erase(held.swept)
+    :erase => if desk.picture.color_at(held.trail[0]) is not none {
+      edits.pour(held.trail[0], none)
+    }
+    :swap => if not held.swept.is_empty() { edits.swap_pen(held.swept, tools.pen) }
     :select if tools.tool != :select => {}
     :select if held.is_tap => selecting.tap(held.trail[0], held.grip is some(:corner(..) | :turner))
     :select if held.grip is none => selecting.surround(held.trail)

@@ -1,6 +1,6 @@
 import test_tabs { wait }
 import ./doodler {
-  color_at, count_leaps, drag, draw_square, has_ink_near, ink, lit, messages, move_to,
+  color_at, count_leaps, drag, draw_square, has_ink_near, ink, lines_at, lit, messages, move_to,
   open_blank_sheet, rows_of, start_drag, stored,
 }
 import ./selector { colors, selected }
@@ -119,4 +119,13 @@ test "a fill goes where the press began" {
   for button in ["Fill", "Lime"] { tab.click(button) }
   drag(tab, [(150, 150), (350, 150)])
   expect colors(tab, [(150, 150), (350, 150)]) == ["Lime", "bare"] and messages(tab).is_empty()
+}
+
+test "Escape or Undo drops just the line that's in hand" {
+  tab = open_blank_sheet()
+  drag(tab, [(100, 100), (500, 100)])
+  start_drag(tab, [(100, 200), (500, 200)])
+  tab.press(each("escape", "ctrl+z"))
+  tab.pointer_up()
+  expect lines_at(tab, [100, 200]) == [true, false]
 }

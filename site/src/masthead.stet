@@ -3,6 +3,8 @@ import icons { Icon }
 import widgets/menus
 import ./commands
 import ./desk
+import ./edits
+import ./history
 import ./saving
 import ./help { HelpDialog }
 import ./ornament { Ornament }
@@ -32,7 +34,7 @@ pub view Masthead() {
         class="icon"
         aria-label="Undo"
         data-tip="Undo"
-        disabled={not desk.can_undo}
+        disabled={not history.can_undo}
         on.click={commands.run(:undo)}
       >
         <Icon name={icons.undo_2}/>
@@ -41,7 +43,7 @@ pub view Masthead() {
         class="icon"
         aria-label="Redo"
         data-tip="Redo"
-        disabled={not desk.can_redo}
+        disabled={not history.can_redo}
         on.click={commands.run(:redo)}
       >
         <Icon name={icons.redo_2}/>
@@ -52,7 +54,7 @@ pub view Masthead() {
       <menus.Menu>
         view label() { "Examples" }
         for example in Example.all {
-          <menus.MenuItem on.click={desk.start_from(example.doodle())}>
+          <menus.MenuItem on.click={edits.start_from(example.doodle())}>
             {example.label}
           </menus.MenuItem>
         }

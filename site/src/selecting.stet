@@ -1,5 +1,6 @@
 // The lines that are selected, and what has been done to them so far.
 import ./desk
+import ./edits
 import ./rules/colors { Color }
 import ./rules/doodle { Nib }
 import ./rules/handles { Grip, dragged, grip_at }
@@ -61,10 +62,10 @@ pub fn after_drag(grip: Grip, from: Point, to: Point) -> Placement? {
   dragged(held.figure, @arrangement.placement, grip, from, to)
 }
 
-pub fn nudge(step: Point, press: Int) {
+pub fn nudge(step: Point, arrow_hold: Int) {
   held = @selection else return
   placement = held.figure.moved(@arrangement.placement, step)
-  arrange(Arrangement { ..@arrangement, placement }, press: press)
+  arrange(Arrangement { ..@arrangement, placement }, arrow_hold: arrow_hold)
 }
 
 pub fn flip() {
@@ -79,19 +80,19 @@ pub fn give_nib(nib: Nib) { arrange(Arrangement { ..@arrangement, nib }) }
 pub fn duplicate() {
   if not @is_active { return }
   twin = Selection(desk.picture, Set.of(@marked), is_copy: true)
-  if desk.rearrange(twin, twin.first_arrangement()) { hold(twin) }
+  if edits.rearrange(twin, twin.first_arrangement()) { hold(twin) }
 }
 
 pub fn delete() {
-  if @is_active and @selection is some(held) { desk.delete(held) }
+  if @is_active and @selection is some(held) { edits.delete(held) }
   end()
 }
 
-fn arrange(next: Arrangement, press: Int? = none) {
+fn arrange(next: Arrangement, arrow_hold: Int? = none) {
   if @is_active
       and next != @arrangement
       and @selection is some(held)
-      and desk.rearrange(held, next, press: press) {
+      and edits.rearrange(held, next, arrow_hold: arrow_hold) {
     @arrangement = next
     @revision = desk.revision
   }

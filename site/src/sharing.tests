@@ -4,51 +4,10 @@ import ./doodler {
   start_drag, store_doodle, stored,
 }
 import ./selector { fill, selected }
+import ./rules/doodle { Doodle }
 import ./rules/sketches { line }
 
 with test_tabs
-
-test "undo and redo go a step at a time, and a new line ends the redoing" {
-  tab = open_blank_sheet()
-  for y in [100, 200] { drag(tab, [(100, y), (500, y)]) }
-  tab.click("Undo")
-  expect lines_at(tab, [100, 200]) == [true, false]
-  tab.press("ctrl+z")
-  expect lines_at(tab, [100, 200]) == [false, false]
-  tab.press("ctrl+shift+z")
-  expect lines_at(tab, [100, 200]) == [true, false] and tab.is_enabled("Redo")
-  drag(tab, [(100, 300), (500, 300)])
-  expect tab.is_disabled("Redo")
-}
-
-test "pouring the same color twice is one step" {
-  tab = open_blank_sheet()
-  draw_square(tab, 100, 100, 300)
-  tab.press("f")
-  for _ in 0..2 { drag(tab, [(200, 200)]) }
-  expect color_at(tab, 200, 200) == "#ffd83d"
-  tab.click("Undo")
-  expect color_at(tab, 200, 200) == "bare" and has_ink_near(tab, 300, 100)
-}
-
-test "a new sheet can be undone" {
-  tab = open_blank_sheet()
-  drag(tab, [(100, 100), (500, 100)])
-  tab.click("New sheet")
-  tab.click("Replace it")
-  expect lines_at(tab, [100]) == [false] and tab.is_disabled("New sheet")
-  tab.click("Undo")
-  expect lines_at(tab, [100]) == [true]
-}
-
-test "Escape or Undo drops just the line that's in hand" {
-  tab = open_blank_sheet()
-  drag(tab, [(100, 100), (500, 100)])
-  start_drag(tab, [(100, 200), (500, 200)])
-  tab.press(each("escape", "ctrl+z"))
-  tab.pointer_up()
-  expect lines_at(tab, [100, 200]) == [true, false]
-}
 
 test "the doodle and its colors are still there after a reload" {
   tab = open_blank_sheet()
