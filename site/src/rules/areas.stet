@@ -131,25 +131,17 @@ pub fn Areas.swatches(self, web: Web, fills: [Fill]) -> List<Swatch> {
   swatches
 }
 
-// What has to be poured after `fills`, to give each area the color that has the most of it in
-// `swatches`. Bare paper counts as a color, and loses a tie.
-pub fn Areas.touch_ups(self, web: Web, fills: [Fill], swatches: [Swatch]) -> List<Fill> {
+// For each area that has any of the swatches in it, the color that has the most of it.
+pub fn Areas.main_colors(self, web: Web, swatches: [Swatch]) -> Map<Size, Color?> {
   var shares = Map<Size, Map<Color?, Int>>()
   for swatch in swatches {
     area = @area_at(web, swatch.at) else continue
     shares.get_or_insert(area, Map()).get_or_insert(swatch.color, 0) += swatch.size
   }
 
-  colors = @colors(web, fills)
-  var pours = List<Fill>()
-  for area, sizes in shares {
-    color = largest(sizes)
-    if color != colors[area] and @point_in(web, area) is some(at) {
-      pours.push(Fill { at, color, stroke_count: web.lines.size })
-    }
-  }
-
-  pours
+  var colors = Map<Size, Color?>()
+  for area, sizes in shares { colors[area] = largest(sizes) }
+  colors
 }
 
 pub fn Areas.shapes(self, web: Web, fills: [Fill]) -> List<Shape> {
@@ -160,9 +152,27 @@ pub fn Areas.shapes(self, web: Web, fills: [Fill]) -> List<Shape> {
   })
 }
 
-// Fills that give some of the areas the colors that are `wanted`. Each hint that does more good
-// than harm is poured first, which saves pouring each cell of a scribble by itself.
-pub fn Areas.fills_for(self, web: Web, wanted: Map<Size, Color?>, hints: [Fill]) -> List<Fill> {
+// After an edit, some areas are given the colors that are `wanted`. Old fills do most of that,
+// which saves pouring each cell of a scribble by itself, and touch-ups do the rest.
+//
+// Erasing leaves the old fills where they belong, so these are all poured.
+pub fn Areas.fills_from_kept(
+  self,
+  web: Web,
+  wanted: Map<Size, Color?>,
+  kept: [Fill],
+) -> List<Fill> {
+  kept + @touch_ups(web, wanted, @colors(web, kept))
+}
+
+// Rearranging may leave an old fill in another shape, or on a line. So each is only a hint, and is
+// poured if it does more good than harm.
+pub fn Areas.fills_from_hints(
+  self,
+  web: Web,
+  wanted: Map<Size, Color?>,
+  hints: [Fill],
+) -> List<Fill> {
   var fills = List<Fill>(), colors: List<Color?> = List.filled(@areas.size, none)
   for hint in hints {
     start = @area_at(web, hint.at) else continue
@@ -179,6 +189,12 @@ pub fn Areas.fills_for(self, web: Web, wanted: Map<Size, Color?>, hints: [Fill])
     for area in covered { colors[area] = hint.color }
   }
 
+  fills + @touch_ups(web, wanted, colors)
+}
+
+// A fill for each area that has one of these `colors` in place of the one that's `wanted`.
+fn Areas.touch_ups(self, web: Web, wanted: Map<Size, Color?>, colors: [Color?]) -> List<Fill> {
+  var fills = List<Fill>()
   for area, color in wanted {
     if color != colors[area] and @point_in(web, area) is some(at) {
       fills.push(Fill { at, color, stroke_count: web.lines.size })

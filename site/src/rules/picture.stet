@@ -82,7 +82,7 @@ pub fn Picture.shapes(self) -> List<Shape> { @areas.shapes(@cartoon.rig.web, @do
 pub fn Picture.with_colors(self, wanted: Map<Size, Color?>, hints: [Fill]) -> Picture {
   claim result.doodle.strokes == @doodle.strokes
 
-  @with_fills(@areas.fills_for(@cartoon.rig.web, wanted, hints))
+  @with_fills(@areas.fills_from_hints(@cartoon.rig.web, wanted, hints))
 }
 
 pub fn Picture.color_at(self, point: Point) -> Color? {
@@ -128,6 +128,10 @@ pub fn Picture.with_pen(self, chosen: Set<Size>, pen: Pen) -> Picture {
 
 // Each area that's still closed takes the color that had the most of it. So erasing an eye doesn't
 // flood the face with the color of the eye.
+//
+// Erasing only merges areas, so one point of each old area tells where all of it has gone.
+// Rearranging also cuts areas up, so `layers` has to measure how they overlap, which is slower and
+// not as exact.
 pub fn Picture.without(self, erased: Set<Size>) -> Picture {
   var strokes = List<Stroke>()
   for i, stroke in @doodle.strokes {
@@ -135,19 +139,25 @@ pub fn Picture.without(self, erased: Set<Size>) -> Picture {
   }
 
   bare = Picture(Doodle { strokes })
+  web = bare.cartoon.rig.web
+  wanted = bare.areas.main_colors(web, @areas.swatches(@cartoon.rig.web, @doodle.fills))
+  bare.with_fills(bare.areas.fills_from_kept(web, wanted, @fills_kept_in(bare, erased)))
+}
 
-  // The old fills do most of that, and save pouring each cell of a scribble by itself.
-  fills = @doodle.fills.filter_map(fill => {
+// If a fill's area grows more than this many times, it had less than half of what it now covers.
+// Its color has probably lost, and would then have to be covered up one cell at a time.
+const most_spreading = 2
+
+// The fills that are still held in, and haven't spread far, once the `erased` lines are gone.
+fn Picture.fills_kept_in(self, bare: Picture, erased: Set<Size>) -> List<Fill> {
+  @doodle.fills.filter_map(fill => {
     moved = Fill {
       ..fill,
       stroke_count: fill.stroke_count - erased.count(i => i < fill.stroke_count),
     }
 
-    if 0 < bare.spread(moved) <= 2 * @spread(fill) { moved } else { none }
+    if 0 < bare.spread(moved) <= most_spreading * @spread(fill) { moved } else { none }
   })
-
-  swatches = @areas.swatches(@cartoon.rig.web, @doodle.fills)
-  bare.with_fills(fills + bare.areas.touch_ups(bare.cartoon.rig.web, fills, swatches))
 }
 
 fn Picture.spread(self, fill: Fill) -> Int { @areas.spread(@cartoon.rig.web, fill) }
