@@ -8,7 +8,7 @@ import ./point { Point, pixel }
 import ./web { weave }
 
 // Shapes that don't overlap each other, and where their knots are.
-pub data Layer { shapes: List<Shape> = [], places: List<Point> = [] }
+pub data Layer { shapes: List<Shape>, places: List<Point> }
 
 pub fn Layer.of(picture: Picture) -> Layer {
   Layer { shapes: picture.shapes(), places: picture.cartoon.rig.web.knots }
@@ -35,63 +35,101 @@ pub fn painting_order(carried: Layer, rest: Layer) -> List<(Bool, Size)> {
   order.sorted().map(((_, is_carried, i)) => (is_carried, i))
 }
 
-// What decides the colors of a rearranged picture.
-pub data Stack {
-  before: Layer,
-  // The shapes that the other lines close by themselves.
-  rest: Layer = Layer {},
-  // The shapes that the selected lines close by themselves: those that they brought along, and
-  // those that they close now. Lines that are made smaller or bolder may close more.
-  carried: Layer = Layer {},
-  closed: Layer = Layer {},
-  // The carried shapes in the same order, where they were when they were selected.
-  home: Layer = Layer {},
-}
-
-// The color for each shape of `after`, apart from slivers that are too thin to see. It has all the
-// lines, so each of its shapes is in at most one of the rest and one that's carried.
-pub fn Stack.colors_for(self, after: Layer) -> Map<Size, Color?> {
-  (rows, count) = (after.rows(), after.shapes.size)
-  (in_carried, in_closed) = (overlaps(rows, count, @carried), overlaps(rows, count, @closed))
-  (in_rest, in_home) = (overlaps(rows, count, @rest), overlaps(rows, count, @home))
-  divided = divided_shapes(in_carried, in_closed)
+// The color for each shape of `after` if nothing is carried: the one that had most of it `before`.
+// Slivers that are too thin to see are left out.
+pub fn colors_in_place(before: Layer, after: Layer) -> Map<Size, Color?> {
   var colors = Map<Size, Color?>()
-  for area, shares in overlaps(rows, count, @before) {
-    if shares.is_empty() { continue }
-    stays = main_number(in_carried[area]) is some(number)
-      and divided.has(number)
-      and 2 * (in_home[area].get(number) else 0) > shares.values().sum()
-    beneath = main_shape(in_rest[area], @rest)
-    colors[area] = match (main_shape(in_carried[area], @carried), beneath) {
-      (some(_), _) if stays => main_color(shares, @before)
-      (some(shape), none) => shape.color
-      (some(shape), some(other)) if covers(shape, other) => shape.color
-
-      // A new pocket is clear, or it would show a color that the selection has taken away.
-      (none, _) if main_shape(in_closed[area], @closed) is not none => beneath?.color
-      else => main_color(shares, @before)
-    }
+  for area, shares in overlaps(after.rows(), after.shapes.size, before) {
+    if not shares.is_empty() { colors[area] = main_color(shares, before) }
   }
 
   colors
 }
 
+// What decides the colors of a picture in which some lines have been carried to another place.
+pub data Stack {
+  before: Layer,
+  // The shapes that the other lines close by themselves.
+  rest: Layer,
+  // The shapes that the selected lines closed by themselves, where they were and where they are.
+  // These two are in the same order.
+  home: Layer,
+  carried: Layer,
+  // All that the selected lines close now, if that could be more than they brought along.
+  closed: Layer?,
+}
+
+// The color for each shape of `after`, apart from slivers that are too thin to see.
+pub fn Stack.colors_for(self, after: Layer) -> Map<Size, Color?> {
+  sites = @sites_of(after)
+  divided = divided_shapes(sites)
+  var colors = Map<Size, Color?>()
+  for area, site in sites {
+    if not site.before.is_empty() { colors[area] = @color_at(site, divided) }
+  }
+
+  colors
+}
+
+// These are the README's rules on the colors of a selection.
+fn Stack.color_at(self, site: Site, divided: Set<Size>) -> Color? {
+  match (site.carried, site.beneath) {
+    // A part of a divided shape keeps its own color while it's mostly where that shape was.
+    (some(shape), _) if divided.has(shape) and site.is_mostly_home_of(shape) =>
+      main_color(site.before, @before)
+
+    // A smaller shape that the other lines close isn't covered.
+    (some(shape), some(other)) if not covers(@carried.shapes[shape], @rest.shapes[other]) =>
+      main_color(site.before, @before)
+
+    // Anywhere else, a selected shape carries its color along.
+    (some(shape), _) => @carried.shapes[shape].color
+
+    // A new pocket shows what's beneath it, and not a color that the selection has taken away.
+    (none, some(other)) if site.closed is not none => @rest.shapes[other].color
+    (none, none) if site.closed is not none => none
+
+    // Every other area takes the color that had most of it.
+    (none, _) => main_color(site.before, @before)
+  }
+}
+
 // How much of an area is in each shape of a layer, or in none of them.
 type Shares = Map<Size?, Int>
 
+// Where one area of a rearranged picture lies in the layers of a stack. That picture has all the
+// lines, so the area is in at most one shape that's carried, one beneath it, and one that's closed.
+data Site { before: Shares, home: Shares, carried: Size?, beneath: Size?, closed: Size? }
+
+fn Stack.sites_of(self, after: Layer) -> List<Site> {
+  (rows, count) = (after.rows(), after.shapes.size)
+  (in_before, in_home) = (overlaps(rows, count, @before), overlaps(rows, count, @home))
+  (in_carried, in_rest) = (overlaps(rows, count, @carried), overlaps(rows, count, @rest))
+  in_closed = @closed.map(layer => overlaps(rows, count, layer))
+  List.filled_by(count, area => Site {
+    before: in_before[area],
+    home: in_home[area],
+    carried: main_number(in_carried[area]),
+    beneath: main_number(in_rest[area]),
+    closed: if in_closed is some(shares) { main_number(shares[area]) } else { none },
+  })
+}
+
+fn Site.is_mostly_home_of(self, shape: Size) -> Bool {
+  2 * (@home.get(shape) else 0) > @before.values().sum()
+}
+
 // The carried shapes that other lines divide, or make an island in. A pocket that the selected
 // lines have closed by themselves doesn't count.
-fn divided_shapes(in_carried: [Shares], in_closed: [Shares]) -> Set<Size> {
+fn divided_shapes(sites: [Site]) -> Set<Size> {
   var seen = Set<(Size, Size?)>(), divided = Set<Size>()
-  for area, shares in in_carried {
-    shape = main_number(shares) else continue
-    if not seen.add((shape, main_number(in_closed[area]))) { divided.add(shape) }
+  for site in sites {
+    shape = site.carried else continue
+    if not seen.add((shape, site.closed)) { divided.add(shape) }
   }
 
   divided
 }
-
-fn main_shape(shares: Shares, layer: Layer) -> read Shape? { layer.shapes[try main_number(shares)] }
 
 fn main_number(shares: Shares) -> Size? {
   var main: Size? = none, most = 0

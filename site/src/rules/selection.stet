@@ -5,7 +5,7 @@ import ./areas { Shape }
 import ./colors { Color }
 import ./doodle { Course, Doodle, Fill, Nib, Stroke, sheet }
 import ./joins { Touch, are_touches_of, find_touches, rejoined }
-import ./layers { Layer, Stack }
+import ./layers { Layer, Stack, colors_in_place }
 import ./pens { Pen }
 import ./picture { Picture, Refusal }
 import ./placement { Figure, Placement }
@@ -119,11 +119,9 @@ fn Selection.are_at_home(self, placed: [Stroke]) -> Bool {
   not @is_copy and placed.map(line => line.points) == @lines.map(line => line.points)
 }
 
-// Lines that haven't moved carry nothing. If they did, a shape that other lines divide would become
-// all one color.
+// Lines that only get another width carry nothing, so the picture as it was decides every color.
 fn Selection.colored_as_before(self, bare: Picture) -> Picture {
-  stack = Stack { before: Layer.of(@before) }
-  bare.with_colors(stack.colors_for(Layer.of(bare)), @before.doodle.fills)
+  bare.with_colors(colors_in_place(Layer.of(@before), Layer.of(bare)), @before.doodle.fills)
 }
 
 fn Selection.colored_as_carried(
@@ -132,13 +130,15 @@ fn Selection.colored_as_carried(
   joined: [Stroke],
   placement: Placement,
 ) -> Picture {
+  // Ink comes nearer to other selected ink only if the lines are made smaller or bolder.
   is_bolder = any i, line in joined { line.nib.radius > @lines[i].nib.radius }
+  may_close_more = placement.percent < 100 or is_bolder
   stack = Stack {
     before: Layer.of(@before),
     rest: Layer.of(@rest),
-    carried: @carried(placement),
-    closed: Layer.closed_by(if placement.percent < 100 or is_bolder { joined } else { [] }),
     home: Layer.of(@own),
+    carried: @carried(placement),
+    closed: if may_close_more { Layer.closed_by(joined) } else { none },
   }
 
   hints = @before.doodle.fills + @carried_fills(placement)
