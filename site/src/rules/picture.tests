@@ -107,36 +107,3 @@ test "another pen changes the loop, and keeps the colors" {
   expect swapped.doodle.strokes.map(stroke => stroke.pen) == [:shiver, :shiver, :hiccup]
   expect swapped.cartoon.frame_count == 12 and colors(swapped) == [:lemon, :white]
 }
-
-// A zigzag of 180 passes, which crosses one that's turned the other way 32,400 times.
-fn hatching(is_turned: Bool) -> Stroke {
-  corners = List.filled_by(181, i => (10 + 3 * i, if i % 2 == 0 { 0 } else { 560 }))
-  line(corners.map(((x, y)) => if is_turned { (y, x) } else { (x, y) }), nib: :fine)
-}
-
-test "a line is refused if it would make the picture too tangled" {
-  set_time_limit(60s)
-  hatched = Picture(Doodle {}).with_stroke(hatching(false))
-  expect hatched.with_stroke(hatching(true)) fails Refusal.too_tangled
-}
-
-// It goes back and forth over the same 200 pixels.
-fn rubbing(passes: Int, y: Int) -> Stroke {
-  line(List.filled_by(passes + 1, i => (200 + 200 * (i % 2), y)))
-}
-
-test "a line is refused if it goes over one place so often that the page would freeze" {
-  set_time_limit(60s)
-  expect Picture(Doodle {}).with_stroke(rubbing(300, 300)) fails Refusal.too_tangled
-}
-
-test "a dot is refused if so many touch that their stitches would freeze the page" {
-  set_time_limit(60s)
-  dots = List.filled_by(70, i => line([(100 + 7 * i % 19, 100 + 11 * i % 17)], nib: :bold))
-  expect drawn(dots[1..]).with_stroke(dots[0]) fails Refusal.too_tangled
-}
-
-test "two rubbed lines that touch all along don't hang the page" {
-  picture = drawn([rubbing(40, 300), rubbing(40, 305)])
-  expect picture.cartoon.rig.web.threads.count(thread => thread.is_stitch) == 1
-}

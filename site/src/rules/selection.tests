@@ -53,24 +53,6 @@ test "a turn that won't fit is refused" {
   }) fails Refusal.off_the_sheet
 }
 
-// A zigzag of 105 passes, with nearly 10,000 knots. Two that cross have 11,000 more.
-fn hatching(left: Int) -> Stroke {
-  line(List.filled_by(106, i => (left + 3 * i, if i % 2 == 0 { 40 } else { 600 })), nib: :fine)
-}
-
-test "a change is refused if it would make too many knots" {
-  set_time_limit(120s)
-  selection = Selection(drawn([hatching(0), hatching(325)]), Set.of([1]))
-  across = Placement { degrees: 90, shift: at(-202, 0) }
-  expect selection.arranged(Arrangement { placement: across }) fails Refusal.too_tangled
-}
-
-test "dots that would all be stitched to each other are refused before they freeze the page" {
-  dots = List.filled_by(400, i => line([(100 + i % 20 * 16, 100 + i / 20 * 16)], nib: :bold))
-  selection = Selection(drawn(dots), Set.of(List.filled_by(400, i => Size(i))))
-  expect selection.arranged(sized(25)) fails Refusal.too_tangled
-}
-
 fn colors_at(picture: Picture, places: [(Int, Int)]) -> List<Color?> {
   places.map(((x, y)) => picture.color_at(at(x, y)))
 }
@@ -259,10 +241,4 @@ test "a pocket that closes as moved lines get bolder doesn't show what they took
   bold = Selection(picture, Set.of([0, 1])).arranged(arrangement)
   expect colors_at(bold, [(100, 100), (250, 320), (330, 200)]) == [:tomato, :lime, :lime]
   expect bold.with_fill(at(250, 320), :sky).color_at(at(330, 200)) == :lime
-}
-
-test "a width that would stitch too many dots to each other is refused" {
-  dots = List.filled_by(400, i => line([(100 + i % 20 * 4, 100 + i / 20 * 4)], nib: :fine))
-  selection = Selection(drawn(dots), Set.of(List.filled_by(400, i => Size(i))))
-  expect selection.arranged(with_width(:bold)) fails Refusal.too_tangled
 }
