@@ -2,15 +2,13 @@
 import ./areas { Areas, Patch, Shape, color_at }
 import ./cartoon { Cartoon }
 import ./colors { Color }
-import ./contacts { find_stitches, stretches_of }
 import ./doodle { Doodle, Fill, Stroke }
 import ./magnet { with_ends_joined }
 import ./pens { Pen }
 import ./point { Point, pixel }
 import ./promises { edges_are_inked, end_under_ink }
-import ./room { has_too_many_knots, has_too_many_pairs }
+import ./room { with_room_for_line }
 import ./segment { Segment }
-import ./web { knots_of }
 
 // Why a change couldn't be made.
 pub type Refusal = on_a_line | not_enclosed | too_tangled | off_the_sheet
@@ -44,34 +42,7 @@ fn patches_of(cartoon: Cartoon, areas: Areas, fills: [Fill]) -> List<Patch> {
 
 pub fn Picture.with_stroke(self, stroke: Stroke, goes_on: Bool = false) -> Picture fails Refusal {
   others = @doodle.strokes.flat_map(other => other.segments())
-  joined = with_ends_joined(stroke, others, goes_on: goes_on)
-  (web, segments) = (@cartoon.rig.web, @segments_with([joined]))
-  if has_too_many_pairs(web, segments) { fail Refusal.too_tangled }
-  next = Picture(Doodle { ..@doodle, strokes: @doodle.strokes + [joined] })
-  if has_too_many_knots(web, segments, next.cartoon.rig.web.knots) { fail Refusal.too_tangled }
-  next
-}
-
-// A picture with no color yet, whose `strokes` are this one's with some `added` among them. Those
-// may all have met at once, so each stage of the work is counted before the next is begun.
-pub fn Picture.within_limits(self, added: [Stroke], take strokes: List<Stroke>) -> Picture
-    fails Refusal {
-  claim if succeeds { result.doodle.strokes == old strokes }
-
-  web = @cartoon.rig.web
-  if has_too_many_pairs(web, @segments_with(added)) { fail Refusal.too_tangled }
-  stretches = stretches_of(strokes)
-  stitched = stretches + find_stitches(stretches)
-  segments = stitched.map(it => it.segment)
-  if has_too_many_pairs(web, segments) or has_too_many_knots(web, segments, knots_of(stitched)) {
-    fail Refusal.too_tangled
-  }
-
-  Picture(Doodle { strokes })
-}
-
-fn Picture.segments_with(self, added: [Stroke]) -> List<Segment> {
-  @cartoon.rig.web.threads.map(thread => thread.segment) + added.flat_map(it => it.segments())
+  with_room_for_line(self, with_ends_joined(stroke, others, goes_on: goes_on))
 }
 
 pub fn Picture.silhouettes(self) -> List<List<Size>> { @areas.silhouettes() }

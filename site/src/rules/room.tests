@@ -1,11 +1,10 @@
 // Tries the limit on ink: with new lines, with rearranged ones, and with one spot that's full.
 import math { tau }
 import random { Rng }
-import ./doodle { Nib, Stroke }
+import ./doodle { Nib }
 import ./examples { Example }
 import ./handwriting { smoothed }
 import ./outlines { outline }
-import ./picture { Picture, Refusal }
 import ./placement { Placement }
 import ./selection { Arrangement, Selection }
 import ./sketches { at, drawn, line, toward }

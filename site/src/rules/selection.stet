@@ -10,6 +10,7 @@ import ./pens { Pen }
 import ./picture { Picture, Refusal }
 import ./placement { Figure, Placement }
 import ./point { Point, pixel }
+import ./room { with_room_for_lines }
 
 part proofs/selection
 
@@ -107,7 +108,7 @@ fn Selection.picture_with(self, placed: [Stroke], placement: Placement) -> Pictu
   joined = rejoined(placed, @touches)
   strokes = @strokes_with(joined)
   proof joins_kept_by_touches(self, joined, strokes)
-  bare = @rest.within_limits(joined, strokes)
+  bare = with_room_for_lines(@rest, joined, strokes)
   if @are_at_home(placed) {
     @colored_as_before(bare)
   } else {
