@@ -3,7 +3,7 @@ import ./bounds { Bounds, overlapping_pairs }
 import ./doodle { Stroke }
 import ./exact { Fraction, measures_within, squared_distance }
 import ./point { Point, pixel }
-import ./segment { Segment, crossing_boxes_overlap }
+import ./segment { Segment, crossing_boxes_overlap, within_if_farther }
 
 part proofs/contacts
 
@@ -12,6 +12,21 @@ pub const bleed = 2 * pixel
 
 const stitch_radius = pixel
 const rounding_bump = pixel / 2
+
+// Whether two segments cross, or their ink overlaps or bleeds together.
+pub fn are_touching(a: Segment, b: Segment) -> Bool {
+  claim result == are_within(a, b, a.radius + b.radius + bleed)
+  claim if a.comes_within(b, a.radius + b.radius + bleed) { result }
+  claim if result { a.comes_within(b, a.radius + b.radius + bleed + 3) }
+
+  paper = a.paper_between(b)
+  prove apart(a, b) < (paper + a.radius + b.radius + 1) * (paper + a.radius + b.radius + 1)
+  proof if paper <= bleed {
+    within_if_farther(a, b, paper + a.radius + b.radius + 3, bleed + a.radius + b.radius + 3)
+  }
+
+  paper <= bleed
+}
 
 // A segment of a stroke, or a stitch. A stitch is a hair of ink between the centers of two lines
 // that touch, and it belongs to the later of them.
@@ -225,20 +240,21 @@ fn stitch_between(stretches: [Stretch], a: Int, b: Int) -> Stretch? {
   claim if result is none { needs_no_stitch(stretches, a, b) }
 
   (first, second) = (stretches[a].segment, stretches[b].segment)
-  if first.crossing(second) is not none or first.gap(second) > bleed { return none }
+  if not are_touching(first, second) { return none }
+  here = separation(stretches, a, b)
+  if here == 0 or comes_closer_nearby(stretches, a, b, here) { return none }
   (from, to) = first.closest_points(second)
-  if from == to or comes_closer_nearby(stretches, a, b) { return none }
   Stretch { segment: Segment { from, to, radius: stitch_radius }, stroke: stretches[b].stroke }
 }
 
-// Whether the lines come closer somewhere along the same contact. A tie goes to the earlier
-// segments. The search goes on over bumps that are only due to rounding, or lines that run side by
-// side would be stitched into a ladder.
-fn comes_closer_nearby(stretches: [Stretch], a: Int, b: Int) -> Bool {
+// Whether the lines come closer than `here` somewhere along the same contact. A tie goes to the
+// earlier segments. The search goes on over bumps that are only due to rounding, or lines that run
+// side by side would be stitched into a ladder.
+fn comes_closer_nearby(stretches: [Stretch], a: Int, b: Int, here: Int) -> Bool {
   proved require 0 <= a < stretches.size and 0 <= b < stretches.size
+  proved require here == apart(stretches[a].segment, stretches[b].segment)
   claim if result { is_outdone(stretches, a, b) }
 
-  here = separation(stretches, a, b)
   var reached: List<(Int, Int)> = [(a, b)], done = 0
   var seen = Set.of(reached)
   while done < reached.size {

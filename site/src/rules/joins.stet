@@ -1,7 +1,7 @@
 // Keeps lines joined when they're resized, turned or made finer. Where only their ink touched, a
 // gap may open.
 import ./bounds { Bounds, overlapping_pairs }
-import ./contacts { Stretch, bleed, stitched_pairs, touching_box }
+import ./contacts { Stretch, are_touching, bleed, stitched_pairs, touching_box }
 import ./doodle { Stroke, parts_of }
 import ./point { Point }
 import ./promises { come_within }
@@ -84,7 +84,7 @@ fn closest_touches(strokes: [Stroke]) -> List<Touch> {
     invariant every lines, (_, touch) in closest { lines == (touch.first.line, touch.second.line) }
     invariant every (c, d) in pairs[..at] { closest.has((legs[c].line, legs[d].line)) }
 
-    found = (paper_between(segments[a], segments[b]), Touch { first: legs[a], second: legs[b] })
+    found = (segments[a].paper_between(segments[b]), Touch { first: legs[a], second: legs[b] })
     edit best = closest.get_or_insert((legs[a].line, legs[b].line), found)
     if found.0 < best.0 { best = found }
   }
@@ -130,7 +130,7 @@ fn touching_pairs(segments: [Segment], lines: [Size]) -> List<(Size, Size)> {
 
   var pairs = List<(Size, Size)>()
   for (a, b) in near {
-    if paper_between(segments[a], segments[b]) <= sure_bleed { pairs.push((a, b)) }
+    if segments[a].paper_between(segments[b]) <= sure_bleed { pairs.push((a, b)) }
   }
 
   pairs
@@ -146,18 +146,6 @@ fn near_pairs(boxes: [Bounds], lines: [Size]) -> List<(Size, Size)> {
   }
 
   overlapping_pairs(boxes, lines).map(((a, b)) => if lines[a] < lines[b] { (a, b) } else { (b, a) })
-}
-
-// It's negative where ink overlaps.
-fn paper_between(a: Segment, b: Segment) -> Int {
-  claim a.comes_within(b, result + a.radius + b.radius + 3)
-  claim every reach: Size {
-    if a.comes_within(b, reach) { result <= reach - a.radius - b.radius }
-  }
-
-  crossing = a.crossing(b) else return a.gap(b)
-  proof within_if_both_round_to(a, b, crossing, 3)
-  -Int(a.radius) - b.radius
 }
 
 fn stitched_touches(strokes: [Stroke]) -> List<Touch> {
@@ -242,14 +230,7 @@ fn still_touch(first: Segment, second: Segment) -> Bool {
   others = parts_of(second).filter(part => touching_box(part).overlaps(touching_box(first)))
   for part in parts_of(first) {
     for other in others {
-      gap = paper_between(part, other)
-      if gap > bleed { continue }
-      proof within_if_farther(
-        part,
-        other,
-        gap + part.radius + other.radius + 3,
-        bleed + part.radius + other.radius + 3,
-      )
+      if not are_touching(part, other) { continue }
       proof within_if_parts_touch(first, second, part, other)
       return true
     }

@@ -82,8 +82,7 @@ pub fn Picture.strokes_along(self, from: Point, to: Point) -> Set<Size> {
   var brushed = Set<Size>()
   for thread in rig.web.threads {
     if thread.is_stitch { continue }
-    if sweep.crossing(thread.segment) is not none
-        or sweep.gap(thread.segment) <= rig.leash(thread.first()) {
+    if sweep.paper_between(thread.segment) <= rig.leash(thread.first()) {
       brushed.add(thread.stroke)
     }
   }

@@ -1,6 +1,6 @@
 // A stitch holds a touch at one point. Pins hold the rest of it, however long it is. They add no
 // knots and no ink, so they don't change what's connected or enclosed.
-import ./contacts { all_overlaps, bleed, touching_box }
+import ./contacts { all_overlaps, are_touching, bleed, touching_box }
 import ./exact { Fraction, between, squared_distance }
 import ./point { Point }
 import ./segment { Segment, crossing_boxes_overlap, is_modest }
@@ -115,7 +115,7 @@ fn faced_threads(web: Web) -> List<Set<Size>> {
       if touch(threads[c], threads[d]) { faces(web, faced, c, d) and faces(web, faced, d, c) }
     }
 
-    if not are_touching(threads[a], threads[b]) { continue }
+    if not need_pins(threads[a], threads[b]) { continue }
     face(web, a, b, edit faced)
     face(web, b, a, edit faced)
   }
@@ -156,13 +156,11 @@ fn turns(before: Segment, after: Segment) -> Bool {
   Vector.of(before.step()).direction().dot(Vector.of(after.step()).direction()) < 0.94
 }
 
-fn are_touching(a: Thread, b: Thread) -> Bool {
+fn need_pins(a: Thread, b: Thread) -> Bool {
   claim if touch(a, b) { result }
   claim if result { not a.is_stitch and not b.is_stitch }
 
-  not a.is_stitch
-    and not b.is_stitch
-    and (a.segment.gap(b.segment) <= bleed or a.segment.crossing(b.segment) is not none)
+  not a.is_stitch and not b.is_stitch and are_touching(a.segment, b.segment)
 }
 
 // If the point is off one end of a thread, this follows the stroke that way for as long as that

@@ -162,6 +162,18 @@ pub fn Segment.gap(self, other: Segment) -> Int {
   distance - @radius - other.radius
 }
 
+// The gap between any two segments. If they cross, their ink overlaps as far as it can.
+pub fn Segment.paper_between(self, other: Segment) -> Int {
+  claim @comes_within(other, result + @radius + other.radius + 3)
+  claim every reach: Size {
+    if @comes_within(other, reach) { result <= reach - @radius - other.radius }
+  }
+
+  crossing = @crossing(other) else return @gap(other)
+  proof within_if_measured(self, other, crossing, crossing, 0)
+  -Int(@radius) - other.radius
+}
+
 // Whether some point of the center line rounds to `point`.
 pub fn Segment.passes_through(self, point: Point) -> Bool {
   claim if @rounds_to(point) { result }

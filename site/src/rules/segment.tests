@@ -18,6 +18,12 @@ test "a gap is measured between the edges of the ink" {
   expect across.gap_to(Point { x: 50, y: 3 }) == -2
 }
 
+test "the paper between lines that cross is counted from where they do, and not from their ends" {
+  (across, down) = (segment(0, 0, 100, 0, radius: 5), segment(50, -40, 50, 40, radius: 10))
+  expect across.paper_between(down) == -15
+  expect across.paper_between(segment(50, 40, 50, 90, radius: 10)) == 25
+}
+
 type Small = Int where -4 <= it <= 4
 
 test "a line passes through just the points that it rounds to" (x: Small, y: Small) {

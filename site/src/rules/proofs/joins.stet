@@ -4,7 +4,7 @@ part of joins
 
 import ../exact { Fraction, Place, exactly, rounding_is_short, within_by_way_of, within_if_same }
 import ../promises { within_if_both_are_near }
-import ../segment { crossing_boxes_overlap, near_all_along, rounds_to_its_ends }
+import ../segment { crossing_boxes_overlap, near_all_along, rounds_to_its_ends, within_if_farther }
 
 spec fn has_step(points: [Point], from: Point, to: Point) -> Bool {
   any i in 1..points.size { points[i - 1] == from and points[i] == to }
@@ -41,21 +41,6 @@ proof fn near_if_rounded(segment: Segment, point: Point) {
     if segment.at(along).rounds_to(point) { exactly(point).is_within(segment.at(along), 1) }
   } by {
     rounding_is_short(segment.at(along), point)
-  }
-}
-
-pub proof fn within_if_farther(a: Segment, b: Segment, reach: Int, more: Int) {
-  require a.comes_within(b, reach), reach <= more
-  claim a.comes_within(b, more) and b.comes_within(a, more)
-
-  prove every here: Fraction {
-    every there: Fraction {
-      if a.at(here).is_within(b.at(there), reach) {
-        a.at(here).is_within(b.at(there), more) and b.at(there).is_within(a.at(here), more)
-      }
-    }
-  } by {
-    within_by_way_of(a.at(here), b.at(there), b.at(there), reach, more - reach)
   }
 }
 

@@ -270,6 +270,21 @@ pub proof fn rounds_to_its_ends(segment: Segment) {
   prove segment.at(Fraction { part: 1, whole: 1 }).rounds_to(segment.to)
 }
 
+pub proof fn within_if_farther(a: Segment, b: Segment, reach: Int, more: Int) {
+  require a.comes_within(b, reach), reach <= more
+  claim a.comes_within(b, more) and b.comes_within(a, more)
+
+  prove every here: Fraction {
+    every there: Fraction {
+      if a.at(here).is_within(b.at(there), reach) {
+        a.at(here).is_within(b.at(there), more) and b.at(there).is_within(a.at(here), more)
+      }
+    }
+  } by {
+    within_by_way_of(a.at(here), b.at(there), b.at(there), reach, more - reach)
+  }
+}
+
 proof fn within_if_measured(a: Segment, b: Segment, on_a: Point, on_b: Point, reach: Int) {
   require a.rounds_to(on_a), b.rounds_to(on_b), measures_within(on_a, on_b, reach)
   claim a.comes_within(b, reach + 3)
