@@ -74,15 +74,13 @@ pub fn left_to_right(boxes: [Bounds]) -> List<Size> {
   order
 }
 
-// Every two boxes that overlap and aren't in the same group, in one order or the other.
+// Every two boxes that overlap and aren't in the same group, with the lower group's first.
 pub fn overlapping_pairs(boxes: [Bounds], groups: [Size]) -> List<(Size, Size)> {
   require groups.size == boxes.size
-  claim every (a, b) in result { a < boxes.size and b < boxes.size and groups[a] != groups[b] }
+  claim every (a, b) in result { a < boxes.size and b < boxes.size and groups[a] < groups[b] }
   claim every a in 0..boxes.size {
     every b in 0..boxes.size {
-      if groups[a] != groups[b] and boxes[a].overlaps(boxes[b]) {
-        result.has((a, b)) or result.has((b, a))
-      }
+      if groups[a] < groups[b] and boxes[a].overlaps(boxes[b]) { result.has((a, b)) }
     }
   }
 
@@ -96,12 +94,16 @@ pub fn overlapping_pairs(boxes: [Bounds], groups: [Size]) -> List<(Size, Size)> 
     for j in i + 1..order.size {
       b = order[j]
       if boxes[b].left > boxes[a].right { break }
-      if groups[a] != groups[b] and boxes[a].overlaps(boxes[b]) { pairs.push((a, b)) }
+      if groups[a] == groups[b] or not boxes[a].overlaps(boxes[b]) { continue }
+      pairs.push(if groups[a] < groups[b] { (a, b) } else { (b, a) })
     }
   }
 
   pairs
 }
+
+// The groups to give `overlapping_pairs`, so that it leaves no pair out.
+pub fn each_alone(count: Size) -> List<Size> { List.filled_by(count, i => i) }
 
 // Whether more than `most` pairs of boxes overlap. It stops counting there, and keeps no list, so
 // it's safe to ask of boxes that would swamp `overlapping_pairs`.
@@ -127,5 +129,7 @@ spec fn is_covered(
   a: Size,
   b: Size,
 ) -> Bool {
-  if groups[a] != groups[b] and boxes[a].overlaps(boxes[b]) { pairs.has((a, b)) }
+  if groups[a] != groups[b] and boxes[a].overlaps(boxes[b]) {
+    if groups[a] < groups[b] { pairs.has((a, b)) } else { pairs.has((b, a)) }
+  }
 }

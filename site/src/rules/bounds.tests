@@ -17,7 +17,7 @@ test "each overlap between groups is listed once, and each overlap is counted on
   found = overlapping_pairs(boxes, groups).map(((a, b)) => (min(a, b), max(a, b)))
   expect found.sorted() == expected
 
-  count = overlapping_pairs(boxes, List.filled_by(boxes.size, i => Size(i))).size
+  count = overlapping_pairs(boxes, each_alone(boxes.size)).size
   expect not overlap_more_than(boxes, count)
   expect count == 0 or overlap_more_than(boxes, count - 1)
 }

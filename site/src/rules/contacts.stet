@@ -1,5 +1,5 @@
 // Finds where strokes cross, and where their ink touches without crossing.
-import ./bounds { Bounds, overlapping_pairs }
+import ./bounds { Bounds, each_alone, overlapping_pairs }
 import ./doodle { Stroke }
 import ./exact { Fraction, measures_within, squared_distance }
 import ./point { Point, pixel }
@@ -15,7 +15,7 @@ const rounding_bump = pixel / 2
 
 // Whether two segments cross, or their ink overlaps or bleeds together.
 pub fn are_touching(a: Segment, b: Segment) -> Bool {
-  claim result == are_within(a, b, a.radius + b.radius + bleed)
+  claim result == measure_as_touching(a, b)
   claim if a.comes_within(b, a.radius + b.radius + bleed) { result }
   claim if result { a.comes_within(b, a.radius + b.radius + bleed + 3) }
 
@@ -177,7 +177,7 @@ pub fn find_stitches(stretches: [Stretch]) -> List<Stretch> {
   proved require are_grouped(stretches)
   claim are_stitches_of(result, stretches)
 
-  pairs = near_pairs(stretches)
+  pairs = near_pairs(stretches.map(it => it.segment), each_alone(stretches.size))
   stitches = pairs.filter_map(((a, b)) => stitch_between(stretches, a, b))
   prove every (a, b) in pairs { is_settled(stretches, stitches, a, b) }
   proof touches_are_held(stretches, stitches)
@@ -186,28 +186,33 @@ pub fn find_stitches(stretches: [Stretch]) -> List<Stretch> {
 
 // The two stretches that each stitch goes between.
 pub fn stitched_pairs(stretches: [Stretch]) -> List<(Size, Size)> {
-  near_pairs(stretches).filter(((a, b)) => stitch_between(stretches, a, b) is not none)
+  near_pairs(stretches.map(it => it.segment), each_alone(stretches.size))
+    .filter(((a, b)) => stitch_between(stretches, a, b) is not none)
 }
 
-// Every two stretches that might touch, with the earlier one first.
-fn near_pairs(stretches: [Stretch]) -> List<(Size, Size)> {
-  claim every (a, b) in result { a < b < stretches.size }
-  claim every b in 0..stretches.size {
-    every a in 0..b {
-      if touch(stretches[a].segment, stretches[b].segment) { result.has((a, b)) }
+// Every two segments of different groups that might touch, with the lower group's first.
+pub fn near_pairs(segments: [Segment], groups: [Size]) -> List<(Size, Size)> {
+  require groups.size == segments.size
+  claim every (a, b) in result {
+    a < segments.size and b < segments.size and groups[a] < groups[b]
+  }
+
+  claim every a, first in segments {
+    every b, second in segments {
+      if groups[a] < groups[b] and measure_as_touching(first, second) { result.has((a, b)) }
     }
   }
 
-  boxes = stretches.map(it => touching_box(it.segment))
-  prove every b in 0..stretches.size {
-    every a in 0..b {
-      if touch(stretches[a].segment, stretches[b].segment) { boxes[a].overlaps(boxes[b]) }
+  boxes = segments.map(touching_box)
+  prove every a, first in segments {
+    every b, second in segments {
+      if measure_as_touching(first, second) { boxes[a].overlaps(boxes[b]) }
     }
   } by {
-    touching_boxes_overlap(stretches[a].segment, stretches[b].segment)
+    boxes_overlap_if_touching(first, second)
   }
 
-  all_overlaps(boxes).map(((a, b)) => (min(a, b), max(a, b)))
+  overlapping_pairs(boxes, groups)
 }
 
 // Two segments can touch only if these boxes overlap.
@@ -223,8 +228,7 @@ pub fn all_overlaps(boxes: [Bounds]) -> List<(Size, Size)> {
     }
   }
 
-  each_alone: List<Size> = List.filled_by(boxes.size, i => i)
-  overlapping_pairs(boxes, each_alone)
+  overlapping_pairs(boxes, each_alone(boxes.size))
 }
 
 // Where two lines touch, many of their segments do. Only the closest two get a stitch, and none is

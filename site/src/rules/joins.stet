@@ -1,7 +1,6 @@
 // Keeps lines joined when they're resized, turned or made finer. Where only their ink touched, a
 // gap may open.
-import ./bounds { Bounds, overlapping_pairs }
-import ./contacts { Stretch, are_touching, bleed, stitched_pairs, touching_box }
+import ./contacts { Stretch, are_touching, bleed, near_pairs, stitched_pairs, touching_box }
 import ./doodle { Stroke, parts_of }
 import ./point { Point }
 import ./promises { come_within }
@@ -119,33 +118,12 @@ fn touching_pairs(segments: [Segment], lines: [Size]) -> List<(Size, Size)> {
     }
   }
 
-  near = near_pairs(segments.map(touching_box), lines)
-  prove every a, first in segments {
-    every b, second in segments {
-      if lines[a] < lines[b] and surely_touch(first, second) { near.has((a, b)) }
-    }
-  } by {
-    boxes_overlap_if_touching(first, second)
-  }
-
   var pairs = List<(Size, Size)>()
-  for (a, b) in near {
+  for (a, b) in near_pairs(segments, lines) {
     if segments[a].paper_between(segments[b]) <= sure_bleed { pairs.push((a, b)) }
   }
 
   pairs
-}
-
-fn near_pairs(boxes: [Bounds], lines: [Size]) -> List<(Size, Size)> {
-  require lines.size == boxes.size
-  claim every (a, b) in result { a < boxes.size and b < boxes.size }
-  claim every a in 0..boxes.size {
-    every b in 0..boxes.size {
-      if lines[a] < lines[b] and boxes[a].overlaps(boxes[b]) { result.has((a, b)) }
-    }
-  }
-
-  overlapping_pairs(boxes, lines).map(((a, b)) => if lines[a] < lines[b] { (a, b) } else { (b, a) })
 }
 
 fn stitched_touches(strokes: [Stroke]) -> List<Touch> {

@@ -1,9 +1,10 @@
 // A stitch holds a touch at one point. Pins hold the rest of it, however long it is. They add no
 // knots and no ink, so they don't change what's connected or enclosed.
-import ./contacts { all_overlaps, are_touching, bleed, touching_box }
+import ./bounds { each_alone }
+import ./contacts { are_touching, bleed, near_pairs }
 import ./exact { Fraction, between, squared_distance }
 import ./point { Point }
-import ./segment { Segment, crossing_boxes_overlap, is_modest }
+import ./segment { Segment, is_modest }
 import ./vector { Vector }
 import ./weaving { is_on_stroke }
 import ./web { Thread, Web }
@@ -99,16 +100,7 @@ fn faced_threads(web: Web) -> List<Set<Size>> {
   }
 
   threads = web.threads
-  boxes = threads.map(thread => touching_box(thread.segment))
-  prove every a in 0..threads.size {
-    every b in 0..threads.size {
-      if touch(threads[a], threads[b]) { boxes[a].overlaps(boxes[b]) }
-    }
-  } by {
-    boxes_overlap_if_touching(threads[a], threads[b])
-  }
-
-  pairs = all_overlaps(boxes)
+  pairs = near_pairs(threads.map(thread => thread.segment), each_alone(threads.size))
   var faced = List.filled(web.knots.size, Set<Size>())
   for i, (a, b) in pairs {
     invariant faced.size == web.knots.size and every (c, d) in pairs[..i] {

@@ -20,10 +20,21 @@ spec fn are_within(a: Segment, b: Segment, reach: Int) -> Bool {
   apart(a, b) < (reach + 1) * (reach + 1)
 }
 
+pub spec fn measure_as_touching(a: Segment, b: Segment) -> Bool {
+  opaque
+
+  // Rounding never hides a touch.
+  claim every reach: Size {
+    if reach <= a.radius + b.radius + bleed and a.comes_within(b, reach) { result }
+  }
+
+  are_within(a, b, a.radius + b.radius + bleed)
+}
+
 spec fn touch(a: Segment, b: Segment) -> Bool {
   opaque
 
-  not a.crosses(b) and are_within(a, b, a.radius + b.radius + bleed)
+  not a.crosses(b) and measure_as_touching(a, b)
 }
 
 // Whether `c` and `d` are on the same strokes as `a` and `b`.
@@ -80,12 +91,16 @@ spec fn all_are_settled(stretches: [Stretch], stitches: [Stretch]) -> Bool {
   }
 }
 
-proof fn touching_boxes_overlap(a: Segment, b: Segment) {
-  require touch(a, b)
-  claim a.bounds().separation(b.bounds()) <= a.radius + b.radius + bleed
+proof fn boxes_overlap_if_touching(a: Segment, b: Segment) {
+  require measure_as_touching(a, b)
+  claim touching_box(a).overlaps(touching_box(b))
 
-  (from, to) = a.closest_points(b)
-  measures_across_and_down(from, to, a.radius + b.radius + bleed)
+  if a.crosses(b) {
+    crossing_boxes_overlap(a, b)
+  } else {
+    (from, to) = a.closest_points(b)
+    measures_across_and_down(from, to, a.radius + b.radius + bleed)
+  }
 }
 
 proof fn closest_is_held(stretches: [Stretch], stitches: [Stretch], a: Int, b: Int, reach: Size) {

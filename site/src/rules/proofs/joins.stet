@@ -4,7 +4,7 @@ part of joins
 
 import ../exact { Fraction, Place, exactly, rounding_is_short, within_by_way_of, within_if_same }
 import ../promises { within_if_both_are_near }
-import ../segment { crossing_boxes_overlap, near_all_along, rounds_to_its_ends, within_if_farther }
+import ../segment { near_all_along, rounds_to_its_ends, within_if_farther }
 
 spec fn has_step(points: [Point], from: Point, to: Point) -> Bool {
   any i in 1..points.size { points[i - 1] == from and points[i] == to }
@@ -214,11 +214,4 @@ proof fn touches_of_all_legs(touches: [Touch], strokes: [Stroke], legs: [Leg]) {
   }
 
   claim are_touches_of(touches, strokes)
-}
-
-proof fn boxes_overlap_if_touching(a: Segment, b: Segment) {
-  require surely_touch(a, b)
-  claim touching_box(a).overlaps(touching_box(b))
-
-  if a.crosses(b) { crossing_boxes_overlap(a, b) } else { prove a.gap(b) <= sure_bleed }
 }

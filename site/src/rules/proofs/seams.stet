@@ -16,18 +16,6 @@ pub spec fn touch(a: Thread, b: Thread) -> Bool {
     and b.segment.comes_within(a.segment, reach)
 }
 
-proof fn boxes_overlap_if_touching(a: Thread, b: Thread) {
-  require touch(a, b)
-  claim a.segment.bounds().separation(b.segment.bounds())
-    <= a.segment.radius + b.segment.radius + bleed
-
-  if a.segment.crosses(b.segment) {
-    crossing_boxes_overlap(a.segment, b.segment)
-  } else {
-    prove a.segment.gap(b.segment) <= bleed
-  }
-}
-
 // Whether the threads from `b` to `c` are of one stroke, and none is farther from the point than
 // `b`.
 pub spec fn leads_closer(threads: [Thread], b: Int, c: Int, point: Point) -> Bool {
