@@ -1,6 +1,8 @@
 // Keeps lines joined when they're resized, turned or made finer. Where only their ink touched, a
 // gap may open.
-import ./contacts { Stretch, are_touching, bleed, near_pairs, stitched_pairs, touching_box }
+import ./contacts {
+  Stretch, are_touching, bleed, near_pairs, stitched_pairs, stretches_of, touching_box,
+}
 import ./doodle { Stroke, parts_of }
 import ./point { Point }
 import ./promises { come_within }
@@ -126,21 +128,11 @@ fn touching_pairs(segments: [Segment], lines: [Size]) -> List<(Size, Size)> {
   pairs
 }
 
+// A stitch goes between two stretches, but a touch has to name their legs. A leg is still the same
+// one after its line is resized, though it's then cut into other stretches.
 fn stitched_touches(strokes: [Stroke]) -> List<Touch> {
-  var stretches = List<Stretch>(), legs = List<Leg>()
-  for line, stroke in strokes {
-    is_dot = stroke.points.all(point => point == stroke.points[0])
-    for end in 0..stroke.points.size {
-      leg = Leg { line, end }
-      whole = leg.in_strokes(strokes)
-      if whole.from == whole.to and not (is_dot and end == 0) { continue }
-      for segment in parts_of(whole) {
-        stretches.push(Stretch { segment, stroke: line })
-        legs.push(leg)
-      }
-    }
-  }
-
+  stretches = stretches_of(strokes)
+  legs = legs_under(stretches, strokes)
   var touches = List<Touch>(), seen = Set<Touch>()
   for (a, b) in stitched_pairs(stretches) {
     touch = Touch { first: legs[a], second: legs[b] }
@@ -148,6 +140,19 @@ fn stitched_touches(strokes: [Stroke]) -> List<Touch> {
   }
 
   touches
+}
+
+// The leg that each stretch was cut from. One that begins where a leg ends is in a later leg.
+fn legs_under(stretches: [Stretch], strokes: [Stroke]) -> List<Leg> {
+  var legs = List<Leg>(), leg = Leg { line: 0, end: 0 }
+  for stretch in stretches {
+    if stretch.stroke != leg.line { leg = Leg { line: stretch.stroke, end: 0 } }
+    points = strokes[leg.line].points
+    while leg.end + 1 < points.size and points[leg.end] == stretch.segment.from { leg.end += 1 }
+    legs.push(leg)
+  }
+
+  legs
 }
 
 // The strokes, with one carried on to meet the other wherever one of their touches has opened.

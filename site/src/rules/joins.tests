@@ -40,6 +40,20 @@ test "a line that touched itself is carried on to itself, and a dot to its neigh
   expect resized([line([(317, 320)]), line([(323, 320)])], 400)[0] == line([(308, 320), (332, 320)])
 }
 
+test "each stretch is traced to its own leg, though a line may pause or double back" (
+  sketch: Sketch,
+) {
+  strokes = sketch.strokes()
+  stretches = stretches_of(strokes)
+  var by_leg = Map<Leg, List<Segment>>()
+  for i, leg in legs_under(stretches, strokes) {
+    expect leg.line == stretches[i].stroke
+    by_leg.get_or_insert(leg, []).push(stretches[i].segment)
+  }
+
+  for leg, segments in by_leg { expect segments == parts_of(leg.in_strokes(strokes)) }
+}
+
 test "lines that are only moved are never carried on" (sketch: Sketch) {
   strokes = sketch.strokes()
   if strokes.is_empty() { return }
