@@ -2,7 +2,7 @@
 import icons { Icon }
 import ./ornament { Ornament }
 import ./rules/colors { Color }
-import ./rules/doodle { Nib, Stroke }
+import ./rules/doodle { Nib }
 import ./rules/outlines { outline }
 import ./rules/pens { Pen }
 import ./selecting

@@ -1,4 +1,4 @@
-import test_tabs { BrowserTab, css, wait }
+import test_tabs { BrowserTab, css }
 import ./doodler {
   color_at, count_leaps, drag, has_ink_near, ink, lit, open_blank_sheet, open_with, rows_of, stored,
 }

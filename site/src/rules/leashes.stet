@@ -82,18 +82,10 @@ fn neighbors(segments: [Segment], pieces: [Size]) -> List<(Size, Size)> {
     every b in 0..segments.size {
       boxes[a].overlaps(boxes[b]) or limit(segments[a], segments[b]) >= longest_leash
     }
-  } by {
-    far_is_no_limit(segments[a], segments[b])
   }
 
   pairs = overlapping_pairs(boxes, pieces)
   pairs + pairs.map(((a, b)) => (b, a))
-}
-
-// This is why it's safe to look only at nearby segments.
-proof fn far_is_no_limit(segment: Segment, neighbor: Segment) {
-  claim surroundings(segment).overlaps(surroundings(neighbor))
-    or limit(segment, neighbor) >= longest_leash
 }
 
 // Two segments can shorten each other's leashes only if these boxes overlap.

@@ -1,5 +1,5 @@
 import random
-import ./sketches { Sketch, at, distance_between, ink_touches, line }
+import ./sketches { Sketch, at, ink_touches, line }
 import ./tracings { are_connected, tracing }
 import ./web { weave }
 

@@ -92,7 +92,6 @@ pub fn Segment.crossing(self, other: Segment) -> Point? {
   claim (result is not none) == @crosses(other)
   claim if result is some(point) { @rounds_to(point) and other.rounds_to(point) }
 
-  proof unfold @crosses(other)
   before = other.step().cross(@from.minus(other.from))
   after = other.step().cross(@to.minus(other.from))
   if before.sign() * after.sign() >= 0 { return none }

@@ -146,7 +146,6 @@ fn thread_through(knots: [Point], stretch: Stretch, is_stitch: Bool = false) -> 
   prove any knot in route { knots[knot] == segment.to }
   proof ends_come_first_and_last(segment, knots[route[0]])
   proof ends_come_first_and_last(segment, knots[route[route.size - 1]])
-  prove knots[route[0]] == segment.from
   Thread { segment, stroke: stretch.stroke, knots: route, is_stitch }
 }
 
@@ -216,11 +215,7 @@ fn pieces_of(threads: [Thread], knot_count: Size) -> List<Size> {
     invariant every done in threads[..i] { is_in_one_set(pieces, done, done.knots.size) }
     invariant joins_no_more(pieces, threads, knot_count)
 
-    for j, knot in thread.knots {
-      invariant is_in_one_set(pieces, thread, j) and joins_no_more(pieces, threads, knot_count)
-
-      _ = pieces.union(thread.first(), knot)
-    }
+    for knot in thread.knots { _ = pieces.union(thread.first(), knot) }
   }
 
   pieces.labels(knot_count)

@@ -113,7 +113,6 @@ proof fn closest_is_held(stretches: [Stretch], stitches: [Stretch], a: Int, b: I
   decreases (apart(stretches[a].segment, stretches[b].segment), a, b)
   claim are_held(stretches, stitches, stretches[a].stroke, stretches[b].stroke, reach)
 
-  (first, second) = (stretches[a].segment, stretches[b].segment)
   if is_outdone(stretches, a, b) {
     prove every c in 0..stretches.size {
       every d in 0..stretches.size {
@@ -124,11 +123,7 @@ proof fn closest_is_held(stretches: [Stretch], stitches: [Stretch], a: Int, b: I
     } by {
       closest_is_held(stretches, stitches, c, d, reach)
     }
-
-    return
   }
-
-  prove first.crosses(second) or touch(first, second)
 }
 
 proof fn touches_are_held(stretches: [Stretch], stitches: [Stretch]) {

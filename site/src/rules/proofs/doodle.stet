@@ -59,7 +59,6 @@ proof fn covers_dots(segments: [Segment], segment: Segment, dot: Segment) {
 
   end = segment.at(Fraction { part: if dot.from == segment.from { 0 } else { 1 }, whole: 1 })
   prove every along: Fraction { segment.comes_near(dot.at(along), 1) } by {
-    within_if_same(dot.at(along), end)
     within_by_way_of(dot.at(along), end, end, 0, 1)
   }
 }

@@ -78,7 +78,6 @@ pub proof fn measures_after_rounding(start: Point, place: Place, point: Point, r
   (x, y) = (start.x * scale - place.x, start.y * scale - place.y)
   (u, v) = (place.x - point.x * scale, place.y - point.y * scale)
   short_when_added(4 * x, 4 * y, 4 * reach * scale, 4 * u, 4 * v, 3 * scale)
-  short_when_scaled(4 * (start.x - point.x), 4 * (start.y - point.y), 4 * reach + 3, scale)
 }
 
 pub proof fn measures_across_and_down(a: Point, b: Point, reach: Int) {
@@ -108,7 +107,6 @@ pub proof fn within_all_along(
   claim between(from, to, along).is_within(mix(a, b, along), reach)
 
   unfold exactly(to).is_within(b, reach)
-  unfold between(from, to, along).is_within(mix(a, b, along), reach)
   (x, y) = (from.x * a.scale - a.x, from.y * a.scale - a.y)
   (u, v) = (to.x * b.scale - b.x, to.y * b.scale - b.y)
   (first, second) = (b.scale * (along.whole - along.part), a.scale * along.part)

@@ -2,7 +2,7 @@
 // seen to or made stays as it is.
 part of joins
 
-import ../exact { Fraction, Place, exactly, rounding_is_short, within_by_way_of, within_if_same }
+import ../exact { Fraction, exactly, rounding_is_short, within_by_way_of, within_if_same }
 import ../promises { within_if_both_are_near }
 import ../segment { near_all_along, rounds_to_its_ends, within_if_farther }
 
@@ -48,6 +48,7 @@ proof fn within_if_both_round_to(a: Segment, b: Segment, point: Point, reach: In
   require a.rounds_to(point), b.rounds_to(point), reach >= 2
   claim a.comes_within(b, reach)
 
+  // Each is within a rounding of the point, so they're within two of each other.
   near_if_rounded(a, point)
   near_if_rounded(b, point)
   within_if_both_are_near(a, b, exactly(point), exactly(point), 0)
@@ -60,11 +61,10 @@ proof fn within_if_parts_touch(a: Segment, b: Segment, part: Segment, other: Seg
   require part.comes_within(other, a.radius + b.radius + bleed + 3)
   claim a.comes_within(b, a.radius + b.radius + widest_gap)
 
-  // The ends of each part are within a rounding of its leg, so all of it is.
+  // The ends of each part are within a rounding of its leg, so all of it is. Once that's shown for
+  // `a`, the prover sees it for `b`.
   near_if_rounded(a, part.from)
   near_if_rounded(a, part.to)
-  near_if_rounded(b, other.from)
-  near_if_rounded(b, other.to)
   reach = a.radius + b.radius + bleed + 3
   prove every here: Fraction {
     every there: Fraction {
@@ -72,7 +72,6 @@ proof fn within_if_parts_touch(a: Segment, b: Segment, part: Segment, other: Seg
     }
   } by {
     near_all_along(a, part.from, part.to, here)
-    near_all_along(b, other.from, other.to, there)
     within_if_both_are_near(a, b, part.at(here), other.at(there), reach)
   }
 }

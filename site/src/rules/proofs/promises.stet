@@ -253,7 +253,6 @@ proof fn seam_is_kept(
   }
 
   (threads, home) = (web.threads, web.knots[knot])
-  ends_are_knots(threads[a], web.knots)
   touch_if_an_end_is_near(threads[a], threads[b], home, reach)
   prove away(threads[b].segment, home) < (reach + 1) * (reach + 1)
   prove every c in 0..threads.size {
@@ -579,7 +578,6 @@ proof fn specks_stay_apart(web: Web, strokes: [Stroke], frame: [Point], a: Speck
     (thread_under(web, strokes, a.line, a.step), thread_under(web, strokes, b.line, b.step))
   (a_home, b_home) = (a.at(web, web.knots), b.at(web, web.knots))
   (a_leash, b_leash) = (leash_between(first, second), leash_between(second, first))
-  prove not are_connected(web, b.line, a.line) and a.line != b.line
 
   thread_is_sound(web, strokes, first)
   thread_is_sound(web, strokes, second)
@@ -591,6 +589,8 @@ proof fn specks_stay_apart(web: Web, strokes: [Stroke], frame: [Point], a: Speck
 
   reach = a_leash + ink + b_leash + 2
   unconnected_threads(web, strokes, first, second)
+
+  // Each leash is at most a third of the paper between them.
   limit_is_a_third(first.segment, second.segment, reach)
   limit_is_a_third(second.segment, first.segment, reach)
   (earlier, later) = if a.line < b.line { (first, second) } else { (second, first) }
