@@ -1,5 +1,5 @@
-// Stores the doodle in the browser, where all the tabs share it. No tab overwrites a change that it
-// hasn't shown, for three reasons:
+// Stores the doodle in the browser, where all the tabs share it. Within the limits that the README
+// gives, no tab overwrites a change that it hasn't shown, for three reasons:
 //
 // 1. A tab stores only in its turn, when it has heard of all that the others stored (`store_soon`).
 // 2. It looks before it writes. If another tab got there first, that tab's doodle is taken, and
